@@ -1,0 +1,28 @@
+// The stored data, and the rules that every change to it has to pass.
+import server/saved_state { Tx }
+import server/store
+import ./access
+
+// The smallest place that a catch is logged under. Its key is its name.
+pub data Area {}
+
+pub type State { pub areas: store.Table<Text, Area> = store.Table() }
+pub State is store.Tables
+
+pub const database = saved_state.Database<State>.new()
+
+pub State is saved_state.Stored {
+  keeps_members = true
+
+  fn rules(before: State, after: State, edit tx: Tx) {
+    // A new table won't compile until it's listed here.
+    State { areas } = after
+
+    is_officer = tx.role >= access.officer_role
+    by_officer = areas.all_changes(before.areas, (_, _, _) => is_officer)
+    tx.guard_rule("only the officer changes definitions", by_officer)
+
+    tx.guard_rule("an area is never removed", areas.all_old_rows(before.areas, _ => false))
+    tx.guard_rule("at most 500 areas", areas.size() <= 500, message: "There are too many areas.")
+  }
+}

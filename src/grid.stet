@@ -6,6 +6,25 @@ pub const total = 0
 
 pub data Cell { row: Int, column: Int }
 
+// A row or a column, with its total. The totals form a row and a column of their own.
+pub type Line = row(Int) | column(Int)
+
+// The line's total is at 0, and its parts follow.
+pub fn Line.cell(self, at: Int) -> Cell {
+  match self {
+    :row(row) => Cell { row, column: at }
+    :column(column) => Cell { row: at, column }
+  }
+}
+
+// The line that crosses this one at `at`.
+pub fn Line.crossing(self, at: Int) -> Line {
+  match self {
+    :row(_) => :column(at)
+    :column(_) => :row(at)
+  }
+}
+
 // The entries that count toward a cell.
 pub spec fn entries_in(entries: [Entry], row: Int, column: Int) -> [Entry] {
   entries.filter(entry => {
@@ -47,3 +66,29 @@ fn Grid.add(edit self, entry: Entry) {
 }
 
 pub fn Grid.at(self, cell: Cell) -> read Tally { @tallies[cell.row][cell.column] }
+
+pub fn Grid.part_count(self, line: Line) -> Size {
+  match line {
+    :row(_) => @columns
+    :column(_) => @rows
+  }
+}
+
+// The positions in a line, without its total.
+pub fn Grid.parts(self, line: Line) -> List<Int> {
+  List.filled_by(@part_count(line), index => index + 1)
+}
+
+pub fn Grid.has(self, line: Line) -> Bool {
+  match line {
+    :row(row) => 0 <= row <= @rows
+    :column(column) => 0 <= column <= @columns
+  }
+}
+
+pub fn Grid.lines(self) -> List<Line> {
+  claim every line: Line { result.has(line) == @has(line) }
+
+  List.filled_by(@rows + 1, row => Line.row(row))
+    + List.filled_by(@columns + 1, column => Line.column(column))
+}

@@ -17,16 +17,21 @@ pub spec fn caught_by(entries: [Entry], diver: Int) -> Int {
   entries.sum(entry => if entry.diver == diver { entry.grams } else { 0 })
 }
 
-// Counts each diver once, at their first entry.
-pub spec fn diver_count(entries: [Entry]) -> Int {
-  last = entries.last() else return 0
-  earlier = entries[..entries.size - 1]
-  diver_count(earlier) + if earlier.any(entry => entry.diver == last.diver) { 0 } else { 1 }
+// Lists each diver once.
+pub spec fn divers_of(entries: [Entry]) -> [Int] {
+  claim result.all_distinct(diver => diver)
+  claim every diver: Int {
+    result.has(diver) == entries.any(entry => entry.diver == diver)
+  }
+
+  last = entries.last() else return []
+  earlier = divers_of(entries[..entries.size - 1])
+  if earlier.has(last.diver) { earlier } else { earlier + [last.diver] }
 }
 
 // Enough divers made these catches, and none of them caught too much of the weight.
 pub spec fn is_safe_to_show(entries: [Entry], limits: Limits) -> Bool {
-  diver_count(entries) >= limits.min_divers and every diver: Int {
+  divers_of(entries).size >= limits.min_divers and every diver: Int {
     caught_by(entries, diver) * 100 <= weight_of(entries) * limits.max_share_percent
   }
 }
@@ -41,7 +46,6 @@ pub type Tally {
   claim every diver: Int {
     @by_diver.has(diver) == @entries.any(entry => entry.diver == diver)
   }
-  claim @by_diver.size == diver_count(@entries)
 
 pub fn Tally.new() -> Tally {
   claim result.entries.is_empty()
@@ -57,9 +61,38 @@ pub fn Tally.add(edit self, entry: Entry) {
   @by_diver.get_or_insert(entry.diver, 0) += entry.grams
 }
 
+pub fn Tally.merge(edit self, other: Tally) {
+  claim @entries == old @entries + other.entries
+
+  @entries = proof_only(@entries + other.entries)
+  @grams += other.grams
+  spec before = @by_diver
+  for diver, grams in other.by_diver {
+    invariant every id: Int {
+      (@by_diver.get(id) else 0)
+        == (before.get(id) else 0) + if _rest.has(id) { 0 } else { other.by_diver.get(id) else 0 }
+    }
+
+    @by_diver.get_or_insert(diver, 0) += grams
+  }
+}
+
 pub fn Tally.is_safe(self, limits: Limits) -> Bool {
   claim result == is_safe_to_show(@entries, limits)
 
+  prove every entry in @entries { @by_diver.has(entry.diver) }
+  prove every entry in @entries { @by_diver.keys().has(entry.diver) }
+  proof same_size(@by_diver.keys(), divers_of(@entries))
   @by_diver.size >= limits.min_divers
     and @by_diver.all((_, grams) => grams * 100 <= @grams * limits.max_share_percent)
+}
+
+proof fn same_size<T: Exact>(these: [T], those: [T]) {
+  require these.all_distinct(item => item), those.all_distinct(item => item)
+  require every item in these { those.has(item) }
+  require every item in those { these.has(item) }
+  claim these.size == those.size
+
+  pigeonhole(these, item => item, those)
+  pigeonhole(those, item => item, these)
 }

@@ -13,7 +13,7 @@ fn shown(sketch: [Str]) -> List<Text> {
     }
   }
 
-  weights = summarize(entries, sketch.size, sketch[0].words().count(), limits)
+  weights = safe_weights(entries, sketch.size, sketch[0].words().count(), limits)
   (weights[1..] + weights[..1]).map(line => {
     (line[1..] + line[..1]).map(cell => if cell is some(grams) { "{grams}" } else { "x" }).join(" ")
   })
@@ -30,4 +30,21 @@ test "cells with too few divers, or a dominant one, are hidden" {
 test "totals are hidden by the same rules" {
   expect shown(["a b", "b a"]) == ["x x x", "x x x", "x x x"]
   expect shown(["- -"]) == ["x x x", "x x x"]
+}
+
+test "a lone hidden cell is covered by the lightest rectangle around it" {
+  expect shown(["a abc abcdef", "bcd abc abcde", "abcde abcdef abcd"])
+    == ["x x 6 10", "x x 5 11", "5 6 4 15", "9 12 15 36"]
+}
+
+test "two cells of one diver's don't cover each other" {
+  expect shown(["a a bcd bcde", "b c bcd bcde", "d e abc bcde"])[0] == "x x x 4 9"
+}
+
+test "an empty cell is hidden, and doesn't count as cover" {
+  expect shown(["a - bcd bcde", "bcd bcd bcd bcde"])[0] == "x x x 4 8"
+}
+
+test "in a table of one column, a hidden cell takes its row's total with it" {
+  expect shown(["a", "bcd", "bcde"]) == ["x x", "x x", "4 4", "8 8"]
 }

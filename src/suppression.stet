@@ -1,4 +1,5 @@
 // Hides more cells, so that totals don't give away the sensitive ones.
+import ./cycles
 import ./grid { Cell, Grid, Line, total }
 import ./summary { Summary, Weights, is_covered, shows_only_safe_sums }
 import ./tally { Entry, Limits }
@@ -10,6 +11,7 @@ pub fn safe_weights(entries: [Entry], rows: Size, columns: Size, limits: Limits)
   claim every column in 0..=columns { is_covered(result, entries, limits, :column(column), rows) }
 
   var draft = Summary(Grid(rows, columns, entries), limits)
+  cycles.hide_cycles(edit draft)
   lines = draft.grid.lines()
 
   // Hiding a cell to cover one line can expose another. Every round hides a cell, and a table
@@ -18,6 +20,8 @@ pub fn safe_weights(entries: [Entry], rows: Size, columns: Size, limits: Limits)
     for line in lines {
       while draft.is_exposed(line) { draft.hide(best_cover(draft, line)) }
     }
+
+    cycles.hide_cycles(edit draft)
   }
 
   draft.weights

@@ -1,9 +1,10 @@
+import random
+
 const limits = Limits { min_divers: 3, max_share_percent: 60 }
 
-// Summarizes a sketch, in which each word is a cell and each of its letters is one gram caught by
-// that diver. "-" is an empty cell. Returns each row with its total last, and then the row of
-// totals, with "x" for what's hidden.
-fn shown(sketch: [Str]) -> List<Text> {
+// In a sketch, each word is a cell, and each of its letters is one gram caught by that diver. "-"
+// is an empty cell.
+fn entries_of(sketch: [Str]) -> List<Entry> {
   var entries = List<Entry>()
   for row, line in sketch {
     for column, word in line.words().list() {
@@ -13,7 +14,12 @@ fn shown(sketch: [Str]) -> List<Text> {
     }
   }
 
-  weights = safe_weights(entries, sketch.size, sketch[0].words().count(), limits)
+  entries
+}
+
+// Returns each row with its total last, and then the row of totals, with "x" for what's hidden.
+fn shown(sketch: [Str]) -> List<Text> {
+  weights = safe_weights(entries_of(sketch), sketch.size, sketch[0].words().count(), limits)
   (weights[1..] + weights[..1]).map(line => {
     (line[1..] + line[..1]).map(cell => if cell is some(grams) { "{grams}" } else { "x" }).join(" ")
   })
@@ -47,4 +53,82 @@ test "an empty cell is hidden, and doesn't count as cover" {
 
 test "in a table of one column, a hidden cell takes its row's total with it" {
   expect shown(["a", "bcd", "bcde"]) == ["x x", "x x", "4 4", "8 8"]
+}
+
+// Every line has at least two hidden cells. But the first two rows, less the first two columns,
+// would leave just the third cell of the second row.
+test "a cell that joins two hidden blocks can't be worked out through them" {
+  entries = entries_of(["a b abc abc", "c d e abc", "abc abc f g", "abc abc h i"])
+  expect solvable_cell(entries, safe_weights(entries, 4, 4, Limits {
+    min_divers: 2,
+    max_share_percent: 100,
+  })) is none
+}
+
+// Plays a rival who knows which cells are empty, and tries every way to combine the rows and the
+// columns. Each line is an equation, and a cell is in two of them, so it cancels if both are used.
+// If just one hidden catch is left, the rival has its weight.
+fn solvable_cell(entries: [Entry], weights: Weights) -> (Int, Int)? {
+  var unknown = List<(Int, Int)>()
+  for row, line in weights {
+    for column, weight in line {
+      if weight is none and not model_cell(entries, row, column).is_empty() {
+        unknown.push((row, column))
+      }
+    }
+  }
+
+  for rows in 0..1 << weights.size {
+    for columns in 0..1 << weights[0].size {
+      left = unknown.filter(((row, column)) => ((rows >> row) & 1) != ((columns >> column) & 1))
+      if left.size == 1 { return left[0] }
+    }
+  }
+
+  none
+}
+
+fn model_cell(entries: [Entry], row: Int, column: Int) -> List<Entry> {
+  entries.filter(
+    entry => (row == 0 or row == entry.row) and (column == 0 or column == entry.column)
+  )
+}
+
+fn model_is_safe(entries: [Entry], rules: Limits) -> Bool {
+  by_diver =
+    entries.group_by(entry => entry.diver).values().map(own => own.sum(entry => entry.grams))
+  by_diver.size >= rules.min_divers
+    and by_diver.all(grams => 100 * grams <= rules.max_share_percent * by_diver.sum())
+}
+
+type Side = Int where 1 <= it <= 5
+type Seed = u32
+
+test "no catch can be worked out from a random table" (rows: Side, columns: Side, seed: Seed) {
+  var rng = random.new(seed), entries = List<Entry>()
+  rules = Limits { min_divers: 2 + rng.below(2), max_share_percent: 60 + rng.below(41) }
+  crowded_in_ten = rng.below(11)
+  for row in 1..=rows {
+    for column in 1..=columns {
+      for _ in 0..if rng.below(10) < crowded_in_ten { 8 } else { rng.below(3) } {
+        entries.push(Entry { diver: rng.below(12), row, column, grams: 1 + rng.below(50) })
+      }
+    }
+  }
+
+  weights = safe_weights(entries, rows, columns, rules)
+  expect solvable_cell(entries, weights) is none
+
+  var has_sensitive_cell = false
+  for row, line in weights {
+    for column, weight in line {
+      own = model_cell(entries, row, column)
+      if not model_is_safe(own, rules) { has_sensitive_cell = true }
+      if weight is some(grams) {
+        expect model_is_safe(own, rules) and grams == own.sum(entry => entry.grams)
+      }
+    }
+  }
+
+  expect has_sensitive_cell == weights.any(line => line.has(none))
 }

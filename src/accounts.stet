@@ -1,16 +1,24 @@
-// Joining, and logging in and out.
+// Joining, logging in, and the officer's say over who is a diver.
+import error
+import json { Json }
+import server/account
 import server/http { Anyone, NoLimit, Request, Response, SignedIn }
 import server/members
 import server/verbs { Verbs }
+import ./access { Officer }
 import ./state { database }
 
 pub fn add_routes(edit router: http.Router<Text>) {
   router.write("POST /logout", log_out)
+  router.read("GET /members", list)
+  router.write("PUT /members/:id/admission", admit)
+  router.write("DELETE /members/:id/admission", revoke)
 
   // These hash a password, so they get a longer time limit.
   router.with(members.slow, group => {
     group.write("POST /join", join)
     group.write("POST /login", log_in)
+    group.write("POST /password", change_password)
   })
 }
 
@@ -25,4 +33,46 @@ fn log_in(_: Anyone<NoLimit>, request: Request) -> Response {
 
 fn log_out(caller: SignedIn<Text>, request: Request) -> Response {
   members.log_out(request, caller, database)
+}
+
+fn change_password(caller: SignedIn<Text>, request: Request) -> Response {
+  current = account.password_in(request)
+  wanted = account.password_in(request, "new_password")
+  members.new_password(
+    request,
+    caller,
+    current,
+    wanted,
+    database,
+    (_, member) => member.to_response(),
+  )
+}
+
+data Wanted is http.Query { from: Text = "" }
+data MemberPage { members: List<members.Member>, next: Text? }
+MemberPage is Json { writes_null = true }
+
+fn list(_: Officer, wanted: Wanted) -> MemberPage {
+  page = database.members().list(wanted.from, 200)
+  MemberPage { members: page.items, next: page.next }
+}
+
+fn admit(officer: Officer, request: Request, id: Str) -> Response {
+  set_role(officer, request, id, access.diver_role)
+}
+
+// Their catches stay, and still count in tables.
+fn revoke(officer: Officer, request: Request, id: Str) -> Response {
+  set_role(officer, request, id, access.applicant_role)
+}
+
+fn set_role(officer: Officer, request: Request, id: Str, role: Int) -> Response {
+  database.write(request, officer, (_, tx) => {
+    if error.found(tx.members.get(id)).role >= access.officer_role {
+      fail error.conflict("an officer's role can't be changed", code: "is_officer")
+    }
+
+    members.set_role(edit tx, id, role, members.as_staff(officer), database)
+    http.empty(204)
+  })
 }

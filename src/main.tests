@@ -16,16 +16,60 @@ fn log_in(name: Str) -> TestClient {
   as_user(name).with_login(anonymous().post("/login", credentials(name), :form))
 }
 
+fn admission_of(name: Str) -> Text {
+  id = anonymous().post("/login", credentials(name), :form).text_at("id")
+  "/members/{id}/admission"
+}
+
+fn new_diver(officer: TestClient, name: Str) -> TestClient {
+  diver = join(name)
+  expect officer.put(admission_of(name), "").status() == 204
+  diver
+}
+
+test "someone who joins sees nothing until they're admitted, or once that's revoked"
+    with scenarios {
+  with_server(() => {
+    (officer, ann) = (log_in("officer"), join("ann"))
+    admission = admission_of("ann")
+    expect ann.get("/areas").status() == 403
+    expect officer.get("/members").contains(`"name":"ann","role":0`)
+
+    expect ann.put(admission, "").status() == 403
+    expect officer.put(admission, "").status() == 204
+    expect ann.get("/areas").status() == 200
+    expect ann.get("/members").status() == 403
+
+    expect officer.delete(admission).status() == 204
+    expect ann.get("/areas").status() == 403
+    expect officer.delete(admission_of("officer")).status() == 409
+    expect officer.put("/members/nobody/admission", "").status() == 404
+  })
+}
+
+test "a new password ends the old one and its sessions" with scenarios {
+  with_server(() => {
+    (officer, elsewhere) = (log_in("officer"), log_in("officer"))
+    change = `{"password":"officer password","new_password":"a better secret"}`
+    expect officer.post("/password", change).status() == 200
+    expect elsewhere.get("/areas").status() == 401
+    expect anonymous().post("/login", credentials("officer"), :form).status() == 401
+    expect anonymous().post("/login", "name=officer&password=a+better+secret", :form).status()
+      == 200
+  })
+}
+
 test "only the officer adds an area, and it survives a crash" with scenarios {
   with_server(() => {
     officer = log_in("officer")
     expect anonymous().post("/areas", `{"name":"13A"}`).status() == 401
-    expect join("ann").post("/areas", `{"name":"13A"}`).status() == 403
+    expect new_diver(officer, "ann").post("/areas", `{"name":"13A"}`).status() == 403
     expect officer.post("/areas", `{"name":"(other)"}`).status() == 400
     expect officer.post("/areas", `{"name":"13A"}`).status() == 201
 
     kill()
     start([])
+    expect officer.get("/areas").body == `{"areas":["13A"]}`
     expect officer.post("/areas", `{"name":"13A"}`).status() == 409
   })
 }

@@ -9,7 +9,7 @@ fn sample_state() -> State {
 
 // Returns the name or the message of the rule that this edit of the sample breaks, or else "".
 fn broken_rule(user: Str, make_edit: fn(edit State)) -> Text {
-  role = if user == "officer" { access.officer_role } else { 0 }
+  role = if user == "officer" { access.officer_role } else { access.diver_role }
   before = sample_state()
   var after = copy before, tx = saved_state.fake_tx(user, Moment.epoch(), role)
   make_edit(edit after)

@@ -12,11 +12,16 @@ import server/saved_state
 import ./access
 import ./accounts
 import ./areas
+import ./fields
 import ./state { database }
 
 fn add_routes(edit router: http.Router<Text>) {
   accounts.add_routes(edit router)
-  areas.add_routes(edit router)
+  router.with(http.Options { max_body: 1 << 20 }, group => {
+    areas.add_routes(edit group)
+    fields.add_routes(edit group)
+  })
+
   router.health("/healthz", () => true)
 }
 

@@ -73,3 +73,32 @@ test "only the officer adds an area, and it survives a crash" with scenarios {
     expect officer.post("/areas", `{"name":"13A"}`).status() == 409
   })
 }
+
+const species_field =
+  `{"name":"species","type":"choice","choices":["blacklip","greenlip"],"required":true}`
+
+test "the officer defines fields, and can add choices but not remove them" with scenarios {
+  with_server(() => {
+    officer = log_in("officer")
+    ann = new_diver(officer, "ann")
+    expect ann.post("/fields", species_field).status() == 403
+    expect officer.post("/fields", species_field).status() == 201
+    expect officer.post("/fields", species_field).status() == 409
+    expect ann.get("/fields").json_at("fields.0") == species_field
+
+    for bad in [
+      `{"name":"boat","type":"choice"}`,
+      `{"name":"boat","type":"choice","choices":["a","a"]}`,
+      `{"name":"boat","type":"number","choices":["a"]}`,
+      `{"name":"Boat name","type":"text"}`,
+    ] {
+      expect officer.post("/fields", bad).status() == 400
+    }
+
+    wider = `{"choices":["blacklip","greenlip","roei"],"required":false}`
+    expect officer.put("/fields/species", wider).status() == 200
+    expect officer.put("/fields/species", `{"choices":["roei"],"required":false}`).status() == 409
+    expect officer.put("/fields/boat", wider).status() == 404
+    expect ann.get("/fields").int_at("fields.0.choices.size") == 3
+  })
+}

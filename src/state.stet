@@ -2,11 +2,17 @@
 import server/saved_state { Tx }
 import server/store
 import ./access
+import ./logbook { Field }
+import ./names { Label, Name }
 
 // The smallest place that a catch is logged under. Its key is its name.
 pub data Area {}
 
-pub type State { pub areas: store.Table<Text, Area> = store.Table() }
+pub type State {
+  pub areas: store.Table<Label, Area> = store.Table(),
+  pub fields: store.Table<Name, Field> = store.Table(),
+}
+
 pub State is store.Tables
 
 pub const database = saved_state.Database<State>.new()
@@ -16,13 +22,23 @@ pub State is saved_state.Stored {
 
   fn rules(before: State, after: State, edit tx: Tx) {
     // A new table won't compile until it's listed here.
-    State { areas } = after
+    State { areas, fields } = after
 
     is_officer = tx.role >= access.officer_role
     by_officer = areas.all_changes(before.areas, (_, _, _) => is_officer)
+      and fields.all_changes(before.fields, (_, _, _) => is_officer)
     tx.guard_rule("only the officer changes definitions", by_officer)
 
     tx.guard_rule("an area is never removed", areas.all_old_rows(before.areas, _ => false))
+
+    fields_only_grow = fields.all_changes(before.fields, (_, old_field, new_field) => {
+      earlier = old_field else return true
+      new_field is some(later) and later.extends(earlier)
+    })
+
+    tx.guard_rule("a field keeps its type and its choices", fields_only_grow)
+
     tx.guard_rule("at most 500 areas", areas.size() <= 500, message: "There are too many areas.")
+    tx.guard_rule("at most 50 fields", fields.size() <= 50, message: "There are too many fields.")
   }
 }

@@ -1,11 +1,15 @@
 // These tests break each rule in `State.rules` on purpose. The routes never do, so nothing else
 // would notice if a rule were weakened or removed.
+import ./names { Label }
 
 fn sample_state() -> State {
   var state = State {}
   state.areas.put("13A", Area {})
+  state.fields.put("species", choice_of(["blacklip"]))
   state
 }
+
+fn choice_of(choices: List<Label>) -> Field { Field { kind: :choice, choices, required: false } }
 
 // Returns the name or the message of the rule that this edit of the sample breaks, or else "".
 fn broken_rule(user: Str, make_edit: fn(edit State)) -> Text {
@@ -26,5 +30,22 @@ test "only the officer adds areas, and nobody removes them" {
 test "there are at most 500 areas" {
   expect broken_rule("officer", state => for i in 1..500 { state.areas.put("{i}", Area {}) }) == ""
   expect broken_rule("officer", state => for i in 0..500 { state.areas.put("{i}", Area {}) })
+    .contains("too many")
+}
+
+test "only the officer changes a field, and it never loses a choice" {
+  wider = choice_of(["greenlip", "blacklip"])
+  expect broken_rule("officer", state => state.fields.put("species", wider)) == ""
+  expect broken_rule("ann", state => state.fields.put("species", wider))
+    .contains("only the officer")
+  expect broken_rule("officer", state => state.fields.remove("species")).contains("keeps its type")
+  expect broken_rule("officer", state => state.fields.put("species", choice_of(["greenlip"])))
+    .contains("keeps its type")
+}
+
+test "there are at most 50 fields" {
+  field = choice_of(["yes"])
+  expect broken_rule("officer", state => for i in 1..50 { state.fields.put("{i}", field) }) == ""
+  expect broken_rule("officer", state => for i in 0..50 { state.fields.put("{i}", field) })
     .contains("too many")
 }

@@ -1,0 +1,67 @@
+// The routes for the logbook's fields.
+import error
+import json { Json }
+import server/http { Created, Reply, Request, Response }
+import server/verbs { Verbs }
+import ./access { Diver, Officer }
+import ./logbook { Choices, Field, FieldKind }
+import ./names { Name }
+import ./state { database }
+
+pub fn add_routes(edit router: http.Router<Text>) {
+  router.read("GET /fields", list)
+  router.write("POST /fields", add)
+  router.write("PUT /fields/:name", change)
+}
+
+data NamedField { name: Name, kind: FieldKind, choices: Choices = [], required: Bool = false }
+NamedField is Json { kind as "type" }
+
+data FieldList is Json { fields: List<NamedField> }
+data FieldChange is Json { choices: Choices = [], required: Bool }
+
+fn named(name: Name, field: Field) -> NamedField {
+  NamedField { name, kind: field.kind, choices: field.choices, required: field.required }
+}
+
+fn checked_field(kind: FieldKind, choices: Choices, required: Bool) -> Field {
+  if (kind == :choice) != (choices.size > 0) {
+    fail error.with_field(error.bad_request("are for a choice field, which needs some"), "choices")
+  }
+
+  Field { kind, choices, required }
+}
+
+fn list(_: Diver, request: Request) -> FieldList {
+  database.read(request, state => {
+    FieldList { fields: state.fields.all().map(row => named(row.key(), row.value())) }
+  })
+}
+
+fn add(officer: Officer, request: Request, new: NamedField) -> Response {
+  field = checked_field(new.kind, new.choices, new.required)
+  database.write(request, officer, (state, _) => {
+    if state.fields.has(new.name) {
+      fail error.conflict("that field exists already", code: "taken")
+    }
+
+    state.fields.insert(new.name, field)
+    Created(new).respond()
+  })
+}
+
+fn change(officer: Officer, request: Request, name: Name, wanted: FieldChange) -> Response {
+  database.write(request, officer, (state, _) => {
+    earlier = error.found(state.fields.get(name))
+    field = checked_field(earlier.kind, wanted.choices, wanted.required)
+    if not field.extends(earlier) {
+      fail error.conflict(
+        "a choice can't be removed, since logs may use it",
+        code: "choice_removed",
+      )
+    }
+
+    state.fields.put(name, field)
+    http.json_of(200, named(name, field))
+  })
+}

@@ -6,6 +6,7 @@ import server/verbs { Verbs }
 import ./access { Diver, Officer }
 import ./logbook { Choices, Field, FieldKind }
 import ./names { Name }
+import ./refusals { bad_field }
 import ./state { database }
 
 pub fn add_routes(edit router: http.Router<Text>) {
@@ -26,7 +27,7 @@ fn named(name: Name, field: Field) -> NamedField {
 
 fn checked_field(kind: FieldKind, choices: Choices, required: Bool) -> Field {
   if (kind == :choice) != (choices.size > 0) {
-    fail error.with_field(error.bad_request("are for a choice field, which needs some"), "choices")
+    fail bad_field("choices", "are for a choice field, which needs some")
   }
 
   Field { kind, choices, required }

@@ -1,6 +1,7 @@
 // What a logbook records.
 import json { Json }
-import ./names { Label }
+import time { Date }
+import ./names { Label, Name }
 
 pub type FieldKind = choice | number | text
 pub FieldKind is Json
@@ -16,3 +17,26 @@ pub data Field { kind: FieldKind, choices: Choices, required: Bool }
 pub fn Field.extends(self, earlier: Field) -> Bool {
   @kind == earlier.kind and earlier.choices.all(choice => @choices.has(choice))
 }
+
+pub type Kg = Decimal(3)
+pub type CatchWeight = Kg where 0 < it <= 100_000, "must be over 0, and at most 100000"
+
+pub type Number = Decimal(6)
+pub type Words = Text where it.char_count() <= 500, "must be at most 500 characters"
+
+pub type Value = number(Number) | text(Words)
+pub Value is Json { tag = :untagged }
+
+pub fn Field.accepts(self, value: Value) -> Bool {
+  match @kind {
+    :choice => value is :text(choice) and @choices.any(known => known == choice)
+    :number => value is :number(_)
+    :text => value is :text(_)
+  }
+}
+
+// One entry in a diver's log. It has no Json line, so that it can't be sent by accident.
+pub data Catch { date: Date, area: Label, kg: CatchWeight, fields: Map<Name, Value> }
+
+// Divers write their local date, and the service doesn't know their time zone.
+pub fn has_begun_somewhere(date: Date, now: Moment) -> Bool { date.start_of_day() <= now + 14h }

@@ -8,18 +8,24 @@ import server/auth
 import server/config
 import server/http
 import server/members
+import server/private_rows
 import server/saved_state
 import ./access
 import ./accounts
 import ./areas
+import ./catches
 import ./fields
 import ./state { database }
+
+// A saved catch can only be read for its own diver. That takes this claim and those in access.stet.
+claim never uses private_rows.read_as except [access.viewer_for, access.writer_for]
 
 fn add_routes(edit router: http.Router<Text>) {
   accounts.add_routes(edit router)
   router.with(http.Options { max_body: 1 << 20 }, group => {
     areas.add_routes(edit group)
     fields.add_routes(edit group)
+    catches.add_routes(edit group)
   })
 
   router.health("/healthz", () => true)

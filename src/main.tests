@@ -1,5 +1,6 @@
 // These tests run the real server on a simulated network, disk and clock.
-import server/scenarios { TestClient, anonymous, as_user, kill, start }
+import json
+import server/scenarios { TestClient, anonymous, as_user, kill, start, wait }
 
 fn with_server(scene: fn()) {
   settings = ["OFFICER_NAME=officer", "OFFICER_PASSWORD=officer password"]
@@ -100,5 +101,94 @@ test "the officer defines fields, and can add choices but not remove them" with 
     expect officer.put("/fields/species", `{"choices":["roei"],"required":false}`).status() == 409
     expect officer.put("/fields/boat", wider).status() == 404
     expect ann.get("/fields").int_at("fields.0.choices.size") == 3
+  })
+}
+
+// Returns the officer of an association that has three areas, and logs species.
+fn set_up_association() -> TestClient {
+  officer = log_in("officer")
+  for area in ["13A", "13B", "14A"] {
+    expect officer.post("/areas", json.object().put("name", area).finish()).status() == 201
+  }
+
+  expect officer.post("/fields", species_field).status() == 201
+  officer
+}
+
+fn catch_body(date: Str, area: Str, kg: Str, species: Str = "blacklip") -> Text {
+  "\{\"date\":\"{date}\",\"area\":\"{area}\",\"kg\":{kg},\"fields\":\{\"species\":\"{species}\"}}"
+}
+
+// Returns the new catch's path.
+fn log(diver: TestClient, date: Str, area: Str, kg: Str, species: Str = "blacklip") -> Text {
+  reply = diver.post("/catches", catch_body(date, area, kg, species))
+  expect reply.status() == 201
+  "/catches/{reply.text_at("id")}"
+}
+
+test "a diver keeps a log that nobody else can read or change" with scenarios {
+  with_server(() => {
+    officer = set_up_association()
+    (ann, bo) = (new_diver(officer, "ann"), new_diver(officer, "bo"))
+    path = log(ann, "2027-02-10", "13A", "41.5")
+    for other in [bo, officer] {
+      expect other.get("/catches").int_at("catches.size") == 0
+      expect other.get(path).status() == 404
+      expect other.put(path, catch_body("2027-02-10", "13A", "1")).status() == 404
+      expect other.delete(path).status() == 404
+    }
+
+    expect ann.get(path).json_at("kg") == "41.500"
+    expect ann.put(path, catch_body("2027-02-10", "13B", "42")).status() == 200
+    expect ann.get(path).text_at("area") == "13B"
+    expect ann.delete(path).status() == 204
+    expect ann.get(path).status() == 404
+  })
+}
+
+test "a log is listed in pages, and can still be read once its diver is revoked" with scenarios {
+  with_server(() => {
+    officer = set_up_association()
+    ann = new_diver(officer, "ann")
+    paths = ["13A", "13B", "14A"].map(area => log(ann, "2027-02-10", area, "5"))
+    expect officer.delete(admission_of("ann")).status() == 204
+    expect ann.post("/catches", catch_body("2027-02-10", "13A", "5")).status() == 403
+    expect ann.delete(paths[0]).status() == 403
+
+    first = ann.get("/catches?limit=2")
+    expect first.int_at("catches.size") == 2 and first.text_at("catches.0.area") == "14A"
+    second = ann.get("/catches?limit=2&from={first.text_at("next")}")
+    expect second.text_at("catches.0.area") == "13A" and second.json_at("next") == "null"
+  })
+}
+
+test "a catch has to fit the areas, the fields and the calendar" with scenarios {
+  with_server(() => {
+    officer = set_up_association()
+    expect officer.post("/fields", `{"name":"depth_m","type":"number"}`).status() == 201
+    expect officer.post("/fields", `{"name":"notes","type":"text"}`).status() == 201
+    ann = new_diver(officer, "ann")
+    good = `{"date":"2027-03-01","area":"13A","kg":5,"fields":{"species":"blacklip","depth_m":7.5,"notes":"swell"}}`
+    for (from, to, field) in [
+      ("2027-03-01", "2027-03-02", "date"),
+      ("13A", "99Z", "area"),
+      (`"kg":5`, `"kg":0`, "kg"),
+      (`"kg":5`, `"kg":5.0001`, "kg"),
+      (`"kg":5`, `"kg":100000.001`, "kg"),
+      ("blacklip", "cod", "fields.species"),
+      (`"species":"blacklip",`, "", "fields.species"),
+      ("7.5", `"deep"`, "fields.depth_m"),
+      (`"swell"`, "2", "fields.notes"),
+      ("notes", "boat", "fields.boat"),
+    ] {
+      reply = ann.post("/catches", good.replace(from, to))
+      expect reply.status() == 400 and reply.text_at("field") == field
+    }
+
+    expect ann.post("/catches", good).status() == 201
+
+    // By noon in Greenwich, it's tomorrow in New Zealand.
+    wait(3h)
+    expect ann.post("/catches", good.replace("03-01", "03-02")).status() == 201
   })
 }

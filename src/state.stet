@@ -1,8 +1,9 @@
 // The stored data, and the rules that every change to it has to pass.
+import server/private_rows { Private }
 import server/saved_state { Tx }
 import server/store
 import ./access
-import ./logbook { Field }
+import ./logbook { Catch, Field }
 import ./names { Label, Name }
 
 // The smallest place that a catch is logged under. Its key is its name.
@@ -11,6 +12,9 @@ pub data Area {}
 pub type State {
   pub areas: store.Table<Label, Area> = store.Table(),
   pub fields: store.Table<Name, Field> = store.Table(),
+
+  // By diver and id.
+  pub catches: store.Table<(Text, Text), Private<Catch>> = store.Table(),
 }
 
 pub State is store.Tables
@@ -22,7 +26,7 @@ pub State is saved_state.Stored {
 
   fn rules(before: State, after: State, edit tx: Tx) {
     // A new table won't compile until it's listed here.
-    State { areas, fields } = after
+    State { areas, fields, catches } = after
 
     is_officer = tx.role >= access.officer_role
     by_officer = areas.all_changes(before.areas, (_, _, _) => is_officer)
@@ -38,7 +42,18 @@ pub State is saved_state.Stored {
 
     tx.guard_rule("a field keeps its type and its choices", fields_only_grow)
 
+    only_own_log = catches.all_changes(before.catches, ((diver, _), _, new_catch) => {
+      diver == tx.user_id and (new_catch is none or new_catch?.owner == diver)
+    })
+
+    tx.guard_rule("a diver changes only their own log", only_own_log)
+
+    by_diver = catches.all_changes(before.catches, (_, _, _) => tx.role >= access.diver_role)
+    tx.guard_rule("only admitted divers change their logs", by_diver)
+
     tx.guard_rule("at most 500 areas", areas.size() <= 500, message: "There are too many areas.")
     tx.guard_rule("at most 50 fields", fields.size() <= 50, message: "There are too many fields.")
+    log_has_room = catches.count_under(tx.user_id) <= 50_000
+    tx.guard_rule("at most 50,000 catches each", log_has_room, message: "Your log is full.")
   }
 }

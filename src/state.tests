@@ -1,19 +1,35 @@
 // These tests break each rule in `State.rules` on purpose. The routes never do, so nothing else
 // would notice if a rule were weakened or removed.
-import ./names { Label }
+import time { Date }
 
 fn sample_state() -> State {
   var state = State {}
   state.areas.put("13A", Area {})
   state.fields.put("species", choice_of(["blacklip"]))
+  log(edit state, "ann", "first", "2027-02-10")
   state
+}
+
+fn day(text: Str) -> Date { Date.read(text) else panic("that's a date") }
+
+fn catch_of(diver: Str, date: Str) -> Private<Catch> {
+  Private(diver, Catch { date: day(date), area: "13A", kg: 50, fields: Map() })
+}
+
+fn log(edit state: State, diver: Str, id: Str, date: Str) {
+  state.catches.put((diver, id), catch_of(diver, date))
 }
 
 fn choice_of(choices: List<Label>) -> Field { Field { kind: :choice, choices, required: false } }
 
 // Returns the name or the message of the rule that this edit of the sample breaks, or else "".
 fn broken_rule(user: Str, make_edit: fn(edit State)) -> Text {
-  role = if user == "officer" { access.officer_role } else { access.diver_role }
+  role = match user {
+    "officer" => access.officer_role
+    "applicant" => access.applicant_role
+    else => access.diver_role
+  }
+
   before = sample_state()
   var after = copy before, tx = saved_state.fake_tx(user, Moment.epoch(), role)
   make_edit(edit after)
@@ -48,4 +64,32 @@ test "there are at most 50 fields" {
   expect broken_rule("officer", state => for i in 1..50 { state.fields.put("{i}", field) }) == ""
   expect broken_rule("officer", state => for i in 0..50 { state.fields.put("{i}", field) })
     .contains("too many")
+}
+
+test "a diver changes only their own log" {
+  other = each("bo", "officer")
+  expect broken_rule("ann", state => state.catches.remove(("ann", "first"))) == ""
+  expect broken_rule(other, state => state.catches.remove(("ann", "first"))).contains("own log")
+  expect broken_rule(other, state => log(edit state, "ann", "new", "2027-02-11"))
+    .contains("own log")
+  expect broken_rule(
+    other,
+    state => state.catches.put((other, "new"), catch_of("ann", "2027-02-11")),
+  ).contains("own log")
+}
+
+test "an applicant can't log a catch" {
+  expect broken_rule("applicant", state => log(edit state, "applicant", "new", "2027-02-11"))
+    .contains("admitted")
+}
+
+test "a log has at most 50,000 catches" {
+  expect broken_rule(
+    "bo",
+    state => for i in 0..50_000 { log(edit state, "bo", "{i}", "2027-02-11") },
+  ) == ""
+  expect broken_rule(
+    "bo",
+    state => for i in 0..50_001 { log(edit state, "bo", "{i}", "2027-02-11") },
+  ).contains("full")
 }

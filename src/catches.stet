@@ -1,0 +1,109 @@
+// The routes for each diver's own log.
+import error
+import json { Json }
+import time { Date }
+import server/http { Created, Reply, Request, Response, SignedIn }
+import server/private_rows { Private }
+import server/verbs { Verbs }
+import ./access { Diver, Viewer }
+import ./logbook { Catch, CatchWeight, Value }
+import ./names { Label, Name }
+import ./refusals { bad_field }
+import ./state { database, State }
+
+// Someone whose admission was revoked can still read their own log.
+pub fn add_routes(edit router: http.Router<Text>) {
+  router.read("GET /catches", list)
+  router.read("GET /catches/:id", show)
+  router.write("POST /catches", add)
+  router.write("PUT /catches/:id", correct)
+  router.write("DELETE /catches/:id", delete)
+}
+
+data NewCatch is Json { date: Date, area: Label, kg: CatchWeight, fields: Map<Name, Value> = Map() }
+
+data CatchView is Json {
+  id: Text,
+  date: Date,
+  area: Label,
+  kg: CatchWeight,
+  fields: Map<Name, Value>,
+}
+
+fn view(id: Str, logged: Catch) -> CatchView {
+  CatchView { id, date: logged.date, area: logged.area, kg: logged.kg, fields: logged.fields }
+}
+
+type PageSize = Int where 1 <= it <= 200
+data Wanted is http.Query { from: Text = "", limit: PageSize = 50 }
+data CatchPage { catches: List<CatchView>, next: Text? }
+CatchPage is Json { writes_null = true }
+
+fn list(caller: SignedIn<Text>, request: Request, wanted: Wanted) -> CatchPage {
+  database.read(request, state => {
+    viewer = access.viewer_for(caller)
+    newest_first = state.catches.all().under(viewer.id()).reversed()
+    page = newest_first.page(wanted.from, wanted.limit, ((_, id), stored) => {
+      view(id, try access.read_catch(viewer, stored))
+    })
+
+    CatchPage { catches: page.items, next: page.next }
+  })
+}
+
+fn show(caller: SignedIn<Text>, request: Request, id: Str) -> CatchView {
+  database.read(request, state => view(id, own_catch(state, access.viewer_for(caller), id)))
+}
+
+fn add(diver: Diver, request: Request, new: NewCatch) -> Response {
+  database.write(request, diver.caller, (state, tx) => {
+    logged = checked_catch(state, new, tx.now)
+    id = tx.new_id()
+    state.catches.insert(access.writer_for(tx).key(id), Private(tx.user_id, logged))
+    Created(view(id, logged)).respond()
+  })
+}
+
+fn correct(diver: Diver, request: Request, id: Str, new: NewCatch) -> Response {
+  database.write(request, diver.caller, (state, tx) => {
+    viewer = access.writer_for(tx)
+    _ = own_catch(state, viewer, id)
+    logged = checked_catch(state, new, tx.now)
+    state.catches.put(viewer.key(id), Private(tx.user_id, logged))
+    http.json_of(200, view(id, logged))
+  })
+}
+
+fn delete(diver: Diver, request: Request, id: Str) -> Response {
+  database.write(request, diver.caller, (state, tx) => {
+    viewer = access.writer_for(tx)
+    _ = own_catch(state, viewer, id)
+    state.catches.remove(viewer.key(id))
+    http.empty(204)
+  })
+}
+
+// Someone else's catch gets 404, as if it didn't exist.
+fn own_catch(state: State, viewer: Viewer, id: Str) -> Catch {
+  stored = error.found(state.catches.get(viewer.key(id)))
+  error.found(access.read_catch(viewer, stored))
+}
+
+fn checked_catch(state: State, new: NewCatch, now: Moment) -> Catch {
+  if not logbook.has_begun_somewhere(new.date, now) { fail bad_field("date", "is in the future") }
+  if not state.areas.has(new.area) { fail bad_field("area", "isn't a known area") }
+  for name, value in new.fields {
+    field = state.fields.get(name) else fail bad_field("fields.{name}", "isn't a known field")
+    if not field.accepts(value) {
+      fail bad_field("fields.{name}", "doesn't fit the field's type or choices")
+    }
+  }
+
+  for row in state.fields.all() {
+    if row.value().required and not new.fields.has(row.key()) {
+      fail bad_field("fields.{row.key()}", "is required")
+    }
+  }
+
+  Catch { date: new.date, area: new.area, kg: new.kg, fields: new.fields }
+}

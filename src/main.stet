@@ -15,6 +15,7 @@ import ./accounts
 import ./areas
 import ./catches
 import ./fields
+import ./groupings
 import ./state { database }
 
 // A saved catch can only be read for its own diver. That takes this claim and those in access.stet.
@@ -25,6 +26,7 @@ fn add_routes(edit router: http.Router<Text>) {
   router.with(http.Options { max_body: 1 << 20 }, group => {
     areas.add_routes(edit group)
     fields.add_routes(edit group)
+    groupings.add_routes(edit group)
     catches.add_routes(edit group)
   })
 

@@ -192,3 +192,24 @@ test "a catch has to fit the areas, the fields and the calendar" with scenarios 
     expect ann.post("/catches", good.replace("03-01", "03-02")).status() == 201
   })
 }
+
+const zones = `{"name":"zones","groups":[{"name":"East","areas":["13A","13B"]},{"name":"West","areas":["14A"]}]}`
+
+test "a grouping puts known areas in one group each" with scenarios {
+  with_server(() => {
+    officer = set_up_association()
+    ann = new_diver(officer, "ann")
+    for (from, to) in [("14A", "13A"), ("14A", "99Z"), ("West", "East"), (`"14A"`, "")] {
+      expect officer.post("/groupings", zones.replace(from, to)).status() == 400
+    }
+
+    expect ann.post("/groupings", zones).status() == 403
+    expect officer.post("/groupings", zones).status() == 201
+    expect officer.post("/groupings", zones).status() == 409
+    expect ann.get("/groupings").json_at("groupings.0") == zones
+
+    expect ann.delete("/groupings/zones").status() == 403
+    expect officer.delete("/groupings/zones").status() == 204
+    expect officer.delete("/groupings/zones").status() == 404
+  })
+}

@@ -3,6 +3,7 @@ import server/private_rows { Private }
 import server/saved_state { Tx }
 import server/store
 import ./access
+import ./layout { Grouping }
 import ./logbook { Catch, Field }
 import ./names { Label, Name }
 
@@ -12,6 +13,7 @@ pub data Area {}
 pub type State {
   pub areas: store.Table<Label, Area> = store.Table(),
   pub fields: store.Table<Name, Field> = store.Table(),
+  pub groupings: store.Table<Name, Grouping> = store.Table(),
 
   // By diver and id.
   pub catches: store.Table<(Text, Text), Private<Catch>> = store.Table(),
@@ -26,11 +28,12 @@ pub State is saved_state.Stored {
 
   fn rules(before: State, after: State, edit tx: Tx) {
     // A new table won't compile until it's listed here.
-    State { areas, fields, catches } = after
+    State { areas, fields, groupings, catches } = after
 
     is_officer = tx.role >= access.officer_role
     by_officer = areas.all_changes(before.areas, (_, _, _) => is_officer)
       and fields.all_changes(before.fields, (_, _, _) => is_officer)
+      and groupings.all_changes(before.groupings, (_, _, _) => is_officer)
     tx.guard_rule("only the officer changes definitions", by_officer)
 
     tx.guard_rule("an area is never removed", areas.all_old_rows(before.areas, _ => false))
@@ -53,6 +56,11 @@ pub State is saved_state.Stored {
 
     tx.guard_rule("at most 500 areas", areas.size() <= 500, message: "There are too many areas.")
     tx.guard_rule("at most 50 fields", fields.size() <= 50, message: "There are too many fields.")
+    tx.guard_rule(
+      "at most 100 groupings",
+      groupings.size() <= 100,
+      message: "There are too many groupings.",
+    )
     log_has_room = catches.count_under(tx.user_id) <= 50_000
     tx.guard_rule("at most 50,000 catches each", log_has_room, message: "Your log is full.")
   }

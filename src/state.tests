@@ -1,6 +1,7 @@
 // These tests break each rule in `State.rules` on purpose. The routes never do, so nothing else
 // would notice if a rule were weakened or removed.
 import time { Date }
+import ./layout { Group }
 
 fn sample_state() -> State {
   var state = State {}
@@ -92,4 +93,17 @@ test "a log has at most 50,000 catches" {
     "bo",
     state => for i in 0..50_001 { log(edit state, "bo", "{i}", "2027-02-11") },
   ).contains("full")
+}
+
+fn zones() -> Grouping {
+  Grouping { groups: [Group { name: "East", areas: ["13A"] }] }
+}
+
+test "only the officer adds groupings, and there are at most 100" {
+  expect broken_rule("ann", state => state.groupings.put("zones", zones()))
+    .contains("only the officer")
+  expect broken_rule("officer", state => for i in 0..100 { state.groupings.put("{i}", zones()) })
+    == ""
+  expect broken_rule("officer", state => for i in 0..101 { state.groupings.put("{i}", zones()) })
+    .contains("too many")
 }

@@ -46,6 +46,10 @@ fn add(officer: Officer, request: Request, new: NamedGrouping) -> Response {
 fn delete(officer: Officer, request: Request, name: Name) -> Response {
   database.write(request, officer, (state, _) => {
     if not state.groupings.has(name) { fail error.not_found() }
+    if state.uses_grouping(name) {
+      fail error.conflict("a table uses that grouping", code: "in_use")
+    }
+
     state.groupings.remove(name)
     http.empty(204)
   })

@@ -1,6 +1,8 @@
 // How a summary table is laid out.
 import json { Json }
-import ./names { Label }
+import time { Date }
+import ./names { Label, Name }
+import ./tally { Limits }
 
 pub data Group is Json { name: Label, areas: List<Label> }
 
@@ -17,3 +19,16 @@ fn are_separate(groups: [Group]) -> Bool {
 }
 
 pub data Grouping { groups: Groups }
+
+// What a table's rows, or its columns, split the catches by.
+pub type Axis = area | month | year | grouping(Name) | field(Name)
+pub Axis is Json
+
+pub type Title = Text where 1 <= it.char_count() <= 200, "must be 1 to 200 characters"
+
+// It includes both days.
+pub data Period { from: Date, to: Date } where from <= to
+
+pub data Definition { title: Title, period: Period, rows: Axis, columns: Axis, limits: Limits }
+
+pub fn Definition.splits_by(self, axis: Axis) -> Bool { @rows == axis or @columns == axis }

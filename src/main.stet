@@ -17,6 +17,7 @@ import ./catches
 import ./fields
 import ./groupings
 import ./state { database }
+import ./tables
 
 // A saved catch can only be read for its own diver. That takes this claim and those in access.stet.
 claim never uses private_rows.read_as except [access.viewer_for, access.writer_for]
@@ -28,6 +29,7 @@ fn add_routes(edit router: http.Router<Text>) {
     fields.add_routes(edit group)
     groupings.add_routes(edit group)
     catches.add_routes(edit group)
+    tables.add_routes(edit group)
   })
 
   router.health("/healthz", () => true)

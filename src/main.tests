@@ -213,3 +213,56 @@ test "a grouping puts known areas in one group each" with scenarios {
     expect officer.delete("/groupings/zones").status() == 404
   })
 }
+
+const february_table = `{"title":"February","from":"2027-02-01","to":"2027-02-28","rows":{"grouping":"zones"},"columns":{"field":"species"},"min_divers":3,"max_share_percent":60}`
+
+// Returns the new table's path.
+fn define(officer: TestClient, definition: Str) -> Text {
+  reply = officer.post("/tables", definition)
+  expect reply.status() == 201
+  "/tables/{reply.text_at("id")}"
+}
+
+test "the officer defines a table, and divers can read its definition" with scenarios {
+  with_server(() => {
+    officer = set_up_association()
+    ann = new_diver(officer, "ann")
+    expect officer.post("/groupings", zones).status() == 201
+    expect ann.post("/tables", february_table).status() == 403
+    path = define(officer, february_table)
+    expect ann.get(path).int_at("min_divers") == 3
+    expect ann.get("/tables").text_at("tables.0.rows.grouping") == "zones"
+    expect join("stranger").get(path).status() == 403
+
+    expect officer.delete("/groupings/zones").status() == 409
+    expect ann.delete(path).status() == 403
+    expect officer.delete(path).status() == 204
+    expect ann.get(path).status() == 404
+    expect officer.delete("/groupings/zones").status() == 204
+  })
+}
+
+test "a table needs a period, two axes and limits that hide a lone diver" with scenarios {
+  with_server(() => {
+    officer = set_up_association()
+    expect officer.post("/groupings", zones).status() == 201
+    expect officer.post("/fields", `{"name":"notes","type":"text"}`).status() == 201
+    for (from, to, field) in [
+      ("2027-02-28", "2027-01-31", "to"),
+      ("2027-02-28", "2037-02-01", "to"),
+      ("zones", "bays", "rows"),
+      ("species", "boat", "columns"),
+      ("species", "notes", "columns"),
+      (`{"field":"species"}`, `{"grouping":"zones"}`, "columns"),
+      (":3,", ":1,", "min_divers"),
+      (":60", ":0", "max_share_percent"),
+      (":60", ":101", "max_share_percent"),
+      (`,"max_share_percent":60`, "", "max_share_percent"),
+    ] {
+      reply = officer.post("/tables", february_table.replace(from, to))
+      expect reply.status() == 400 and reply.text_at("field") == field
+    }
+
+    _ = define(officer, february_table.replace("2027-02-28", "2037-01-31"))
+  })
+}

@@ -1,12 +1,15 @@
 // These tests break each rule in `State.rules` on purpose. The routes never do, so nothing else
 // would notice if a rule were weakened or removed.
 import time { Date }
-import ./layout { Group }
+import ./layout { Group, Period }
+import ./tally { Limits }
 
 fn sample_state() -> State {
   var state = State {}
   state.areas.put("13A", Area {})
   state.fields.put("species", choice_of(["blacklip"]))
+  state.groupings.put("0", zones())
+  state.tables.put("february", month_table("2027-02-01", "2027-02-28"))
   log(edit state, "ann", "first", "2027-02-10")
   state
 }
@@ -106,4 +109,28 @@ test "only the officer adds groupings, and there are at most 100" {
     == ""
   expect broken_rule("officer", state => for i in 0..101 { state.groupings.put("{i}", zones()) })
     .contains("too many")
+}
+
+fn month_table(from: Str, to: Str) -> SummaryTable {
+  definition = Definition {
+    title: "Catch by zone",
+    period: Period { from: day(from), to: day(to) },
+    rows: :grouping("0"),
+    columns: :month,
+    limits: Limits { min_divers: 3, max_share_percent: 60 },
+  }
+
+  SummaryTable { definition }
+}
+
+test "only the officer changes tables, and there are at most 1,000" {
+  march = month_table("2027-03-01", "2027-03-31")
+  expect broken_rule("ann", state => state.tables.remove("february")).contains("only the officer")
+  expect broken_rule("officer", state => for i in 1..1_000 { state.tables.put("{i}", march) }) == ""
+  expect broken_rule("officer", state => for i in 0..1_000 { state.tables.put("{i}", march) })
+    .contains("too many")
+}
+
+test "a grouping stays while a table uses it" {
+  expect broken_rule("officer", state => state.groupings.remove("0")).contains("a table uses it")
 }

@@ -1,4 +1,5 @@
 // The stored data, and the rules that every change to it has to pass.
+import time { Date }
 import server/private_rows { Private }
 import server/saved_state { Tx }
 import server/store
@@ -6,11 +7,23 @@ import ./access
 import ./layout { Definition, Grouping }
 import ./logbook { Catch, Field }
 import ./names { Label, Name }
+import ./summary { Weights }
 
 // The smallest place that a catch is logged under. Its key is its name.
 pub data Area {}
 
 pub data SummaryTable { definition: Definition }
+
+// What members see of a table: its headings, and the weights that aren't hidden.
+pub data Figures { rows: List<Text>, columns: List<Text>, weights: Weights }
+
+pub data CatchIndexes { date: store.Index<Date> }
+
+pub CatchIndexes is store.Indexes<(Text, Text), Private<Catch>> {
+  fn add_keys(edit self, _key: (Text, Text), stored: Private<Catch>) {
+    @date.add(stored.read_for_index(@date).date)
+  }
+}
 
 pub type State {
   pub areas: store.Table<Label, Area> = store.Table(),
@@ -19,7 +32,8 @@ pub type State {
   pub tables: store.Table<Text, SummaryTable> = store.Table(),
 
   // By diver and id.
-  pub catches: store.Table<(Text, Text), Private<Catch>> = store.Table(),
+  pub catches: store.Table<(Text, Text), Private<Catch>, store.InMemory, CatchIndexes> =
+    store.Table(),
 }
 
 pub State is store.Tables

@@ -1,0 +1,81 @@
+import time { Date }
+import server/private_rows { Private }
+import ./layout { Group, Grouping }
+import ./logbook { Field, Value }
+import ./names { Label, Name }
+import ./state { Area }
+import ./tally { Limits }
+
+fn day(text: Str) -> Date { Date.read(text) else panic("that's a date") }
+
+fn association() -> State {
+  var state = State {}
+  for area in ["13A", "13B", "14A"] { state.areas.put(area, Area {}) }
+  state.fields.put("species", Field {
+    kind: :choice,
+    choices: ["greenlip", "blacklip"],
+    required: false,
+  })
+
+  state.groupings.put("zones", Grouping { groups: [Group { name: "East", areas: ["13A", "13B"] }] })
+  state
+}
+
+// Ann and Bo each catch this many kilograms.
+fn log_pair(edit state: State, date: Str, area: Label, kg: Int, species: Str? = none) {
+  var fields = Map<Name, Value>()
+  if species is some(choice) { fields["species"] = :text(choice) }
+  for diver in ["ann", "bo"] {
+    logged = Catch { date: day(date), area, kg: logbook.Kg.units(kg * 1000), fields }
+    state.catches.put((diver, "{state.catches.size()}"), Private(diver, logged))
+  }
+}
+
+fn summer(state: State, rows: Axis, columns: Axis) -> Figures {
+  period = Period { from: day("2026-12-15"), to: day("2027-01-15") }
+  limits = Limits { min_divers: 2, max_share_percent: 50 }
+  figures_for(state, Definition { title: "Summer", period, rows, columns, limits })
+}
+
+test "a table counts its first and last days, and none outside them" {
+  var state = association()
+  for date in ["2026-12-14", "2026-12-15", "2027-01-15", "2027-01-16"] {
+    log_pair(edit state, date, "13A", 1)
+    log_pair(edit state, date, "13B", 2)
+    log_pair(edit state, date, "14A", 4)
+  }
+
+  figures = summer(state, :grouping("zones"), :month)
+  expect figures.rows == ["East", "(other areas)"] and figures.columns == ["2026-12", "2027-01"]
+  expect figures.weights
+    == [[28_000, 14_000, 14_000], [12_000, 6_000, 6_000], [16_000, 8_000, 8_000]]
+  expect summer(state, :grouping("zones"), :year).weights == figures.weights
+}
+
+test "headings don't show where anyone fished" {
+  var state = association()
+  empty = summer(state, :area, :field("species"))
+  log_pair(edit state, "2027-01-01", "13B", 1, "blacklip")
+  fished = summer(state, :area, :field("species"))
+  expect empty.rows == ["13A", "13B", "14A"] and empty.columns == ["greenlip", "blacklip"]
+  expect fished.rows == empty.rows and fished.columns == empty.columns
+}
+
+test "catches that leave a field out get a line of their own" {
+  var state = association()
+  for date in ["2026-12-20", "2027-01-05"] {
+    log_pair(edit state, date, "13A", 4)
+    log_pair(edit state, date, "13A", 2, "blacklip")
+    log_pair(edit state, date, "13A", 1, "greenlip")
+  }
+
+  figures = summer(state, :year, :field("species"))
+  expect figures.rows == ["2026", "2027"]
+  expect figures.columns == ["greenlip", "blacklip", "(not given)"]
+  expect figures.weights[0] == [28_000, 4_000, 8_000, 16_000]
+}
+
+test "an association with no areas yet gets an empty table" {
+  figures = summer(State {}, :area, :year)
+  expect figures.rows.is_empty() and figures.weights == [[none, none, none]]
+}

@@ -67,7 +67,7 @@ fn add(diver: Diver, request: Request, new: NewCatch) -> Response {
 fn correct(diver: Diver, request: Request, id: Str, new: NewCatch) -> Response {
   database.write(request, diver.caller, (state, tx) => {
     viewer = access.writer_for(tx)
-    _ = own_catch(state, viewer, id)
+    check_is_open(state, own_catch(state, viewer, id).date)
     logged = checked_catch(state, new, tx.now)
     state.catches.put(viewer.key(id), Private(tx.user_id, logged))
     http.json_of(200, view(id, logged))
@@ -77,7 +77,7 @@ fn correct(diver: Diver, request: Request, id: Str, new: NewCatch) -> Response {
 fn delete(diver: Diver, request: Request, id: Str) -> Response {
   database.write(request, diver.caller, (state, tx) => {
     viewer = access.writer_for(tx)
-    _ = own_catch(state, viewer, id)
+    check_is_open(state, own_catch(state, viewer, id).date)
     state.catches.remove(viewer.key(id))
     http.empty(204)
   })
@@ -87,6 +87,12 @@ fn delete(diver: Diver, request: Request, id: Str) -> Response {
 fn own_catch(state: State, viewer: Viewer, id: Str) -> Catch {
   stored = error.found(state.catches.get(viewer.key(id)))
   error.found(access.read_catch(viewer, stored))
+}
+
+fn check_is_open(state: State, date: Date) {
+  if state.is_closed(date) {
+    fail error.conflict("a published table covers that day", code: "period_closed")
+  }
 }
 
 fn checked_catch(state: State, new: NewCatch, now: Moment) -> Catch {
@@ -105,5 +111,6 @@ fn checked_catch(state: State, new: NewCatch, now: Moment) -> Catch {
     }
   }
 
+  check_is_open(state, new.date)
   Catch { date: new.date, area: new.area, kg: new.kg, fields: new.fields }
 }

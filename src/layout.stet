@@ -29,6 +29,11 @@ pub type Title = Text where 1 <= it.char_count() <= 200, "must be 1 to 200 chara
 // It includes both days.
 pub data Period { from: Date, to: Date } where from <= to
 
+pub fn Period.has(self, date: Date) -> Bool { @from <= date <= @to }
+
+// Divers write their local date, and a day ends last at 12 hours behind UTC.
+pub fn Period.has_ended_everywhere(self, now: Moment) -> Bool { now >= @to.start_of_day() + 36h }
+
 pub data Definition { title: Title, period: Period, rows: Axis, columns: Axis, limits: Limits }
 
 pub fn Definition.splits_by(self, axis: Axis) -> Bool { @rows == axis or @columns == axis }

@@ -16,11 +16,17 @@ import ./areas
 import ./catches
 import ./fields
 import ./groupings
+import ./report
 import ./state { database }
 import ./tables
 
-// A saved catch can only be read for its own diver. That takes this claim and those in access.stet.
-claim never uses private_rows.read_as except [access.viewer_for, access.writer_for]
+// A saved catch can only be read for its own diver, or to work out a table's figures. That takes
+// this claim and those in access.stet.
+claim never uses private_rows.read_as except [
+  access.viewer_for,
+  access.writer_for,
+  report.figures_for,
+]
 
 fn add_routes(edit router: http.Router<Text>) {
   accounts.add_routes(edit router)

@@ -266,3 +266,75 @@ test "a table needs a period, two axes and limits that hide a lone diver" with s
     _ = define(officer, february_table.replace("2027-02-28", "2037-01-31"))
   })
 }
+
+// Scenes start just after 09:00 UTC on 1 March, and February lasts until noon somewhere.
+fn wait_for_february_to_end() { wait(3h) }
+
+fn three_divers(officer: TestClient) -> List<TestClient> {
+  ["ann", "bo", "cy"].map(name => new_diver(officer, name))[..]
+}
+
+test "a published table shows exact sums, and hides Ann's spot and what would reveal it"
+    with scenarios {
+  with_server(() => {
+    officer = set_up_association()
+    divers = three_divers(officer)
+    for diver in divers {
+      _ = log(diver, "2027-02-01", "13A", "10.001")
+      _ = log(diver, "2027-02-02", "13A", "20", "greenlip")
+      _ = log(diver, "2027-02-03", "13B", "5")
+      _ = log(diver, "2027-02-04", "13B", "6", "greenlip")
+      _ = log(diver, "2027-02-28", "14A", "30")
+    }
+
+    _ = log(divers[0], "2027-02-14", "14A", "7.777", "greenlip")
+    path = define(officer, february_table.replace(`{"grouping":"zones"}`, `"area"`))
+    expect not divers[1].get(path).contains("figures")
+    expect officer.post("{path}/publish", "").text_at("error") == "period_not_over"
+
+    wait_for_february_to_end()
+    expect divers[0].post("{path}/publish", "").status() == 403
+    published = officer.post("{path}/publish", "")
+    expect published.text_at("status") == "published"
+    expect published.json_at("figures")
+      == [
+        `{"columns":["blacklip","greenlip"],"rows":[`,
+        `{"name":"13A","kg":[30.003,60.000],"total_kg":90.003},`,
+        `{"name":"13B","kg":[null,null],"total_kg":33.000},`,
+        `{"name":"14A","kg":[null,null],"total_kg":97.777}],`,
+        `"column_totals_kg":[135.003,85.777],"total_kg":220.780}`,
+      ].join("")
+
+    kill()
+    start([])
+    expect divers[1].get(path).body == published.body
+    expect officer.post("{path}/publish", "").body == published.body
+  })
+}
+
+test "a period's logs are closed for as long as a table of it is published" with scenarios {
+  with_server(() => {
+    officer = set_up_association()
+    expect officer.post("/groupings", zones).status() == 201
+    ann = new_diver(officer, "ann")
+    (first, second) = (define(officer, february_table), define(officer, february_table))
+    (february, march) = (log(ann, "2027-02-28", "13A", "5"), log(ann, "2027-03-01", "13A", "5"))
+    wait_for_february_to_end()
+    for path in [first, second] { expect officer.post("{path}/publish", "").status() == 200 }
+
+    expect officer.delete(first).status() == 204
+    for refused in [
+      ann.post("/catches", catch_body("2027-02-01", "13A", "5")),
+      ann.put(february, catch_body("2027-03-01", "13A", "5")),
+      ann.put(march, catch_body("2027-02-28", "13A", "5")),
+      ann.delete(february),
+    ] {
+      expect refused.status() == 409 and refused.text_at("error") == "period_closed"
+    }
+
+    expect ann.delete(march).status() == 204
+
+    expect officer.delete(second).status() == 204
+    expect ann.delete(february).status() == 204
+  })
+}

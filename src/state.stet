@@ -1,4 +1,5 @@
 // The stored data, and the rules that every change to it has to pass.
+import json { Json }
 import time { Date }
 import server/private_rows { Private }
 import server/saved_state { Tx }
@@ -12,7 +13,11 @@ import ./summary { Weights }
 // The smallest place that a catch is logged under. Its key is its name.
 pub data Area {}
 
-pub data SummaryTable { definition: Definition }
+// While a table is `closing`, its period's logs are closed and its figures are being worked out.
+pub type Stage = planned | closing | published
+pub Stage is Json
+
+pub data SummaryTable { definition: Definition, stage: Stage = :planned }
 
 // What members see of a table: its headings, and the weights that aren't hidden.
 pub data Figures { rows: List<Text>, columns: List<Text>, weights: Weights }
@@ -31,6 +36,9 @@ pub type State {
   pub groupings: store.Table<Name, Grouping> = store.Table(),
   pub tables: store.Table<Text, SummaryTable> = store.Table(),
 
+  // By the id of a published table.
+  pub figures: store.Table<Text, Figures> = store.Table(),
+
   // By diver and id.
   pub catches: store.Table<(Text, Text), Private<Catch>, store.InMemory, CatchIndexes> =
     store.Table(),
@@ -44,12 +52,23 @@ pub fn State.uses_grouping(self, name: Name) -> Bool {
   @tables.all().any(row => row.value().definition.splits_by(:grouping(name)))
 }
 
+// Whether catches on this day can no longer be added, changed or removed.
+pub fn State.is_closed(self, date: Date) -> Bool {
+  @tables.all()
+    .any(row => row.value().stage != :planned and row.value().definition.period.has(date))
+}
+
+fn State.is_open_to(self, writer: access.Viewer, stored: Private<Catch>?) -> Bool {
+  row = stored else return true
+  access.read_catch(writer, row) is some(logged) and not @is_closed(logged.date)
+}
+
 pub State is saved_state.Stored {
   keeps_members = true
 
   fn rules(before: State, after: State, edit tx: Tx) {
     // A new table won't compile until it's listed here.
-    State { areas, fields, groupings, tables, catches } = after
+    State { areas, fields, groupings, tables, figures, catches } = after
 
     is_officer = tx.role >= access.officer_role
     by_officer = areas.all_changes(before.areas, (_, _, _) => is_officer)
@@ -73,6 +92,22 @@ pub State is saved_state.Stored {
 
     tx.guard_rule("a grouping stays as it is while a table uses it", used_groupings_stay)
 
+    tables_move_forward = tables.all_changes(before.tables, (id, old_table, new_table) => {
+      later = new_table else return not figures.has(id)
+      earlier = old_table else return later.stage == :planned
+      later.definition == earlier.definition
+        and Int(later.stage) == Int(earlier.stage) + 1
+        and figures.has(id) == (later.stage == :published)
+    })
+
+    tx.guard_rule("a table goes from planned to closing to published", tables_move_forward)
+
+    figures_are_final = figures.all_changes(before.figures, (id, old_figures, _) => {
+      if old_figures is none { tables.get(id)?.stage == :published } else { not tables.has(id) }
+    })
+
+    tx.guard_rule("a published table's figures never change", figures_are_final)
+
     only_own_log = catches.all_changes(before.catches, ((diver, _), _, new_catch) => {
       diver == tx.user_id and (new_catch is none or new_catch?.owner == diver)
     })
@@ -81,6 +116,13 @@ pub State is saved_state.Stored {
 
     by_diver = catches.all_changes(before.catches, (_, _, _) => tx.role >= access.diver_role)
     tx.guard_rule("only admitted divers change their logs", by_diver)
+
+    writer = access.writer_for(tx)
+    only_open_days = catches.all_changes(before.catches, (_, old_catch, new_catch) => {
+      after.is_open_to(writer, old_catch) and after.is_open_to(writer, new_catch)
+    })
+
+    tx.guard_rule("a closed period's catches never change", only_open_days)
 
     tx.guard_rule("at most 500 areas", areas.size() <= 500, message: "There are too many areas.")
     tx.guard_rule("at most 50 fields", fields.size() <= 50, message: "There are too many fields.")

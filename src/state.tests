@@ -10,6 +10,13 @@ fn sample_state() -> State {
   state.fields.put("species", choice_of(["blacklip"]))
   state.groupings.put("0", zones())
   state.tables.put("february", month_table("2027-02-01", "2027-02-28"))
+  log(edit state, "ann", "closed", "2027-01-31")
+  state.tables.put("january", SummaryTable {
+    ..month_table("2027-01-01", "2027-01-31"),
+    stage: :published,
+  })
+
+  state.figures.put("january", figures_of(1))
   log(edit state, "ann", "first", "2027-02-10")
   state
 }
@@ -126,11 +133,52 @@ fn month_table(from: Str, to: Str) -> SummaryTable {
 test "only the officer changes tables, and there are at most 1,000" {
   march = month_table("2027-03-01", "2027-03-31")
   expect broken_rule("ann", state => state.tables.remove("february")).contains("only the officer")
-  expect broken_rule("officer", state => for i in 1..1_000 { state.tables.put("{i}", march) }) == ""
-  expect broken_rule("officer", state => for i in 0..1_000 { state.tables.put("{i}", march) })
+  expect broken_rule("officer", state => for i in 2..1_000 { state.tables.put("{i}", march) }) == ""
+  expect broken_rule("officer", state => for i in 1..1_000 { state.tables.put("{i}", march) })
     .contains("too many")
 }
 
 test "a grouping stays while a table uses it" {
   expect broken_rule("officer", state => state.groupings.remove("0")).contains("a table uses it")
+}
+
+fn figures_of(grams: Int) -> Figures { Figures { rows: [], columns: [], weights: [[grams]] } }
+
+fn set_stage(edit state: State, id: Str, stage: Stage) {
+  expect state.tables.update(id, stored => { stored.stage = stage })
+}
+
+test "a table can't skip closing, go back, or change its definition" {
+  expect broken_rule("officer", state => set_stage(edit state, "february", :closing)) == ""
+  expect broken_rule("officer", state => set_stage(edit state, "january", :planned))
+    .contains("goes from")
+  expect broken_rule("officer", state => {
+    set_stage(edit state, "february", :published)
+    state.figures.put("february", figures_of(1))
+  }).contains("goes from")
+
+  expect broken_rule("officer", state => {
+    state.tables.put("february", SummaryTable {
+      ..month_table("2027-02-01", "2027-02-02"),
+      stage: :closing,
+    })
+  }).contains("goes from")
+}
+
+test "figures come and go only with a published table" {
+  id = each("january", "february")
+  expect broken_rule("officer", state => state.figures.put(id, figures_of(2)))
+    .contains("figures never")
+  expect broken_rule("officer", state => state.figures.remove("january")).contains("figures never")
+  expect broken_rule("officer", state => state.tables.remove("january")).contains("goes from")
+}
+
+test "no catch enters or leaves a closed period" {
+  expect broken_rule("ann", state => log(edit state, "ann", "new", "2027-02-01")) == ""
+  expect broken_rule("ann", state => log(edit state, "ann", "new", "2027-01-01")).contains("closed")
+  expect broken_rule("ann", state => log(edit state, "ann", "first", "2027-01-31"))
+    .contains("closed")
+  expect broken_rule("ann", state => log(edit state, "ann", "closed", "2027-02-01"))
+    .contains("closed")
+  expect broken_rule("ann", state => state.catches.remove(("ann", "closed"))).contains("closed")
 }

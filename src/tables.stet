@@ -6,9 +6,12 @@ import time { Date }
 import server/http { Created, Reply, Request, Response }
 import server/verbs { Verbs }
 import ./access { Diver, Officer }
+import ./grid { total }
 import ./layout { Axis, Definition, Period, Title }
+import ./logbook { Kg }
 import ./refusals { bad_field }
-import ./state { database, State, SummaryTable }
+import ./report
+import ./state { database, Figures, Stage, State, SummaryTable }
 import ./tally { Limits, MinDivers, Percent }
 
 const max_months = 120
@@ -18,6 +21,9 @@ pub fn add_routes(edit router: http.Router<Text>) {
   router.read("GET /tables/:id", show)
   router.write("POST /tables", add)
   router.write("DELETE /tables/:id", delete)
+  router.with(http.Options { time_limit: 10m, memory: 1 << 30 }, group => {
+    group.write("POST /tables/:id/publish", publish)
+  })
 }
 
 // The limits have no defaults, so that a forgotten one can't loosen a table.
@@ -31,14 +37,53 @@ data TableForm is Json {
   max_share_percent: Percent,
 }
 
-data TableView is Json { id: Text, form: format.Flat<TableForm> }
+// A list leaves out the figures.
+data TableView is Json {
+  id: Text,
+  form: format.Flat<TableForm>,
+  status: Stage,
+  figures: FiguresView? = none,
+}
+
 data TableList is Json { tables: List<TableView> }
+
+// A hidden weight is null, and nothing says why it's hidden.
+data RowView { name: Text, kg: List<Kg?>, total_kg: Kg? }
+RowView is Json { writes_null = true }
+
+data FiguresView {
+  columns: List<Text>,
+  rows: List<RowView>,
+  column_totals_kg: List<Kg?>,
+  total_kg: Kg?,
+}
+
+FiguresView is Json { writes_null = true }
+
+fn figures_view(figures: Figures) -> FiguresView {
+  kg = figures.weights.map(line => line.map(weight => weight.map(grams => Kg.units(grams))))
+  rows = List.filled_by(figures.rows.size, at => {
+    RowView { name: figures.rows[at], kg: kg[at + 1][1..], total_kg: kg[at + 1][total] }
+  })
+
+  FiguresView {
+    columns: figures.columns,
+    rows,
+    column_totals_kg: kg[total][1..],
+    total_kg: kg[total][total],
+  }
+}
+
+fn full_view(state: State, id: Str) -> TableView {
+  listed = view(id, error.found(state.tables.get(id)))
+  TableView { ..listed, figures: state.figures.get(id).map(figures => figures_view(figures)) }
+}
 
 fn view(id: Str, stored: SummaryTable) -> TableView {
   Definition { title, period: Period { from, to }, rows, columns, limits } = stored.definition
   Limits { min_divers, max_share_percent } = limits
   form = TableForm { title, from, to, rows, columns, min_divers, max_share_percent }
-  TableView { id, form: format.Flat(form) }
+  TableView { id, form: format.Flat(form), status: stored.stage }
 }
 
 fn list(_: Diver, request: Request) -> TableList {
@@ -48,7 +93,7 @@ fn list(_: Diver, request: Request) -> TableList {
 }
 
 fn show(_: Diver, request: Request, id: Str) -> TableView {
-  database.read(request, state => view(id, error.found(state.tables.get(id))))
+  database.read(request, state => full_view(state, id))
 }
 
 fn add(officer: Officer, request: Request, form: TableForm) -> Response {
@@ -60,10 +105,42 @@ fn add(officer: Officer, request: Request, form: TableForm) -> Response {
   })
 }
 
+// Summing the logs can take too long for one change, so the period is closed first, and then
+// nothing can alter the sums before they're saved. If this is cut short, sending it again finishes
+// it.
+fn publish(officer: Officer, request: Request, id: Str) -> Response {
+  database.change(officer, (state, tx) => {
+    stored = error.found(state.tables.get(id))
+    if stored.stage == :planned {
+      if not stored.definition.period.has_ended_everywhere(tx.now) {
+        fail error.conflict("the table's period isn't over yet", code: "period_not_over")
+      }
+
+      state.tables.put(id, SummaryTable { ..stored, stage: :closing })
+    }
+  })
+
+  figures = database.read(
+    request,
+    state => report.figures_for(state, error.found(state.tables.get(id)).definition),
+  )
+  database.write(request, officer, (state, _) => {
+    stored = error.found(state.tables.get(id))
+    if stored.stage == :closing {
+      state.tables.put(id, SummaryTable { ..stored, stage: :published })
+      state.figures.insert(id, figures)
+    }
+
+    http.json_of(200, full_view(state, id))
+  })
+}
+
+// This opens the table's period again, except where another published table covers it.
 fn delete(officer: Officer, request: Request, id: Str) -> Response {
   database.write(request, officer, (state, _) => {
     if not state.tables.has(id) { fail error.not_found() }
     state.tables.remove(id)
+    state.figures.remove(id)
     http.empty(204)
   })
 }

@@ -1,6 +1,10 @@
 // These tests run the real server on a simulated network, disk and clock.
 import json
+import tasks
+import server/access_test { Customer }
+import server/request_search
 import server/scenarios { TestClient, anonymous, as_user, kill, start, wait }
+import server/two_worlds
 
 fn with_server(scene: fn()) {
   settings = ["OFFICER_NAME=officer", "OFFICER_PASSWORD=officer password"]
@@ -336,5 +340,159 @@ test "a period's logs are closed for as long as a table of it is published" with
 
     expect officer.delete(second).status() == 204
     expect ann.delete(february).status() == 204
+  })
+}
+
+// Each diver catches 100 kg, spread over every cell, so that with three of them nothing is hidden.
+fn set_up_february(officer: TestClient, divers: [TestClient]) -> Text {
+  expect officer.post("/groupings", zones).status() == 201
+  for diver in divers {
+    for area in ["13A", "14A"] {
+      for species in ["blacklip", "greenlip"] { _ = log(diver, "2027-02-10", area, "25", species) }
+    }
+  }
+
+  wait_for_february_to_end()
+  define(officer, february_table)
+}
+
+// This runs many times, with the tasks in other orders, and a crash or a disk fault at each write.
+test "whatever races or fails during publishing, the table adds up to the logs" with scenarios {
+  set_time_limit(5m)
+  with_server(() => {
+    officer = set_up_association()
+    divers = three_divers(officer)
+    path = set_up_february(officer, divers)
+    replies = simulate(() => tasks.map_index(5, at => {
+      if at % 2 == 1 { return officer.post("{path}/publish", "") }
+      divers[at / 2].post("/catches", catch_body("2027-02-11", "13A", "1"))
+    }))
+
+    published = officer.post("{path}/publish", "")
+    var kg = 0
+    for at, diver in divers {
+      late_catches = diver.get("/catches").int_at("catches.size") - 4
+      if replies[at * 2].end is :status(201) { expect late_catches == 1 }
+      if replies[at * 2].end is :status(409) { expect late_catches == 0 }
+      kg += 100 + late_catches
+    }
+
+    expect published.json_at("figures.total_kg") == "{kg}.000"
+    for at in [1, 3] {
+      if replies[at].end is :status(200) { expect replies[at].body == published.body }
+    }
+  })
+}
+
+test "a table that's deleted while it's being published leaves its period open" with scenarios {
+  with_server(() => {
+    officer = set_up_association()
+    ann = new_diver(officer, "ann")
+    path = set_up_february(officer, [ann])
+    statuses = simulate(only: [], () => tasks.map_index(2, at => {
+      if at == 0 {
+        officer.post("{path}/publish", "").status()
+      } else {
+        officer.delete(path).status()
+      }
+    }))
+
+    expect statuses == [200, 204] or statuses == [404, 204]
+    expect ann.get(path).status() == 404
+    _ = log(ann, "2027-02-11", "13A", "1")
+  })
+}
+
+fn with_association(scene: fn()) {
+  with_server(() => {
+    officer = set_up_association()
+    expect officer.post("/fields", `{"name":"notes","type":"text"}`).status() == 201
+    expect officer.post("/fields", `{"name":"depth_m","type":"number"}`).status() == 201
+    expect officer.post("/groupings", zones).status() == 201
+    scene()
+  })
+}
+
+// Sends each of the officer's routes a request that works, for the library's tests to copy.
+fn define_everything(officer: TestClient, unused_name: Str) {
+  expect officer.post(
+    "/fields",
+    species_field.replace("species", unused_name).replace("true", "false"),
+  ).status() == 201
+  wider = `{"choices":["blacklip","greenlip","roei"],"required":false}`
+  expect officer.put("/fields/{unused_name}", wider).status() == 200
+  expect officer.post("/groupings", zones.replace("zones", unused_name)).status() == 201
+  expect officer.delete("/groupings/{unused_name}").status() == 204
+  january = define(officer, february_table.replace("2027-02", "2027-01"))
+  expect officer.post("{january}/publish", "").status() == 200
+}
+
+// The library's tests act as the officer too, and may add a required field between two set-ups.
+fn make_new_fields_optional(officer: TestClient) {
+  listed = officer.get("/fields")
+  for at in 0..listed.int_at("fields.size") {
+    name = listed.text_at("fields.{at}.name")
+    if name == "species" or listed.json_at("fields.{at}.required") == "false" { continue }
+    optional = "\{\"choices\":{listed.json_at("fields.{at}.choices")},\"required\":false}"
+    expect officer.put("/fields/{name}", optional).status() == 200
+  }
+}
+
+// To the library's tests, a customer is whatever is kept apart, which here is one diver. They find
+// every route by themselves.
+fn set_up_diver(name: Str) -> Customer {
+  officer = log_in("officer")
+  make_new_fields_optional(officer)
+  change = "password={name}+password&new_password={name}+password"
+  expect new_diver(officer, name).post("/password", change, :form).status() == 200
+  diver = log_in(name)
+  noted = catch_body("2027-02-10", "13A", "5")
+    .replace(`"species"`, "\"notes\":\"{name}'s reef\",\"depth_m\":9,\"species\"")
+  path = "/catches/{diver.post("/catches", noted).text_at("id")}"
+  expect diver.put(path, noted).status() == 200
+  define_everything(officer, "spare-{name.bytes.sum(byte => Int(byte))}")
+  spare = log_in(name)
+  Customer {
+    people: [diver],
+    staff: [officer],
+    staff_only: [
+      "/members/*",
+      "POST /areas",
+      "POST PUT /fields/*",
+      "POST DELETE /groupings/*",
+      "POST DELETE /tables/*",
+    ],
+    leavers: [(spare, spare.new_request("POST", "/logout", ""))],
+  }
+}
+
+test "each route keeps divers apart" with scenarios {
+  set_time_limit(5m)
+  access_test.run(with_association, set_up_diver, [
+    :shared_reply("GET /fields"),
+    :shared_reply("GET /tables"),
+    :shared("/tables/:id"),
+  ])
+}
+
+test "no sequence of requests breaks a rule" (seed: request_search.Seed) with scenarios {
+  set_time_limit(5m)
+  request_search.run(with_association, seed, set_up_diver)
+}
+
+test "nobody else can tell where Ann fished, even from a published table" with scenarios {
+  set_time_limit(5m)
+  two_worlds.run(with_association, worlds => {
+    officer = log_in("officer")
+    (ann, bo) = (new_diver(officer, "ann"), new_diver(officer, "bo"))
+    _ = worlds.secretly(
+      owner: ann,
+      outsiders: [bo, officer, anonymous()],
+      () => ann.post("/catches", catch_body("2027-01-10", "14A", "80")),
+    )
+    own = log(bo, "2027-01-10", "14A", "3")
+    expect bo.put(own, catch_body("2027-01-10", "14A", "4")).status() == 200
+    january = define(officer, february_table.replace("2027-02", "2027-01"))
+    expect officer.post("{january}/publish", "").status() == 200
   })
 }

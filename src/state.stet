@@ -106,13 +106,16 @@ pub State is saved_state.Stored {
       if old_figures is none { tables.get(id)?.stage == :published } else { not tables.has(id) }
     })
 
-    tx.guard_rule("a published table's figures never change", figures_are_final)
+    kept_figures_are_final =
+      tx.keeps_rule("a published table's figures never change", figures_are_final)
+    proved require kept_figures_are_final
 
     only_own_log = catches.all_changes(before.catches, ((diver, _), _, new_catch) => {
       diver == tx.user_id and (new_catch is none or new_catch?.owner == diver)
     })
 
-    tx.guard_rule("a diver changes only their own log", only_own_log)
+    kept_only_own_log = tx.keeps_rule("a diver changes only their own log", only_own_log)
+    proved require kept_only_own_log
 
     by_diver = catches.all_changes(before.catches, (_, _, _) => tx.role >= access.diver_role)
     tx.guard_rule("only admitted divers change their logs", by_diver)
@@ -122,7 +125,8 @@ pub State is saved_state.Stored {
       after.is_open_to(writer, old_catch) and after.is_open_to(writer, new_catch)
     })
 
-    tx.guard_rule("a closed period's catches never change", only_open_days)
+    kept_only_open_days = tx.keeps_rule("a closed period's catches never change", only_open_days)
+    proved require kept_only_open_days
 
     tx.guard_rule("at most 500 areas", areas.size() <= 500, message: "There are too many areas.")
     tx.guard_rule("at most 50 fields", fields.size() <= 50, message: "There are too many fields.")

@@ -18,7 +18,8 @@ pub fn safe_weights(entries: [Entry], rows: Size, columns: Size, limits: Limits)
   // that's all hidden exposes nothing, so this ends.
   while lines.any(line => draft.is_exposed(line)) {
     for line in lines {
-      while draft.is_exposed(line) { draft.hide(best_cover(draft, line)) }
+      if not draft.is_exposed(line) { continue }
+      for at in best_cover(draft, line) { draft.hide(line.cell(at)) }
     }
 
     cycles.hide_cycles(edit draft)
@@ -27,25 +28,33 @@ pub fn safe_weights(entries: [Entry], rows: Size, columns: Size, limits: Limits)
   draft.weights
 }
 
-// Proposes a visible cell to hide in an exposed line. Any would be safe, so this only decides how
-// much of the table is left to read.
-fn best_cover(draft: Summary, line: Line) -> Cell {
+// Proposes visible positions to hide in an exposed line. Any would be safe, so this only decides
+// how much of the table is left to read.
+fn best_cover(draft: Summary, line: Line) -> List<Int> {
   visible = draft.grid.parts(line).filter(at => not draft.is_hidden(line.cell(at)))
-  heaviest = visible.max_by(at => draft.grid.at(line.cell(at)).grams) else return line.cell(total)
+  if visible.is_empty() { return [total] }
 
   // The first hidden cell in a crossing line will need a cover of its own.
   cheapest_first = visible.sorted_by(at => {
     (is_all_visible(draft, line.crossing(at)), draft.grid.at(line.cell(at)).grams)
   })
 
-  remainder = draft.remainder(line)
+  var remainder = draft.remainder(line).catches
   for at in cheapest_first {
-    var widened = copy remainder.catches
+    var widened = copy remainder
     widened.merge(draft.grid.at(line.cell(at)))
-    if widened.is_safe(draft.limits) { return line.cell(at) }
+    if widened.is_safe(draft.limits) { return [at] }
   }
 
-  line.cell(heaviest)
+  // No single cell is enough to outweigh a dominant diver, so take as few as will.
+  var cover = List<Int>()
+  for at in visible.sorted_by(at => -draft.grid.at(line.cell(at)).grams) {
+    cover.push(at)
+    remainder.merge(draft.grid.at(line.cell(at)))
+    if remainder.is_safe(draft.limits) { break }
+  }
+
+  cover
 }
 
 fn is_all_visible(draft: Summary, line: Line) -> Bool {

@@ -47,6 +47,11 @@ test "two cells of one diver's don't cover each other" {
   expect shown(["a a bcd bcde", "b c bcd bcde", "d e abc bcde"])[0] == "x x x 4 9"
 }
 
+test "a large catch takes as many cells as it needs to outweigh it" {
+  expect shown(["aaaaaaaaa bcd bcd bcd", "e bcd bcd bcd", "f bcd bcd bcd", "ghij bcd bcd bcd"])[0]
+    == "x x x 3 18"
+}
+
 test "an empty cell is hidden, and doesn't count as cover" {
   expect shown(["a - bcd bcde", "bcd bcd bcd bcde"])[0] == "x x x 4 8"
 }

@@ -6,9 +6,14 @@
    period is over, and that period's logs are closed for as long as it's published.
 2. **Who guards against comparing two tables?** The spec protects a table from its own totals, and
    so does the service. A table of zones and a table of their areas, or of two periods that differ
-   by a day, can still be subtracted from each other. Choosing safe tables is left to the officer.
+   by a day, can still be subtracted from each other. So can a table that's deleted and published
+   again after a late catch. Choosing safe tables is left to the officer, who could also learn a
+   diver's catches that way, or by admitting made-up divers.
 3. **Is a cell with no catches shown as zero?** No. Nobody is "too few divers", and if zeros were
    shown, every hidden cell would mark a place where somebody fishes.
+4. **Is it enough to hide the exact weight?** It's taken to be. A visible total still caps its hidden
+   cells, and a diver can subtract their own catch from any sum, so a `min_divers` of 2 protects
+   little. The officer should choose 3 or more.
 
 ## Rules that must always hold
 1. A weight is never shown if too few divers caught it, or if one diver caught too much of it. That
@@ -18,3 +23,26 @@
 4. Every weight that's shown is the exact sum of its entries.
 5. Nobody else can read or change my log, not even the officer.
 6. Only members whom the officer has admitted see tables or add to them.
+
+## Other rules
+- Each table has its own limits, and can't be edited. `min_divers` is at least 2. A diver whose share
+  is exactly `max_share_percent` isn't dominant, so 100 turns that limit off.
+- Nothing says why a cell is hidden, or how many divers a cell has.
+- The officer may keep a log like any diver. An officer's role can't be changed through the API, and
+  starting the server with a new `OFFICER_NAME` adds another officer.
+- Revoking a diver keeps their catches in the tables, and they can still read their own log. Accounts
+  can't be deleted.
+- A catch is over 0 and at most 100,000 kg, to the gram. Its date has begun somewhere on Earth.
+- A period includes both of its days, spans at most 120 months, and can be published once its last
+  day has ended everywhere, at 12:00 UTC the next day.
+- Deleting a published table opens its period again, except where another published table covers it.
+- Areas, fields and choices are never removed, and a field keeps its type. Making a field required
+  applies to catches that are added or corrected from then on.
+- A grouping can't be edited, or deleted while a table uses it. Each area is in at most one group.
+- Only a choice field can be an axis, and a table's two axes differ.
+- A table has a line for every area, group, choice, month or year, fished or not. Areas that a grouping
+  leaves out go under "(other areas)". Catches without the field go under "(not given)", if any exist.
+- Names of fields and groupings are 1 to 40 of a-z, 0-9, _ and -. Those of areas, groups and choices
+  are 1 to 60 characters, can't begin with "(", and are compared exactly.
+- Quotas: 500 areas, 50 fields, 100 choices in a field, 100 groupings of 100 groups, 1,000 tables and
+  50,000 catches for each diver. A text value has at most 500 characters, and a number 6 decimals.

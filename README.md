@@ -1,4 +1,106 @@
 # Confidential Catch Tables
 
-An HTTP service where abalone divers pool their logbooks into summary tables that don't give away
-anyone's fishing spots. It's being built: NOTES.md has the rules that it has to keep.
+An HTTP service where abalone divers pool their logbooks without giving away their spots. The
+association's officer defines areas, groupings, log fields and two-way tables. Divers log their
+catches. When the officer publishes a table, the service hides each cell that has too few divers or
+a dominant one, and then hides more, so that the totals don't reveal them.
+
+It protects each table from its own totals, **but not from other tables**: don't publish two that
+differ by a few divers' catches. NOTES.md has that and the other decisions that the spec left open.
+
+## Running it
+
+    stet build
+    OFFICER_NAME=officer OFFICER_PASSWORD='choose a long one' tmp/main
+
+It listens on 127.0.0.1:8080 (`HOST`, `PORT`) and keeps its data, unencrypted, in data/ (`DATA`). The
+officer's account is made on the first start. In another shell:
+
+```sh
+call() { curl -s -X "$2" "127.0.0.1:8080$3" -H "Authorization: Bearer $1" --json "${4:-{\}}"; echo; }
+enter() { curl -s "127.0.0.1:8080/$1" --json "{\"name\": \"$2\", \"password\": \"choose a long one\"}"; }
+pick() { sed "s/.*\"$1\":\"\([^\"]*\)\".*/\1/"; }
+
+officer=$(enter login officer | pick token)
+for area in 13A 13B 14A; do call $officer POST /areas "{\"name\": \"$area\"}"; done
+call $officer POST /fields '{"name": "species", "type": "choice", "choices": ["blacklip", "greenlip"]}'
+
+log() { call $1 POST /catches "{\"date\": \"2026-11-05\", \"area\": \"$2\", \"kg\": $3, \"fields\": {\"species\": \"$4\"}}"; }
+for name in ann bo cy; do
+  joined=$(enter join $name)
+  call $officer PUT /members/$(echo "$joined" | pick id)/admission
+  diver=$(echo "$joined" | pick token)
+  log $diver 13A 40 blacklip; log $diver 13A 25 greenlip
+  log $diver 13B 10 blacklip; log $diver 13B 12 greenlip
+  log $diver 14A 30 blacklip
+done
+log $diver 14A 18.5 greenlip  # Only Cy knows this spot.
+
+table=$(call $officer POST /tables '{"title": "November", "from": "2026-11-01", "to": "2026-11-30",
+  "rows": "area", "columns": {"field": "species"}, "min_divers": 3, "max_share_percent": 60}' | pick id)
+call $officer POST /tables/$table/publish
+call $diver GET /tables/$table
+```
+
+The last reply has these `figures`, where null is a hidden weight:
+
+```json
+{"columns": ["blacklip", "greenlip"],
+ "rows": [{"name": "13A", "kg": [120.000, 75.000], "total_kg": 195.000},
+          {"name": "13B", "kg": [null, null], "total_kg": 66.000},
+          {"name": "14A", "kg": [null, null], "total_kg": 108.500}],
+ "column_totals_kg": [240.000, 129.500], "total_kg": 369.500}
+```
+
+## Routes
+
+| Who | Route | Body |
+|-|-|-|
+| Anyone | `POST /join`, `POST /login` | `name`, `password`. The reply has a bearer `token` |
+| | `GET /healthz` | |
+| Signed in | `POST /logout`, `POST /password` | `password`, `new_password` for the second |
+| | `GET /catches`, `GET /catches/:id` | Their own, last entered first. Takes `?limit=`, and the reply's `next` as `?from=` |
+| Diver | `POST /catches`, `PUT /catches/:id`, `DELETE /catches/:id` | `date`, `area`, `kg`, `fields` |
+| | `GET /areas`, `/fields`, `/groupings`, `/tables`, `/tables/:id` | |
+| Officer | `GET /members` | Role 0 has only joined, 1 is a diver and 2 is an officer. Takes `?from=` |
+| | `PUT` or `DELETE /members/:id/admission` | |
+| | `POST /areas` | `name` |
+| | `POST /fields` | `name`, `type` (`choice`, `number` or `text`), `choices`, `required` |
+| | `PUT /fields/:name` | `choices`, `required` |
+| | `POST /groupings`, `DELETE /groupings/:name` | `name`, and `groups`, each with a `name` and `areas` |
+| | `POST /tables`, `DELETE /tables/:id` | As above. An axis is `"area"`, `"month"`, `"year"`, `{"grouping": name}` or `{"field": name}` |
+| | `POST /tables/:id/publish` | |
+
+A table's `status` is `planned`, then `closing`, then `published`. If a crash leaves it `closing`,
+publish it again. A refusal looks like `{"error": "period_closed", "message": "…"}`, and a write may
+carry an `Idempotency-Key`.
+
+## What's proved
+
+For any catches, once they've been sorted into rows and columns:
+- Every weight that's shown, totals included, is the exact sum of its catches. It comes from at
+  least `min_divers` divers, none of whom caught more than `max_share_percent` of it.
+- No row or column with a visible total has exactly one hidden cell. If it has several, their sum,
+  which anyone can get by subtraction, meets the same two limits.
+
+For every route, trusting the library's sign-in and store:
+- A stored catch is read only for its own diver, or by the one function that works out figures.
+- Nobody adds to, changes or removes from another diver's log.
+- A published table's figures never change until the table is deleted.
+- No catch is added, changed or removed on a day that's found to be closed. Finding the tables that
+  close a day is only tested.
+
+## What's only tested, or checked at run time
+
+Tested:
+- That no hidden catch can be solved for by combining several rows and columns, even by a rival who
+  knows which cells are empty. A simulated rival tries every combination, on random tables.
+- That hiding always finishes, and leaves a useful table. One with nothing sensitive is shown whole.
+- Picking a period's catches, sorting them into rows and columns, and writing the figures as JSON.
+- That a table adds up to the logs when publishing races with divers, crashes or a failing disk.
+- Who may call each route, and that other people's replies are the same with or without a hidden catch.
+- The largest table, of 500 areas by 120 months, on the built server. By hand, with 1.5 million
+  catches, it was published in 5 s, and the server took 700 MB.
+
+Checked on every change: only the officer edits definitions, only admitted divers edit logs, nothing
+that a catch or a table refers to is removed, and a table's status only moves forward.

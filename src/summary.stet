@@ -95,6 +95,8 @@ pub fn Summary.remainder(self, line: Line) -> Remainder {
   var cells = 0, catches = Tally.new()
   for at in 1..@grid.part_count(line) + 1 {
     invariant cells == hidden_count(@weights, line, at - 1)
+
+    // The pool has the entries of the hidden parts so far, and no others.
     invariant catches.entries == hidden_entries(@weights, @grid.entries, line, at - 1)
 
     if @is_hidden(line.cell(at)) {

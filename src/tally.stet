@@ -81,7 +81,6 @@ pub fn Tally.is_safe(self, limits: Limits) -> Bool {
   claim result == is_safe_to_show(@entries, limits)
 
   prove every entry in @entries { @by_diver.has(entry.diver) }
-  prove every entry in @entries { @by_diver.keys().has(entry.diver) }
   proof same_size(@by_diver.keys(), divers_of(@entries))
   @by_diver.size >= limits.min_divers
     and @by_diver.all((_, grams) => grams * 100 <= @grams * limits.max_share_percent)

@@ -1,10 +1,14 @@
 // These tests run the real server on a simulated network, disk and clock.
-import json
+import json { Json }
+import random
 import tasks
 import server/access_test { Customer }
 import server/request_search
 import server/scenarios { TestClient, anonymous, as_user, kill, start, wait }
 import server/two_worlds
+import ./model { Kept, Kg }
+import ./suppression
+import ./tally { Limits }
 
 fn with_server(scene: fn()) {
   settings = ["OFFICER_NAME=officer", "OFFICER_PASSWORD=officer password"]
@@ -313,6 +317,80 @@ test "a published table shows exact sums, and hides Ann's spot and what would re
     start([])
     expect divers[1].get(path).body == published.body
     expect officer.post("{path}/publish", "").body == published.body
+  })
+}
+
+// Logs random catches, corrects some and deletes others, and returns what's left.
+fn fill_logs(edit rng: random.Rng, divers: [TestClient]) -> List<Kept> {
+  var logs = List<Kept>()
+  for _ in 0..60 + rng.below(140) {
+    diver = rng.below(divers.size)
+    var sent = model.draw_catch(edit rng)
+    path = "/catches/{divers[diver].post("/catches", json.encode(sent)).text_at("id")}"
+    if rng.below(10) == 0 {
+      sent = model.draw_catch(edit rng)
+      expect divers[diver].put(path, json.encode(sent)).status() == 200
+    }
+
+    if rng.below(10) == 0 {
+      expect divers[diver].delete(path).status() == 204
+    } else {
+      logs.push(Kept { diver, sent })
+    }
+  }
+
+  logs
+}
+
+data ServedRow { name: Text, kg: List<Kg?>, total_kg: Kg? }
+
+data Served is Json {
+  columns: List<Text>,
+  rows: List<ServedRow>,
+  column_totals_kg: List<Kg?>,
+  total_kg: Kg?,
+}
+
+// In grams, with the totals first.
+fn Served.weights(self) -> List<List<Int?>> {
+  lines = [[@total_kg] + @column_totals_kg] + @rows.map(row => [row.total_kg] + row.kg)
+  lines.map(line => line.map(kg => kg?.units))
+}
+
+// Hiding has its own proofs and tests, so this checks all that comes before it and after it.
+test "tables on every pair of axes agree with a plain model of the logs" (seed: u32)
+    with scenarios {
+  set_time_limit(5m)
+  with_server(() => {
+    var rng = random.new(seed)
+    officer = log_in("officer")
+    for area in model.area_names.reversed() {
+      expect officer.post("/areas", json.object().put("name", area).finish()).status() == 201
+    }
+
+    for (name, choices) in model.choice_fields {
+      field = json.object().put("name", name).put("type", "choice").put("choices", choices)
+      expect officer.post("/fields", field.finish()).status() == 201
+    }
+
+    groups = model.draw_groups(edit rng)
+    grouping = json.object().put("name", "zones").put("groups", groups)
+    expect officer.post("/groupings", grouping.finish()).status() == 201
+
+    // The officer's catches count, and so do those of a diver who has been revoked.
+    divers = three_divers(officer) + [officer]
+    logs = fill_logs(edit rng, divers)
+    expect officer.delete(admission_of("cy")).status() == 204
+
+    for wanted in model.draw_tables(edit rng) {
+      path = define(officer, json.encode(wanted))
+      expect officer.post("{path}/publish", "").status() == 200
+      served = json.decode<Served>(divers[0].get(path).json_at("figures"))
+      model.Sorted { rows, columns, entries } = model.sort_logs(logs, groups, wanted)
+      limits = Limits { min_divers: wanted.min_divers, max_share_percent: wanted.max_share_percent }
+      expect served.rows.map(row => row.name) == rows and served.columns == columns
+      expect served.weights() == suppression.safe_weights(entries, rows.size, columns.size, limits)
+    }
   })
 }
 

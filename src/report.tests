@@ -52,6 +52,16 @@ test "a table counts its first and last days, and none outside them" {
   expect summer(state, :grouping("zones"), :year).weights == figures.weights
 }
 
+test "a diver who works a spot on three days is still one diver" {
+  var state = association()
+  for date in ["2027-01-01", "2027-01-02", "2027-01-03"] {
+    logged = Catch { date: day(date), area: "13A", kg: 10, fields: Map() }
+    state.catches.put(("ann", date), Private("ann", logged))
+  }
+
+  expect summer(state, :area, :month).weights.all(line => line.all(weight => weight is none))
+}
+
 test "headings don't show where anyone fished" {
   var state = association()
   empty = summer(state, :area, :field("species"))

@@ -1,0 +1,150 @@
+// A slow, plain model of the way from logs to a table's entries, written from NOTES.md. It knows
+// only the texts that clients send, and shares nothing with report.stet.
+import json { Json }
+import random { Rng }
+import ./tally { Entry }
+
+// In the order that a table lists them.
+pub const area_names: List<Text> = ["13A", "13B", "14A", "15A"]
+
+// The fields have a choice in common, and one is named like an area.
+pub const choice_fields: List<(Text, List<Text>)> = [
+  ("species", ["greenlip", "blacklip", "other"]),
+  ("port", ["other", "13A"]),
+]
+
+// Catches and periods both use these, so many catches are on a period's edge, or just outside it.
+const days: List<Text> = [
+  "2025-12-30", "2025-12-31", "2026-01-01", "2026-01-31", "2026-02-01", "2027-01-01",
+]
+
+pub type Kg = Decimal(3)
+pub data SentCatch { date: Text, area: Text, kg: Kg, fields: Map<Text, Text> }
+pub SentCatch is Json
+
+pub data SentGroup { name: Text, areas: List<Text> }
+pub SentGroup is Json
+
+pub type SentAxis = area | month | year | grouping(Text) | field(Text)
+
+pub data SentTable {
+  title: Text,
+  from: Text,
+  to: Text,
+  rows: SentAxis,
+  columns: SentAxis,
+  min_divers: Int,
+  max_share_percent: Int,
+}
+
+pub SentTable is Json
+
+// A catch that's in a log now.
+pub data Kept { diver: Int, sent: SentCatch }
+
+fn one_of(edit rng: Rng, texts: [Text]) -> Text { texts[rng.below(texts.size)] }
+
+// Only the port is ever left out.
+pub fn draw_catch(edit rng: Rng) -> SentCatch {
+  var fields = Map<Text, Text>()
+  for (name, choices) in choice_fields {
+    if name == "species" or rng.below(10) > 0 { fields[name] = one_of(edit rng, choices) }
+  }
+
+  (date, area) = (one_of(edit rng, days), one_of(edit rng, area_names))
+  SentCatch { date, area, kg: Kg.units(1 + rng.below(50_000)), fields }
+}
+
+// These may leave some areas out.
+pub fn draw_groups(edit rng: Rng) -> List<SentGroup> {
+  var areas = copy area_names
+  rng.shuffle(edit areas)
+  cut = 1 + rng.below(2)
+  end = cut + 1 + rng.below(2)
+  [
+    SentGroup { name: "West", areas: areas[..cut] },
+    SentGroup { name: "13A", areas: areas[cut..end] },
+  ]
+}
+
+// Returns a table for each pair of axes.
+pub fn draw_tables(edit rng: Rng) -> List<SentTable> {
+  axes: List<SentAxis> = [
+    :area,
+    :month,
+    :year,
+    :grouping("zones"),
+    :field("species"),
+    :field("port"),
+  ]
+  var tables = List<SentTable>()
+  for rows in axes {
+    for columns in axes.filter(axis => axis != rows) {
+      ends = [one_of(edit rng, days), one_of(edit rng, days)].sorted()
+      tables.push(SentTable {
+        title: "Drawn",
+        from: ends[0],
+        to: ends[1],
+        rows,
+        columns,
+        min_divers: 2 + rng.below(3),
+        max_share_percent: 50 + 10 * rng.below(6),
+      })
+    }
+  }
+
+  tables
+}
+
+pub data Sorted { rows: List<Text>, columns: List<Text>, entries: List<Entry> }
+
+pub fn sort_logs(logs: [Kept], groups: [SentGroup], wanted: SentTable) -> Sorted {
+  counted = logs.filter(kept => wanted.from <= kept.sent.date and kept.sent.date <= wanted.to)
+  rows = headings(counted, groups, wanted, wanted.rows)
+  columns = headings(counted, groups, wanted, wanted.columns)
+  entries = counted.map(kept => Entry {
+    diver: kept.diver,
+    row: position(rows, heading_of(kept.sent, groups, wanted.rows)),
+    column: position(columns, heading_of(kept.sent, groups, wanted.columns)),
+    grams: kept.sent.kg.units,
+  })
+
+  Sorted { rows, columns, entries }
+}
+
+fn position(labels: [Text], label: Text) -> Int {
+  1 + (labels.find(label) else panic("each catch has a line"))
+}
+
+fn heading_of(sent: SentCatch, groups: [SentGroup], axis: SentAxis) -> Text {
+  match axis {
+    :area => sent.area
+    :month => sent.date[..7]
+    :year => sent.date[..4]
+    :grouping(_) =>
+      groups.first_where(group => group.areas.has(sent.area))?.name else "(other areas)"
+    :field(name) => sent.fields.get(name) else "(not given)"
+  }
+}
+
+fn headings(counted: [Kept], groups: [SentGroup], wanted: SentTable, axis: SentAxis) -> List<Text> {
+  match axis {
+    :area => area_names
+    :month => List
+      .filled_by(36, at => "{2025 + at / 12}-{(1 + at % 12).zero_pad(2)}")
+      .filter(month => wanted.from[..7] <= month and month <= wanted.to[..7])
+    :year => List
+      .filled_by(3, at => "{2025 + at}")
+      .filter(year => wanted.from[..4] <= year and year <= wanted.to[..4])
+    :grouping(_) => {
+      var labels = groups.map(group => group.name)
+      if groups.sum(group => group.areas.size) < area_names.size { labels.push("(other areas)") }
+      labels
+    }
+    :field(name) => {
+      var labels = choice_fields.filter(field => field.0 == name)[0].1
+      if counted.any(kept => not kept.sent.fields.has(name)) { labels.push("(not given)") }
+      labels
+    }
+  }
+}

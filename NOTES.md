@@ -19,7 +19,8 @@
 1. A weight is never shown if too few divers caught it, or if one diver caught too much of it. That
    goes for totals too.
 2. No row or column with a visible total has exactly one hidden cell.
-3. Subtracting what's shown from a total never gives away a hidden catch.
+3. Subtracting what's shown from a total never gives away a hidden catch. No mix of a table's shown
+   weights adds up to one hidden cell that has catches, or to catches that are all one diver's.
 4. Every weight that's shown is the exact sum of its entries.
 5. Nobody else can read or change my log, not even the officer.
 6. Only members whom the officer has admitted see tables or add to them.

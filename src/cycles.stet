@@ -4,8 +4,12 @@
 // cycle of links, weight can be moved around without changing anything that's shown. A cell that's
 // on no cycle has only one possible weight. Empty cells aren't links, since rivals may know of
 // them.
+//
+// A cycle has to change a diver's own sum too, so one through a cell that they have to themselves
+// can't use another such cell of theirs.
 import graph
 import ./grid { Cell, Grid, total }
+import ./links { Link, Secret, weak_links }
 import ./summary { Summary }
 
 // A link costs nothing if it's hidden already. These keep down first the number of cells that are
@@ -19,26 +23,44 @@ const prohibitive_cost: u32 = 1 << 31
 pub fn hide_cycles(edit draft: Summary) {
   claim identical(draft.grid, old draft.grid) and draft.limits == old draft.limits
 
+  weak = weak_links(hidden_links(draft))
+  if weak.is_empty() { return }
+
   cells = cells_with_catches(draft.grid)
-  links = cells.map(cell => (cell.row, draft.grid.rows + 1 + cell.column))
-  network = graph.Network.undirected(draft.grid.rows + draft.grid.columns + 2, links)
+  possible = cells.map(cell => link_of(draft.grid, cell))
+  ends = possible.map(link => (Int(link.from), Int(link.to)))
+  network = graph.Network.undirected(draft.grid.rows + draft.grid.columns + 2, ends)
     else panic("each link is between two of the table's lines")
   var costs = cells.map(cell => cost_of_hiding(draft, cell))
+  for link in weak {
+    costs_around = List.filled_by(costs.size, at => {
+      if possible[at].secret == link.secret { prohibitive_cost } else { costs[at] }
+    })
 
-  // Once cycles join two lines, any link between them is on a cycle too.
-  var joined = graph.UnionFind.new()
-  for link, (row, column) in links {
-    if not draft.is_hidden(cells[link]) or joined.find(row) == joined.find(column) { continue }
-
-    costs[link] = prohibitive_cost
-    way_back = network.shortest_path(row, column, costs) else panic("the totals lead back")
-    costs[link] = 0
-    for line in way_back.nodes { _ = joined.union(row, line) }
-    for other in way_back.edges {
-      draft.hide(cells[other])
-      costs[other] = 0
+    way_around =
+      network.shortest_path(link.from, link.to, costs_around) else panic("the totals lead back")
+    for at in way_around.edges {
+      draft.hide(cells[at])
+      costs[at] = 0
     }
   }
+}
+
+fn hidden_links(draft: Summary) -> List<Link> {
+  cells_with_catches(draft.grid)
+    .filter(cell => draft.is_hidden(cell))
+    .map(cell => link_of(draft.grid, cell))
+}
+
+// The columns are numbered after the rows.
+fn link_of(counted: Grid, cell: Cell) -> Link {
+  Link { from: cell.row, to: counted.rows + 1 + cell.column, secret: secret_of(counted, cell) }
+}
+
+// A hidden total gives a rival nothing to subtract from, so it's cover even if it's one diver's.
+fn secret_of(counted: Grid, cell: Cell) -> Secret {
+  if cell.row == total or cell.column == total { return :cell(cell) }
+  if counted.at(cell).only_diver() is some(diver) { :diver(diver) } else { :cell(cell) }
 }
 
 fn cells_with_catches(counted: Grid) -> List<Cell> {

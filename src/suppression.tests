@@ -70,6 +70,21 @@ test "a cell that joins two hidden blocks can't be worked out through them" {
   })) is none
 }
 
+// The first two rows, less the first two columns, would leave just the 22 kg that a took.
+test "two cells of one diver's that join two hidden blocks can't be added up through them" {
+  entries = entries_of(["bc de a a", "de bc bcd bcd", "bcd bcd bc de", "bcd bcd de bc"])
+    .map(entry => Entry { ..entry, grams: if entry.diver == 'a' { 11_000 } else { 10_000 } })
+  weights = safe_weights(entries, 4, 4, limits)
+  expect singled_out_diver(entries, weights) is none
+
+  // Ten cells are sensitive, and one more is enough.
+  expect weights.sum(line => line.count(weight => weight is none)) == 11
+}
+
+test "an area that one diver has to themselves doesn't cost the whole table" {
+  expect shown(["a a", "bcd bcd", "bcde bcde"]) == ["x x x", "x x x", "4 4 8", "8 8 16"]
+}
+
 // Plays a rival who knows which cells are empty, and tries every way to combine the rows and the
 // columns. Each line is an equation, and a cell is in two of them, so it cancels if both are used.
 // If just one hidden catch is left, the rival has its weight.
@@ -91,6 +106,52 @@ fn solvable_cell(entries: [Entry], weights: Weights) -> (Int, Int)? {
   }
 
   none
+}
+
+// Plays a rival who knows who fished where, and takes each shown weight as an equation in the
+// catches. If leaving out a diver's catches lowers the rank, some mix of equations has only theirs.
+fn singled_out_diver(entries: [Entry], weights: Weights) -> Int? {
+  whole = rank(equations(entries, weights))
+  for diver in Set.of(entries.map(entry => entry.diver)) {
+    others = entries.filter(entry => entry.diver != diver)
+    if rank(equations(others, weights)) < whole { return diver }
+  }
+
+  none
+}
+
+// For each shown weight, a 1 for each entry that's in it, and a 0 for the others.
+fn equations(entries: [Entry], weights: Weights) -> List<List<Int>> {
+  var found = List<List<Int>>()
+  for row, line in weights {
+    for column, weight in line {
+      if weight is none { continue }
+      found.push(entries.map(entry => Int(model_cell([entry], row, column).size)))
+    }
+  }
+
+  found
+}
+
+// By Gaussian elimination.
+fn rank(take left: List<List<Int>>) -> Int {
+  var count = 0
+  while left.pop() is some(pivot) {
+    at = pivot.find_where(factor => factor != 0) else continue
+    count += 1
+    for edit other in left {
+      multiple = other[at]
+      for i in 0..other.size { other[i] = other[i] * pivot[at] - pivot[i] * multiple }
+    }
+  }
+
+  count
+}
+
+test "the rival finds a diver whose cells only cover each other" {
+  entries = entries_of(["a a bcd"])
+  expect singled_out_diver(entries, [[5, none, none, 3], [5, none, none, 3]]) == Int('a')
+  expect singled_out_diver(entries, [[5, none, none, none], [5, none, none, none]]) is none
 }
 
 fn model_cell(entries: [Entry], row: Int, column: Int) -> List<Entry> {
@@ -123,6 +184,7 @@ test "no catch can be worked out from a random table" (rows: Side, columns: Side
 
   weights = safe_weights(entries, rows, columns, rules)
   expect solvable_cell(entries, weights) is none
+  expect singled_out_diver(entries, weights) is none
 
   var has_sensitive_cell = false
   for row, line in weights {
@@ -136,4 +198,28 @@ test "no catch can be worked out from a random table" (rows: Side, columns: Side
   }
 
   expect has_sensitive_cell == weights.any(line => line.has(none))
+}
+
+// Evenly drawn tables seldom have this shape: blocks of hidden cells that cover their own lines,
+// and a few lone divers' cells between them.
+test "no diver can be singled out between random hidden blocks" (seed: Seed) {
+  var rng = random.new(seed), entries = List<Entry>()
+  side = 4 + rng.below(3)
+  for row in 1..=side {
+    for column in 1..=side {
+      divers = if (row - 1) / 2 == (column - 1) / 2 {
+        ["cd", "ef"][(row + column) % 2]
+      } else {
+        ["a", "a", "b", "", "cde", "cde", "def", "def", "acdef", "bcdef"][rng.below(10)]
+      }
+
+      for diver in divers.bytes {
+        entries.push(Entry { diver, row, column, grams: 9 + rng.below(4) })
+      }
+    }
+  }
+
+  weights = safe_weights(entries, side, side, limits)
+  expect singled_out_diver(entries, weights) is none
+  expect weights[0][0] is not none
 }

@@ -77,6 +77,10 @@ pub fn Tally.merge(edit self, other: Tally) {
   }
 }
 
+pub fn Tally.only_diver(self) -> Int? {
+  if @by_diver.size == 1 { @by_diver.keys()[0] } else { none }
+}
+
 pub fn Tally.is_safe(self, limits: Limits) -> Bool {
   claim result == is_safe_to_show(@entries, limits)
 

@@ -7,10 +7,14 @@
 //
 // A cycle has to change a diver's own sum too, so one through a cell that they have to themselves
 // can't use another such cell of theirs.
+part cycles_proof
+
 import graph
-import ./grid { Cell, Grid, total }
-import ./links { Link, Secret, weak_links }
+import ./grid { Cell, Grid, entries_in, total }
+import ./links { Heights, Link, Secret, has_ways_around, weak_links }
+import ./rival { Mix, is_hidden_in, is_in, no_diver_is_singled_out, no_hidden_cell_is_solvable }
 import ./summary { Summary }
+import ./tally { Entry, Limits, divers_of, is_safe_to_show }
 
 // A link costs nothing if it's hidden already. These keep down first the number of cells that are
 // lost, and then their weight.
@@ -23,7 +27,7 @@ const prohibitive_cost: u32 = 1 << 31
 pub fn hide_cycles(edit draft: Summary) {
   claim identical(draft.grid, old draft.grid) and draft.limits == old draft.limits
 
-  weak = weak_links(hidden_links(draft))
+  weak = weak_links_in(draft)
   if weak.is_empty() { return }
 
   cells = cells_with_catches(draft.grid)
@@ -46,27 +50,60 @@ pub fn hide_cycles(edit draft: Summary) {
   }
 }
 
-fn hidden_links(draft: Summary) -> List<Link> {
-  cells_with_catches(draft.grid)
-    .filter(cell => draft.is_hidden(cell))
-    .map(cell => link_of(draft.grid, cell))
+pub fn weak_links_in(draft: Summary) -> List<Link> {
+  claim if result.is_empty() {
+    no_diver_is_singled_out(draft.weights, draft.grid.entries)
+      and no_hidden_cell_is_solvable(draft.weights, draft.grid.entries)
+  }
+
+  cells = cells_with_catches(draft.grid).filter(cell => draft.is_hidden(cell))
+  hidden = cells.map(cell => link_of(draft.grid, cell))
+  weak = weak_links(hidden)
+  prove are_links_of(hidden, cells, draft)
+  if weak.is_empty() {
+    proof rival_gets_nothing(draft, hidden, cells)
+  }
+
+  weak
 }
 
 // The columns are numbered after the rows.
 fn link_of(counted: Grid, cell: Cell) -> Link {
+  claim if has_catches(counted, cell) { stands_for(result, counted, cell) }
+
   Link { from: cell.row, to: counted.rows + 1 + cell.column, secret: secret_of(counted, cell) }
 }
 
 // A hidden total gives a rival nothing to subtract from, so it's cover even if it's one diver's.
 fn secret_of(counted: Grid, cell: Cell) -> Secret {
+  claim is_secret_of(result, counted, cell)
+  claim every diver: Int {
+    if has_catches(counted, cell) and is_secret_of(:diver(diver), counted, cell) {
+      result == :diver(diver)
+    }
+  }
+
   if cell.row == total or cell.column == total { return :cell(cell) }
   if counted.at(cell).only_diver() is some(diver) { :diver(diver) } else { :cell(cell) }
 }
 
 fn cells_with_catches(counted: Grid) -> List<Cell> {
+  claim every cell: Cell { result.has(cell) == has_catches(counted, cell) }
+
   var cells = List<Cell>()
   for row, tallies in counted.tallies {
+    invariant every cell: Cell {
+      cells.has(cell) == (has_catches(counted, cell) and cell.row < row)
+    }
+
     for column, catches in tallies {
+      invariant every cell: Cell {
+        cells.has(cell)
+          == (has_catches(counted, cell)
+            and (cell.row < row or cell.row == row and cell.column < column))
+      }
+
+      proof catches_have_weight(counted, Cell { row, column })
       if catches.grams > 0 { cells.push(Cell { row, column }) }
     }
   }

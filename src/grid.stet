@@ -40,6 +40,7 @@ pub type Grid {
   pub readonly tallies: List<List<Tally>>,
 }
   claim @tallies.size == @rows + 1 and every line in @tallies { line.size == @columns + 1 }
+  claim every entry in @entries { entry.row <= @rows and entry.column <= @columns }
   claim every row in 0..=@rows {
     every column in 0..=@columns {
       @tallies[row][column].entries == entries_in(@entries, row, column)

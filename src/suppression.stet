@@ -1,6 +1,7 @@
 // Hides more cells, so that totals don't give away the sensitive ones.
 import ./cycles
 import ./grid { Cell, Grid, Line, total }
+import ./rival { no_diver_is_singled_out, no_hidden_cell_is_solvable }
 import ./summary { Summary, Weights, is_covered, shows_only_safe_sums }
 import ./tally { Entry, Limits }
 
@@ -9,6 +10,8 @@ pub fn safe_weights(entries: [Entry], rows: Size, columns: Size, limits: Limits)
   claim shows_only_safe_sums(result, entries, limits)
   claim every row in 0..=rows { is_covered(result, entries, limits, :row(row), columns) }
   claim every column in 0..=columns { is_covered(result, entries, limits, :column(column), rows) }
+  claim no_diver_is_singled_out(result, entries)
+  claim no_hidden_cell_is_solvable(result, entries)
 
   var draft = Summary(Grid(rows, columns, entries), limits)
   cycles.hide_cycles(edit draft)
@@ -16,7 +19,7 @@ pub fn safe_weights(entries: [Entry], rows: Size, columns: Size, limits: Limits)
 
   // Hiding a cell to cover one line can expose another. Every round hides a cell, and a table
   // that's all hidden exposes nothing, so this ends.
-  while lines.any(line => draft.is_exposed(line)) {
+  while lines.any(line => draft.is_exposed(line)) or not cycles.weak_links_in(draft).is_empty() {
     for line in lines {
       if not draft.is_exposed(line) { continue }
       for at in best_cover(draft, line) { draft.hide(line.cell(at)) }

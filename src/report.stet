@@ -1,8 +1,11 @@
 // Works out a table from everyone's logs. It's the only module that reads other divers' catches,
 // and nothing leaves it but headings and the weights that are safe to show.
+part report_claims
+
 import server/private_rows
-import ./layout { Axis, Definition, Period }
+import ./layout { Axis, Definition, Group, Period }
 import ./logbook { Catch }
+import ./names { Name }
 import ./state { Figures, State }
 import ./suppression
 import ./tally { Entry, Position }
@@ -11,13 +14,44 @@ const ungrouped = "(other areas)"
 const not_given = "(not given)"
 
 pub fn figures_for(state: State, definition: Definition) -> Figures {
+  report_for(state, definition).figures
+}
+
+// For proofs, this also has each catch that was counted, and the entry that it became.
+data Report { figures: Figures, sources: ProofOnly<List<Source>>, entries: ProofOnly<List<Entry>> }
+
+fn report_for(state: State, definition: Definition) -> Report {
+  claim result.is_right(state, definition)
+
   period = definition.period
   var rows = Headings(state, definition.rows, period)
   var columns = Headings(state, definition.columns, period)
   var divers = Map<Text, Int>(), entries = List<Entry>()
+  spec var sources = List<Source>()
   for row in state.catches.all_by(it => it.date).from(period.from).through(period.to) {
+    invariant rows.axis == definition.rows and rows.are_right(state)
+    invariant columns.axis == definition.columns and columns.are_right(state)
+    invariant entries.size == sources.size
+    invariant every _, number in divers { number < divers.size }
+    invariant every one, number in divers {
+      every other, other_number in divers { one == other or number != other_number }
+    }
+
+    invariant every at, entry in entries {
+      divers.get(sources[at].owner) == entry.diver and entry.grams == sources[at].logged.kg.units
+    }
+
+    invariant every at, entry in entries {
+      is_placed(sources[at].logged, state, definition.rows, rows.labels, entry.row)
+    }
+
+    invariant every at, entry in entries {
+      is_placed(sources[at].logged, state, definition.columns, columns.labels, entry.column)
+    }
+
     stored = row.value()
     logged = stored.read(private_rows.read_as(stored.owner)) else panic("it's read as its owner")
+    spec sources = sources + [Source { owner: stored.owner, logged }]
     next_number = divers.size
     entries.push(Entry {
       diver: divers.get_or_insert(stored.owner, next_number),
@@ -29,7 +63,8 @@ pub fn figures_for(state: State, definition: Definition) -> Figures {
 
   weights =
     suppression.safe_weights(entries, rows.labels.size, columns.labels.size, definition.limits)
-  Figures { rows: rows.labels, columns: columns.labels, weights }
+  figures = Figures { rows: rows.labels, columns: columns.labels, weights }
+  Report { figures, sources: proof_only(sources), entries: proof_only(entries) }
 }
 
 // The lines along one axis. They come from the definitions and not from the catches, since leaving
@@ -39,6 +74,8 @@ pub fn figures_for(state: State, definition: Definition) -> Figures {
 type Headings { axis: Axis, labels: List<Text> = [], positions: Map<Text, Position> = Map() }
 
 fn Headings.new(state: State, axis: Axis, period: Period) -> Headings {
+  claim result.axis == axis and result.are_right(state)
+
   var headings = Headings { axis }
   match axis {
     :area => for area in state.areas.all().keys() { headings.add(area, [area]) }
@@ -54,7 +91,15 @@ fn Headings.new(state: State, axis: Axis, period: Period) -> Headings {
     }
     :grouping(name) => {
       grouping = state.groupings.get(name) else panic("a grouping stays while a table uses it")
-      for group in grouping.groups { headings.add(group.name, group.areas) }
+      for at, group in grouping.groups {
+        invariant headings.axis == axis and headings.are_right(state)
+        invariant every done in grouping.groups[..at] {
+          every area in done.areas { headings.positions.has(area) }
+        }
+
+        headings.add(group.name, group.areas)
+      }
+
       left_out = state.areas.all().keys().filter(area => not headings.positions.has(area))
       if not left_out.is_empty() { headings.add(ungrouped, left_out) }
     }
@@ -64,6 +109,11 @@ fn Headings.new(state: State, axis: Axis, period: Period) -> Headings {
 }
 
 fn Headings.add(edit self, label: Str, keys: [Text]) {
+  claim @axis == old @axis and @labels == old @labels + [label]
+  claim every key: Text {
+    @positions.get(key) == if keys.has(key) { @labels.size } else { (old @positions).get(key) }
+  }
+
   @labels.push(label)
   for key in keys { @positions[key] = @labels.size }
 }
@@ -71,6 +121,13 @@ fn Headings.add(edit self, label: Str, keys: [Text]) {
 // The line for catches that leave a field out is added on first need. It names no place, and an
 // empty one would cost every line that crosses it a cell.
 fn Headings.position_of(edit self, logged: Catch) -> Position {
+  claim @axis == old @axis and (old @labels).is_prefix_of(@labels)
+  claim every state: State {
+    if (old self).are_right(state) {
+      @are_right(state) and is_placed(logged, state, @axis, @labels, result)
+    }
+  }
+
   key = key_of(logged, @axis)
   if key == not_given and not @positions.has(key) { @add(not_given, [not_given]) }
   @positions.get(key) else panic("a catch's area and choices are never removed")

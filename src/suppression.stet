@@ -5,13 +5,27 @@ import ./rival { no_diver_is_singled_out, no_hidden_cell_is_solvable }
 import ./summary { Summary, Weights, is_covered, shows_only_safe_sums }
 import ./tally { Entry, Limits }
 
+// All that's promised of a table of these entries.
+pub spec fn is_protected(
+  weights: Weights,
+  entries: [Entry],
+  rows: Size,
+  columns: Size,
+  limits: Limits,
+) -> Bool {
+  weights.size == rows + 1
+    and (every line in weights { line.size == columns + 1 })
+    and shows_only_safe_sums(weights, entries, limits)
+    and (every row in 0..=rows { is_covered(weights, entries, limits, :row(row), columns) })
+    and (every column in 0..=columns {
+      is_covered(weights, entries, limits, :column(column), rows)
+    })
+    and no_diver_is_singled_out(weights, entries)
+    and no_hidden_cell_is_solvable(weights, entries)
+}
+
 pub fn safe_weights(entries: [Entry], rows: Size, columns: Size, limits: Limits) -> Weights {
-  claim result.size == rows + 1 and every line in result { line.size == columns + 1 }
-  claim shows_only_safe_sums(result, entries, limits)
-  claim every row in 0..=rows { is_covered(result, entries, limits, :row(row), columns) }
-  claim every column in 0..=columns { is_covered(result, entries, limits, :column(column), rows) }
-  claim no_diver_is_singled_out(result, entries)
-  claim no_hidden_cell_is_solvable(result, entries)
+  claim is_protected(result, entries, rows, columns, limits)
 
   var draft = Summary(Grid(rows, columns, entries), limits)
   cycles.hide_cycles(edit draft)

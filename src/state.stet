@@ -49,11 +49,23 @@ pub State is store.Tables
 pub const database = saved_state.Database<State>.new()
 
 pub fn State.uses_grouping(self, name: Name) -> Bool {
+  claim result == any id: Text {
+    @tables.row(id) is some(stored)
+      and (stored.definition.rows == :grouping(name)
+        or stored.definition.columns == :grouping(name))
+  }
+
   @tables.all().any(row => row.value().definition.splits_by(:grouping(name)))
 }
 
 // Whether catches on this day can no longer be added, changed or removed.
 pub fn State.is_closed(self, date: Date) -> Bool {
+  claim result == any id: Text {
+    @tables.row(id) is some(stored)
+      and stored.stage is :closing | :published
+      and stored.definition.period.from <= date <= stored.definition.period.to
+  }
+
   @tables.all()
     .any(row => row.value().stage != :planned and row.value().definition.period.has(date))
 }
@@ -77,20 +89,26 @@ pub State is saved_state.Stored {
       and tables.all_changes(before.tables, (_, _, _) => is_officer)
     tx.guard_rule("only the officer changes definitions", by_officer)
 
-    tx.guard_rule("an area is never removed", areas.all_old_rows(before.areas, _ => false))
+    areas_stay = areas.all_old_rows(before.areas, _ => false)
+    kept_areas_stay = tx.keeps_rule("an area is never removed", areas_stay)
+    proved require kept_areas_stay
 
     fields_only_grow = fields.all_changes(before.fields, (_, old_field, new_field) => {
       earlier = old_field else return true
       new_field is some(later) and later.extends(earlier)
     })
 
-    tx.guard_rule("a field keeps its type and its choices", fields_only_grow)
+    kept_fields_only_grow =
+      tx.keeps_rule("a field keeps its type and its choices", fields_only_grow)
+    proved require kept_fields_only_grow
 
     used_groupings_stay = groupings.all_changes(before.groupings, (name, old_grouping, _) => {
       old_grouping is none or not after.uses_grouping(name)
     })
 
-    tx.guard_rule("a grouping stays as it is while a table uses it", used_groupings_stay)
+    kept_used_groupings_stay =
+      tx.keeps_rule("a grouping stays as it is while a table uses it", used_groupings_stay)
+    proved require kept_used_groupings_stay
 
     tables_move_forward = tables.all_changes(before.tables, (id, old_table, new_table) => {
       later = new_table else return not figures.has(id)

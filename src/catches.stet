@@ -20,9 +20,14 @@ pub fn add_routes(edit router: http.Router<Text>) {
   router.write("DELETE /catches/:id", delete)
 }
 
-data NewCatch is Json { date: Date, area: Label, kg: CatchWeight, fields: Map<Name, Value> = Map() }
+pub data NewCatch is Json {
+  date: Date,
+  area: Label,
+  kg: CatchWeight,
+  fields: Map<Name, Value> = Map(),
+}
 
-data CatchView is Json {
+pub data CatchView is Json {
   id: Text,
   date: Date,
   area: Label,
@@ -52,35 +57,62 @@ fn list(caller: SignedIn<Text>, request: Request, wanted: Wanted) -> CatchPage {
 }
 
 fn show(caller: SignedIn<Text>, request: Request, id: Str) -> CatchView {
-  database.read(request, state => view(id, own_catch(state, access.viewer_for(caller), id)))
+  database.read(request, state => show_for(state, access.viewer_for(caller), id))
 }
 
 fn add(diver: Diver, request: Request, new: NewCatch) -> Response {
   database.write(request, diver.caller, (state, tx) => {
-    logged = checked_catch(state, new, tx.now)
     id = tx.new_id()
-    state.catches.insert(access.writer_for(tx).key(id), Private(tx.user_id, logged))
-    Created(view(id, logged)).respond()
+    Created(add_for(edit state, access.writer_for(tx), id, new, tx.now)).respond()
   })
 }
 
 fn correct(diver: Diver, request: Request, id: Str, new: NewCatch) -> Response {
   database.write(request, diver.caller, (state, tx) => {
-    viewer = access.writer_for(tx)
-    check_is_open(state, own_catch(state, viewer, id).date)
-    logged = checked_catch(state, new, tx.now)
-    state.catches.put(viewer.key(id), Private(tx.user_id, logged))
-    http.json_of(200, view(id, logged))
+    http.json_of(200, correct_for(edit state, access.writer_for(tx), id, new, tx.now))
   })
 }
 
 fn delete(diver: Diver, request: Request, id: Str) -> Response {
   database.write(request, diver.caller, (state, tx) => {
-    viewer = access.writer_for(tx)
-    check_is_open(state, own_catch(state, viewer, id).date)
-    state.catches.remove(viewer.key(id))
+    delete_for(edit state, access.writer_for(tx), id)
     http.empty(204)
   })
+}
+
+// privacy.stet's proof covers the next four, so put any new logic in them and not in a handler.
+pub fn show_for(state: State, viewer: Viewer, id: Str) -> CatchView {
+  view(id, own_catch(state, viewer, id))
+}
+
+pub fn add_for(
+  edit state: State,
+  viewer: Viewer,
+  id: Str,
+  new: NewCatch,
+  now: Moment,
+) -> CatchView {
+  logged = checked_catch(state, new, now)
+  state.catches.insert(viewer.key(id), Private(viewer.id(), logged))
+  view(id, logged)
+}
+
+pub fn correct_for(
+  edit state: State,
+  viewer: Viewer,
+  id: Str,
+  new: NewCatch,
+  now: Moment,
+) -> CatchView {
+  check_is_open(state, own_catch(state, viewer, id).date)
+  logged = checked_catch(state, new, now)
+  state.catches.put(viewer.key(id), Private(viewer.id(), logged))
+  view(id, logged)
+}
+
+pub fn delete_for(edit state: State, viewer: Viewer, id: Str) {
+  check_is_open(state, own_catch(state, viewer, id).date)
+  state.catches.remove(viewer.key(id))
 }
 
 // Someone else's catch gets 404, as if it didn't exist.

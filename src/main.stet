@@ -16,6 +16,7 @@ import ./areas
 import ./catches
 import ./fields
 import ./groupings
+import ./privacy
 import ./report
 import ./state { database }
 import ./tables

@@ -27,7 +27,7 @@ pub fn add_routes(edit router: http.Router<Text>) {
 }
 
 // The limits have no defaults, so that a forgotten one can't loosen a table.
-data TableForm is Json {
+pub data TableForm is Json {
   title: Title,
   from: Date,
   to: Date,
@@ -38,20 +38,20 @@ data TableForm is Json {
 }
 
 // A list leaves out the figures.
-data TableView is Json {
+pub data TableView is Json {
   id: Text,
   form: format.Flat<TableForm>,
   status: Stage,
   figures: FiguresView? = none,
 }
 
-data TableList is Json { tables: List<TableView> }
+pub data TableList is Json { tables: List<TableView> }
 
 // A hidden weight is null, and nothing says why it's hidden.
-data RowView { name: Text, kg: List<Kg?>, total_kg: Kg? }
+pub data RowView { name: Text, kg: List<Kg?>, total_kg: Kg? }
 RowView is Json { writes_null = true }
 
-data FiguresView {
+pub data FiguresView {
   columns: List<Text>,
   rows: List<RowView>,
   column_totals_kg: List<Kg?>,
@@ -74,9 +74,13 @@ fn figures_view(figures: Figures) -> FiguresView {
   }
 }
 
-fn full_view(state: State, id: Str) -> TableView {
+pub fn full_view(state: State, id: Str) -> TableView {
   listed = view(id, error.found(state.tables.get(id)))
   TableView { ..listed, figures: state.figures.get(id).map(figures => figures_view(figures)) }
+}
+
+pub fn list_view(state: State) -> TableList {
+  TableList { tables: state.tables.all().to_list().map(((id, stored)) => view(id, stored)) }
 }
 
 fn view(id: Str, stored: SummaryTable) -> TableView {
@@ -87,9 +91,7 @@ fn view(id: Str, stored: SummaryTable) -> TableView {
 }
 
 fn list(_: Diver, request: Request) -> TableList {
-  database.read(request, state => TableList {
-    tables: state.tables.all().map(row => view(row.key(), row.value())),
-  })
+  database.read(request, state => list_view(state))
 }
 
 fn show(_: Diver, request: Request, id: Str) -> TableView {

@@ -61,6 +61,12 @@ pub data FiguresView {
 FiguresView is Json { writes_null = true }
 
 fn figures_view(figures: Figures) -> FiguresView {
+  claim result.columns == figures.columns and result.rows.size == figures.rows.size
+  claim is_line_in_kg(figures.weights[total], result.total_kg, result.column_totals_kg)
+  claim every at, row in result.rows {
+    row.name == figures.rows[at] and is_line_in_kg(figures.weights[at + 1], row.total_kg, row.kg)
+  }
+
   kg = figures.weights.map(line => line.map(weight => weight.map(grams => Kg.units(grams))))
   rows = List.filled_by(figures.rows.size, at => {
     RowView { name: figures.rows[at], kg: kg[at + 1][1..], total_kg: kg[at + 1][total] }
@@ -72,6 +78,12 @@ fn figures_view(figures: Figures) -> FiguresView {
     column_totals_kg: kg[total][1..],
     total_kg: kg[total][total],
   }
+}
+
+spec fn is_line_in_kg(line: [Int?], total_kg: Kg?, parts: [Kg?]) -> Bool {
+  line.size == parts.size + 1
+    and total_kg?.units == line[total]
+    and every at, kg in parts { kg?.units == line[at + 1] }
 }
 
 pub fn full_view(state: State, id: Str) -> TableView {

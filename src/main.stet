@@ -29,6 +29,9 @@ claim never uses private_rows.read_as except [
   report.figures_for,
 ]
 
+// Figures that were worked out for any other route would be live, and show each catch as it landed.
+claim never uses report.figures_for except [tables.publish]
+
 fn add_routes(edit router: http.Router<Text>) {
   accounts.add_routes(edit router)
   router.with(http.Options { max_body: 1 << 20 }, group => {

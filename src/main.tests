@@ -499,6 +499,11 @@ fn define_everything(officer: TestClient, unused_name: Str) {
   ).status() == 201
   wider = `{"choices":["blacklip","greenlip","roei"],"required":false}`
   expect officer.put("/fields/{unused_name}", wider).status() == 200
+  for kind in ["number", "text"] {
+    field = json.object().put("name", "{unused_name}-{kind}").put("type", kind)
+    expect officer.post("/fields", field.finish()).status() == 201
+  }
+
   expect officer.post("/groupings", zones.replace("zones", unused_name)).status() == 201
   expect officer.delete("/groupings/{unused_name}").status() == 204
   january = define(officer, february_table.replace("2027-02", "2027-01"))
@@ -516,18 +521,27 @@ fn make_new_fields_optional(officer: TestClient) {
   }
 }
 
+// Sets the same password again, for the library's tests to copy, and returns a new session.
+fn renew_password(member: TestClient, name: Str) -> TestClient {
+  change = "password={name}+password&new_password={name}+password"
+  expect member.post("/password", change, :form).status() == 200
+  log_in(name)
+}
+
+fn add_and_correct(diver: TestClient, body: Str) {
+  path = "/catches/{diver.post("/catches", body).text_at("id")}"
+  expect diver.put(path, body).status() == 200
+}
+
 // To the library's tests, a customer is whatever is kept apart, which here is one diver. They find
 // every route by themselves.
 fn set_up_diver(name: Str) -> Customer {
   officer = log_in("officer")
   make_new_fields_optional(officer)
-  change = "password={name}+password&new_password={name}+password"
-  expect new_diver(officer, name).post("/password", change, :form).status() == 200
-  diver = log_in(name)
+  diver = renew_password(new_diver(officer, name), name)
   noted = catch_body("2027-02-10", "13A", "5")
     .replace(`"species"`, "\"notes\":\"{name}'s reef\",\"depth_m\":9,\"species\"")
-  path = "/catches/{diver.post("/catches", noted).text_at("id")}"
-  expect diver.put(path, noted).status() == 200
+  add_and_correct(diver, noted)
   define_everything(officer, "spare-{name.bytes.sum(byte => Int(byte))}")
   spare = log_in(name)
   Customer {
@@ -544,9 +558,22 @@ fn set_up_diver(name: Str) -> Customer {
   }
 }
 
+// The access test tries each kind of value as a catch's only one, which a required field rules out.
+fn set_up_diver_with_lone_values(name: Str) -> Customer {
+  customer = set_up_diver(name)
+  optional = `{"choices":["blacklip","greenlip"],"required":false}`
+  expect customer.staff[0].put("/fields/species", optional).status() == 200
+  for value in [`"depth_m":9`, "\"notes\":\"{name}'s ledge\""] {
+    body = catch_body("2027-02-10", "13A", "5").replace(`"species":"blacklip"`, value)
+    add_and_correct(customer.people[0], body)
+  }
+
+  customer
+}
+
 test "each route keeps divers apart" with scenarios {
   set_time_limit(5m)
-  access_test.run(with_association, set_up_diver, [
+  access_test.run(with_association, set_up_diver_with_lone_values, [
     :shared_reply("GET /fields"),
     :shared_reply("GET /tables"),
     :shared("/tables/:id"),
@@ -561,8 +588,8 @@ test "no sequence of requests breaks a rule" (seed: request_search.Seed) with sc
 test "nobody else can tell where Ann fished, even from a published table" with scenarios {
   set_time_limit(5m)
   two_worlds.run(with_association, worlds => {
-    officer = log_in("officer")
-    (ann, bo) = (new_diver(officer, "ann"), new_diver(officer, "bo"))
+    officer = renew_password(log_in("officer"), "officer")
+    (ann, bo) = (new_diver(officer, "ann"), renew_password(new_diver(officer, "bo"), "bo"))
     _ = worlds.secretly(
       owner: ann,
       outsiders: [bo, officer, anonymous()],

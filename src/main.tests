@@ -601,3 +601,36 @@ test "nobody else can tell where Ann fished, even from a published table" with s
     expect officer.post("{january}/publish", "").status() == 200
   })
 }
+
+// Ann has 13B and 14A to herself, and takes 40 kg from each, and 40 kg of each species.
+fn fish_both_spots(ann: TestClient, rich: Str, poor: Str) -> scenarios.Reply {
+  _ = log(ann, "2027-01-10", "13B", "39", rich)
+  _ = log(ann, "2027-01-10", "13B", "1", poor)
+  _ = log(ann, "2027-01-10", "14A", "1", rich)
+  ann.post("/catches", catch_body("2027-01-10", "14A", "39", poor))
+}
+
+test "nobody else can tell where Ann did well, even from totals that include her catches"
+    with scenarios {
+  set_time_limit(5m)
+  two_worlds.run(with_association, worlds => {
+    officer = renew_password(log_in("officer"), "officer")
+    divers = three_divers(officer)
+    (ann, bo) = (divers[0], renew_password(divers[1], "bo"))
+    _ = worlds.secretly_either(
+      owner: ann,
+      outsiders: [bo, officer, anonymous()],
+      () => fish_both_spots(ann, "blacklip", "greenlip"),
+      () => fish_both_spots(ann, "greenlip", "blacklip"),
+    )
+    for diver in [ann, bo, divers[2]] {
+      for species in ["blacklip", "greenlip"] {
+        add_and_correct(diver, catch_body("2027-01-10", "13A", "50", species))
+      }
+    }
+
+    by_area = february_table.replace("2027-02", "2027-01").replace(`{"grouping":"zones"}`, `"area"`)
+    published = officer.post("{define(officer, by_area)}/publish", "")
+    expect published.json_at("figures.column_totals_kg") == "[190.000,190.000]"
+  })
+}

@@ -9,3 +9,6 @@ limits src/main.stet
   // It reads a catch with no Reader, so it would get around the claim in src/main.stet.
   only src/state may use private_rows.Private.read_for_index
   nobody may use saved_state.Tx.skip_proof
+  // Every other route has to ask for a diver or the officer.
+  only src/accounts, src/catches may use http.SignedIn.admit
+  only src/accounts may use http.Anyone.admit

@@ -250,6 +250,35 @@ test "the officer defines a table, and divers can read its definition" with scen
   })
 }
 
+test "an applicant and a revoked diver can't read any table or definition" with scenarios {
+  with_server(() => {
+    officer = set_up_association()
+    expect officer.post("/groupings", zones).status() == 201
+    path = define(officer, february_table)
+    (ann, revoked, applicant) = (new_diver(officer, "ann"), new_diver(officer, "bo"), join("cy"))
+    expect officer.delete(admission_of("bo")).status() == 204
+    for route in [path, "/tables", "/areas", "/fields", "/groupings"] {
+      statuses = [ann, revoked, applicant, anonymous()].map(client => client.get(route).status())
+      expect statuses == [200, 403, 403, 401]
+    }
+  })
+}
+
+test "a catch that races with its diver's revocation is either kept or refused" with scenarios {
+  with_server(() => {
+    officer = set_up_association()
+    ann = new_diver(officer, "ann")
+    admission = admission_of("ann")
+    statuses = simulate(only: [], () => tasks.map_index(2, at => {
+      if at == 0 { return officer.delete(admission).status() }
+      ann.post("/catches", catch_body("2027-02-10", "13A", "5")).status()
+    }))
+
+    expect statuses == [204, 201] or statuses == [204, 403]
+    expect ann.get("/catches").int_at("catches.size") == Int(statuses[1] == 201)
+  })
+}
+
 test "a table needs a period, two axes and limits that hide a lone diver" with scenarios {
   with_server(() => {
     officer = set_up_association()

@@ -14,6 +14,10 @@
 4. **Is it enough to hide the exact weight?** It's taken to be. A visible total still caps its hidden
    cells, and a diver can subtract their own catch from any sum, so a `min_divers` of 2 protects
    little. The officer should choose 3 or more.
+5. **Must every sum that can be worked out meet a table's limits?** Only one line's hidden cells have
+   to. A sum across several rows and columns is never one diver's alone, but may have too few divers
+   or a dominant one. There are too many such sums to try each, and ruling them all out in a simple
+   way would hide much more. README.md has an example.
 
 ## Rules that must always hold
 1. A weight is never shown if too few divers caught it, or if one diver caught too much of it. That

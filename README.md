@@ -6,7 +6,8 @@ catches. When the officer publishes a table, the service hides each cell that ha
 a dominant one, and then hides more, so that the totals don't reveal them.
 
 It protects each table from its own totals, **but not from other tables**: don't publish two that
-differ by a few divers' catches. NOTES.md has that and the other decisions that the spec left open.
+differ by a few divers' catches. See "Where the protection stops" below, and NOTES.md for the
+decisions that the spec left open.
 
 ## Running it
 
@@ -77,30 +78,66 @@ carry an `Idempotency-Key`.
 
 ## What's proved
 
-For any catches, once they've been sorted into rows and columns:
+The proofs trust the library's sign-in and store, and say nothing of a call that never finishes.
+
+For the figures that are worked out from any catches:
+- Each catch counts with its logged weight, under its own area, group, month, year or choice, and
+  each account counts as exactly one diver. Picking the period's catches is only tested.
 - Every weight that's shown, totals included, is the exact sum of its catches. It comes from at
   least `min_divers` divers, none of whom caught more than `max_share_percent` of it.
 - No row or column with a visible total has exactly one hidden cell. If it has several, their sum,
   which anyone can get by subtraction, meets the same two limits.
+- However a rival adds and subtracts the shown weights, even knowing who fished where, the result is
+  never a hidden cell or total that has catches, and never catches that are all one diver's.
+- A reply puts each saved weight under its own headings. Writing it as JSON is only tested.
 
-For every route, trusting the library's sign-in and store:
-- A stored catch is read only for its own diver, or by the one function that works out figures.
+The two rules about subtraction are checked on every table: hiding goes on until the checks pass,
+and what's proved is that a table which passes them keeps the rules.
+
+For every route:
+- A stored catch is read only for its own diver, to index it by date, or to publish a table.
 - Nobody adds to, changes or removes from another diver's log.
 - A published table's figures never change until the table is deleted.
-- No catch is added, changed or removed on a day that's found to be closed. Finding the tables that
-  close a day is only tested.
+- No catch is added, changed or removed on a day that a closing or published table covers.
+- No area, field or choice is removed, nor a grouping that a table uses.
+
+Another diver's log makes no difference to the reply or the refusal when a member adds, reads,
+corrects or deletes a catch, or reads tables, except through figures that have been published. That
+leaves out timing and a new catch's id, and trusts each handler to pass the real caller. For
+`GET /catches` and the other routes, it's only tested.
+
+## Where the protection stops
+
+- **A sum across several rows and columns isn't held to the two limits.** It's never one diver's
+  alone, but it can be two divers', who can each subtract their own, or nearly all one diver's. Here
+  `min_divers` is 3. What's hidden in A and B (6 + 4), less what's hidden in the first two months
+  (4 + 4), is the 2 kg that just two divers took from A in March and April.
+
+  | | Jan | Feb | Mar | Apr | Total |
+  |-|-|-|-|-|-|
+  | A | x | x | x | x | 6 |
+  | B | x | x | 3 | 3 | 10 |
+  | C | 3 | 3 | x | x | 10 |
+  | D | 3 | 3 | x | x | 10 |
+  | Total | 10 | 10 | 8 | 8 | 36 |
+
+- No weight is negative, so totals put bounds on hidden cells, and those can be narrow.
+- Two tables can be subtracted from each other.
+- A table keeps the figures that it was published with. One from an earlier version may give away a
+  sum of one diver's cells.
 
 ## What's only tested, or checked at run time
 
 Tested:
-- That no hidden catch can be solved for by combining several rows and columns, even by a rival who
-  knows which cells are empty. A simulated rival tries every combination, on random tables.
+- The whole way from logging, correcting and deleting catches to the JSON that's served, against a
+  plain model. It draws logs, groupings, periods and limits, for every pair of axes. That covers
+  picking a period's catches, which headings a table has, and saving its limits and figures.
 - That hiding always finishes, and leaves a useful table. One with nothing sensitive is shown whole.
-- Picking a period's catches, sorting them into rows and columns, and writing the figures as JSON.
 - That a table adds up to the logs when publishing races with divers, crashes or a failing disk.
-- Who may call each route, and that other people's replies are the same with or without a hidden catch.
+- Who may call each route. Also that other people's replies are the same with or without a catch
+  that's in no shown total, and when a diver's hidden catches differ but the totals don't.
 - The largest table, of 500 areas by 120 months, on the built server. By hand, with 1.5 million
   catches, it was published in 5 s, and the server took 700 MB.
 
-Checked on every change: only the officer edits definitions, only admitted divers edit logs, nothing
-that a catch or a table refers to is removed, and a table's status only moves forward.
+Checked on every change: only the officer edits definitions, only admitted divers edit logs, a
+table's status only moves forward, its definition stays the same, and the quotas hold.

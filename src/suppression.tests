@@ -81,6 +81,12 @@ test "two cells of one diver's that join two hidden blocks can't be added up thr
   expect weights.sum(line => line.count(weight => weight is none)) == 11
 }
 
+// This is README.md's example of where the protection stops. If hiding gets stronger, change both.
+test "a sum across several lines may still be just two divers'" {
+  expect shown(["bc de a f", "de bc bcd bcd", "bcd bcd bc de", "bcd bcd de bc"])
+    == ["x x x x 6", "x x 3 3 10", "3 3 x x 10", "3 3 x x 10", "10 10 8 8 36"]
+}
+
 test "an area that one diver has to themselves doesn't cost the whole table" {
   expect shown(["a a", "bcd bcd", "bcde bcde"]) == ["x x x", "x x x", "4 4 8", "8 8 16"]
 }

@@ -59,7 +59,6 @@ pub fn weak_links_in(draft: Summary) -> List<Link> {
   cells = cells_with_catches(draft.grid).filter(cell => draft.is_hidden(cell))
   hidden = cells.map(cell => link_of(draft.grid, cell))
   weak = weak_links(hidden)
-  prove are_links_of(hidden, cells, draft)
   if weak.is_empty() {
     proof rival_gets_nothing(draft, hidden, cells)
   }

@@ -11,10 +11,6 @@ spec fn has_catches(counted: Grid, cell: Cell) -> Bool {
 proof fn catches_have_weight(counted: Grid, cell: Cell) {
   claim has_catches(counted, cell)
     == (tally.weight_of(entries_in(counted.entries, cell.row, cell.column)) > 0)
-
-  own = entries_in(counted.entries, cell.row, cell.column)
-  prove has_catches(counted, cell) == (own.size > 0)
-  prove tally.weight_of(own) >= own.size
 }
 
 spec fn is_linked(draft: Summary, cell: Cell) -> Bool {
@@ -73,30 +69,6 @@ spec fn are_links_of(found: [Link], cells: [Cell], draft: Summary) -> Bool {
     and every at in 0..cells.size { stands_for(found[at], draft.grid, cells[at]) }
 }
 
-proof fn links_level_cells(
-  draft: Summary,
-  found: [Link],
-  cells: [Cell],
-  heights: Heights,
-  secret: Secret,
-) {
-  require are_links_of(found, cells, draft), has_ways_around(found)
-  require are_others_level(draft, heights, secret)
-  claim are_all_level(draft, heights)
-
-  // A cell's link may go by its diver.
-  own = if secret is :cell(cell) and cells.find(cell) is some(at) {
-    found[at].secret
-  } else {
-    secret
-  }
-
-  prove every at in 0..cells.size { is_linked(draft, cells[at]) }
-  prove every at in 0..cells.size { found[at].secret == own or heights.is_level(found[at]) }
-  prove heights.are_level_except(found, own)
-  prove every at in 0..cells.size { heights.is_level(found[at]) }
-}
-
 // How far from level a mix leaves a cell's link.
 spec fn slope(mix: Mix, cell: Cell) -> Int {
   if cell.row == total or cell.column == total { return mix.factor(cell.row, cell.column) }
@@ -143,7 +115,6 @@ proof fn catch_cancels_out(draft: Summary, mix: Mix, diver: Int, own: Entry) {
   claim mix.times_counted(own) == 0
 
   cell = Cell { row: own.row, column: own.column }
-  prove is_in(own, cell)
   if is_hidden_in(draft.weights, cell) {
     no_slope_is_alone(draft, mix, :diver(diver), cell)
   } else {
@@ -179,9 +150,9 @@ proof fn cell_is_not_solvable(draft: Summary, mix: Mix, cell: Cell, times: Int) 
   if mix.uses_only_shown(draft.weights)
       and is_hidden_in(draft.weights, cell)
       and mix.solves_for(draft.grid.entries, cell, times) {
-    // Subtracting the cell itself would cancel every catch, and leave just its own link sloping.
     balanced = Mix { factors: mix.factors.with_entry((cell.row, cell.column), -times) }
-    prove mix.factor(cell.row, cell.column) == 0
+
+    // Subtracting the cell itself would cancel every catch, and leave just its own link sloping.
     prove every entry in draft.grid.entries { balanced.times_counted(entry) == 0 }
     no_slope_is_alone(draft, balanced, :cell(cell), cell)
   }
@@ -196,11 +167,8 @@ proof fn rival_gets_nothing(draft: Summary, found: [Link], cells: [Cell]) {
     every secret: Secret {
       if are_others_level(draft, heights, secret) { are_all_level(draft, heights) }
     }
-  } by {
-    links_level_cells(draft, found, cells, heights, secret)
   }
 
-  prove is_well_linked(draft)
   prove every mix: Mix {
     every diver: Int {
       not (mix.uses_only_shown(draft.weights) and mix.singles_out(draft.grid.entries, diver))

@@ -83,10 +83,7 @@ pub fn Tally.only_diver(self) -> Int? {
       == (not @entries.is_empty() and every entry in @entries { entry.diver == diver })
   }
 
-  spec divers = @by_diver.keys()
   prove every entry in @entries { @by_diver.has(entry.diver) }
-  prove every diver in divers { @by_diver.has(diver) }
-  prove if divers.size > 1 { divers[0] != divers[1] }
   if @by_diver.size == 1 { @by_diver.keys()[0] } else { none }
 }
 

@@ -15,6 +15,12 @@ pub data Field { kind: FieldKind, choices: Choices, required: Bool }
 
 // Whether every value that was logged under `earlier` still fits.
 pub fn Field.extends(self, earlier: Field) -> Bool {
+  claim if result {
+    every value: Value {
+      if earlier.accepts(value) { @accepts(value) }
+    }
+  }
+
   @kind == earlier.kind and earlier.choices.all(choice => @choices.has(choice))
 }
 

@@ -81,6 +81,15 @@ test "two cells of one diver's that join two hidden blocks can't be added up thr
   expect weights.sum(line => line.count(weight => weight is none)) == 11
 }
 
+// If just the four corners were hidden, b could take their own catch from the second column, get
+// the cell above it, and take that from the first row, which leaves a's.
+test "two lone divers' cells don't cover each other" {
+  entries = entries_of(["a cde cde", "cde b cde", "cde cde cde"])
+  weights = safe_weights(entries, 3, 3, limits)
+  rival = Int(each('a', 'b'))
+  expect singled_out_diver(entries.filter(entry => entry.diver != rival), weights) is none
+}
+
 // This is README.md's example of where the protection stops. If hiding gets stronger, change both.
 test "a sum across several lines may still be just two divers'" {
   expect shown(["bc de a f", "de bc bcd bcd", "bcd bcd bc de", "bcd bcd de bc"])

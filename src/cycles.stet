@@ -12,7 +12,7 @@ part cycles_proof
 import graph
 import ./grid { Cell, Grid, entries_in, total }
 import ./links { Heights, Link, Secret, has_ways_around, weak_links }
-import ./rival { Mix, is_hidden_in, is_in, no_diver_is_singled_out, no_hidden_cell_is_solvable }
+import ./rival { Mix, gives_nothing_away, is_hidden_in, is_in, is_singled_out, is_solvable }
 import ./summary { Summary }
 import ./tally { Entry, Limits, divers_of, is_safe_to_show }
 
@@ -52,8 +52,7 @@ pub fn hide_cycles(edit draft: Summary) {
 
 pub fn weak_links_in(draft: Summary) -> List<Link> {
   claim if result.is_empty() {
-    no_diver_is_singled_out(draft.weights, draft.grid.entries)
-      and no_hidden_cell_is_solvable(draft.weights, draft.grid.entries)
+    gives_nothing_away(draft.weights, draft.grid.entries, draft.limits, none)
   }
 
   cells = cells_with_catches(draft.grid).filter(cell => draft.is_hidden(cell))

@@ -132,9 +132,9 @@ proof fn has_another_diver(entries: [Entry], limits: Limits, diver: Int) {
 
 proof fn diver_is_not_singled_out(draft: Summary, mix: Mix, diver: Int) {
   require is_well_linked(draft)
-  claim not (mix.uses_only_shown(draft.weights) and mix.singles_out(draft.grid.entries, diver))
+  claim not (mix.uses_only_shown(draft.weights) and mix.singles_out(draft.grid.entries, none, diver))
 
-  if mix.uses_only_shown(draft.weights) and mix.singles_out(draft.grid.entries, diver) {
+  if mix.uses_only_shown(draft.weights) and mix.singles_out(draft.grid.entries, none, diver) {
     prove every entry in draft.grid.entries { mix.times_counted(entry) == 0 } by {
       catch_cancels_out(draft, mix, diver, entry)
     }
@@ -145,11 +145,11 @@ proof fn cell_is_not_solvable(draft: Summary, mix: Mix, cell: Cell, times: Int) 
   require is_well_linked(draft)
   claim not (mix.uses_only_shown(draft.weights)
     and is_hidden_in(draft.weights, cell)
-    and mix.solves_for(draft.grid.entries, cell, times))
+    and mix.solves_for(draft.grid.entries, none, cell, times))
 
   if mix.uses_only_shown(draft.weights)
       and is_hidden_in(draft.weights, cell)
-      and mix.solves_for(draft.grid.entries, cell, times) {
+      and mix.solves_for(draft.grid.entries, none, cell, times) {
     balanced = Mix { factors: mix.factors.with_entry((cell.row, cell.column), -times) }
 
     // Subtracting the cell itself would cancel every catch, and leave just its own link sloping.
@@ -160,8 +160,7 @@ proof fn cell_is_not_solvable(draft: Summary, mix: Mix, cell: Cell, times: Int) 
 
 proof fn rival_gets_nothing(draft: Summary, found: [Link], cells: [Cell]) {
   require are_links_of(found, cells, draft), has_ways_around(found)
-  claim no_diver_is_singled_out(draft.weights, draft.grid.entries)
-  claim no_hidden_cell_is_solvable(draft.weights, draft.grid.entries)
+  claim gives_nothing_away(draft.weights, draft.grid.entries, draft.limits, none)
 
   prove every heights: Heights {
     every secret: Secret {
@@ -171,7 +170,7 @@ proof fn rival_gets_nothing(draft: Summary, found: [Link], cells: [Cell]) {
 
   prove every mix: Mix {
     every diver: Int {
-      not (mix.uses_only_shown(draft.weights) and mix.singles_out(draft.grid.entries, diver))
+      not (mix.uses_only_shown(draft.weights) and mix.singles_out(draft.grid.entries, none, diver))
     }
   } by {
     diver_is_not_singled_out(draft, mix, diver)
@@ -182,7 +181,7 @@ proof fn rival_gets_nothing(draft: Summary, found: [Link], cells: [Cell]) {
       every times: Int {
         not (mix.uses_only_shown(draft.weights)
           and is_hidden_in(draft.weights, cell)
-          and mix.solves_for(draft.grid.entries, cell, times))
+          and mix.solves_for(draft.grid.entries, none, cell, times))
       }
     }
   } by {

@@ -1,7 +1,7 @@
 // Hides more cells, so that totals don't give away the sensitive ones.
 import ./cycles
 import ./grid { Cell, Grid, Line, total }
-import ./rival { no_diver_is_singled_out, no_hidden_cell_is_solvable }
+import ./rival { gives_nothing_away }
 import ./summary { Summary, Weights, is_covered, shows_only_safe_sums }
 import ./tally { Entry, Limits }
 
@@ -20,8 +20,8 @@ pub spec fn is_protected(
     and (every column in 0..=columns {
       is_covered(weights, entries, limits, :column(column), rows)
     })
-    and no_diver_is_singled_out(weights, entries)
-    and no_hidden_cell_is_solvable(weights, entries)
+    and gives_nothing_away(weights, entries, limits, none)
+    and every entry in entries { gives_nothing_away(weights, entries, limits, entry.diver) }
 }
 
 pub fn safe_weights(entries: [Entry], rows: Size, columns: Size, limits: Limits) -> Weights {

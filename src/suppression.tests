@@ -135,6 +135,28 @@ fn singled_out_diver(entries: [Entry], weights: Weights) -> Int? {
   none
 }
 
+// Plays each diver as a rival, who needs no equations for their own catches. Returns one who can
+// get another's catches, or a cell that breaks the limits: one whose own equation would add
+// nothing.
+fn winning_insider(entries: [Entry], weights: Weights, rules: Limits) -> Int? {
+  for rival in Set.of(entries.map(entry => entry.diver)) {
+    others = entries.filter(entry => entry.diver != rival)
+    if rules.min_divers >= 3 and singled_out_diver(others, weights) is not none { return rival }
+
+    known = equations(others, weights)
+    known_rank = rank(known)
+    for row, line in weights {
+      for column in 0..line.size {
+        if model_is_safe(model_cell(entries, row, column), rules) { continue }
+        wanted = others.map(entry => Int(model_cell([entry], row, column).size))
+        if wanted.has(1) and rank(known + [wanted]) == known_rank { return rival }
+      }
+    }
+  }
+
+  none
+}
+
 // For each shown weight, a 1 for each entry that's in it, and a 0 for the others.
 fn equations(entries: [Entry], weights: Weights) -> List<List<Int>> {
   var found = List<List<Int>>()
@@ -169,6 +191,12 @@ test "the rival finds a diver whose cells only cover each other" {
   expect singled_out_diver(entries, [[5, none, none, none], [5, none, none, none]]) is none
 }
 
+test "the rival finds a diver who can subtract their own cell from a dominated one" {
+  entries = entries_of(["aaaacd b cde"])
+  expect winning_insider(entries, [[10, none, none, 3], [10, none, none, 3]], limits) == Int('b')
+  expect winning_insider(entries, [[10, none, none, none], [10, none, none, none]], limits) is none
+}
+
 fn model_cell(entries: [Entry], row: Int, column: Int) -> List<Entry> {
   entries.filter(
     entry => (row == 0 or row == entry.row) and (column == 0 or column == entry.column)
@@ -200,6 +228,7 @@ test "no catch can be worked out from a random table" (rows: Side, columns: Side
   weights = safe_weights(entries, rows, columns, rules)
   expect solvable_cell(entries, weights) is none
   expect singled_out_diver(entries, weights) is none
+  expect winning_insider(entries, weights, rules) is none
 
   var has_sensitive_cell = false
   for row, line in weights {
@@ -236,5 +265,6 @@ test "no diver can be singled out between random hidden blocks" (seed: Seed) {
 
   weights = safe_weights(entries, side, side, limits)
   expect singled_out_diver(entries, weights) is none
+  expect winning_insider(entries, weights, limits) is none
   expect weights[0][0] is not none
 }

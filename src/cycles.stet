@@ -7,12 +7,15 @@
 //
 // A cycle has to change a diver's own sum too, so one through a cell that they have to themselves
 // can't use another such cell of theirs.
+//
+// An insider knows their own catches, so to them a cell has only everyone else's, and one that they
+// have to themselves is empty.
 part cycles_proof
 
 import graph
 import ./grid { Cell, Grid, entries_in, total }
 import ./links { Heights, Link, Secret, has_ways_around, weak_links }
-import ./rival { Mix, gives_nothing_away, is_hidden_in, is_in, is_singled_out, is_solvable }
+import ./rival { Mix, gives_nothing_away, is_hidden_in, is_in, must_keep_cell, must_keep_divers }
 import ./summary { Summary }
 import ./tally { Entry, Limits, divers_of, is_safe_to_show }
 
@@ -24,14 +27,14 @@ const whole_weight_cost = cell_cost / 4
 const prohibitive_cost: u32 = 1 << 31
 
 // Hides the cheapest cycle through each hidden catch that isn't on one.
-pub fn hide_cycles(edit draft: Summary) {
+pub fn hide_cycles(edit draft: Summary, insider: Int?) {
   claim identical(draft.grid, old draft.grid) and draft.limits == old draft.limits
 
-  weak = weak_links_in(draft)
+  weak = weak_links_in(draft, insider)
   if weak.is_empty() { return }
 
-  cells = cells_with_catches(draft.grid)
-  possible = cells.map(cell => link_of(draft.grid, cell))
+  cells = cells_with_catches(draft.grid, insider)
+  possible = cells.map(cell => link_of(draft, insider, cell))
   ends = possible.map(link => (Int(link.from), Int(link.to)))
   network = graph.Network.undirected(draft.grid.rows + draft.grid.columns + 2, ends)
     else panic("each link is between two of the table's lines")
@@ -50,59 +53,56 @@ pub fn hide_cycles(edit draft: Summary) {
   }
 }
 
-pub fn weak_links_in(draft: Summary) -> List<Link> {
+pub fn weak_links_in(draft: Summary, insider: Int?) -> List<Link> {
   claim if result.is_empty() {
-    gives_nothing_away(draft.weights, draft.grid.entries, draft.limits, none)
+    gives_nothing_away(draft.weights, draft.grid.entries, draft.limits, insider)
   }
 
-  cells = cells_with_catches(draft.grid).filter(cell => draft.is_hidden(cell))
-  hidden = cells.map(cell => link_of(draft.grid, cell))
+  cells = cells_with_catches(draft.grid, insider).filter(cell => draft.is_hidden(cell))
+  hidden = cells.map(cell => link_of(draft, insider, cell))
   weak = weak_links(hidden)
   if weak.is_empty() {
-    proof rival_gets_nothing(draft, hidden, cells)
+    proof rival_gets_nothing(draft, insider, hidden, cells)
   }
 
   weak
 }
 
 // The columns are numbered after the rows.
-fn link_of(counted: Grid, cell: Cell) -> Link {
-  claim if has_catches(counted, cell) { stands_for(result, counted, cell) }
+fn link_of(draft: Summary, insider: Int?, cell: Cell) -> Link {
+  claim if has_catches(draft.grid, insider, cell) { stands_for(result, draft, insider, cell) }
 
-  Link { from: cell.row, to: counted.rows + 1 + cell.column, secret: secret_of(counted, cell) }
+  secret = secret_of(draft, insider, cell)
+  Link { from: cell.row, to: draft.grid.rows + 1 + cell.column, secret }
 }
 
 // A hidden total gives a rival nothing to subtract from, so it's cover even if it's one diver's.
-fn secret_of(counted: Grid, cell: Cell) -> Secret {
-  claim is_secret_of(result, counted, cell)
-  claim every diver: Int {
-    if has_catches(counted, cell) and is_secret_of(:diver(diver), counted, cell) {
-      result == :diver(diver)
-    }
-  }
+fn secret_of(draft: Summary, insider: Int?, cell: Cell) -> Secret? {
+  claim is_right_secret(result, draft, insider, cell)
 
+  catches = draft.grid.at(cell)
+  if insider is not none and catches.is_safe(draft.limits) { return none }
   if cell.row == total or cell.column == total { return :cell(cell) }
-  if counted.at(cell).only_diver() is some(diver) { :diver(diver) } else { :cell(cell) }
+  if catches.only_other(insider) is some(diver) { :diver(diver) } else { :cell(cell) }
 }
 
-fn cells_with_catches(counted: Grid) -> List<Cell> {
-  claim every cell: Cell { result.has(cell) == has_catches(counted, cell) }
+fn cells_with_catches(counted: Grid, insider: Int?) -> List<Cell> {
+  claim every cell: Cell { result.has(cell) == has_catches(counted, insider, cell) }
 
   var cells = List<Cell>()
   for row, tallies in counted.tallies {
     invariant every cell: Cell {
-      cells.has(cell) == (has_catches(counted, cell) and cell.row < row)
+      cells.has(cell) == (has_catches(counted, insider, cell) and cell.row < row)
     }
 
     for column, catches in tallies {
       invariant every cell: Cell {
         cells.has(cell)
-          == (has_catches(counted, cell)
+          == (has_catches(counted, insider, cell)
             and (cell.row < row or cell.row == row and cell.column < column))
       }
 
-      proof catches_have_weight(counted, Cell { row, column })
-      if catches.grams > 0 { cells.push(Cell { row, column }) }
+      if catches.has_others(insider) { cells.push(Cell { row, column }) }
     }
   }
 

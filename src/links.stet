@@ -5,8 +5,9 @@ import ./grid { Cell }
 // What a rival might try to single out.
 pub type Secret = diver(Int) | cell(Cell)
 
-// Links that have the same secret don't count as a way around each other.
-pub data Link { from: Size, to: Size, secret: Secret }
+// Links that have the same secret don't count as a way around each other. One that has no secret
+// needs no way around it.
+pub data Link { from: Size, to: Size, secret: Secret? }
 
 // Give each point a height. Two points are connected just if they have to be equally high whenever
 // all the links are level, and saying it that way spares the proofs from following paths.
@@ -41,7 +42,7 @@ pub fn weak_links(links: [Link]) -> List<Link> {
   // Most ways around are within a second forest, so that's searched first.
   (second, rest) = split_forest(others)
   ordered = forest + second + rest
-  forest.filter(link => not has_way_around(link, ordered))
+  forest.filter(link => link.secret is some(secret) and not has_way_around(link, secret, ordered))
 }
 
 // Returns a spanning forest, and the links that it leaves out.
@@ -68,20 +69,20 @@ fn split_forest(links: [Link]) -> (List<Link>, List<Link>) {
   (forest, others)
 }
 
-fn has_way_around(link: Link, links: [Link]) -> Bool {
+fn has_way_around(link: Link, secret: Secret, links: [Link]) -> Bool {
   claim if result {
     every heights: Heights {
-      if heights.are_level_except(links, link.secret) { heights.is_level(link) }
+      if heights.are_level_except(links, secret) { heights.is_level(link) }
     }
   }
 
   var joined = UnionFind.new()
   for other in links {
     invariant every heights: Heights {
-      if heights.are_level_except(links, link.secret) { heights.has_level_sets(joined) }
+      if heights.are_level_except(links, secret) { heights.has_level_sets(joined) }
     }
 
-    if other.secret == link.secret or not joined.union(other.from, other.to) { continue }
+    if other.secret == secret or not joined.union(other.from, other.to) { continue }
     if joined.find(link.from) == joined.find(link.to) { return true }
   }
 

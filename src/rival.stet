@@ -28,8 +28,7 @@ pub spec fn Mix.times_counted(self, entry: Entry) -> Int {
 pub spec fn Mix.singles_out(self, entries: [Entry], insider: Int?, diver: Int) -> Bool {
   (every entry in entries {
     insider == entry.diver or entry.diver == diver or @times_counted(entry) == 0
-  })
-    and any entry in entries { insider != entry.diver and @times_counted(entry) != 0 }
+  }) and any entry in entries { insider != entry.diver and @times_counted(entry) != 0 }
 }
 
 pub spec fn is_in(entry: Entry, cell: Cell) -> Bool {
@@ -48,7 +47,9 @@ pub spec fn Mix.solves_for(self, entries: [Entry], insider: Int?, cell: Cell, ti
 }
 
 pub spec fn is_singled_out(weights: Weights, entries: [Entry], insider: Int?, diver: Int) -> Bool {
-  any mix: Mix { mix.uses_only_shown(weights) and mix.singles_out(entries, insider, diver) }
+  any mix: Mix {
+    mix.uses_only_shown(weights) and mix.singles_out(entries, insider, diver)
+  }
 }
 
 pub spec fn is_solvable(weights: Weights, entries: [Entry], insider: Int?, cell: Cell) -> Bool {

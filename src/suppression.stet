@@ -28,21 +28,41 @@ pub fn safe_weights(entries: [Entry], rows: Size, columns: Size, limits: Limits)
   claim is_protected(result, entries, rows, columns, limits)
 
   var draft = Summary(Grid(rows, columns, entries), limits)
-  cycles.hide_cycles(edit draft)
+  cycles.hide_cycles(edit draft, none)
   lines = draft.grid.lines()
+  divers = draft.grid.at(Cell { row: total, column: total }).divers()
 
   // Hiding a cell to cover one line can expose another. Every round hides a cell, and a table
   // that's all hidden exposes nothing, so this ends.
-  while lines.any(line => draft.is_exposed(line)) or not cycles.weak_links_in(draft).is_empty() {
-    for line in lines {
-      if not draft.is_exposed(line) { continue }
-      for at in best_cover(draft, line) { draft.hide(line.cell(at)) }
+  loop {
+    while lines.any(line => draft.is_exposed(line))
+        or not cycles.weak_links_in(draft, none).is_empty() {
+      for line in lines {
+        if not draft.is_exposed(line) { continue }
+        for at in best_cover(draft, line) { draft.hide(line.cell(at)) }
+      }
+
+      cycles.hide_cycles(edit draft, none)
     }
 
-    cycles.hide_cycles(edit draft)
-  }
+    // Trying each diver is slow, so it waits until an outsider gets nothing.
+    threats = divers.filter(diver => not cycles.weak_links_in(draft, diver).is_empty())
+    if threats.is_empty() {
+      prove every diver in divers { gives_nothing_away(draft.weights, entries, limits, diver) }
+      prove every entry in entries { divers.has(entry.diver) }
+      return draft.weights
+    }
 
-  draft.weights
+    // The order affects what's hidden, so it mustn't depend on who they are or who fished first.
+    for (_, diver) in threats.map(diver => (places_of(entries, diver), diver)).sorted() {
+      cycles.hide_cycles(edit draft, diver)
+    }
+  }
+}
+
+fn places_of(entries: [Entry], diver: Int) -> List<(Int, Int)> {
+  own = entries.filter(entry => entry.diver == diver)
+  Set.of(own.map(entry => (Int(entry.row), Int(entry.column)))).keys().sorted()
 }
 
 // Proposes visible positions to hide in an exposed line. Any would be safe, so this only decides

@@ -90,10 +90,16 @@ test "two lone divers' cells don't cover each other" {
   expect singled_out_diver(entries.filter(entry => entry.diver != rival), weights) is none
 }
 
-// This is README.md's example of where the protection stops. If hiding gets stronger, change both.
-test "a sum across several lines may still be just two divers'" {
+// The first two rows, less the first two columns, would leave just what a and f took.
+test "a sum across several lines is never just two divers'" {
   expect shown(["bc de a f", "de bc bcd bcd", "bcd bcd bc de", "bcd bcd de bc"])
-    == ["x x x x 6", "x x 3 3 10", "3 3 x x 10", "3 3 x x 10", "10 10 8 8 36"]
+    == ["x x x x 6", "x x 3 3 10", "3 3 x x 10", "x x x x 10", "10 10 8 8 36"]
+}
+
+// This is README.md's example of where the protection stops. If hiding gets stronger, change both.
+test "a sum across several lines may still be mostly one diver's" {
+  expect shown(["bc de aaaafg aaaafg", "hi jk bcd bcd", "bcd bcd bc de", "bcd bcd hi jk"])
+    == ["x x x x 16", "x x 3 3 10", "3 3 x x 10", "3 3 x x 10", "10 10 13 13 46"]
 }
 
 test "an area that one diver has to themselves doesn't cost the whole table" {
@@ -242,6 +248,20 @@ test "no catch can be worked out from a random table" (rows: Side, columns: Side
   }
 
   expect has_sensitive_cell == weights.any(line => line.has(none))
+}
+
+test "what's hidden doesn't depend on the order of the catches, or on who is which diver" (
+  seed: Seed,
+) {
+  var rng = random.new(seed), entries = List<Entry>()
+  for _ in 0..10 + rng.below(60) {
+    (row, column) = (1 + rng.below(4), 1 + rng.below(4))
+    entries.push(Entry { diver: rng.below(6), row, column, grams: 1 + rng.below(50) })
+  }
+
+  var shuffled = entries.map(entry => Entry { ..entry, diver: 5 - entry.diver })
+  rng.shuffle(edit shuffled)
+  expect safe_weights(shuffled, 4, 4, limits) == safe_weights(entries, 4, 4, limits)
 }
 
 // Evenly drawn tables seldom have this shape: blocks of hidden cells that cover their own lines,

@@ -77,14 +77,49 @@ pub fn Tally.merge(edit self, other: Tally) {
   }
 }
 
-pub fn Tally.only_diver(self) -> Int? {
+pub fn Tally.divers(self) -> List<Int> {
+  claim every entry in @entries { result.has(entry.diver) }
+
+  prove every entry in @entries { @by_diver.has(entry.diver) }
+  @by_diver.keys()
+}
+
+// Whether anyone but `insider` caught something here.
+pub fn Tally.has_others(self, insider: Int?) -> Bool {
+  claim result == any entry in @entries { insider != entry.diver }
+
+  prove every entry in @entries { @by_diver.has(entry.diver) }
+  @by_diver.any((diver, _) => insider != diver)
+}
+
+// The diver who made all the catches that aren't `insider`'s.
+pub fn Tally.only_other(self, insider: Int?) -> Int? {
   claim every diver: Int {
     (result == some(diver))
-      == (not @entries.is_empty() and every entry in @entries { entry.diver == diver })
+      == ((any entry in @entries { insider != entry.diver })
+        and every entry in @entries { insider == entry.diver or entry.diver == diver })
   }
 
   prove every entry in @entries { @by_diver.has(entry.diver) }
-  if @by_diver.size == 1 { @by_diver.keys()[0] } else { none }
+  var found: Int? = none
+  for diver, _ in @by_diver {
+    invariant every id: Int {
+      (found == some(id)) == (@by_diver.has(id) and not _rest.has(id) and insider != id)
+    }
+
+    if insider == diver { continue }
+    if found is some(earlier) {
+      prove @entries.any(entry => entry.diver == earlier)
+        and earlier != diver
+        and insider != earlier
+      prove @entries.any(entry => entry.diver == diver)
+      return none
+    }
+
+    found = diver
+  }
+
+  found
 }
 
 pub fn Tally.is_safe(self, limits: Limits) -> Bool {

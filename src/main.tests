@@ -491,6 +491,20 @@ test "whatever races or fails during publishing, the table adds up to the logs" 
   })
 }
 
+test "a used Idempotency-Key doesn't leave a period closed with no table" with scenarios {
+  with_server(() => {
+    officer = set_up_association()
+    first = set_up_february(officer, [new_diver(officer, "ann")])
+    second = define(officer, february_table.replace("2027-02", "2027-01"))
+    keyed = officer.with_header("idempotency-key", "publish")
+    for path in [first, second, first] {
+      reply = keyed.post("{path}/publish", "")
+      expect officer.get(path).text_at("status") == "published"
+      expect reply.status() == 200 and reply.body == officer.get(path).body
+    }
+  })
+}
+
 test "a table that's deleted while it's being published leaves its period open" with scenarios {
   with_server(() => {
     officer = set_up_association()

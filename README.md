@@ -74,7 +74,7 @@ The last reply has these `figures`, where null is a hidden weight:
 
 A table's `status` is `planned`, then `closing`, then `published`. If a crash leaves it `closing`,
 publish it again. A refusal looks like `{"error": "period_closed", "message": "…"}`, and a write may
-carry an `Idempotency-Key`.
+carry an `Idempotency-Key`. Publishing ignores the key, since it's always safe to repeat.
 
 ## What's proved
 

@@ -4,6 +4,7 @@ import format
 import json { Json }
 import time { Date }
 import server/http { Created, Reply, Request, Response }
+import server/rules
 import server/verbs { Verbs }
 import ./access { Diver, Officer }
 import ./grid { total }
@@ -138,7 +139,9 @@ fn publish(officer: Officer, request: Request, id: Str) -> Response {
     request,
     state => report.figures_for(state, error.found(state.tables.get(id)).definition),
   )
-  database.write(request, officer, (state, _) => {
+
+  // A repeat is harmless, and refusing a used key this late would leave the period closed.
+  database.write(request, rules.staff(officer).ignore_idempotency_key(), (state, _) => {
     stored = error.found(state.tables.get(id))
     if stored.stage == :closing {
       state.tables.put(id, SummaryTable { ..stored, stage: :published })

@@ -10,21 +10,29 @@
    again after a late catch. Choosing safe tables is left to the officer, who could also learn a
    diver's catches that way, or by admitting made-up divers.
 3. **Is a cell with no catches shown as zero?** No. Nobody is "too few divers", and if zeros were
-   shown, every hidden cell would mark a place where somebody fishes.
+   shown, every hidden cell would mark a place where somebody fishes. The price is that an unfished
+   area or month, or one catch under "(not given)", can hide most of a small table. And the cells
+   that are hidden as cover can still hint at which ones were fished.
 4. **Is it enough to hide the exact weight?** It's taken to be. A visible total still caps its hidden
    cells, and a diver can subtract their own catch from any sum, so a `min_divers` of 2 protects
-   little. The officer should choose 3 or more.
+   little. The officer should choose 3 or more. Even then, what's left may be nearly all one rival's.
+   A limit on the two largest shares together would stop that, but the spec limits only one.
 5. **Must every sum that can be worked out meet a table's limits?** Only one line's hidden cells have
-   to. A sum across several rows and columns is never one diver's alone, but may have too few divers
-   or a dominant one. There are too many such sums to try each, and ruling them all out in a simple
-   way would hide much more. README.md has an example.
+   to. A sum across several rows and columns is never one diver's alone, nor two divers' if
+   `min_divers` is at least 3. But it may have a dominant diver, or just three. There are too many
+   such sums to try each, and ruling them all out in a simple way would hide much more. README.md has
+   an example.
+6. **How does an officer leave, or a diver get back a lost password?** Neither can be done. A former
+   officer keeps the role, and a diver who joins again counts as two divers.
 
 ## Rules that must always hold
 1. A weight is never shown if too few divers caught it, or if one diver caught too much of it. That
    goes for totals too.
 2. No row or column with a visible total has exactly one hidden cell.
 3. Subtracting what's shown from a total never gives away a hidden catch. No mix of a table's shown
-   weights adds up to one hidden cell that has catches, or to catches that are all one diver's.
+   weights adds up to one hidden cell that has catches, or to catches that are all one diver's. Nor can
+   a diver use their own log to get a cell that breaks the limits or, if `min_divers` is at least 3,
+   catches that are all one other diver's.
 4. Every weight that's shown is the exact sum of its entries.
 5. Nobody else can read or change my log, not even the officer.
 6. Only members whom the officer has admitted see tables or add to them.

@@ -89,9 +89,11 @@ For the figures that are worked out from any catches:
   which anyone can get by subtraction, meets the same two limits.
 - However a rival adds and subtracts the shown weights, even knowing who fished where, the result is
   never a hidden cell or total that has catches, and never catches that are all one diver's.
+- A diver who subtracts their own catches too never gets the others' weight in a cell that breaks
+  the limits. If `min_divers` is 3 or more, they never get catches that are all one other diver's.
 - A reply puts each saved weight under its own headings. Writing it as JSON is only tested.
 
-The two rules about subtraction are checked on every table: hiding goes on until the checks pass,
+The three rules about subtraction are checked on every table: hiding goes on until the checks pass,
 and what's proved is that a table which passes them keeps the rules.
 
 For every route:
@@ -108,23 +110,29 @@ leaves out timing and a new catch's id, and trusts each handler to pass the real
 
 ## Where the protection stops
 
-- **A sum across several rows and columns isn't held to the two limits.** It's never one diver's
-  alone, but it can be two divers', who can each subtract their own, or nearly all one diver's. Here
-  `min_divers` is 3. What's hidden in A and B (6 + 4), less what's hidden in the first two months
-  (4 + 4), is the 2 kg that just two divers took from A in March and April.
+- **Two tables can be subtracted from each other.** One of February, and one that stops a day
+  earlier, give away the last day's catches.
+- **A sum across several rows and columns isn't held to the two limits.** It can be nearly all one
+  diver's, or have just three divers when `min_divers` is higher. Here no diver may have over 60%.
+  What's hidden in A and B (16 + 4), less what's hidden in the first two months (4 + 4), is the 12 kg
+  from A in March and April, of which one diver took 8.
 
   | | Jan | Feb | Mar | Apr | Total |
   |-|-|-|-|-|-|
-  | A | x | x | x | x | 6 |
+  | A | x | x | x | x | 16 |
   | B | x | x | 3 | 3 | 10 |
   | C | 3 | 3 | x | x | 10 |
   | D | 3 | 3 | x | x | 10 |
-  | Total | 10 | 10 | 8 | 8 | 36 |
+  | Total | 10 | 10 | 13 | 13 | 46 |
 
-- No weight is negative, so totals put bounds on hidden cells, and those can be narrow.
-- Two tables can be subtracted from each other.
-- A table keeps the figures that it was published with. One from an earlier version may give away a
-  sum of one diver's cells.
+- **Totals put bounds on hidden cells,** since no weight is negative, and those can be narrow.
+- **What's left once a diver subtracts their own catch can be nearly all one rival's,** even in a cell
+  that's shown. Two divers who pool their logs may get a third's catch exactly.
+- **Which cells are hidden can show where somebody fished.** In a month that only one diver fished,
+  their area may have fewer hidden cells than the rest. A "(not given)" line shows that somebody left
+  the field out.
+- **A table keeps the figures that it was published with.** One from an earlier version may give a
+  diver's catches away.
 
 ## What's only tested, or checked at run time
 
@@ -132,12 +140,14 @@ Tested:
 - The whole way from logging, correcting and deleting catches to the JSON that's served, against a
   plain model. It draws logs, groupings, periods and limits, for every pair of axes. That covers
   picking a period's catches, which headings a table has, and saving its limits and figures.
-- That hiding always finishes, and leaves a useful table. One with nothing sensitive is shown whole.
+- That hiding always finishes, and doesn't hide everything. A table with nothing sensitive is shown
+  whole, but empty cells count as sensitive, so an unfished area or month can cost two more lines.
 - That a table adds up to the logs when publishing races with divers, crashes or a failing disk.
 - Who may call each route. Also that other people's replies are the same with or without a catch
-  that's in no shown total, and when a diver's hidden catches differ but the totals don't.
-- The largest table, of 500 areas by 120 months, on the built server. By hand, with 1.5 million
-  catches, it was published in 5 s, and the server took 700 MB.
+  that's in no shown total and adds no heading, and when the weights of a diver's hidden catches
+  differ but the totals don't.
+- The largest table, of 500 areas by 120 months, on the built server. The time to publish it grows
+  with the number of divers. By hand, with 300 divers and up to 200,000 catches, it took 2 to 5 s.
 
 Checked on every change: only the officer edits definitions, only admitted divers edit logs, a
 table's status only moves forward, its definition stays the same, and the quotas hold.

@@ -218,16 +218,12 @@ proof fn all_are_level(
       } by {
         lone_cell_is_kept(draft, insider, diver, cells[at])
       }
-
-      prove heights.are_level_except(found, secret)
     }
     :cell(cell) => {
       own = if cells.find(cell) is some(at) { found[at].secret else secret } else { secret }
       prove heights.are_level_except(found, own)
     }
   }
-
-  prove every link in found { heights.is_level(link) }
 }
 
 proof fn rival_gets_nothing(draft: Summary, insider: Int?, found: [Link], cells: [Cell]) {

@@ -102,7 +102,6 @@ pub proof fn plain_subtraction_breaks_both_rules(weights: Weights, entries: [Ent
   claim is_solvable(weights, entries, none, Cell { row: 1, column: 1 })
 
   mix = Mix { factors: SpecMap<(Int, Int), Int>().with_entry((1, total), 1).with_entry((1, 2), -1) }
-  prove mix.uses_only_shown(weights) and mix.singles_out(entries, none, 1)
   prove mix.solves_for(entries, none, Cell { row: 1, column: 1 }, 1)
 }
 
@@ -117,6 +116,5 @@ pub proof fn an_insider_needs_only_the_total(weights: Weights, entries: [Entry])
   claim is_solvable(weights, entries, 2, Cell { row: 1, column: 1 })
 
   mix = Mix { factors: SpecMap<(Int, Int), Int>().with_entry((1, total), 1) }
-  prove mix.uses_only_shown(weights) and mix.singles_out(entries, 2, 1)
   prove mix.solves_for(entries, 2, Cell { row: 1, column: 1 }, 1)
 }

@@ -56,6 +56,52 @@ test "someone who joins sees nothing until they're admitted, or once that's revo
   })
 }
 
+// Restarts the server with this OFFICER_NAME.
+fn restart_for(name: Str) {
+  kill()
+  start(["OFFICER_NAME={name}", "OFFICER_PASSWORD={name} password"])
+}
+
+fn role_of(name: Str) -> Int {
+  anonymous().post("/login", credentials(name), :form).int_at("role")
+}
+
+test "an officer who is revoked by another loses the role at once, and for good" with scenarios {
+  with_server(() => {
+    first = set_up_association()
+    own = log(first, "2027-02-10", "13A", "5")
+    restart_for("second")
+    second = log_in("second")
+    expect second.put(admission_of("officer"), "").text_at("error") == "is_officer"
+    expect second.delete(admission_of("officer")).status() == 204
+    expect first.post("/tables", february_table).status() == 403
+    expect first.get("/tables").status() == 403
+    expect first.get(own).status() == 200 and first.delete(own).status() == 403
+
+    restart_for("officer")
+    expect role_of("officer") == 0
+    refused = second.delete(admission_of("second"))
+    expect refused.status() == 409 and refused.text_at("error") == "is_officer"
+    expect second.put(admission_of("officer"), "").status() == 204
+    expect role_of("officer") == 1
+  })
+}
+
+test "if two officers revoke each other at once, exactly one succeeds" with scenarios {
+  with_server(() => {
+    restart_for("second")
+    names = ["officer", "second"]
+    (officers, admissions) =
+      (names.map(name => log_in(name)), names.map(name => admission_of(name)))
+    statuses = simulate(only: [], () => tasks.map_index(2, at => {
+      officers[at].delete(admissions[1 - at]).status()
+    }))
+
+    expect statuses == [204, 403] or statuses == [403, 204]
+    expect names.map(name => role_of(name)) == statuses.map(status => 2 * Int(status == 204))
+  })
+}
+
 test "a new password ends the old one and its sessions" with scenarios {
   with_server(() => {
     (officer, elsewhere) = (log_in("officer"), log_in("officer"))

@@ -102,6 +102,39 @@ test "if two officers revoke each other at once, exactly one succeeds" with scen
   })
 }
 
+test "roles follow a plain model, whoever admits or revokes whom between restarts" (seed: u32)
+    with scenarios {
+  set_time_limit(5m)
+  with_server(() => {
+    var rng = random.new(seed), roles: List<Int> = [2, 2, 2]
+    names = ["officer", "second", "third"]
+    for name in names[1..] { restart_for(name) }
+    (clients, admissions) = (names.map(name => log_in(name)), names.map(name => admission_of(name)))
+    for _ in 0..12 {
+      (by, of) = (rng.below(3), rng.below(3))
+      match rng.below(5) {
+        0 => restart_for(names[of])
+        1 | 2 => {
+          status = if roles[by] < 2 { 403 } else if roles[of] == 2 { 409 } else { 204 }
+          expect clients[by].put(admissions[of], "").status() == status
+          if status == 204 { roles[of] = 1 }
+        }
+        else => {
+          status = if roles[by] < 2 { 403 } else if by == of { 409 } else { 204 }
+          expect clients[by].delete(admissions[of]).status() == status
+          if status == 204 { roles[of] = 0 }
+        }
+      }
+
+      expect roles.has(2)
+      for at, client in clients {
+        expect (client.get("/members").status() == 200) == (roles[at] == 2)
+        expect (client.get("/tables").status() == 200) == (roles[at] >= 1)
+      }
+    }
+  })
+}
+
 test "a new password ends the old one and its sessions" with scenarios {
   with_server(() => {
     (officer, elsewhere) = (log_in("officer"), log_in("officer"))

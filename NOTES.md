@@ -22,8 +22,8 @@
    `min_divers` is at least 3. But it may have a dominant diver, or just three. There are too many
    such sums to try each, and ruling them all out in a simple way would hide much more. README.md has
    an example.
-6. **How does an officer leave, or a diver get back a lost password?** Neither can be done. A former
-   officer keeps the role, and a diver who joins again counts as two divers.
+6. **How does a diver get back a lost password?** They can't, and one who joins again counts as two
+   divers.
 
 ## Rules that must always hold
 1. A weight is never shown if too few divers caught it, or if one diver caught too much of it. That
@@ -36,13 +36,16 @@
 4. Every weight that's shown is the exact sum of its entries.
 5. Nobody else can read or change my log, not even the officer.
 6. Only members whom the officer has admitted see tables or add to them.
+7. One officer always remains.
 
 ## Other rules
 - Each table has its own limits, and can't be edited. `min_divers` is at least 2. A diver whose share
   is exactly `max_share_percent` isn't dominant, so 100 turns that limit off.
 - Nothing says why a cell is hidden, or how many divers a cell has.
-- The officer may keep a log like any diver. An officer's role can't be changed through the API, and
-  starting the server with a new `OFFICER_NAME` adds another officer.
+- The officer may keep a log like any diver. Starting the server with a new `OFFICER_NAME` adds
+  another officer, and a name that has been used adds nobody.
+- An officer can revoke another, who is then like any revoked diver, and a diver if admitted again.
+  Revoking oneself, or admitting an officer, gets 409 `is_officer`.
 - Revoking a diver keeps their catches in the tables, and they can still read their own log. Accounts
   can't be deleted.
 - A catch is over 0 and at most 100,000 kg, to the gram. Its date has begun somewhere on Earth.

@@ -64,7 +64,7 @@ The last reply has these `figures`, where null is a hidden weight:
 | Diver | `POST /catches`, `PUT /catches/:id`, `DELETE /catches/:id` | `date`, `area`, `kg`, `fields` |
 | | `GET /areas`, `/fields`, `/groupings`, `/tables`, `/tables/:id` | |
 | Officer | `GET /members` | Role 0 has only joined, 1 is a diver and 2 is an officer. Takes `?from=` |
-| | `PUT` or `DELETE /members/:id/admission` | |
+| | `PUT` or `DELETE /members/:id/admission` | `DELETE` also takes another officer's role away |
 | | `POST /areas` | `name` |
 | | `POST /fields` | `name`, `type` (`choice`, `number` or `text`), `choices`, `required` |
 | | `PUT /fields/:name` | `choices`, `required` |

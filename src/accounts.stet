@@ -58,21 +58,26 @@ fn list(_: Officer, wanted: Wanted) -> MemberPage {
 }
 
 fn admit(officer: Officer, request: Request, id: Str) -> Response {
-  set_role(officer, request, id, access.diver_role)
-}
-
-// Their catches stay, and still count in tables.
-fn revoke(officer: Officer, request: Request, id: Str) -> Response {
-  set_role(officer, request, id, access.applicant_role)
-}
-
-fn set_role(officer: Officer, request: Request, id: Str, role: Int) -> Response {
   database.write(request, officer, (_, tx) => {
     if error.found(tx.members.get(id)).role >= access.officer_role {
-      fail error.conflict("an officer's role can't be changed", code: "is_officer")
+      fail error.conflict("that member is an officer", code: "is_officer")
     }
 
-    members.set_role(edit tx, id, role, members.as_staff(officer), database)
+    members.set_role(edit tx, id, access.diver_role, members.as_staff(officer), database)
+    http.empty(204)
+  })
+}
+
+// Their catches stay, and still count in tables. The store checks the caller's role again inside
+// the change, so if two officers revoke each other at once, the second is refused.
+fn revoke(officer: Officer, request: Request, id: Str) -> Response {
+  database.write(request, officer, (_, tx) => {
+    if error.found(tx.members.get(id)).id == tx.user_id {
+      fail error.conflict("only another officer can revoke you", code: "is_officer")
+    }
+
+    // `as_staff` doesn't reach another officer.
+    members.set_role(edit tx, id, access.applicant_role, members.allowed_by_app(), database)
     http.empty(204)
   })
 }

@@ -89,6 +89,10 @@ pub State is saved_state.Stored {
       and tables.all_changes(before.tables, (_, _, _) => is_officer)
     tx.guard_rule("only the officer changes definitions", by_officer)
 
+    officer_stays = tx.members.new_roles()
+      .all(new => new.role >= access.officer_role or is_officer and new.id != tx.user_id)
+    tx.guard_rule("only an officer admits or revokes, and never themselves", officer_stays)
+
     areas_stay = areas.all_old_rows(before.areas, _ => false)
     kept_areas_stay = tx.keeps_rule("an area is never removed", areas_stay)
     proved require kept_areas_stay

@@ -1,6 +1,7 @@
 // These tests break each rule in `State.rules` on purpose. The routes never do, so nothing else
 // would notice if a rule were weakened or removed.
 import time { Date }
+import server/members
 import ./layout { Group, Period }
 import ./tally { Limits }
 
@@ -52,6 +53,23 @@ test "only the officer adds areas, and nobody removes them" {
   expect broken_rule("officer", state => state.areas.put("13B", Area {})) == ""
   expect broken_rule("ann", state => state.areas.put("13B", Area {})).contains("only the officer")
   expect broken_rule("officer", state => state.areas.remove("13A")).contains("never removed")
+}
+
+// Whether the rules let a caller with this role take away a member's.
+fn may_revoke(role: Int, is_own: Bool) -> Bool {
+  var joining = saved_state.fake_tx("", Moment.epoch())
+  id = members.add_account(edit joining, "ann", members.no_password(), database).id
+  var tx = saved_state.fake_tx(if is_own { id } else { "bo" }, Moment.epoch(), role)
+  tx.members = joining.members
+  members.set_role(edit tx, id, access.applicant_role, members.allowed_by_app(), database)
+  saved_state.run_rules(State {}, State {}, edit tx)
+  tx.broken_rule is none
+}
+
+test "only an officer takes a role away, and never their own" {
+  expect may_revoke(access.officer_role, is_own: false)
+  expect not may_revoke(access.officer_role, is_own: true)
+  expect not may_revoke(access.diver_role, is_own: false)
 }
 
 test "there are at most 500 areas" {

@@ -603,6 +603,81 @@ test "a table that's deleted while it's being published leaves its period open" 
   })
 }
 
+const east_and_west =
+  `{"name":"zones","groups":[{"name":"East","areas":["A","B"]},{"name":"West","areas":["C","D"]}]}`
+
+const area_table = `{"title":"Season","from":"2026-01-01","to":"2026-02-28","rows":"area","columns":"month","min_divers":3,"max_share_percent":60}`
+
+fn zone_table() -> Text { area_table.replace(`"area"`, `{"grouping":"zones"}`) }
+
+type Season = plain | ann_alone_in_a
+
+// Three divers each log 20 kg in A, B and D, and 15 kg in C, in January and again in February. Ann
+// is a fourth. If she's alone in A, that's in January, for 47.5 kg. Returns the officer and Ann.
+fn set_up_season(season: Season) -> (TestClient, TestClient) {
+  officer = log_in("officer")
+  for area in ["A", "B", "C", "D"] {
+    expect officer.post("/areas", json.object().put("name", area).finish()).status() == 201
+  }
+
+  expect officer.post("/fields", species_field).status() == 201
+  expect officer.post("/groupings", east_and_west).status() == 201
+  ann = new_diver(officer, "ann")
+  if season == :ann_alone_in_a { _ = log(ann, "2026-01-10", "A", "47.5") }
+  for name in ["bo", "cy", "di"] {
+    diver = new_diver(officer, name)
+    for date in ["2026-01-10", "2026-02-10"] {
+      for (area, kg) in [("A", "20"), ("B", "20"), ("C", "15"), ("D", "20")] {
+        if season == :ann_alone_in_a and area == "A" and date == "2026-01-10" { continue }
+        _ = log(diver, date, area, kg)
+      }
+    }
+  }
+
+  (officer, ann)
+}
+
+// Returns each row with its total last, and then the row of totals, with "x" for what's hidden.
+fn sketch_of(reply: scenarios.Reply) -> List<Text> {
+  expect reply.status() == 200
+  served = json.decode<Served>(reply.json_at("figures"))
+  lines =
+    served.rows.map(row => row.kg + [row.total_kg]) + [served.column_totals_kg + [served.total_kg]]
+  lines.map(line => {
+    line
+      .map(cell => if cell is some(kg) { kg.text().without_trailing_zeros() } else { "x" })
+      .join(" ")
+  })
+}
+
+fn publish(officer: TestClient, path: Str) -> List<Text> {
+  sketch_of(officer.post("{path}/publish", ""))
+}
+
+const whole_zones: List<Text> = ["107.5 120 227.5", "105 105 210", "212.5 225 437.5"]
+
+test "deleting a published table only takes it out of view" with scenarios {
+  with_server(() => {
+    (officer, ann) = set_up_season(:ann_alone_in_a)
+    path = define(officer, zone_table())
+    expect publish(officer, path) == whole_zones
+    expect officer.delete(path).status() == 204
+
+    kill()
+    start([])
+    expect ann.get("/tables").int_at("tables.size") == 0
+    for gone in [ann.get(path), officer.post("{path}/publish", ""), officer.delete(path)] {
+      expect gone.status() == 404
+    }
+
+    late = ann.post("/catches", catch_body("2026-01-20", "A", "5"))
+    expect late.status() == 409 and late.text_at("error") == "period_closed"
+    in_use = officer.delete("/groupings/zones")
+    expect in_use.status() == 409 and in_use.text_at("error") == "in_use"
+    expect publish(officer, define(officer, zone_table())) == whole_zones
+  })
+}
+
 fn with_association(scene: fn()) {
   with_server(() => {
     officer = set_up_association()

@@ -125,12 +125,25 @@ pub State is saved_state.Stored {
     tx.guard_rule("a table goes from planned to closing to published", tables_move_forward)
 
     figures_are_final = figures.all_changes(before.figures, (id, old_figures, _) => {
-      if old_figures is none { tables.get(id)?.stage == :published } else { not tables.has(id) }
+      old_figures is none and tables.get(id)?.stage == :published
     })
 
     kept_figures_are_final =
       tx.keeps_rule("a published table's figures never change", figures_are_final)
     proved require kept_figures_are_final
+
+    // Members may have read it, so its days stay closed, and later tables have to allow for it.
+    published_tables_stay = tables.all_changes(before.tables, (_, old_table, new_table) => {
+      earlier = old_table else return true
+      earlier.stage is :planned | :closing
+        or new_table is some(later)
+          and later.stage is not :planned | :closing
+          and later.definition == earlier.definition
+    })
+
+    kept_published_tables_stay =
+      tx.keeps_rule("a published table is never forgotten", published_tables_stay)
+    proved require kept_published_tables_stay
 
     only_own_log = catches.all_changes(before.catches, ((diver, _), _, new_catch) => {
       diver == tx.user_id and (new_catch is none or new_catch?.owner == diver)

@@ -183,12 +183,16 @@ test "a table can't skip closing, go back, or change its definition" {
   }).contains("goes from")
 }
 
-test "figures come and go only with a published table" {
+test "figures come only with a published table, and neither ever goes" {
   id = each("january", "february")
   expect broken_rule("officer", state => state.figures.put(id, figures_of(2)))
     .contains("figures never")
   expect broken_rule("officer", state => state.figures.remove("january")).contains("figures never")
   expect broken_rule("officer", state => state.tables.remove("january")).contains("goes from")
+  expect broken_rule("officer", state => {
+    state.tables.remove("january")
+    state.figures.remove("january")
+  }).contains("figures never")
 }
 
 test "no catch enters or leaves a closed period" {

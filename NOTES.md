@@ -3,7 +3,7 @@
 ## Open questions
 1. **Should tables be live?** The spec doesn't say when a table is worked out. A rival who watched a
    live table would see each catch land in its cell. So the officer publishes a table once its
-   period is over, and that period's logs are closed for as long as it's published.
+   period is over, and that period's logs are closed for good.
 2. **Who guards against comparing two tables?** The spec protects a table from its own totals, and
    so does the service. A table of zones and a table of their areas, or of two periods that differ
    by a day, can still be subtracted from each other. So can a table that's deleted and published
@@ -33,7 +33,8 @@
    weights adds up to one hidden cell that has catches, or to catches that are all one diver's. Nor can
    a diver use their own log to get a cell that breaks the limits or, if `min_divers` is at least 3,
    catches that are all one other diver's.
-4. Every weight that's shown is the exact sum of its entries.
+4. Every weight that's shown is the exact sum of its entries, and a published table's figures never
+   change.
 5. Nobody else can read or change my log, not even the officer.
 6. Only members whom the officer has admitted see tables or add to them.
 7. One officer always remains.
@@ -51,7 +52,8 @@
 - A catch is over 0 and at most 100,000 kg, to the gram. Its date has begun somewhere on Earth.
 - A period includes both of its days, spans at most 120 months, and can be published once its last
   day has ended everywhere, at 12:00 UTC the next day.
-- Deleting a published table opens its period again, except where another published table covers it.
+- Deleting a published table only takes it out of view. It still counts for the quota, its days stay
+  closed and its grouping stays in use. Deleting a planned or closing table removes it.
 - Areas, fields and choices are never removed, and a field keeps its type. Making a field required
   applies to catches that are added or corrected from then on.
 - A grouping can't be edited, or deleted while a table uses it. Each area is in at most one group.

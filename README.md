@@ -72,6 +72,9 @@ The last reply has these `figures`, where null is a hidden weight:
 | | `POST /tables`, `DELETE /tables/:id` | As above. An axis is `"area"`, `"month"`, `"year"`, `{"grouping": name}` or `{"field": name}` |
 | | `POST /tables/:id/publish` | |
 
+**Wait for late logbooks before you publish.** Publishing closes a table's days for good. Deleting
+the table only takes it out of view, since members may have read it.
+
 A table's `status` is `planned`, then `closing`, then `published`. If a crash leaves it `closing`,
 publish it again. A refusal looks like `{"error": "period_closed", "message": "…"}`, and a write may
 carry an `Idempotency-Key`. Publishing ignores the key, since it's always safe to repeat.
@@ -99,8 +102,8 @@ and what's proved is that a table which passes them keeps the rules.
 For every route:
 - A stored catch is read only for its own diver, to index it by date, or to publish a table.
 - Nobody adds to, changes or removes from another diver's log.
-- A published table's figures never change until the table is deleted.
-- No catch is added, changed or removed on a day that a closing or published table covers.
+- A published table's definition and figures are never changed or forgotten, even if it's deleted.
+- No catch is added, changed or removed on a day that a closing, published or deleted table covers.
 - No area, field or choice is removed, nor a grouping that a table uses.
 
 Another diver's log makes no difference to the reply or the refusal when a member adds, reads,

@@ -502,7 +502,7 @@ test "tables on every pair of axes agree with a plain model of the logs" (seed: 
   })
 }
 
-test "a period's logs are closed for as long as a table of it is published" with scenarios {
+test "a period's logs are closed for good once a table of it is published" with scenarios {
   with_server(() => {
     officer = set_up_association()
     expect officer.post("/groupings", zones).status() == 201
@@ -525,7 +525,7 @@ test "a period's logs are closed for as long as a table of it is published" with
     expect ann.delete(march).status() == 204
 
     expect officer.delete(second).status() == 204
-    expect ann.delete(february).status() == 204
+    expect ann.delete(february).text_at("error") == "period_closed"
   })
 }
 
@@ -584,7 +584,8 @@ test "a used Idempotency-Key doesn't leave a period closed with no table" with s
   })
 }
 
-test "a table that's deleted while it's being published leaves its period open" with scenarios {
+test "a table that's deleted while it's being published leaves its period open, unless it was out"
+    with scenarios {
   with_server(() => {
     officer = set_up_association()
     ann = new_diver(officer, "ann")
@@ -599,7 +600,8 @@ test "a table that's deleted while it's being published leaves its period open" 
 
     expect statuses == [200, 204] or statuses == [404, 204]
     expect ann.get(path).status() == 404
-    _ = log(ann, "2027-02-11", "13A", "1")
+    late = ann.post("/catches", catch_body("2027-02-11", "13A", "1"))
+    expect late.status() == if statuses[0] == 200 { 409 } else { 201 }
   })
 }
 
@@ -792,6 +794,7 @@ test "nobody else can tell where Ann fished, even from a published table" with s
       outsiders: [bo, officer, anonymous()],
       () => ann.post("/catches", catch_body("2027-01-10", "14A", "80")),
     )
+    expect bo.delete(log(bo, "2027-02-10", "14A", "3")).status() == 204
     own = log(bo, "2027-01-10", "14A", "3")
     expect bo.put(own, catch_body("2027-01-10", "14A", "4")).status() == 200
     january = define(officer, february_table.replace("2027-02", "2027-01"))
@@ -826,6 +829,7 @@ test "nobody else can tell where Ann did well, even from totals that include her
       }
     }
 
+    expect bo.delete(log(bo, "2027-02-10", "14A", "3")).status() == 204
     by_area = february_table.replace("2027-02", "2027-01").replace(`{"grouping":"zones"}`, `"area"`)
     published = officer.post("{define(officer, by_area)}/publish", "")
     expect published.json_at("figures.column_totals_kg") == "[190.000,190.000]"

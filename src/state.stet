@@ -13,9 +13,12 @@ import ./summary { Weights }
 // The smallest place that a catch is logged under. Its key is its name.
 pub data Area {}
 
-// While a table is `closing`, its period's logs are closed and its figures are being worked out.
-pub type Stage = planned | closing | published
+// While a table is `closing`, its period's logs are closed and its figures are being worked out. A
+// `deleted` one was published, and is now out of view.
+pub type Stage = planned | closing | published | deleted
 pub Stage is Json
+
+pub fn Stage.was_published(self) -> Bool { self is :published | :deleted }
 
 pub data SummaryTable { definition: Definition, stage: Stage = :planned }
 
@@ -36,7 +39,7 @@ pub type State {
   pub groupings: store.Table<Name, Grouping> = store.Table(),
   pub tables: store.Table<Text, SummaryTable> = store.Table(),
 
-  // By the id of a published table.
+  // By the id of a published table, even a deleted one.
   pub figures: store.Table<Text, Figures> = store.Table(),
 
   // By diver and id.
@@ -62,7 +65,7 @@ pub fn State.uses_grouping(self, name: Name) -> Bool {
 pub fn State.is_closed(self, date: Date) -> Bool {
   claim result == any id: Text {
     @tables.row(id) is some(stored)
-      and stored.stage is :closing | :published
+      and stored.stage is :closing | :published | :deleted
       and stored.definition.period.from <= date <= stored.definition.period.to
   }
 
@@ -119,10 +122,13 @@ pub State is saved_state.Stored {
       earlier = old_table else return later.stage == :planned
       later.definition == earlier.definition
         and Int(later.stage) == Int(earlier.stage) + 1
-        and figures.has(id) == (later.stage == :published)
+        and figures.has(id) == later.stage.was_published()
     })
 
-    tx.guard_rule("a table goes from planned to closing to published", tables_move_forward)
+    tx.guard_rule(
+      "a table goes from planned to closing to published to deleted",
+      tables_move_forward,
+    )
 
     figures_are_final = figures.all_changes(before.figures, (id, old_figures, _) => {
       old_figures is none and tables.get(id)?.stage == :published
@@ -135,9 +141,9 @@ pub State is saved_state.Stored {
     // Members may have read it, so its days stay closed, and later tables have to allow for it.
     published_tables_stay = tables.all_changes(before.tables, (_, old_table, new_table) => {
       earlier = old_table else return true
-      earlier.stage is :planned | :closing
+      not earlier.stage.was_published()
         or new_table is some(later)
-          and later.stage is not :planned | :closing
+          and later.stage.was_published()
           and later.definition == earlier.definition
     })
 

@@ -195,6 +195,17 @@ test "figures come only with a published table, and neither ever goes" {
   }).contains("figures never")
 }
 
+test "a deleted table keeps its place in the quota, and was published first" {
+  expect broken_rule("officer", state => set_stage(edit state, "january", :deleted)) == ""
+  expect broken_rule("officer", state => set_stage(edit state, "february", :deleted))
+    .contains("goes from")
+  march = month_table("2027-03-01", "2027-03-31")
+  expect broken_rule("officer", state => {
+    set_stage(edit state, "january", :deleted)
+    for i in 1..1_000 { state.tables.put("{i}", march) }
+  }).contains("too many")
+}
+
 test "no catch enters or leaves a closed period" {
   expect broken_rule("ann", state => log(edit state, "ann", "new", "2027-02-01")) == ""
   expect broken_rule("ann", state => log(edit state, "ann", "new", "2027-01-01")).contains("closed")

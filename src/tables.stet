@@ -87,13 +87,21 @@ spec fn is_line_in_kg(line: [Int?], total_kg: Kg?, parts: [Kg?]) -> Bool {
     and every at, kg in parts { kg?.units == line[at + 1] }
 }
 
+// A deleted table gets 404, as if it had never existed.
+fn find_table(state: State, id: Str) -> SummaryTable {
+  stored = error.found(state.tables.get(id))
+  if stored.stage == :deleted { fail error.not_found() }
+  stored
+}
+
 pub fn full_view(state: State, id: Str) -> TableView {
-  listed = view(id, error.found(state.tables.get(id)))
+  listed = view(id, find_table(state, id))
   TableView { ..listed, figures: state.figures.get(id).map(figures => figures_view(figures)) }
 }
 
 pub fn list_view(state: State) -> TableList {
-  TableList { tables: state.tables.all().to_list().map(((id, stored)) => view(id, stored)) }
+  in_view = state.tables.all().to_list().filter(((_, stored)) => stored.stage != :deleted)
+  TableList { tables: in_view.map(((id, stored)) => view(id, stored)) }
 }
 
 fn view(id: Str, stored: SummaryTable) -> TableView {
@@ -125,7 +133,7 @@ fn add(officer: Officer, request: Request, form: TableForm) -> Response {
 // it.
 fn publish(officer: Officer, request: Request, id: Str) -> Response {
   database.change(officer, (state, tx) => {
-    stored = error.found(state.tables.get(id))
+    stored = find_table(state, id)
     if stored.stage == :planned {
       if not stored.definition.period.has_ended_everywhere(tx.now) {
         fail error.conflict("the table's period isn't over yet", code: "period_not_over")
@@ -135,14 +143,12 @@ fn publish(officer: Officer, request: Request, id: Str) -> Response {
     }
   })
 
-  figures = database.read(
-    request,
-    state => report.figures_for(state, error.found(state.tables.get(id)).definition),
-  )
+  figures =
+    database.read(request, state => report.figures_for(state, find_table(state, id).definition))
 
   // A repeat is harmless, and refusing a used key this late would leave the period closed.
   database.write(request, rules.staff(officer).ignore_idempotency_key(), (state, _) => {
-    stored = error.found(state.tables.get(id))
+    stored = find_table(state, id)
     if stored.stage == :closing {
       state.tables.put(id, SummaryTable { ..stored, stage: :published })
       state.figures.insert(id, figures)
@@ -152,12 +158,16 @@ fn publish(officer: Officer, request: Request, id: Str) -> Response {
   })
 }
 
-// This opens the table's period again, except where another published table covers it.
+// Members may have read a published table, so it only goes out of view.
 fn delete(officer: Officer, request: Request, id: Str) -> Response {
   database.write(request, officer, (state, _) => {
-    if not state.tables.has(id) { fail error.not_found() }
-    state.tables.remove(id)
-    state.figures.remove(id)
+    stored = find_table(state, id)
+    if stored.stage == :published {
+      state.tables.put(id, SummaryTable { ..stored, stage: :deleted })
+    } else {
+      state.tables.remove(id)
+    }
+
     http.empty(204)
   })
 }

@@ -680,6 +680,66 @@ test "deleting a published table only takes it out of view" with scenarios {
   })
 }
 
+test "a table by area doesn't give away Ann's catch from an earlier one by zone" with scenarios {
+  with_server(() => {
+    (officer, ann) = set_up_season(:ann_alone_in_a)
+    first = define(officer, zone_table())
+    expect publish(officer, first) == whole_zones
+    expect publish(officer, define(officer, area_table))
+      == ["x x 107.5", "x x 120", "x x 90", "60 60 120", "212.5 225 437.5"]
+    expect sketch_of(ann.get(first)) == whole_zones
+  })
+}
+
+test "a table by zone doesn't give away what an earlier one by area hid" with scenarios {
+  with_server(() => {
+    (officer, _) = set_up_season(:ann_alone_in_a)
+    expect publish(officer, define(officer, area_table))
+      == ["x x 107.5", "60 60 120", "x x 90", "60 60 120", "212.5 225 437.5"]
+    expect publish(officer, define(officer, zone_table()))
+      == ["x x 227.5", "x x 210", "212.5 225 437.5"]
+  })
+}
+
+const whole_areas: List<Text> = ["60 60 120", "60 60 120", "45 45 90", "60 60 120", "225 225 450"]
+const without_last_day: List<Text> = ["60 x x", "60 60 120", "45 45 90", "60 60 120", "225 x x"]
+
+// Only Ann fishes on 28 February. Returns the officer, and tables without that day and with it.
+fn set_up_last_day() -> (TestClient, List<Text>) {
+  (officer, ann) = set_up_season(:plain)
+  _ = log(ann, "2026-02-28", "A", "77.7")
+  (officer, ["02-27", "02-28"].map(day => define(officer, area_table.replace("02-28", day))))
+}
+
+test "a table that's a day longer doesn't give away that day, even if the first was deleted"
+    with scenarios {
+  with_server(() => {
+    (officer, paths) = set_up_last_day()
+    expect publish(officer, paths[0]) == whole_areas
+    if each(false, true) {
+      expect officer.delete(paths[0]).status() == 204
+      kill()
+      start([])
+    }
+
+    expect publish(officer, paths[1]) == without_last_day
+  })
+}
+
+test "tables that give nothing away together are all shown whole" with scenarios {
+  with_server(() => {
+    (officer, _) = set_up_season(:plain)
+    for month in [area_table.replace("02-28", "01-31"), area_table.replace("01-01", "02-01")] {
+      expect publish(officer, define(officer, month))
+        == ["60 60", "60 60", "45 45", "60 60", "225 225"]
+    }
+
+    expect publish(officer, define(officer, area_table)) == whole_areas
+    expect publish(officer, define(officer, zone_table()))
+      == ["120 120 240", "105 105 210", "225 225 450"]
+  })
+}
+
 fn with_association(scene: fn()) {
   with_server(() => {
     officer = set_up_association()

@@ -6,6 +6,7 @@ import server/access_test { Customer }
 import server/request_search
 import server/scenarios { TestClient, anonymous, as_user, kill, start, wait }
 import server/two_worlds
+import ./comparer { Caught, Seen }
 import ./model { Kept, Kg }
 import ./suppression
 import ./tally { Limits }
@@ -429,9 +430,9 @@ test "a published table shows exact sums, and hides Ann's spot and what would re
 }
 
 // Logs random catches, corrects some and deletes others, and returns what's left.
-fn fill_logs(edit rng: random.Rng, divers: [TestClient]) -> List<Kept> {
+fn fill_logs(edit rng: random.Rng, divers: [TestClient], count: Int) -> List<Kept> {
   var logs = List<Kept>()
-  for _ in 0..60 + rng.below(140) {
+  for _ in 0..count {
     diver = rng.below(divers.size)
     var sent = model.draw_catch(edit rng)
     path = "/catches/{divers[diver].post("/catches", json.encode(sent)).text_at("id")}"
@@ -465,29 +466,36 @@ fn Served.weights(self) -> List<List<Int?>> {
   lines.map(line => line.map(kg => kg?.units))
 }
 
+// Defines the model's areas and fields, and a drawn grouping. Returns the officer, and the groups.
+fn set_up_model(edit rng: random.Rng) -> (TestClient, List<model.SentGroup>) {
+  officer = log_in("officer")
+  for area in model.area_names.reversed() {
+    expect officer.post("/areas", json.object().put("name", area).finish()).status() == 201
+  }
+
+  for (name, choices) in model.choice_fields {
+    field = json.object().put("name", name).put("type", "choice").put("choices", choices)
+    expect officer.post("/fields", field.finish()).status() == 201
+  }
+
+  groups = model.draw_groups(edit rng)
+  grouping = json.object().put("name", "zones").put("groups", groups)
+  expect officer.post("/groupings", grouping.finish()).status() == 201
+  (officer, groups)
+}
+
 // Hiding has its own proofs and tests, so this checks all that comes before it and after it.
 test "tables on every pair of axes agree with a plain model of the logs" (seed: u32)
     with scenarios {
   set_time_limit(5m)
   with_server(() => {
     var rng = random.new(seed)
-    officer = log_in("officer")
-    for area in model.area_names.reversed() {
-      expect officer.post("/areas", json.object().put("name", area).finish()).status() == 201
-    }
-
-    for (name, choices) in model.choice_fields {
-      field = json.object().put("name", name).put("type", "choice").put("choices", choices)
-      expect officer.post("/fields", field.finish()).status() == 201
-    }
-
-    groups = model.draw_groups(edit rng)
-    grouping = json.object().put("name", "zones").put("groups", groups)
-    expect officer.post("/groupings", grouping.finish()).status() == 201
+    (officer, groups) = set_up_model(edit rng)
 
     // The officer's catches count, and so do those of a diver who has been revoked.
     divers = three_divers(officer) + [officer]
-    logs = fill_logs(edit rng, divers)
+    count = 60 + rng.below(140)
+    logs = fill_logs(edit rng, divers, count)
     expect officer.delete(admission_of("cy")).status() == 204
 
     for wanted in model.draw_tables(edit rng) {
@@ -498,6 +506,49 @@ test "tables on every pair of axes agree with a plain model of the logs" (seed: 
       limits = Limits { min_divers: wanted.min_divers, max_share_percent: wanted.max_share_percent }
       expect served.rows.map(row => row.name) == rows and served.columns == columns
       expect served.weights() == suppression.safe_weights(entries, rows.size, columns.size, limits)
+    }
+  })
+}
+
+// Gives later tables other headings, in another order, than earlier ones have.
+fn change_headings(edit rng: random.Rng, officer: TestClient, new_name: Str) {
+  expect officer.post("/areas", json.object().put("name", new_name).finish()).status() == 201
+  for (name, choices) in model.choice_fields {
+    var shuffled = copy choices
+    rng.shuffle(edit shuffled)
+    field = json.object().put("choices", shuffled).put("required", false)
+    expect officer.put("/fields/{name}", field.finish()).status() == 200
+  }
+}
+
+test "no drawn table gives anything away together with those before it" (seed: u32) with scenarios {
+  set_time_limit(5m)
+  with_server(() => {
+    var rng = random.new(seed), tables = List<Seen>()
+    (officer, groups) = set_up_model(edit rng)
+    divers = three_divers(officer) + [new_diver(officer, "di"), officer]
+    count = 30 + rng.below(70)
+    logs = fill_logs(edit rng, divers, count)
+    catches = logs.map(kept => Caught { diver: kept.diver, grams: kept.sent.kg.units })
+    var drawn = model.draw_tables(edit rng)
+    rng.shuffle(edit drawn)
+    for number, wanted in drawn[..6] {
+      path = define(officer, json.encode(wanted))
+      served = json.decode<Served>(officer.post("{path}/publish", "").json_at("figures"))
+      rows = served.rows.map(row => row.name)
+      tables.push(Seen {
+        limits: Limits {
+          min_divers: wanted.min_divers,
+          max_share_percent: wanted.max_share_percent,
+        },
+        weights: served.weights(),
+        cells: logs.map(kept => model.cell_of(kept.sent, groups, wanted, rows, served.columns)),
+      })
+
+      expect comparer.new_leak(catches, tables) == none
+      if rng.below(3) == 0 { expect officer.delete(path).status() == 204 }
+      if rng.below(3) == 0 { change_headings(edit rng, officer, "0{number}") }
+      if rng.below(6) == 0 { restart_for("officer") }
     }
   })
 }

@@ -2,6 +2,7 @@
 // only the texts that clients send, and shares nothing with report.stet.
 import json { Json }
 import random { Rng }
+import ./grid { Cell }
 import ./tally { Entry }
 
 // In the order that a table lists them.
@@ -110,6 +111,21 @@ pub fn sort_logs(logs: [Kept], groups: [SentGroup], wanted: SentTable) -> Sorted
   })
 
   Sorted { rows, columns, entries }
+}
+
+// Where a catch is in a table that has these headings, or none if it's outside the period.
+pub fn cell_of(
+  sent: SentCatch,
+  groups: [SentGroup],
+  wanted: SentTable,
+  rows: [Text],
+  columns: [Text],
+) -> Cell? {
+  if sent.date < wanted.from or wanted.to < sent.date { return none }
+  Cell {
+    row: position(rows, heading_of(sent, groups, wanted.rows)),
+    column: position(columns, heading_of(sent, groups, wanted.columns)),
+  }
 }
 
 fn position(labels: [Text], label: Text) -> Int {

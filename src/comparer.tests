@@ -1,0 +1,130 @@
+// Plays rivals who compare tables, and know who fished where. It's written from NOTES.md, takes
+// each shown weight as an equation in the catches, and solves those in whole numbers.
+import ./grid { Cell }
+import ./summary { Weights }
+import ./tally { Limits }
+
+// A table as it was served. `cells` has one for each catch, or none if it's outside the period.
+pub data Seen { limits: Limits, weights: Weights, cells: List<Cell?> }
+
+pub data Caught { diver: Int, grams: Int }
+
+// Says what the last table lets a rival work out, that the others didn't. `rival` is a diver, who
+// needs no equations for their own catches, or else an outsider.
+pub fn new_leak(catches: [Caught], tables: [Seen]) -> Text? {
+  divers = Set.of(catches.map(caught => caught.diver)).keys()
+  earlier = tables[..tables.size - 1]
+  for rival in [none] + divers.map(diver => some(diver)) {
+    who = if rival is some(diver) { "diver {diver}" } else { "an outsider" }
+    unknown = List.filled_by(catches.size, at => at).filter(at => rival != catches[at].diver)
+    (before, after) = (equations(earlier, unknown), equations(tables, unknown))
+    for number, seen in tables {
+      for cell in cells_of(seen).filter(cell => breaks_limits(catches, seen, cell)) {
+        wanted = equation(seen, cell, unknown)
+        if follows(wanted, after) and not follows(wanted, before) {
+          return "{who} gets {cell} of table {number}"
+        }
+      }
+    }
+
+    usable = tables.filter(seen => rival is none or seen.limits.min_divers >= 3)
+    usable_before = earlier.filter(seen => rival is none or seen.limits.min_divers >= 3)
+    (rank, rank_before) = (equations(usable, unknown).size, equations(usable_before, unknown).size)
+    for diver in divers {
+      // Each sum that has only this diver's catches is an equation that's lost without them.
+      others = unknown.filter(at => catches[at].diver != diver)
+      if rank - equations(usable, others).size
+          > rank_before - equations(usable_before, others).size {
+        return "{who} gets catches of diver {diver}"
+      }
+    }
+  }
+
+  none
+}
+
+pub fn cells_of(seen: Seen) -> List<Cell> {
+  var cells = List<Cell>()
+  for row, line in seen.weights {
+    for column in 0..line.size { cells.push(Cell { row, column }) }
+  }
+
+  cells
+}
+
+fn counts(seen: Seen, cell: Cell, at: Int) -> Bool {
+  seen.cells[at] is some(own)
+    and (cell.row == 0 or cell.row == own.row)
+    and (cell.column == 0 or cell.column == own.column)
+}
+
+fn breaks_limits(catches: [Caught], seen: Seen, cell: Cell) -> Bool {
+  var by_diver = Map<Int, Int>()
+  for at, caught in catches {
+    if counts(seen, cell, at) { by_diver.get_or_insert(caught.diver, 0) += caught.grams }
+  }
+
+  whole = by_diver.values().sum()
+  by_diver.size < seen.limits.min_divers
+    or by_diver.any((_, grams) => 100 * grams > seen.limits.max_share_percent * whole)
+}
+
+fn equation(seen: Seen, cell: Cell, unknown: [Int]) -> List<Int> {
+  unknown.map(at => Int(counts(seen, cell, at)))
+}
+
+// Those of the shown weights, by Gaussian elimination, without any that follow from the others.
+fn equations(tables: [Seen], unknown: [Int]) -> List<List<Int>> {
+  var found = List<List<Int>>()
+  for seen in tables {
+    for cell in cells_of(seen) {
+      if seen.weights[cell.row][cell.column] is none { continue }
+      left = reduced(equation(seen, cell, unknown), found)
+      if left.any(factor => factor != 0) { found.push(left) }
+    }
+  }
+
+  found
+}
+
+fn follows(wanted: List<Int>, known: [List<Int>]) -> Bool {
+  reduced(wanted, known).all(factor => factor == 0)
+}
+
+fn reduced(take left: List<Int>, pivots: [List<Int>]) -> List<Int> {
+  for pivot in pivots {
+    at = pivot.find_where(factor => factor != 0) else panic("an equation isn't empty")
+    multiple = left[at]
+    if multiple == 0 { continue }
+    var divisor = 0
+    for i in 0..left.size {
+      left[i] = left[i] * pivot[at] - pivot[i] * multiple
+      divisor = divisor.gcd(left[i])
+    }
+
+    if divisor > 1 { left = left.map(factor => factor / divisor) }
+  }
+
+  left
+}
+
+// A table of one cell, which is shown, with these of five catches.
+fn one_sum(min_divers: Int, counted: [Int]) -> Seen {
+  cells =
+    List.filled_by(5, at => if counted.has(at) { some(Cell { row: 1, column: 1 }) } else { none })
+  Seen { limits: Limits { min_divers, max_share_percent: 60 }, weights: [[1, 1], [1, 1]], cells }
+}
+
+test "the comparer finds each kind of leak, and excuses an old one" {
+  catches = List.filled_by(5, diver => Caught { diver, grams: 1 })
+  (three, four, five) = ([0, 1, 2], [0, 1, 2, 3], [0, 1, 2, 3, 4])
+  expect new_leak(catches, [one_sum(3, three), one_sum(3, four)])
+    == "an outsider gets catches of diver 3"
+  expect new_leak(catches, [one_sum(3, three), one_sum(3, four), one_sum(3, four)]) is none
+  expect new_leak(catches, [one_sum(3, three), one_sum(3, five)])
+    == "diver 3 gets catches of diver 4"
+  expect new_leak(catches, [one_sum(2, three), one_sum(3, five)]) is none
+
+  strict = Seen { ..one_sum(4, three), weights: [[none, none], [none, none]] }
+  expect new_leak(catches, [strict, one_sum(3, three)])?.ends_with("of table 0") == true
+}

@@ -73,19 +73,26 @@ fn equation(seen: Seen, cell: Cell, unknown: [Int]) -> List<Int> {
   unknown.map(at => Int(counts(seen, cell, at)))
 }
 
-// Those of the shown weights, by Gaussian elimination, without any that follow from the others.
+// Those of the shown weights, without any that follow from the others.
 fn equations(tables: [Seen], unknown: [Int]) -> List<List<Int>> {
+  independent(tables.flat_map(seen => {
+    shown = cells_of(seen).filter(cell => seen.weights[cell.row][cell.column] is not none)
+    shown.map(cell => equation(seen, cell, unknown))
+  }))
+}
+
+// By Gaussian elimination.
+fn independent(rows: [List<Int>]) -> List<List<Int>> {
   var found = List<List<Int>>()
-  for seen in tables {
-    for cell in cells_of(seen) {
-      if seen.weights[cell.row][cell.column] is none { continue }
-      left = reduced(equation(seen, cell, unknown), found)
-      if left.any(factor => factor != 0) { found.push(left) }
-    }
+  for row in rows {
+    left = reduced(row, found)
+    if left.any(factor => factor != 0) { found.push(left) }
   }
 
   found
 }
+
+pub fn rank(rows: [List<Int>]) -> Int { independent(rows).size }
 
 fn follows(wanted: List<Int>, known: [List<Int>]) -> Bool {
   reduced(wanted, known).all(factor => factor == 0)

@@ -1,0 +1,254 @@
+// Sparse linear algebra, for finding out what mixes of weights can add up to.
+//
+// Fractions would grow without limit, so factors are taken modulo a prime. That gives another
+// answer only if the prime divides one of the problem's determinants.
+
+const prime = (1 << 61) - 1
+
+type Factor = Int where 0 <= it < prime
+
+fn product(a: Factor, b: Factor) -> Factor {
+  whole = i128(a) * b
+  sum = Int(whole & prime) + Int(whole >> 61)  // 1 << 61 is 1, modulo the prime.
+  if sum < prime { sum } else { sum - prime }
+}
+
+fn add(a: Factor, b: Factor) -> Factor {
+  if a + b < prime { a + b } else { a + b - prime }
+}
+
+// By Euclid's algorithm.
+fn inverse(factor: Factor) -> Factor {
+  require factor != 0
+
+  var a = prime, b = Int(factor), times_a = 0, times_b = 1
+  while b != 1 {
+    (a, b, times_a, times_b) = (b, a % b, times_b, times_a - a / b * times_b)
+  }
+
+  times_b.floor_mod(prime)
+}
+
+data Part { term: Size, factor: Factor }
+
+// A factor for each of some numbered terms, in order. Those that are 0 are left out.
+pub type Vector { parts: List<Part> = [] }
+
+pub fn Vector.unit(term: Size) -> Vector { Vector { parts: [Part { term, factor: 1 }] } }
+
+pub fn Vector.terms_below(self, end: Size) -> Vector {
+  Vector { parts: @parts[..@count_below(end)] }
+}
+
+fn Vector.count_below(self, term: Size) -> Size { @parts.partition_point(part => part.term < term) }
+
+fn Vector.factor(self, term: Size) -> Factor {
+  if @parts.get(@count_below(term)) is some(part) and part.term == term { part.factor } else { 0 }
+}
+
+fn Vector.times(self, times: Factor) -> Vector { Vector {}.plus(self, times) }
+
+fn Vector.plus(self, other: Vector, times: Factor = 1) -> Vector {
+  @merged(other, times, _ => {})
+}
+
+// Returns this plus `other` so many times, and calls `gained` with each term that only `other` has.
+fn Vector.merged(self, other: Vector, times: Factor, gained: fn(Size)) -> Vector {
+  var parts = List<Part>(), at = 0
+  parts.reserve(@parts.size + other.parts.size)
+  for Part { term, factor } in other.parts {
+    while at < @parts.size and @parts[at].term < term {
+      parts.push(@parts[at])
+      at += 1
+    }
+
+    var sum = product(factor, times)
+    if at < @parts.size and @parts[at].term == term {
+      sum = add(sum, @parts[at].factor)
+      at += 1
+    } else {
+      gained(term)
+    }
+
+    if sum != 0 { parts.push(Part { term, factor: sum }) }
+  }
+
+  parts.extend(@parts[at..])
+  Vector { parts }
+}
+
+// Adds as much of `other` as takes `term` away.
+fn Vector.eliminate(edit self, term: Size, other: Vector) {
+  self = @plus(other, product(prime - @factor(term), inverse(other.factor(term))))
+}
+
+// Adds up vectors, each so many times. Halving keeps a long sum from being copied for each one.
+fn mix_of(vectors: [Vector], amounts: [Part]) -> Vector {
+  if amounts.is_empty() { return Vector {} }
+  if amounts is [only] { return vectors[only.term].times(only.factor) }
+  half = amounts.size / 2
+  mix_of(vectors, amounts[..half]).plus(mix_of(vectors, amounts[half..]))
+}
+
+// Some vectors, and all that can be mixed from them. They're kept by their last terms, which
+// differ. A span may build on others, and then has only what it adds to those.
+pub type Span { vectors: Map<Size, Vector> = Map() }
+
+// The span that `vectors` add to `base`, which itself builds on `root`.
+pub fn Span.new(vectors: [Vector], base: Span = Span {}, root: Span = Span {}) -> Span {
+  var span = Span {}
+  for given in vectors {
+    var vector = copy given
+    while vector.parts.last()?.term is some(last) {
+      pivot = root.vectors.get(last) else base.vectors.get(last) else span.vectors.get(last) else {
+        span.vectors[last] = vector
+        break
+      }
+
+      vector.eliminate(last, pivot)
+    }
+  }
+
+  span
+}
+
+// Whether a mix can end with this term, when none can in the spans that this builds on.
+pub fn Span.can_end_with(self, term: Size) -> Bool { @vectors.has(term) }
+
+// The lowest term from `start` on that any of its vectors has.
+pub fn Span.next_term(self, start: Size) -> Size? {
+  @vectors.filter_map((_, vector) => vector.parts.get(vector.count_below(start))?.term).min()
+}
+
+// Keeps the mixes that don't have `term`, and returns one that did. If this span builds on another,
+// narrow that one first, and pass what it returned as `spare`.
+pub fn Span.keep_without(edit self, term: Size, spare: Vector? = none) -> Vector? {
+  var holders = List<Size>()
+  for last, vector in @vectors {
+    if last >= term and vector.factor(term) != 0 { holders.push(last) }
+  }
+
+  if holders.is_empty() { return spare }
+  if spare is some(vector) and vector.parts.last()?.term is some(last) {
+    @vectors[last] = vector
+    holders.push(last)
+  }
+
+  // The one that ends soonest leaves the others' last terms as they are.
+  holders.sort()
+  pivot = @vectors.swap_remove(holders[0]) else panic("it was just found")
+  for last in holders[1..] { @vectors[last].eliminate(term, pivot) }
+  pivot
+}
+
+// Stands for every mix of the `free` vectors, alone or added to one of the `targets`.
+pub data Mixes { free: List<Vector>, targets: List<Vector> }
+
+// How many factors it holds.
+pub fn Mixes.size(self) -> Int {
+  @free.sum(vector => vector.parts.size) + @targets.sum(vector => vector.parts.size)
+}
+
+// Returns the mixes in which the factors of each set of terms add up to 0, and the free vectors
+// that it takes to get the others back. It's fastest if sets that share terms are near each other.
+pub fn Mixes.cancelling(self, sets: [List<Size>]) -> (Mixes, List<Vector>) {
+  vectors = @free + @targets
+  var front = Front(vectors, @free.size, sets)
+  for set in sets { front.cancel(set) }
+
+  // Most vectors don't last, so the steps are followed backwards, for just those that do. `uses`
+  // has, for each vector, how many times it's in each of those.
+  var uses: List<Vector> = List.filled_by(vectors.size, at => {
+    if front.rows[at].is_dropped { Vector {} } else { Vector.unit(at) }
+  })
+
+  for step in reverse front.steps { uses[step.pivot] = mix_of(uses, step.added_to.parts) }
+
+  var recipes = List.filled(vectors.size, List<Part>())
+  for at, own in uses {
+    for part in own.parts {
+      recipes[part.term].push(Part { term: at, factor: part.factor })
+    }
+  }
+
+  mixed = recipes.map(recipe => mix_of(vectors, recipe))
+  free = mixed[..@free.size].filter(mix => not mix.parts.is_empty())
+  targets = mixed[@free.size..].filter(mix => not mix.parts.is_empty())
+  (Mixes { free, targets }, front.steps.map(step => vectors[step.pivot]))
+}
+
+// A vector that was dropped, after it had been added so many times to each of some others.
+data Step { pivot: Size, added_to: Vector }
+
+// The terms that a vector may have, and when the last of them is last needed.
+data Row { terms: Set<Size>, end: Int, is_dropped: Bool = false }
+
+// Gaussian elimination that forgets each term after the last set that has it.
+type Front {
+  free: Size,                  // The vectors from here on are targets.
+  sets_left: Map<Size, Int>,   // By term.
+  columns: Map<Size, Vector>,  // By term, its factor in each vector.
+  rows: List<Row>,             // By vector.
+  steps: List<Step> = [],
+}
+
+fn Front.new(vectors: [Vector], free: Size, sets: [List<Size>]) -> Front {
+  var sets_left = Map<Size, Int>(), ends = Map<Size, Int>()
+  for now, set in sets {
+    for term in set {
+      sets_left.increment(term)
+      ends[term] = now
+    }
+  }
+
+  var columns = Map<Size, Vector>(), rows = List<Row>()
+  for at, vector in vectors {
+    var row = Row { terms: Set(), end: 0 }
+    for Part { term, factor } in vector.parts {
+      row.end = max(row.end, ends.get(term) else continue)
+      row.terms.add(term)
+      columns.get_or_insert_by(term, () => Vector {}).parts.push(Part { term: at, factor })
+    }
+
+    rows.push(row)
+  }
+
+  Front { free, sets_left, columns, rows }
+}
+
+fn Front.cancel(edit self, set: [Size]) {
+  var sums = Vector {}
+  for term in set {
+    if @columns.get(term) is some(column) and not column.parts.is_empty() {
+      sums = sums.plus(column)
+    }
+
+    @sets_left[term] -= 1
+    if @sets_left[term] == 0 { @columns.swap_remove(term) }
+  }
+
+  // Adding the vector that ends soonest keeps none of the others for longer.
+  free = sums.parts[..sums.count_below(@free)]
+  pivot = free.min_by(part => (@rows[part.term].end, @rows[part.term].terms.size)) else {
+    // Nothing can cancel these targets.
+    for part in sums.parts { @drop(part.term, Vector.unit(part.term)) }
+    return
+  }
+
+  shares = sums.times(inverse(pivot.factor))
+  @drop(pivot.term, shares)
+  added_to = Vector.unit(pivot.term).plus(shares, prime - 1)
+  @steps.push(Step { pivot: pivot.term, added_to })
+}
+
+// Subtracts a vector from each of some, so many times. One of them is itself, once.
+fn Front.drop(edit self, dropped: Size, shares: Vector) {
+  @rows[dropped].is_dropped = true
+  for term in replace(edit @rows[dropped].terms, Set()) {
+    edit column = @columns.get(term) else continue
+    factor = column.factor(dropped)
+    if factor != 0 {
+      column = column.merged(shares, prime - factor, at => @rows[at].terms.add(term))
+    }
+  }
+}

@@ -1,0 +1,90 @@
+import random { Rng }
+import ./comparer { Caught, Seen }
+import ./suppression
+
+// Catches with four traits each, and tables that split them by two of those.
+data Drawn { catches: List<Caught>, traits: List<List<Int>> }
+
+fn draw_catches(edit rng: Rng) -> Drawn {
+  var drawn = Drawn { catches: [], traits: [] }
+  divers = 3 + rng.below(4)
+  for _ in 0..10 + rng.below(40) {
+    drawn.catches.push(Caught { diver: rng.below(divers), grams: 1 + rng.below(50) })
+    drawn.traits.push([rng.below(3), rng.below(2), rng.below(2), rng.below(8)])
+  }
+
+  drawn
+}
+
+// The last trait is the day. The table is protected from its own totals, and from nothing else.
+fn draw_table(edit rng: Rng, drawn: Drawn) -> Seen {
+  (rows, columns, first, last) = (rng.below(3), rng.below(3), rng.below(2), 6 + rng.below(2))
+  limits = Limits { min_divers: 2 + rng.below(3), max_share_percent: 50 + 10 * rng.below(6) }
+  var cells = List<Cell?>(), entries = List<Entry>()
+  for at, Caught { diver, grams } in drawn.catches {
+    own = drawn.traits[at]
+    cell = Cell { row: 1 + own[rows], column: if rows == columns { 1 } else { 1 + own[columns] } }
+    is_counted = first <= own[3] <= last
+    cells.push(if is_counted { cell } else { none })
+    if is_counted {
+      entries.push(Entry { diver, row: cell.row, column: cell.column, grams })
+    }
+  }
+
+  height = if rows == 0 { 3 } else { 2 }
+  width = if rows == columns { 1 } else if columns == 0 { 3 } else { 2 }
+  Seen { limits, weights: suppression.safe_weights(entries, height, width, limits), cells }
+}
+
+fn hidden_in(catches: [Caught], tables: [Seen], order: [Int]) -> List<Cell> {
+  var counted = Catches()
+  for at in order {
+    var places = List<Place>()
+    for sheet, seen in tables {
+      places.push(Place { sheet, cell: seen.cells[at] else continue })
+    }
+
+    counted.add(places, catches[at].diver, catches[at].grams)
+  }
+
+  cells_to_hide(tables.map(seen => Sheet { limits: seen.limits, weights: seen.weights }), counted)
+}
+
+// Shows the last table's weights one at a time, and takes back each one that a rival can use.
+fn plainly_hidden(catches: [Caught], take tables: List<Seen>) -> List<Cell> {
+  last = tables.size - 1
+  weights = copy tables[last].weights
+  most_wanted_first = comparer.cells_of(tables[last])
+    .filter(cell => weights[cell.row][cell.column] is not none)
+    .sorted_by(
+      cell => (cell.row.sign() + cell.column.sign(), -(weights[cell.row][cell.column] else 0))
+    )
+  for cell in most_wanted_first { tables[last].weights[cell.row][cell.column] = none }
+
+  var hidden = List<Cell>()
+  for cell in most_wanted_first {
+    tables[last].weights[cell.row][cell.column] = weights[cell.row][cell.column]
+    if comparer.new_leak(catches, tables) is not none {
+      tables[last].weights[cell.row][cell.column] = none
+      hidden.push(cell)
+    }
+  }
+
+  hidden
+}
+
+// An earlier table is sometimes left as it was, as one from an earlier version would be.
+test "just what a rival could use is hidden, whatever order the catches are in" (seed: u32) {
+  set_time_limit(5m)
+  var rng = random.new(seed), tables = List<Seen>()
+  drawn = draw_catches(edit rng)
+  var order = List.filled_by(drawn.catches.size, at => at)
+  for last in 0..4 {
+    tables.push(draw_table(edit rng, drawn))
+    rng.shuffle(edit order)
+    hidden = hidden_in(drawn.catches, tables, order)
+    expect hidden == plainly_hidden(drawn.catches, copy tables)
+    if rng.below(4) == 0 { continue }
+    for cell in hidden { tables[last].weights[cell.row][cell.column] = none }
+  }
+}

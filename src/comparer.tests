@@ -1,6 +1,7 @@
 // Plays rivals who compare tables, and know who fished where. It's written from NOTES.md, takes
 // each shown weight as an equation in the catches, and solves those in whole numbers.
 import ./grid { Cell }
+import ./overlap { Place, Sheet }
 import ./summary { Weights }
 import ./tally { Limits }
 
@@ -113,6 +114,22 @@ fn reduced(take left: List<Int>, pivots: [List<Int>]) -> List<Int> {
   }
 
   left
+}
+
+// What the program would hide in the last table. The rivals above don't use this.
+pub fn ask_overlap(catches: [Caught], tables: [Seen]) -> List<Cell> {
+  var counted = overlap.Catches()
+  for at, Caught { diver, grams } in catches {
+    var places = List<Place>()
+    for sheet, seen in tables {
+      places.push(Place { sheet, cell: seen.cells[at] else continue })
+    }
+
+    counted.add(places, diver, grams)
+  }
+
+  sheets = tables.map(seen => Sheet { limits: seen.limits, weights: seen.weights })
+  overlap.cells_to_hide(sheets, counted)
 }
 
 // A table of one cell, which is shown, with these of five catches.

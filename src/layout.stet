@@ -31,6 +31,17 @@ pub data Period { from: Date, to: Date } where from <= to
 
 pub fn Period.has(self, date: Date) -> Bool { @from <= date <= @to }
 
+pub fn Period.overlaps(self, other: Period) -> Bool {
+  claim result == any date: Date { @has(date) and other.has(date) }
+
+  @has(other.from) or other.has(@from)
+}
+
+// The shortest period that includes both.
+pub fn Period.joined(self, other: Period) -> Period {
+  Period { from: min(@from, other.from), to: max(@to, other.to) }
+}
+
 // Divers write their local date, and a day ends last at 12 hours behind UTC.
 pub fn Period.has_ended_everywhere(self, now: Moment) -> Bool { now >= @to.start_of_day() + 36h }
 

@@ -498,6 +498,8 @@ test "tables on every pair of axes agree with a plain model of the logs" (seed: 
     logs = fill_logs(edit rng, divers, count)
     expect officer.delete(admission_of("cy")).status() == 204
 
+    catches = logs.map(kept => Caught { diver: kept.diver, grams: kept.sent.kg.units })
+    var tables = List<Seen>()
     for wanted in model.draw_tables(edit rng) {
       path = define(officer, json.encode(wanted))
       expect officer.post("{path}/publish", "").status() == 200
@@ -505,7 +507,16 @@ test "tables on every pair of axes agree with a plain model of the logs" (seed: 
       model.Sorted { rows, columns, entries } = model.sort_logs(logs, groups, wanted)
       limits = Limits { min_divers: wanted.min_divers, max_share_percent: wanted.max_share_percent }
       expect served.rows.map(row => row.name) == rows and served.columns == columns
-      expect served.weights() == suppression.safe_weights(entries, rows.size, columns.size, limits)
+      weights = suppression.safe_weights(entries, rows.size, columns.size, limits)
+      cells = logs.map(kept => model.cell_of(kept.sent, groups, wanted, rows, columns))
+      alone = Seen { limits, weights, cells }
+
+      // This passes every earlier table, even those that the server leaves out as unrelated.
+      withheld = comparer.cells_of(alone).filter(cell => weights[cell.row][cell.column] is none)
+        + comparer.ask_overlap(catches, tables + [alone])
+      expect served.weights()
+        == suppression.safe_weights(entries, rows.size, columns.size, limits, withheld)
+      tables.push(Seen { ..alone, weights: served.weights() })
     }
   })
 }

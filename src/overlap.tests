@@ -36,20 +36,6 @@ fn draw_table(edit rng: Rng, drawn: Drawn) -> Seen {
   Seen { limits, weights: suppression.safe_weights(entries, height, width, limits), cells }
 }
 
-fn hidden_in(catches: [Caught], tables: [Seen], order: [Int]) -> List<Cell> {
-  var counted = Catches()
-  for at in order {
-    var places = List<Place>()
-    for sheet, seen in tables {
-      places.push(Place { sheet, cell: seen.cells[at] else continue })
-    }
-
-    counted.add(places, catches[at].diver, catches[at].grams)
-  }
-
-  cells_to_hide(tables.map(seen => Sheet { limits: seen.limits, weights: seen.weights }), counted)
-}
-
 // Shows the last table's weights one at a time, and takes back each one that a rival can use.
 fn plainly_hidden(catches: [Caught], take tables: List<Seen>) -> List<Cell> {
   last = tables.size - 1
@@ -82,7 +68,8 @@ test "just what a rival could use is hidden, whatever order the catches are in" 
   for last in 0..4 {
     tables.push(draw_table(edit rng, drawn))
     rng.shuffle(edit order)
-    hidden = hidden_in(drawn.catches, tables, order)
+    shuffled = tables.map(seen => Seen { ..seen, cells: order.map(at => seen.cells[at]) })
+    hidden = comparer.ask_overlap(order.map(at => drawn.catches[at]), shuffled)
     expect hidden == plainly_hidden(drawn.catches, copy tables)
     if rng.below(4) == 0 { continue }
     for cell in hidden { tables[last].weights[cell.row][cell.column] = none }

@@ -3,10 +3,13 @@
 part report_claims
 
 import server/private_rows
+import ./grid { Cell }
 import ./layout { Axis, Definition, Group, Period }
 import ./logbook { Catch }
 import ./names { Name }
+import ./overlap { Place, Sheet }
 import ./state { Figures, State }
+import ./summary { Weights }
 import ./suppression
 import ./tally { Entry, Position }
 
@@ -61,10 +64,89 @@ fn report_for(state: State, definition: Definition) -> Report {
     })
   }
 
-  weights =
-    suppression.safe_weights(entries, rows.labels.size, columns.labels.size, definition.limits)
-  figures = Figures { rows: rows.labels, columns: columns.labels, weights }
+  (height, width) = (rows.labels.size, columns.labels.size)
+  alone = suppression.safe_weights(entries, height, width, definition.limits)
+  var figures = Figures { rows: rows.labels, columns: columns.labels, weights: alone }
+
+  // Hiding more for the table's own sake can't undo what's hidden for the earlier tables'.
+  unsafe = unsafe_with_earlier(state, Finished { definition, figures })
+  if not unsafe.is_empty() {
+    withheld = hidden_cells(alone) + unsafe
+    figures.weights = suppression.safe_weights(entries, height, width, definition.limits, withheld)
+  }
+
   Report { figures, sources: proof_only(sources), entries: proof_only(entries) }
+}
+
+fn hidden_cells(weights: Weights) -> List<Cell> {
+  var cells = List<Cell>()
+  for row, line in weights {
+    for column, weight in line {
+      if weight is none { cells.push(Cell { row, column }) }
+    }
+  }
+
+  cells
+}
+
+data Finished { definition: Definition, figures: Figures }
+
+// The cells that the new table shows, but mustn't beside those that have been published.
+fn unsafe_with_earlier(state: State, new: Finished) -> List<Cell> {
+  earlier = state.published_with(new.definition.period).map(id => Finished {
+    definition: state.tables.get(id)?.definition else panic("it was just found"),
+    figures: state.figures.get(id) else panic("a published table keeps its figures"),
+  })
+
+  if earlier.is_empty() { return [] }
+  tables = earlier + [new]
+  sheets = tables.map(it => Sheet { limits: it.definition.limits, weights: it.figures.weights })
+  overlap.cells_to_hide(sheets, catches_in(state, tables))
+}
+
+// These tables' days are closed, so the logs still have just the catches that they counted.
+fn catches_in(state: State, tables: [Finished]) -> overlap.Catches {
+  require not tables.is_empty()
+
+  var days = tables[0].definition.period
+  for it in tables { days = days.joined(it.definition.period) }
+  rows =
+    tables.map(it => positions_in(it.figures.rows, state, it.definition.rows, it.definition.period))
+  columns = tables.map(
+    it => positions_in(it.figures.columns, state, it.definition.columns, it.definition.period)
+  )
+  var divers = Map<Text, Size>(), catches = overlap.Catches()
+  for row in state.catches.all_by(it => it.date).from(days.from).through(days.to) {
+    stored = row.value()
+    logged = stored.read(private_rows.read_as(stored.owner)) else panic("it's read as its owner")
+    var places = List<Place>()
+    for sheet, Finished { definition, .. } in tables {
+      if not definition.period.has(logged.date) { continue }
+      cell = Cell {
+        row: rows[sheet][key_of(logged, definition.rows)],
+        column: columns[sheet][key_of(logged, definition.columns)],
+      }
+
+      places.push(Place { sheet, cell })
+    }
+
+    next_number = divers.size
+    catches.add(places, divers.get_or_insert(stored.owner, next_number), logged.kg.units)
+  }
+
+  catches
+}
+
+// The line for each key in a table that has these labels. Areas and choices may have been added or
+// moved since it was published, so today's lines can be elsewhere.
+fn positions_in(labels: [Text], state: State, axis: Axis, period: Period) -> Map<Text, Position> {
+  var today = Headings(state, axis, period), positions = Map<Text, Position>()
+  today.add(not_given, [not_given])
+  for key, position in today.positions {
+    positions[key] = 1 + (labels.find(today.labels[position - 1]) else continue)
+  }
+
+  positions
 }
 
 // The lines along one axis. They come from the definitions and not from the catches, since leaving

@@ -3,7 +3,7 @@ import server/private_rows { Private }
 import ./layout { Group, Grouping }
 import ./logbook { Field, Value }
 import ./names { Label, Name }
-import ./state { Area }
+import ./state { Area, SummaryTable }
 import ./tally { Limits }
 
 fn day(text: Str) -> Date { Date.read(text) else panic("that's a date") }
@@ -83,6 +83,32 @@ test "catches that leave a field out get a line of their own" {
   expect figures.rows == ["2026", "2027"]
   expect figures.columns == ["greenlip", "blacklip", "(not given)"]
   expect figures.weights[0] == [28_000, 4_000, 8_000, 16_000]
+}
+
+fn publish(edit state: State, id: Str, from: Str, to: Str) -> Weights {
+  period = Period { from: day(from), to: day(to) }
+  limits = Limits { min_divers: 2, max_share_percent: 60 }
+  definition = Definition { title: id, period, rows: :grouping("zones"), columns: :year, limits }
+  figures = figures_for(state, definition)
+  state.tables.put(id, SummaryTable { definition, stage: :published })
+  state.figures.put(id, figures)
+  figures.weights
+}
+
+// The first and the last, less the other, would leave the 5th. The last shares no day with the
+// first.
+test "a table allows for one that it's linked to only through another" {
+  var state = association()
+  for date in ["2027-01-01", "2027-01-02", "2027-01-03", "2027-01-04"] {
+    for area in ["13A", "14A"] { log_pair(edit state, date, area, 1) }
+  }
+
+  logged = Catch { date: day("2027-01-05"), area: "13A", kg: 1, fields: Map() }
+  state.catches.put(("cy", "alone"), Private("cy", logged))
+  expect publish(edit state, "first", "2027-01-01", "2027-01-02")[0][0] == 8_000
+  expect publish(edit state, "all", "2027-01-01", "2027-01-04")[0][0] == 16_000
+  expect publish(edit state, "last", "2027-01-03", "2027-01-05")
+    == [[none, none], [none, none], [4_000, 4_000]]
 }
 
 test "an association with no areas yet gets an empty table" {

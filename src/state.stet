@@ -5,7 +5,7 @@ import server/private_rows { Private }
 import server/saved_state { Tx }
 import server/store
 import ./access
-import ./layout { Definition, Grouping }
+import ./layout { Definition, Grouping, Period }
 import ./logbook { Catch, Field }
 import ./names { Label, Name }
 import ./summary { Weights }
@@ -71,6 +71,31 @@ pub fn State.is_closed(self, date: Date) -> Bool {
 
   @tables.all()
     .any(row => row.value().stage != :planned and row.value().definition.period.has(date))
+}
+
+// The ids of the published tables, even deleted ones, that a table of this period has to allow for.
+pub fn State.published_with(self, period: Period) -> List<Text> {
+  @linked_to(period, stage => stage.was_published())
+}
+
+// The tables that share a day with the period, or with another of these. Weights can be subtracted
+// along such a chain, and from no other table.
+fn State.linked_to(self, period: Period, counts: fn(Stage) -> Bool) -> List<Text> {
+  var periods = Map<Text, Period>(), days = period
+  for row in @tables.all() {
+    if counts(row.value().stage) { periods[row.key()] = row.value().definition.period }
+  }
+
+  loop {
+    before = days
+    for _, other in periods {
+      if other.overlaps(days) { days = days.joined(other) }
+    }
+
+    if days == before {
+      return periods.filter((_, other) => other.overlaps(days)).keys()
+    }
+  }
 }
 
 fn State.is_open_to(self, writer: access.Viewer, stored: Private<Catch>?) -> Bool {

@@ -24,10 +24,18 @@ pub spec fn is_protected(
     and every entry in entries { gives_nothing_away(weights, entries, limits, entry.diver) }
 }
 
-pub fn safe_weights(entries: [Entry], rows: Size, columns: Size, limits: Limits) -> Weights {
+// `withheld` are cells to hide in any case.
+pub fn safe_weights(
+  entries: [Entry],
+  rows: Size,
+  columns: Size,
+  limits: Limits,
+  withheld: [Cell] = [],
+) -> Weights {
   claim is_protected(result, entries, rows, columns, limits)
 
   var draft = Summary(Grid(rows, columns, entries), limits)
+  for cell in withheld { draft.hide(cell) }
   cycles.hide_cycles(edit draft, none)
   lines = draft.grid.lines()
   divers = draft.grid.at(Cell { row: total, column: total }).divers()

@@ -102,6 +102,12 @@ test "a sum across several lines may still be mostly one diver's" {
     == ["x x x x 16", "x x 3 3 10", "3 3 x x 10", "3 3 x x 10", "10 10 13 13 46"]
 }
 
+test "a cell that's withheld gets cover like any other" {
+  entries = entries_of(["abc abcd", "abcde aabbcc"])
+  expect safe_weights(entries, 2, 2, limits, [Cell { row: 1, column: 2 }])
+    == [[18, 8, 10], [7, none, none], [11, none, none]]
+}
+
 test "an area that one diver has to themselves doesn't cost the whole table" {
   expect shown(["a a", "bcd bcd", "bcde bcde"]) == ["x x x", "x x x", "4 4 8", "8 8 16"]
 }

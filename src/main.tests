@@ -788,6 +788,38 @@ test "a table that's a day longer doesn't give away that day, even if the first 
   })
 }
 
+// This runs many times, with the tasks in other orders, and a crash or a disk fault at each write.
+test "of two tables that are published at once, one hides the last day, whatever fails"
+    with scenarios {
+  set_time_limit(5m)
+  with_server(() => {
+    (officer, paths) = set_up_last_day()
+    replies = simulate(() => tasks.map_index(2, at => officer.post("{paths[at]}/publish", "")))
+    shown = paths.map(path => publish(officer, path))
+    for at, reply in replies {
+      if reply.end is :status(200) { expect sketch_of(reply) == shown[at] }
+    }
+
+    with_last_day: List<Text> = [
+      "60 137.7 197.7", "60 60 120", "45 45 90", "60 60 120", "225 302.7 527.7",
+    ]
+    expect shown[0] == whole_areas and shown[1] == without_last_day
+      or shown[0] == without_last_day and shown[1] == with_last_day
+  })
+}
+
+test "tables that are published at once all succeed" with scenarios {
+  with_server(() => {
+    (officer, paths) = set_up_last_day()
+    all = paths + [define(officer, zone_table()), paths[0]]
+    statuses = simulate(
+      only: [],
+      () => tasks.map_index(4, at => officer.post("{all[at]}/publish", "").status()),
+    )
+    expect statuses == [200, 200, 200, 200]
+  })
+}
+
 test "tables that give nothing away together are all shown whole" with scenarios {
   with_server(() => {
     (officer, _) = set_up_season(:plain)

@@ -4,7 +4,6 @@ import format
 import json { Json }
 import time { Date }
 import server/http { Created, Reply, Request, Response }
-import server/rules
 import server/verbs { Verbs }
 import ./access { Diver, Officer }
 import ./grid { total }
@@ -143,19 +142,30 @@ fn publish(officer: Officer, request: Request, id: Str) -> Response {
     }
   })
 
-  figures =
-    database.read(request, state => report.figures_for(state, find_table(state, id).definition))
+  // If an overlapping table is published meanwhile, the figures don't allow for it, and have to be
+  // worked out again.
+  loop {
+    (figures, allowed_for) = database.read(request, state => {
+      definition = find_table(state, id).definition
+      found = state.figures.get(id) else report.figures_for(state, definition)
+      (found, state.published_with(definition.period))
+    })
 
-  // A repeat is harmless, and refusing a used key this late would leave the period closed.
-  database.write(request, rules.staff(officer).ignore_idempotency_key(), (state, _) => {
-    stored = find_table(state, id)
-    if stored.stage == :closing {
-      state.tables.put(id, SummaryTable { ..stored, stage: :published })
-      state.figures.insert(id, figures)
-    }
+    // This isn't a `write`, since refusing a used Idempotency-Key so late would leave the period
+    // closed. A repeat is harmless.
+    published = database.change(officer, (state, _) => {
+      stored = find_table(state, id)
+      if stored.stage == :closing {
+        if state.published_with(stored.definition.period) != allowed_for { return none }
+        state.tables.put(id, SummaryTable { ..stored, stage: :published })
+        state.figures.insert(id, figures)
+      }
 
-    http.json_of(200, full_view(state, id))
-  })
+      some(full_view(state, id))
+    })
+
+    if published is some(shown) { return http.json_of(200, shown) }
+  }
 }
 
 // Members may have read a published table, so it only goes out of view.

@@ -834,6 +834,32 @@ test "tables that give nothing away together are all shown whole" with scenarios
   })
 }
 
+test "a table that overlaps too much stays planned, and closes nothing" with scenarios {
+  set_time_limit(5m)
+  with_server(() => {
+    (officer, ann) = set_up_season(:plain)
+    january = area_table.replace("02-28", "01-31")
+    for at in 0..99 {
+      path = define(officer, january.replace("2026-01-01", "2026-01-31"))
+      expect officer.post("{path}/publish", "").status() == 200
+      if at % 2 == 0 { expect officer.delete(path).status() == 204 }
+    }
+
+    // There's room for just one more, even if both come at once.
+    paths = [january, january].map(definition => define(officer, definition))
+    statuses = tasks.map_index(2, at => officer.post("{paths[at]}/publish", "").status())
+    expect statuses.sorted() == [200, 409]
+
+    // This shares no day with the first 99, but is linked to them by the last.
+    path = define(officer, area_table.replace("2026-01-01", "2025-12-01").replace("02-28", "01-01"))
+    refused = officer.post("{path}/publish", "")
+    expect refused.status() == 409 and refused.text_at("error") == "too_much_overlap"
+    expect officer.get(path).text_at("status") == "planned"
+    _ = log(ann, "2025-12-31", "A", "5")
+    _ = publish(officer, define(officer, area_table.replace("01-01", "02-01")))
+  })
+}
+
 fn with_association(scene: fn()) {
   with_server(() => {
     officer = set_up_association()

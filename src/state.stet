@@ -78,6 +78,11 @@ pub fn State.published_with(self, period: Period) -> List<Text> {
   @linked_to(period, stage => stage.was_published())
 }
 
+// The same, with those that are about to be published.
+pub fn State.closed_with(self, period: Period) -> List<Text> {
+  @linked_to(period, stage => stage != :planned)
+}
+
 // The tables that share a day with the period, or with another of these. Weights can be subtracted
 // along such a chain, and from no other table.
 fn State.linked_to(self, period: Period, counts: fn(Stage) -> Bool) -> List<Text> {

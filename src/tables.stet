@@ -16,6 +16,12 @@ import ./tally { Limits, MinDivers, Percent }
 
 const max_months = 120
 
+// For tables that have to be checked together. It allows 18 of 100 areas by any axis over a year.
+const max_linked_cells = 200_000
+
+// Even the smallest table adds to the work for every catch that it counts.
+const min_table_cells = 2_000
+
 pub fn add_routes(edit router: http.Router<Text>) {
   router.read("GET /tables", list)
   router.read("GET /tables/:id", show)
@@ -138,6 +144,10 @@ fn publish(officer: Officer, request: Request, id: Str) -> Response {
         fail error.conflict("the table's period isn't over yet", code: "period_not_over")
       }
 
+      if has_too_much_overlap(state, stored.definition) {
+        fail error.conflict("it overlaps too much that's published", code: "too_much_overlap")
+      }
+
       state.tables.put(id, SummaryTable { ..stored, stage: :closing })
     }
   })
@@ -165,6 +175,34 @@ fn publish(officer: Officer, request: Request, id: Str) -> Response {
     })
 
     if published is some(shown) { return http.json_of(200, shown) }
+  }
+}
+
+// Closing tables count too, or several publishes at once could pass the limit together.
+fn has_too_much_overlap(state: State, definition: Definition) -> Bool {
+  others = state.closed_with(definition.period)
+    .map(id => state.tables.get(id)?.definition else panic("it was just found"))
+  not others.is_empty()
+    and (others + [definition]).sum(it => cell_count(state, it)) > max_linked_cells
+}
+
+fn cell_count(state: State, definition: Definition) -> Int {
+  Definition { rows, columns, period, .. } = definition
+  max(
+    min_table_cells,
+    (most_lines(state, rows, period) + 1) * (most_lines(state, columns, period) + 1),
+  )
+}
+
+// This counts "(not given)" whether or not a catch needs it, so that a refusal says nothing about
+// the logs. It counts "(other areas)" in the same way.
+fn most_lines(state: State, axis: Axis, period: Period) -> Int {
+  match axis {
+    :area => state.areas.size()
+    :month => period.from.year_month().months_until(period.to.year_month()) + 1
+    :year => Int(period.to.year) - period.from.year + 1
+    :grouping(name) => (state.groupings.get(name)?.groups.size else panic("it's in use")) + 1
+    :field(name) => (state.fields.get(name)?.choices.size else panic("it's never removed")) + 1
   }
 }
 

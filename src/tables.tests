@@ -1,0 +1,46 @@
+import ./layout { Group, Grouping }
+import ./logbook { Field }
+import ./state { Area }
+
+fn association(areas: Int) -> State {
+  var state = State {}, groups = List<Group>()
+  for at in 0..areas { state.areas.put("{at}", Area {}) }
+  for at in 0..100 { groups.push(Group { name: "{at}", areas: ["{at}"] }) }
+  state.groupings.put("zones", Grouping { groups })
+  state.fields.put("boat", Field {
+    kind: :choice,
+    choices: groups.map(it => it.name),
+    required: false,
+  })
+
+  state
+}
+
+fn table_of(rows: Axis, columns: Axis, from: Str, to: Str) -> Definition {
+  (first, last) =
+    (Date.read(from) else panic("it's a date"), Date.read(to) else panic("it's a date"))
+  limits = Limits { min_divers: 3, max_share_percent: 60 }
+  Definition { title: "Season", period: Period { from: first, to: last }, rows, columns, limits }
+}
+
+// Closes the same table until it's refused.
+fn how_many_fit(take state: State, definition: Definition) -> Int {
+  while not has_too_much_overlap(state, definition) {
+    state.tables.put("{state.tables.size()}", SummaryTable { definition, stage: :closing })
+  }
+
+  state.tables.size()
+}
+
+test "eighteen tables of 100 areas fit in a year, even on the longest axes" {
+  largest = table_of(:grouping("zones"), :field("boat"), "2026-01-01", "2026-12-31")
+  expect cell_count(association(100), largest) == 102 * 102
+  expect how_many_fit(association(100), largest) == 19
+}
+
+test "three of the largest tables fit, or 100 of the smallest" {
+  expect how_many_fit(association(500), table_of(:area, :month, "2010-01-31", "2019-12-01")) == 3
+  expect how_many_fit(association(100), table_of(:year, :month, "2026-01-01", "2026-01-01")) == 100
+  expect cell_count(association(500), table_of(:area, :year, "2010-12-31", "2019-01-01"))
+    == 501 * 11
+}

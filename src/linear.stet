@@ -2,6 +2,7 @@
 //
 // Fractions would grow without limit, so factors are taken modulo a prime. That gives another
 // answer only if the prime divides one of the problem's determinants.
+import random
 
 const prime = (1 << 61) - 1
 
@@ -87,6 +88,8 @@ fn mix_of(vectors: [Vector], amounts: [Part]) -> Vector {
   if amounts.is_empty() { return Vector {} }
   if amounts is [only] { return vectors[only.term].times(only.factor) }
   half = amounts.size / 2
+
+  // allow(may-not-terminate): each call halves the amounts
   mix_of(vectors, amounts[..half]).plus(mix_of(vectors, amounts[half..]))
 }
 
@@ -152,9 +155,14 @@ pub fn Mixes.size(self) -> Int {
 // Returns the mixes in which the factors of each set of terms add up to 0, and the free vectors
 // that it takes to get the others back. It's fastest if sets that share terms are near each other.
 pub fn Mixes.cancelling(self, sets: [List<Size>]) -> (Mixes, List<Vector>) {
-  vectors = @free + @targets
-  var front = Front(vectors, @free.size, sets)
-  for set in sets { front.cancel(set) }
+  var vectors = copy @free
+  var front = eliminated(vectors, @free.size, sets)
+  if not @targets.is_empty() {
+    // A target that won't last can grow long before it's dropped, so most are ruled out first.
+    probe = front.probe(sets)
+    vectors.append(@targets.filter(target => weighed(target.parts, probe) == 0))
+    front = eliminated(vectors, @free.size, sets)
+  }
 
   // Most vectors don't last, so the steps are followed backwards, for just those that do. `uses`
   // has, for each vector, how many times it's in each of those.
@@ -177,8 +185,9 @@ pub fn Mixes.cancelling(self, sets: [List<Size>]) -> (Mixes, List<Vector>) {
   (Mixes { free, targets }, front.steps.map(step => vectors[step.pivot]))
 }
 
-// A vector that was dropped, after it had been added so many times to each of some others.
-data Step { pivot: Size, added_to: Vector }
+// A vector that was dropped at a set, after it had been added so many times to each of some others.
+// Its factors in that set came to `sum`, and `later` has those that later sets need.
+data Step { set: Size, pivot: Size, added_to: Vector, sum: Factor, later: List<Part> }
 
 // The terms that a vector may have, and when the last of them is last needed.
 data Row { terms: Set<Size>, end: Int, is_dropped: Bool = false }
@@ -190,6 +199,12 @@ type Front {
   columns: Map<Size, Vector>,  // By term, its factor in each vector.
   rows: List<Row>,             // By vector.
   steps: List<Step> = [],
+}
+
+fn eliminated(vectors: [Vector], free: Size, sets: [List<Size>]) -> Front {
+  var front = Front(vectors, free, sets)
+  for now, set in sets { front.cancel(now, set) }
+  front
 }
 
 fn Front.new(vectors: [Vector], free: Size, sets: [List<Size>]) -> Front {
@@ -216,7 +231,7 @@ fn Front.new(vectors: [Vector], free: Size, sets: [List<Size>]) -> Front {
   Front { free, sets_left, columns, rows }
 }
 
-fn Front.cancel(edit self, set: [Size]) {
+fn Front.cancel(edit self, now: Size, set: [Size]) {
   var sums = Vector {}
   for term in set {
     if @columns.get(term) is some(column) and not column.parts.is_empty() {
@@ -231,24 +246,51 @@ fn Front.cancel(edit self, set: [Size]) {
   free = sums.parts[..sums.count_below(@free)]
   pivot = free.min_by(part => (@rows[part.term].end, @rows[part.term].terms.size)) else {
     // Nothing can cancel these targets.
-    for part in sums.parts { @drop(part.term, Vector.unit(part.term)) }
+    for part in sums.parts { _ = @drop(part.term, Vector.unit(part.term)) }
     return
   }
 
   shares = sums.times(inverse(pivot.factor))
-  @drop(pivot.term, shares)
+  later = @drop(pivot.term, shares)
   added_to = Vector.unit(pivot.term).plus(shares, prime - 1)
-  @steps.push(Step { pivot: pivot.term, added_to })
+  @steps.push(Step { set: now, pivot: pivot.term, added_to, sum: pivot.factor, later })
 }
 
-// Subtracts a vector from each of some, so many times. One of them is itself, once.
-fn Front.drop(edit self, dropped: Size, shares: Vector) {
+// Subtracts a vector from each of some, so many times. One of them is itself, once. Returns the
+// factors that it had.
+fn Front.drop(edit self, dropped: Size, shares: Vector) -> List<Part> {
+  var parts = List<Part>()
   @rows[dropped].is_dropped = true
   for term in replace(edit @rows[dropped].terms, Set()) {
     edit column = @columns.get(term) else continue
     factor = column.factor(dropped)
-    if factor != 0 {
-      column = column.merged(shares, prime - factor, at => @rows[at].terms.add(term))
-    }
+    if factor == 0 { continue }
+    column = column.merged(shares, prime - factor, at => @rows[at].terms.add(term))
+    parts.push(Part { term, factor })
   }
+
+  parts
+}
+
+// Gives each set a weight, and each term those of its sets, so that every vector weighs 0. So does
+// a target that they can cancel. Most of the weights are random, so few other targets do.
+fn Front.probe(self, sets: [List<Size>]) -> Map<Size, Factor> {
+  var weights = Map<Size, Factor>(), rng = random.new(1), steps = @steps[..]
+  for now, set in reverse sets {
+    var weight: Factor = rng.below(prime)
+    if steps.last() is some(step) and step.set == now {
+      weight = product(weighed(step.later, weights), prime - inverse(step.sum))
+      steps = steps[..steps.size - 1]
+    }
+
+    for term in set { weights[term] = add(weights.get(term) else 0, weight) }
+  }
+
+  weights
+}
+
+fn weighed(parts: [Part], weights: Map<Size, Factor>) -> Factor {
+  var sum: Factor = 0
+  for Part { term, factor } in parts { sum = add(sum, product(factor, weights.get(term) else 0)) }
+  sum
 }

@@ -206,14 +206,13 @@ fn search(mixes: Mixes, lots: [Lot], ones: [Size], others: [Size], edit found: L
     [(ones, others[..others.size / 2]), (ones, others[others.size / 2..])]
   }
 
-  for (these, those) in halves {
-    // Mixes that have grown long are slower to go on from than to work out again.
-    if left.size() > 2 * mixes.size() {
-      search(mixes, lots, these, those, edit found)
-    } else {
-      search(left, theirs, these, those, edit found)
-    }
-  }
+  // Mixes that have grown long are slower to go on from than to work out again.
+  has_grown = left.size() > 2 * mixes.size()
+  start: read Mixes = if has_grown { mixes } else { left }
+  uncancelled = if has_grown { lots } else { theirs[..] }
+
+  // allow(may-not-terminate): each call halves one of the lists of divers
+  for (these, those) in halves { search(start, uncancelled, these, those, edit found) }
 }
 
 // The earlier weights are there to stay, so this keeps only the new terms of each mix.

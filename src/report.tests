@@ -1,3 +1,4 @@
+import random
 import time { Date }
 import server/private_rows { Private }
 import ./layout { Group, Grouping }
@@ -85,10 +86,14 @@ test "catches that leave a field out get a line of their own" {
   expect figures.weights[0] == [28_000, 4_000, 8_000, 16_000]
 }
 
-fn publish(edit state: State, id: Str, from: Str, to: Str) -> Weights {
+fn days(from: Str, to: Str) -> Definition {
   period = Period { from: day(from), to: day(to) }
   limits = Limits { min_divers: 2, max_share_percent: 60 }
-  definition = Definition { title: id, period, rows: :grouping("zones"), columns: :year, limits }
+  Definition { title: "Days", period, rows: :grouping("zones"), columns: :year, limits }
+}
+
+fn publish(edit state: State, definition: Definition) -> Weights {
+  id = "{state.tables.size()}"
   figures = figures_for(state, definition)
   state.tables.put(id, SummaryTable { definition, stage: :published })
   state.figures.put(id, figures)
@@ -105,10 +110,55 @@ test "a table allows for one that it's linked to only through another" {
 
   logged = Catch { date: day("2027-01-05"), area: "13A", kg: 1, fields: Map() }
   state.catches.put(("cy", "alone"), Private("cy", logged))
-  expect publish(edit state, "first", "2027-01-01", "2027-01-02")[0][0] == 8_000
-  expect publish(edit state, "all", "2027-01-01", "2027-01-04")[0][0] == 16_000
-  expect publish(edit state, "last", "2027-01-03", "2027-01-05")
+  expect publish(edit state, days("2027-01-01", "2027-01-02"))[0][0] == 8_000
+  expect publish(edit state, days("2027-01-01", "2027-01-04"))[0][0] == 16_000
+  expect publish(edit state, days("2027-01-03", "2027-01-05"))
     == [[none, none], [none, none], [4_000, 4_000]]
+}
+
+// The first of the 30 areas is some 20 times as popular as the last.
+fn draw_season(seed: u32) -> State {
+  var rng = random.new(seed), state = State {}, tickets = List<Int>(), groups = List<Group>()
+  for area in 0..30 {
+    state.areas.put(area.zero_pad(2), Area {})
+    tickets.grow_by(60 / (area + 1), area)
+  }
+
+  for zone in 0..5 {
+    areas: List<Label> = List.filled_by(6, at => (zone + 5 * at).zero_pad(2))
+    groups.push(Group { name: "{zone}", areas })
+  }
+
+  state.groupings.put("zones", Grouping { groups })
+  haunts = List.filled_by(25, _ => List.filled_by(10, _ => tickets[rng.below(tickets.size)]))
+  for id in 0..2_200 {
+    diver = rng.below(25)
+    state.catches.put(("{diver}", "{id}"), Private("{diver}", Catch {
+      date: day("2026-{(1 + rng.below(12)).zero_pad(2)}-10"),
+      area: haunts[diver][rng.below(10)].zero_pad(2),
+      kg: logbook.Kg.units(5_000 + rng.below(100_000)),
+      fields: Map(),
+    }))
+  }
+
+  state
+}
+
+fn season_by(rows: Axis) -> Definition {
+  period = Period { from: day("2026-01-01"), to: day("2026-12-31") }
+  limits = Limits { min_divers: 3, max_share_percent: 60 }
+  Definition { title: "Season", period, rows, columns: :month, limits }
+}
+
+fn shown_count(weights: Weights) -> Int { weights.sum(line => line.count(it => it is not none)) }
+
+test "a season by area keeps two thirds of its weights after one by zone, and comes out so again" {
+  var state = draw_season(u32(each(0..20)))
+  alone = figures_for(state, season_by(:area)).weights
+  _ = publish(edit state, season_by(:grouping("zones")))
+  second = publish(edit state, season_by(:area))
+  expect 3 * shown_count(second) >= 2 * shown_count(alone)
+  expect publish(edit state, season_by(:area)) == second
 }
 
 test "an association with no areas yet gets an empty table" {

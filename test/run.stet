@@ -1,5 +1,6 @@
-// Runs the built server on the largest table that it allows, 500 areas by 120 months, and checks
-// what it publishes against the catches that were sent. Set CATCHES to try more of them.
+// Times the built server on a year of eighteen overlapping tables. Then runs it on the largest
+// table that it allows, 500 areas by 120 months, alone and then beside another, and checks what it
+// publishes against the catches that were sent. Set CATCHES to try more of them.
 import exec
 import json { Json }
 import random
@@ -13,7 +14,8 @@ data Login is Json { name: Text, password: Text }
 data Session is Json { id: Text, token: Text }
 data Created is Json { id: Text }
 data Area is Json { name: Text }
-data NewCatch is Json { date: Text, area: Text, kg: Kg }
+data NewCatch is Json { date: Text, area: Text, kg: Kg, fields: Map<Text, Text> = Map() }
+data Group is Json { name: Text, areas: List<Text> }
 data Row is Json { kg: List<Kg?>, total_kg: Kg? }
 data Figures is Json { rows: List<Row>, column_totals_kg: List<Kg?>, total_kg: Kg? }
 data Published is Json { figures: Figures }
@@ -22,8 +24,12 @@ data Sent { diver: Int, area: Int, month: Int, grams: Int }
 const password = "a long password"
 const areas = 500
 const months = 120
-const divers = 40
-const definition = `{"title":"A decade","from":"2010-01-01","to":"2019-12-31","rows":"area","columns":"month","min_divers":3,"max_share_percent":60}`
+const divers = 50
+
+fn table_of(from: Str, to: Str, rows: Str, columns: Str) -> Text {
+  `{"title":"Drawn","min_divers":3,"max_share_percent":60,`
+    + "\"from\":\"{from}\",\"to\":\"{to}\",\"rows\":{rows},\"columns\":{columns}}"
+}
 
 // Starts the server, and waits until it says that it's ready.
 fn start() -> exec.Child {
@@ -110,33 +116,102 @@ fn check(figures: Figures, catches: [Sent]) -> Int {
   rows.sum(cells => cells.count(cell => cell is not none))
 }
 
+fn add_areas(officer: web.Client, from: Int, to: Int) {
+  for area in from..to {
+    _ = officer.post_json<Area>("/areas", json.encode(Area { name: area_name(area) }))
+  }
+}
+
+fn publish(officer: web.Client, definition: Str) -> (Text, Published) {
+  id = officer.post_json<Created>("/tables", definition).id
+  began = Clock.monotonic()
+  published = officer.post_json<Published>("/tables/{id}/publish", `{}`)
+  took = Clock.monotonic() - began
+  Console.print("{published.figures.rows.size} rows were published in {took}")
+  if took > 30s { panic("publishing took too long") }
+  (id, published)
+}
+
+fn publish_a_year(officer: web.Client, clients: [web.Client], count: Int) {
+  choices: List<Text> = ["a", "b", "c", "d"]
+  for name in ["species", "gear"] {
+    field = json.object().put("name", name).put("type", "choice").put("choices", choices)
+    _ = officer.post_json<Area>("/fields", field.finish())
+  }
+
+  groups = List.filled_by(10, zone => Group {
+    name: "{zone}",
+    areas: List.filled_by(10, at => area_name(zone * 10 + at)),
+  })
+
+  _ = officer.post_json<Area>(
+    "/groupings",
+    json.object().put("name", "zones").put("groups", groups).finish(),
+  )
+  _ = tasks.map_index(divers, diver => {
+    var rng = random.new(u32(diver))
+    for _ in 0..count / divers {
+      var fields = Map<Text, Text>()
+      for name in ["species", "gear"] { fields[name] = choices[rng.below(4)] }
+      _ = clients[diver].post_json<Created>("/catches", json.encode(NewCatch {
+        date: "2021-{(1 + rng.below(12)).zero_pad(2)}-15",
+        area: area_name(rng.below(1 + rng.below(100))),
+        kg: Kg.units(1 + rng.below(500_000)),
+        fields,
+      }))
+    }
+  })
+
+  (area, month, zone) = (`"area"`, `"month"`, `{"grouping":"zones"}`)
+  (species, gear) = (`{"field":"species"}`, `{"field":"gear"}`)
+  for at in 1..=12 {
+    _ = publish(
+      officer,
+      table_of("2021-{at.zero_pad(2)}-01", "2021-{at.zero_pad(2)}-28", area, species),
+    )
+  }
+
+  for (rows, columns) in [
+    (zone, month),
+    (area, gear),
+    (month, gear),
+    (zone, species),
+    (species, gear),
+    (area, month),
+  ] {
+    _ = publish(officer, table_of("2021-01-01", "2021-12-31", rows, columns))
+  }
+}
+
 fn main() {
   catches = random_catches(settings.int("CATCHES", min: 20_000) else 20_000)
   var server = start(), clients = List<web.Client>()
   (_, officer) = sign_in("/login", "officer")
-  for area in 0..areas {
-    _ = officer.post_json<Area>("/areas", json.encode(Area { name: area_name(area) }))
-  }
-
   for diver in 0..divers {
     (id, client) = sign_in("/join", "diver{diver}")
     _ = officer.request("/members/{id}/admission", web.Request { method: "PUT" })
     clients.push(client)
   }
 
+  add_areas(officer, 0, 100)
+  publish_a_year(officer, clients, catches.size)
+
+  add_areas(officer, 100, areas)
   _ = tasks.map_index(divers, diver => {
     for sent in catches {
       if sent.diver == diver { send(clients[diver], sent) }
     }
   })
 
-  id = officer.post_json<Created>("/tables", definition).id
-  began = Clock.monotonic()
-  published = officer.post_json<Published>("/tables/{id}/publish", `{}`)
-  took = Clock.monotonic() - began
+  (id, published) = publish(officer, table_of("2010-01-01", "2019-12-31", `"area"`, `"month"`))
   shown = check(published.figures, catches)
-  Console.print("{catches.size} catches were published in {took}, with {shown} cells shown")
+  Console.print("{catches.size} catches were published, with {shown} cells shown")
   if shown < 1_000 { panic("too much is hidden") }
+
+  (_, shorter) = publish(officer, table_of("2010-01-01", "2019-12-14", `"area"`, `"month"`))
+  if check(shorter.figures, catches.filter(sent => sent.month < months - 1)) < 1_000 {
+    panic("too much of the second table is hidden")
+  }
 
   // The figures are really on the disk.
   _ = exec.stop(server, :kill, 0s)

@@ -29,6 +29,9 @@ const prohibitive_cost: u32 = 1 << 31
 // Hides the cheapest cycle through each hidden catch that isn't on one.
 pub fn hide_cycles(edit draft: Summary, insider: Int?) {
   claim identical(draft.grid, old draft.grid) and draft.limits == old draft.limits
+  claim every cell: Cell {
+    if is_hidden_in(old draft.weights, cell) { is_hidden_in(draft.weights, cell) }
+  }
 
   weak = weak_links_in(draft, insider)
   if weak.is_empty() { return }

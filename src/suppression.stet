@@ -1,7 +1,7 @@
 // Hides more cells, so that totals don't give away the sensitive ones.
 import ./cycles
 import ./grid { Cell, Grid, Line, total }
-import ./rival { gives_nothing_away }
+import ./rival { gives_nothing_away, is_hidden_in }
 import ./summary { Summary, Weights, is_covered, shows_only_safe_sums }
 import ./tally { Entry, Limits }
 
@@ -33,6 +33,7 @@ pub fn safe_weights(
   withheld: [Cell] = [],
 ) -> Weights {
   claim is_protected(result, entries, rows, columns, limits)
+  claim every cell in withheld { is_hidden_in(result, cell) }
 
   var draft = Summary(Grid(rows, columns, entries), limits)
   for cell in withheld { draft.hide(cell) }

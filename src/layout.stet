@@ -42,6 +42,23 @@ pub fn Period.joined(self, other: Period) -> Period {
   Period { from: min(@from, other.from), to: max(@to, other.to) }
 }
 
+// Takes in each of `others` that shares a day with this, or with one that's been taken in. Weights
+// can be subtracted along such a chain of tables, and from no other.
+pub fn Period.chained(self, others: [Period]) -> Period {
+  claim result.from <= @from and @to <= result.to
+  claim every other in others {
+    if other.overlaps(result) { result.from <= other.from and other.to <= result.to }
+  }
+
+  var days = self
+  while others.first_where(other => other.overlaps(days) and days.joined(other) != days)
+      is some(next) {
+    days = days.joined(next)
+  }
+
+  days
+}
+
 // Divers write their local date, and a day ends last at 12 hours behind UTC.
 pub fn Period.has_ended_everywhere(self, now: Moment) -> Bool { now >= @to.start_of_day() + 36h }
 

@@ -83,24 +83,10 @@ pub fn State.closed_with(self, period: Period) -> List<Text> {
   @linked_to(period, stage => stage != :planned)
 }
 
-// The tables that share a day with the period, or with another of these. Weights can be subtracted
-// along such a chain, and from no other table.
 fn State.linked_to(self, period: Period, counts: fn(Stage) -> Bool) -> List<Text> {
-  var periods = Map<Text, Period>(), days = period
-  for row in @tables.all() {
-    if counts(row.value().stage) { periods[row.key()] = row.value().definition.period }
-  }
-
-  loop {
-    before = days
-    for _, other in periods {
-      if other.overlaps(days) { days = days.joined(other) }
-    }
-
-    if days == before {
-      return periods.filter((_, other) => other.overlaps(days)).keys()
-    }
-  }
+  counted = @tables.all().to_list().filter(((_, stored)) => counts(stored.stage))
+  days = period.chained(counted.map(((_, stored)) => stored.definition.period))
+  counted.filter(((_, stored)) => stored.definition.period.overlaps(days)).map(((id, _)) => id)
 }
 
 fn State.is_open_to(self, writer: access.Viewer, stored: Private<Catch>?) -> Bool {

@@ -1,29 +1,11 @@
 # Notes
 
 ## Open questions
-1. **Should tables be live?** The spec doesn't say when a table is worked out. A rival who watched a
-   live table would see each catch land in its cell. So the officer publishes a table once its
-   period is over, and that period's logs are closed for good.
-2. **Who guards against comparing two tables?** The spec protects a table from its own totals, and
-   so does the service. A table of zones and a table of their areas, or of two periods that differ
-   by a day, can still be subtracted from each other. So can a table that's deleted and published
-   again after a late catch. Choosing safe tables is left to the officer, who could also learn a
-   diver's catches that way, or by admitting made-up divers.
-3. **Is a cell with no catches shown as zero?** No. Nobody is "too few divers", and if zeros were
-   shown, every hidden cell would mark a place where somebody fishes. The price is that an unfished
-   area or month, or one catch under "(not given)", can hide most of a small table. And the cells
-   that are hidden as cover can still hint at which ones were fished.
-4. **Is it enough to hide the exact weight?** It's taken to be. A visible total still caps its hidden
-   cells, and a diver can subtract their own catch from any sum, so a `min_divers` of 2 protects
-   little. The officer should choose 3 or more. Even then, what's left may be nearly all one rival's.
-   A limit on the two largest shares together would stop that, but the spec limits only one.
-5. **Must every sum that can be worked out meet a table's limits?** Only one line's hidden cells have
-   to. A sum across several rows and columns is never one diver's alone, nor two divers' if
-   `min_divers` is at least 3. But it may have a dominant diver, or just three. There are too many
-   such sums to try each, and ruling them all out in a simple way would hide much more. README.md has
-   an example.
-6. **How does a diver get back a lost password?** They can't, and one who joins again counts as two
+1. **How does a diver get back a lost password?** They can't, and one who joins again counts as two
    divers.
+2. **Which axes must a year of 18 tables allow?** The ticket doesn't say, so the limit on overlap lets
+   any through. But tables that cross several long fields can take far more than 30 seconds, or fail.
+   README.md has the times. A lower limit would refuse more of those, and some harmless ones too.
 
 ## Rules that must always hold
 1. A weight is never shown if too few divers caught it, or if one diver caught too much of it. That
@@ -38,10 +20,16 @@
 5. Nobody else can read or change my log, not even the officer.
 6. Only members whom the officer has admitted see tables or add to them.
 7. One officer always remains.
+8. No mix of the weights of all the tables ever published, even deleted ones, gives catches that are
+   all one diver's, or a cell with catches that any of them hid for breaking its limits. Nor does a
+   diver's own log get them such a cell or, from tables whose `min_divers` is at least 3, catches that
+   are all one other diver's. A new table is excused what earlier ones gave that rival already.
 
 ## Other rules
 - Each table has its own limits, and can't be edited. `min_divers` is at least 2. A diver whose share
   is exactly `max_share_percent` isn't dominant, so 100 turns that limit off.
+- A table that overlaps earlier ones hides all that it would alone, and then more. It keeps its totals
+  first, and then its heaviest cells.
 - Nothing says why a cell is hidden, or how many divers a cell has.
 - The officer may keep a log like any diver. Starting the server with a new `OFFICER_NAME` adds
   another officer, and a name that has been used adds nobody.

@@ -5,9 +5,8 @@ association's officer defines areas, groupings, log fields and two-way tables. D
 catches. When the officer publishes a table, the service hides each cell that has too few divers or
 a dominant one, and then hides more, so that the totals don't reveal them.
 
-It protects each table from its own totals, **but not from other tables**: don't publish two that
-differ by a few divers' catches. See "Where the protection stops" below, and NOTES.md for the
-decisions that the spec left open.
+A new table also hides whatever would give a catch away beside the tables published before it. See
+"Where the protection stops" below, and NOTES.md for the decisions that the spec left open.
 
 ## Running it
 
@@ -72,32 +71,62 @@ The last reply has these `figures`, where null is a hidden weight:
 | | `POST /tables`, `DELETE /tables/:id` | As above. An axis is `"area"`, `"month"`, `"year"`, `{"grouping": name}` or `{"field": name}` |
 | | `POST /tables/:id/publish` | |
 
-**Wait for late logbooks before you publish.** Publishing closes a table's days for good. Deleting
-the table only takes it out of view, since members may have read it.
-
 A table's `status` is `planned`, then `closing`, then `published`. If a crash leaves it `closing`,
 publish it again. A refusal looks like `{"error": "period_closed", "message": "…"}`, and a write may
 carry an `Idempotency-Key`. Publishing ignores the key, since it's always safe to repeat.
+
+## Publishing
+
+Tables aren't live, since a rival would see each catch land in its cell. The officer publishes one
+once its period is over.
+
+- **Wait for late logbooks.** Publishing closes a table's days for good. Deleting the table only takes
+  it out of view, since members may have read it, and later tables still allow for it.
+- **Publish the table that you want most first.** Earlier figures never change, so the first table
+  keeps the most. In drawn seasons, one by area that followed one by zone typically kept 85% of the
+  weights that it would have alone. It can be much less if a zone has just one well-fished area.
+- **Choose a `min_divers` of 3 or more.** With 2, either diver in a cell can get the other's catch.
+
+Tables are linked if they share a day, or are both linked to a third. **Linked tables may have 200,000
+cells between them, and each counts as at least 2,000.** A publish that would go over that gets 409
+`too_much_overlap`, and its table stays planned. Closing and deleted tables count. A table's cells are
+(rows + 1) × (columns + 1), with today's areas and choices, and always with a line for "(other areas)"
+or "(not given)". So over one year, any 19 tables of up to 100 areas fit.
+
+These were the slowest publishes, by hand, with 50 divers and evenly drawn catches:
+
+| Linked tables | Catches | Time |
+|-|-|-|
+| 12 monthly and 6 yearly, of 100 areas, with two fields of 4 choices | 20,000 | 2 s |
+| The same, with three fields of 16 choices | 10,000 | 9 s |
+| 12 monthly and 5 yearly, with one field of 100 choices | 60,000 | 7 s |
+| 80 of most of a year, each a day shorter | 20,000 | 15 s |
+| One by zone and three of 500 areas, by 120 months | 150,000 | 9 s |
+
+Crossing several long fields is much slower. In the third case, one more table by a second field of
+100 choices ran out of memory. A publish gets 10 minutes and 1 GiB. Past those it fails, shows nothing,
+and leaves the table `closing`, so delete it.
 
 ## What's proved
 
 The proofs trust the library's sign-in and store, and say nothing of a call that never finishes.
 
-For the figures that are worked out from any catches:
+For one table's figures, worked out from any catches, and whatever it hides for earlier tables:
 - Each catch counts with its logged weight, under its own area, group, month, year or choice, and
   each account counts as exactly one diver. Picking the period's catches is only tested.
 - Every weight that's shown, totals included, is the exact sum of its catches. It comes from at
   least `min_divers` divers, none of whom caught more than `max_share_percent` of it.
 - No row or column with a visible total has exactly one hidden cell. If it has several, their sum,
   which anyone can get by subtraction, meets the same two limits.
-- However a rival adds and subtracts the shown weights, even knowing who fished where, the result is
+- However a rival adds and subtracts its shown weights, even knowing who fished where, the result is
   never a hidden cell or total that has catches, and never catches that are all one diver's.
 - A diver who subtracts their own catches too never gets the others' weight in a cell that breaks
   the limits. If `min_divers` is 3 or more, they never get catches that are all one other diver's.
 - A reply puts each saved weight under its own headings. Writing it as JSON is only tested.
 
 The three rules about subtraction are checked on every table: hiding goes on until the checks pass,
-and what's proved is that a table which passes them keeps the rules.
+and what's proved is that a table which passes them keeps the rules. **The rules about comparing
+tables are only tested.**
 
 For every route:
 - A stored catch is read only for its own diver, to index it by date, or to publish a table.
@@ -113,9 +142,7 @@ leaves out timing and a new catch's id, and trusts each handler to pass the real
 
 ## Where the protection stops
 
-- **Two tables can be subtracted from each other.** One of February, and one that stops a day
-  earlier, give away the last day's catches.
-- **A sum across several rows and columns isn't held to the two limits.** It can be nearly all one
+- **A sum across several rows and columns, or several tables, isn't held to the two limits.** It can be nearly all one
   diver's, or have just three divers when `min_divers` is higher. Here no diver may have over 60%.
   What's hidden in A and B (16 + 4), less what's hidden in the first two months (4 + 4), is the 12 kg
   from A in March and April, of which one diver took 8.
@@ -128,18 +155,30 @@ leaves out timing and a new catch's id, and trusts each handler to pass the real
   | D | 3 | 3 | x | x | 10 |
   | Total | 10 | 10 | 13 | 13 | 46 |
 
+- **Another table may give away a cell that's hidden only as cover,** since that one meets the limits.
+  And stricter limits can't take back what an earlier table showed.
+- **A table whose `min_divers` is 2 can give a diver another's catches,** alone or with other tables.
 - **Totals put bounds on hidden cells,** since no weight is negative, and those can be narrow.
 - **What's left once a diver subtracts their own catch can be nearly all one rival's,** even in a cell
-  that's shown. Two divers who pool their logs may get a third's catch exactly.
+  that's shown. Two divers who pool their logs may get a third's catch exactly, and so may an
+  officer who admits made-up divers.
 - **Which cells are hidden can show where somebody fished.** In a month that only one diver fished,
   their area may have fewer hidden cells than the rest. A "(not given)" line shows that somebody left
   the field out.
-- **A table keeps the figures that it was published with.** One from an earlier version may give a
-  diver's catches away.
+- **A table keeps the figures that it was published with.** Those from an earlier version may give
+  a diver's catches away, alone or together. One that such a version deleted is forgotten.
 
 ## What's only tested, or checked at run time
 
 Tested:
+- That no mix of several tables breaks the rules about subtraction, against rivals who solve all the
+  served weights exactly. It draws logs, axes, periods and limits, with deletions, restarts and new
+  headings in between. Also that each weight that's withheld for an earlier table is one that such a
+  rival could have used. The service's own check counts modulo a prime of 61 bits, so it could miss a
+  mix if that prime divided one of the problem's determinants.
+- That two publishes at once allow for each other, even with crashes or a failing disk.
+- The limit on overlap, and that a year of 18 tables is published in time on the built server.
+- Admitting and revoking, by several officers and across restarts, against a plain model.
 - The whole way from logging, correcting and deleting catches to the JSON that's served, against a
   plain model. It draws logs, groupings, periods and limits, for every pair of axes. That covers
   picking a period's catches, which headings a table has, and saving its limits and figures.
@@ -152,5 +191,6 @@ Tested:
 - The largest table, of 500 areas by 120 months, on the built server. The time to publish it grows
   with the number of divers. By hand, with 300 divers and up to 200,000 catches, it took 2 to 5 s.
 
-Checked on every change: only the officer edits definitions, only admitted divers edit logs, a
-table's status only moves forward, its definition stays the same, and the quotas hold.
+Checked on every change: only an officer edits definitions or lowers a role, and never their own,
+only admitted divers edit logs, a table's status only moves forward, its definition stays the same,
+and the quotas hold.

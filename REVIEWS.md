@@ -18,7 +18,8 @@ claims were read against README.md. Below, `min_divers` is 3 and `max_share_perc
    catches in that period were refused.
 
 ### Gaps for the owner to decide, worst first
-Each was seen in the program as it is now. The spec rules none of them out.
+Each was seen in the program as it is now. The spec rules none of them out. The question numbers are
+those that NOTES.md had then. The owner has since had 1 and the first half of 7 mended.
 1. **Two tables (NOTES.md, question 2).** Tables that ended on 27 and 28 February were both shown
    whole, and differed by exactly Ann's 77.7 kg, in her area. The service could refuse a table whose
    period overlaps a published one's, but the officer would then get one view of each period.

@@ -142,8 +142,9 @@ leaves out timing and a new catch's id, and trusts each handler to pass the real
 
 ## Where the protection stops
 
-- **A sum across several rows and columns, or several tables, isn't held to the two limits.** It can be nearly all one
-  diver's, or have just three divers when `min_divers` is higher. Here no diver may have over 60%.
+- **A sum across several rows and columns, or several tables, isn't held to the two limits.** It can
+  be nearly all one diver's, or have just three divers when `min_divers` is higher. Here no diver may
+  have over 60%.
   What's hidden in A and B (16 + 4), less what's hidden in the first two months (4 + 4), is the 12 kg
   from A in March and April, of which one diver took 8.
 

@@ -128,6 +128,8 @@ fn check_is_open(state: State, date: Date) {
 }
 
 fn checked_catch(state: State, new: NewCatch, now: Moment) -> Catch {
+  claim if succeeds { not state.is_closed(result.date) }
+
   if not logbook.has_begun_somewhere(new.date, now) { fail bad_field("date", "is in the future") }
   if not state.areas.has(new.area) { fail bad_field("area", "isn't a known area") }
   for name, value in new.fields {

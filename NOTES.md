@@ -1,11 +1,7 @@
 # Notes
 
 ## Open questions
-1. **How does a diver get back a lost password?** They can't, and one who joins again counts as two
-   divers.
-2. **Which axes must a year of 18 tables allow?** The ticket doesn't say, so the limit on overlap lets
-   any through. But tables that cross several long fields can take far more than 30 seconds, or fail.
-   README.md has the times. A lower limit would refuse more of those, and some harmless ones too.
+None.
 
 ## Rules that must always hold
 1. A weight is never shown if too few divers caught it, or if one diver caught too much of it. That
@@ -23,27 +19,46 @@
 8. No mix of the weights of all the tables ever published, even deleted ones, gives catches that are
    all one diver's, or a cell with catches that any of them hid for breaking its limits. Nor does a
    diver's own log get them such a cell or, from tables whose `min_divers` is at least 3, catches that
-   are all one other diver's. A new table is excused what earlier ones gave that rival already.
+   are all one other diver's. A new table is excused what earlier ones gave that rival already. That
+   takes in rate tables and ordinary ones together, though they count different catches.
+9. Every effort that's shown is the exact sum, and every rate comes from the weight and the effort of
+   the very same catches. The three are shown together or not at all.
+10. Rules 1 to 3 protect efforts as they do weights. A cell breaks a rate table's limits if one diver
+    has too much of either, and a line's hidden cells must meet both between them.
+11. Rule 8 also holds for the efforts of all the rate tables on one field. Only earlier efforts excuse
+    a new table there, and never a weight that was given away.
 
 ## Other rules
 - Each table has its own limits, and can't be edited. `min_divers` is at least 2. A diver whose share
   is exactly `max_share_percent` isn't dominant, so 100 turns that limit off.
 - A table that overlaps earlier ones hides all that it would alone, and then more. It keeps its totals
   first, and then its heaviest cells.
-- Nothing says why a cell is hidden, or how many divers a cell has.
+- A rate table counts only catches whose value for its field is over 0 and at most 100,000. The rest
+  add no weight, diver or "(not given)" line, but their days close too. An `effort` of null is as if
+  it were left out.
+- A cell that breaks any table's limits is kept from later tables of every kind. So an ordinary table
+  keeps back the weight of one that broke them only by its effort. And a rate table keeps back the
+  effort of one that another kind of table hid, if it counts all of that cell's catches.
+- The limit on overlap doesn't depend on which axes are slow. A year of 18 tables needn't be published
+  in 30 seconds each if they cross fields of more than 16 choices.
+- Nothing says why a cell is hidden, how many divers a cell has, or how many catches a rate table
+  left out.
 - The officer may keep a log like any diver. Starting the server with a new `OFFICER_NAME` adds
   another officer, and a name that has been used adds nobody.
 - An officer can revoke another, who is then like any revoked diver, and a diver if admitted again.
   Revoking oneself, or admitting an officer, gets 409 `is_officer`.
 - Revoking a diver keeps their catches in the tables, and they can still read their own log. Accounts
-  can't be deleted.
+  can't be deleted. A lost password can't be got back, and one who joins again counts as two divers.
 - A catch is over 0 and at most 100,000 kg, to the gram. Its date has begun somewhere on Earth.
 - A period includes both of its days, spans at most 120 months, and can be published once its last
   day has ended everywhere, at 12:00 UTC the next day.
 - Deleting a published table only takes it out of view. It still counts for the quota, its days stay
   closed and its grouping stays in use. Deleting a planned or closing table removes it.
-- Areas, fields and choices are never removed, and a field keeps its type. Making a field required
-  applies to catches that are added or corrected from then on.
+- Areas, fields and choices are never removed, and a field keeps its type. Making a field required,
+  or giving a number field a `min` or a `max`, applies to catches that are added or corrected from then
+  on. Those already logged stay, and count as before.
+- A field's `min` and `max` are both allowed values, and may be equal. A `PUT` that leaves one out, or
+  sends null, removes it.
 - A grouping can't be edited, or deleted while a table uses it. Each area is in at most one group.
 - Only a choice field can be an axis, and a table's two axes differ.
 - A table has a line for every area, group, choice, month or year, fished or not. Areas that a grouping

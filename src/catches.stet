@@ -137,6 +137,10 @@ fn checked_catch(state: State, new: NewCatch, now: Moment) -> Catch {
     if not field.accepts(value) {
       fail bad_field("fields.{name}", "doesn't fit the field's type or choices")
     }
+
+    if not field.is_in_range(value) {
+      fail bad_field("fields.{name}", "is outside the field's range")
+    }
   }
 
   for row in state.fields.all() {

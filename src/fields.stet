@@ -4,7 +4,7 @@ import json { Json }
 import server/http { Created, Reply, Request, Response }
 import server/verbs { Verbs }
 import ./access { Diver, Officer }
-import ./logbook { Choices, Field, FieldKind }
+import ./logbook { Choices, Field, FieldKind, Number }
 import ./names { Name }
 import ./refusals { bad_field }
 import ./state { database }
@@ -15,22 +15,46 @@ pub fn add_routes(edit router: http.Router<Text>) {
   router.write("PUT /fields/:name", change)
 }
 
-data NamedField { name: Name, kind: FieldKind, choices: Choices = [], required: Bool = false }
+data NamedField {
+  name: Name,
+  kind: FieldKind,
+  choices: Choices = [],
+  required: Bool = false,
+  min: Number? = none,
+  max: Number? = none,
+}
+
 NamedField is Json { kind as "type" }
 
 data FieldList is Json { fields: List<NamedField> }
-data FieldChange is Json { choices: Choices = [], required: Bool }
 
-fn named(name: Name, field: Field) -> NamedField {
-  NamedField { name, kind: field.kind, choices: field.choices, required: field.required }
+data FieldChange is Json {
+  choices: Choices = [],
+  required: Bool,
+  min: Number? = none,
+  max: Number? = none,
 }
 
-fn checked_field(kind: FieldKind, choices: Choices, required: Bool) -> Field {
+fn named(name: Name, field: Field) -> NamedField {
+  Field { kind, choices, required, min, max } = field
+  NamedField { name, kind, choices, required, min, max }
+}
+
+fn checked_field(
+  kind: FieldKind,
+  choices: Choices,
+  required: Bool,
+  min: Number?,
+  max: Number?,
+) -> Field {
   if (kind == :choice) != (choices.size > 0) {
     fail bad_field("choices", "are for a choice field, which needs some")
   }
 
-  Field { kind, choices, required }
+  if kind != :number and min is not none { fail bad_field("min", "is for a number field") }
+  if kind != :number and max is not none { fail bad_field("max", "is for a number field") }
+  if min is some(low) and max is some(high) and low > high { fail bad_field("min", "is above max") }
+  Field { kind, choices, required, min, max }
 }
 
 fn list(_: Diver, request: Request) -> FieldList {
@@ -40,7 +64,7 @@ fn list(_: Diver, request: Request) -> FieldList {
 }
 
 fn add(officer: Officer, request: Request, new: NamedField) -> Response {
-  field = checked_field(new.kind, new.choices, new.required)
+  field = checked_field(new.kind, new.choices, new.required, new.min, new.max)
   database.write(request, officer, (state, _) => {
     if state.fields.has(new.name) {
       fail error.conflict("that field exists already", code: "taken")
@@ -54,7 +78,7 @@ fn add(officer: Officer, request: Request, new: NamedField) -> Response {
 fn change(officer: Officer, request: Request, name: Name, wanted: FieldChange) -> Response {
   database.write(request, officer, (state, _) => {
     earlier = error.found(state.fields.get(name))
-    field = checked_field(earlier.kind, wanted.choices, wanted.required)
+    field = checked_field(earlier.kind, wanted.choices, wanted.required, wanted.min, wanted.max)
     if not field.extends(earlier) {
       fail error.conflict(
         "a choice can't be removed, since logs may use it",

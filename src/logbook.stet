@@ -10,8 +10,13 @@ pub type Choices = List<Label>
   where it.size <= 100 and not names.has_repeats(it), "must be up to 100 different choices"
 
 // A column that the officer has added to everyone's logbook.
-pub data Field { kind: FieldKind, choices: Choices, required: Bool }
-  where (kind == :choice) == (choices.size > 0)
+pub data Field {
+  kind: FieldKind,
+  choices: Choices,
+  required: Bool,
+  min: Number? = none,
+  max: Number? = none,
+} where (kind == :choice) == (choices.size > 0)
 
 // Whether every value that was logged under `earlier` still fits.
 pub fn Field.extends(self, earlier: Field) -> Bool {
@@ -39,6 +44,12 @@ pub fn Field.accepts(self, value: Value) -> Bool {
     :number => value is :number(_)
     :text => value is :text(_)
   }
+}
+
+// This is apart from `accepts`, since a range only applies to what's logged from then on.
+pub fn Field.is_in_range(self, value: Value) -> Bool {
+  :number(number) = value else return true
+  (@min else number) <= number <= (@max else number)
 }
 
 // One entry in a diver's log. It has no Json line, so that it can't be sent by accident.

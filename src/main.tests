@@ -281,6 +281,72 @@ test "a catch has to fit the areas, the fields and the calendar" with scenarios 
   })
 }
 
+test "only a number field has a range, and its min isn't above its max" with scenarios {
+  with_server(() => {
+    officer = set_up_association()
+    for (bad, field) in [
+      (`{"name":"boat","type":"choice","choices":["a"],"min":1}`, "min"),
+      (`{"name":"notes","type":"text","max":1}`, "max"),
+      (`{"name":"hours","type":"number","min":5,"max":4}`, "min"),
+    ] {
+      reply = officer.post("/fields", bad)
+      expect reply.status() == 400 and reply.text_at("field") == field
+    }
+
+    added = officer.post("/fields", `{"name":"hours","type":"number","min":-4,"max":-4}`)
+    expect added.status() == 201 and added.body.ends_with(`"min":-4.000000,"max":-4.000000}`)
+    expect officer.put("/fields/hours", `{"required":false,"min":5,"max":4}`).status() == 400
+    with_max = `{"choices":["blacklip","greenlip"],"required":true,"max":1}`
+    expect officer.put("/fields/species", with_max).status() == 400
+    expect officer.get("/fields").json_at("fields") == "[{added.body},{species_field}]"
+  })
+}
+
+const hours_field = `{"name":"hours","type":"number"}`
+
+// It has no hours if they're "".
+fn timed_catch(date: Str, area: Str, kg: Str, hours: Str) -> Text {
+  body = catch_body(date, area, kg)
+  if hours.is_empty() { body } else { body.replace(`"species"`, "\"hours\":{hours},\"species\"") }
+}
+
+test "a range keeps slips out of new and corrected catches, and leaves old ones" with scenarios {
+  with_server(() => {
+    officer = set_up_association()
+    expect officer.post("/fields", hours_field).status() == 201
+    bo = new_diver(officer, "bo")
+    slip = timed_catch("2026-01-10", "13A", "20", "13")
+    path = "/catches/{bo.post("/catches", slip).text_at("id")}"
+    ranged = officer.put("/fields/hours", `{"required":false,"min":0.25,"max":12}`)
+    expect ranged.body.ends_with(`"required":false,"min":0.250000,"max":12.000000}`)
+
+    kill()
+    start([])
+    expect bo.get("/fields").json_at("fields.0") == ranged.body
+    for hours in ["0.25", "12", ""] {
+      expect bo.post("/catches", timed_catch("2026-03-10", "13A", "5", hours)).status() == 201
+    }
+
+    for refused in [
+      bo.post("/catches", timed_catch("2026-03-10", "13A", "5", "0.249999")),
+      bo.post("/catches", timed_catch("2026-03-10", "13A", "5", "12.000001")),
+      bo.put(path, slip),
+    ] {
+      expect refused.status() == 400 and refused.text_at("field") == "fields.hours"
+    }
+
+    expect bo.get(path).json_at("fields.hours") == "13.000000"
+    for (one_end, statuses) in [(`"min":0.250000}`, [400, 201]), (`"max":12.000000}`, [201, 400])] {
+      changed = officer.put("/fields/hours", `{"required":false,` + one_end)
+      expect changed.body.ends_with(`"required":false,` + one_end)
+      for at, hours in ["-2", "600"] {
+        expect bo.post("/catches", timed_catch("2026-03-10", "13A", "5", hours)).status()
+          == statuses[at]
+      }
+    }
+  })
+}
+
 const zones = `{"name":"zones","groups":[{"name":"East","areas":["13A","13B"]},{"name":"West","areas":["14A"]}]}`
 
 test "a grouping puts known areas in one group each" with scenarios {
@@ -883,6 +949,11 @@ fn define_everything(officer: TestClient, unused_name: Str) {
     expect officer.post("/fields", field.finish()).status() == 201
   }
 
+  range = `"required":false,"min":0.25,"max":12}`
+  expect officer.post("/fields", "\{\"name\":\"{unused_name}-hours\",\"type\":\"number\",{range}")
+      .status()
+    == 201
+  expect officer.put("/fields/{unused_name}-hours", "\{{range}").status() == 200
   expect officer.post("/groupings", zones.replace("zones", unused_name)).status() == 201
   expect officer.delete("/groupings/{unused_name}").status() == 204
   january = define(officer, february_table.replace("2027-02", "2027-01"))

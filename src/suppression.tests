@@ -108,6 +108,21 @@ test "a cell that's withheld gets cover like any other" {
     == [[18, 8, 10], [7, none, none], [11, none, none]]
 }
 
+// Diver a takes this long over the first cell, and every other catch takes 1.
+fn weights_when_slow(effort: Int) -> Weights {
+  var entries = entries_of(List.filled(3, "abc abcd abcde abcdef"[..]))
+    .map(entry => Entry { ..entry, effort: 1 })
+  entries[0].effort = effort
+  safe_weights(entries, 3, 4, limits)
+}
+
+// With 11, a has 12 of the 17 in the first two cells, and 13 of the 22 in the first three.
+test "a cell of too much of one diver's effort is hidden, with enough others to outweigh it" {
+  expect weights_when_slow(3)[1] == [18, 3, 4, 5, 6]
+  expect weights_when_slow(4)[1] == [18, none, none, 5, 6]
+  expect weights_when_slow(11)[1] == [18, none, none, none, 6]
+}
+
 test "an area that one diver has to themselves doesn't cost the whole table" {
   expect shown(["a a", "bcd bcd", "bcde bcde"]) == ["x x x", "x x x", "4 4 8", "8 8 16"]
 }
@@ -216,10 +231,12 @@ fn model_cell(entries: [Entry], row: Int, column: Int) -> List<Entry> {
 }
 
 fn model_is_safe(entries: [Entry], rules: Limits) -> Bool {
-  by_diver =
-    entries.group_by(entry => entry.diver).values().map(own => own.sum(entry => entry.grams))
+  by_diver = entries.group_by(entry => entry.diver).values()
+  weights = by_diver.map(own => own.sum(entry => entry.grams))
+  efforts = by_diver.map(own => own.sum(entry => entry.effort))
   by_diver.size >= rules.min_divers
-    and by_diver.all(grams => 100 * grams <= rules.max_share_percent * by_diver.sum())
+    and weights.all(grams => 100 * grams <= rules.max_share_percent * weights.sum())
+    and efforts.all(effort => 100 * effort <= rules.max_share_percent * efforts.sum())
 }
 
 type Side = Int where 1 <= it <= 5
@@ -235,6 +252,10 @@ test "no catch can be worked out from a random table" (rows: Side, columns: Side
         entries.push(Entry { diver: rng.below(12), row, column, grams: 1 + rng.below(50) })
       }
     }
+  }
+
+  if each(false, true) {
+    for edit entry in entries { entry.effort = 1 << rng.below(6) }
   }
 
   weights = safe_weights(entries, rows, columns, rules)

@@ -19,3 +19,22 @@ test "a diver may reach the share limit, but not pass it by a gram" {
 test "a diver's share adds up over their catches" {
   expect not is_safe([(1, 30), (2, 30), (1, 30), (3, 10)], 2, 50)
 }
+
+// Each pair is a diver and the effort that a gram took them.
+fn is_effort_safe(catches: [(Int, Millionths)]) -> Bool {
+  var tally = Tally.new()
+  for (diver, effort) in catches {
+    tally.add(Entry { diver, row: 1, column: 1, grams: 1, effort })
+  }
+
+  tally.is_safe(Limits { min_divers: 2, max_share_percent: 60 })
+}
+
+test "a diver may reach the share limit in effort too, but not pass it by a millionth" {
+  expect is_effort_safe([(1, 3_000_000), (2, 1_000_000), (3, 1_000_000)])
+  expect not is_effort_safe([(1, 3_000_001), (2, 1_000_000), (3, 1_000_000)])
+}
+
+test "a million of the largest efforts don't overflow" {
+  expect is_effort_safe(List.filled_by(1_000_000, at => (at % 20, 100_000_000_000)))
+}

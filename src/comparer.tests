@@ -1,18 +1,37 @@
 // Plays rivals who compare tables, and know who fished where. It's written from NOTES.md, takes
 // each shown weight as an equation in the catches, and solves those in whole numbers.
 import ./grid { Cell }
+import ./names { Name }
 import ./overlap { Place, Sheet }
 import ./summary { Weights }
 import ./tally { Limits }
 
-// A table as it was served. `cells` has one for each catch, or none if it's outside the period.
-pub data Seen { limits: Limits, weights: Weights, cells: List<Cell?> }
+// A table as it was served. `cells` has one for each catch, or none if it's left out. A rate
+// table shows an effort beside each weight.
+pub data Seen { limits: Limits, weights: Weights, cells: List<Cell?>, effort: Name? = none }
 
-pub data Caught { diver: Int, grams: Int }
+pub data Caught { diver: Int, grams: Int, efforts: Map<Name, Int> = Map() }
 
-// Says what the last table lets a rival work out, that the others didn't. `rival` is a diver, who
-// needs no equations for their own catches, or else an outsider.
+// Says what the last table lets a rival work out, that the others didn't.
 pub fn new_leak(catches: [Caught], tables: [Seen]) -> Text? {
+  if leak_in(catches, tables) is some(leak) { return leak }
+  field = try tables[tables.size - 1].effort
+
+  // Any other table shows none of these efforts.
+  efforts = tables.map(seen => Seen {
+    ..seen,
+    weights: seen.weights.map(line => line.map(shown => if seen.effort == field {
+      shown
+    } else {
+      none
+    })),
+  })
+
+  "{try leak_in(catches, efforts)} in {field}"
+}
+
+// `rival` is a diver, who needs no equations for their own catches, or else an outsider.
+fn leak_in(catches: [Caught], tables: [Seen]) -> Text? {
   divers = Set.of(catches.map(caught => caught.diver)).keys()
   earlier = tables[..tables.size - 1]
   for rival in [none] + divers.map(diver => some(diver)) {
@@ -60,14 +79,20 @@ fn counts(seen: Seen, cell: Cell, at: Int) -> Bool {
 }
 
 fn breaks_limits(catches: [Caught], seen: Seen, cell: Cell) -> Bool {
+  breaks_limits_in(catches, seen, cell, caught => caught.grams)
+    or seen.effort is some(field)
+      and breaks_limits_in(catches, seen, cell, caught => caught.efforts[field])
+}
+
+fn breaks_limits_in(catches: [Caught], seen: Seen, cell: Cell, amount: fn(Caught) -> Int) -> Bool {
   var by_diver = Map<Int, Int>()
   for at, caught in catches {
-    if counts(seen, cell, at) { by_diver.get_or_insert(caught.diver, 0) += caught.grams }
+    if counts(seen, cell, at) { by_diver.get_or_insert(caught.diver, 0) += amount(caught) }
   }
 
   whole = by_diver.values().sum()
   by_diver.size < seen.limits.min_divers
-    or by_diver.any((_, grams) => 100 * grams > seen.limits.max_share_percent * whole)
+    or by_diver.any((_, own) => 100 * own > seen.limits.max_share_percent * whole)
 }
 
 fn equation(seen: Seen, cell: Cell, unknown: [Int]) -> List<Int> {
@@ -119,16 +144,17 @@ fn reduced(take left: List<Int>, pivots: [List<Int>]) -> List<Int> {
 // What the program would hide in the last table. The rivals above don't use this.
 pub fn ask_overlap(catches: [Caught], tables: [Seen]) -> List<Cell> {
   var counted = overlap.Catches()
-  for at, Caught { diver, grams } in catches {
+  for at, Caught { diver, grams, efforts } in catches {
     var places = List<Place>()
     for sheet, seen in tables {
       places.push(Place { sheet, cell: seen.cells[at] else continue })
     }
 
-    counted.add(places, diver, grams)
+    counted.add(places, diver, grams, efforts)
   }
 
-  sheets = tables.map(seen => Sheet { limits: seen.limits, weights: seen.weights })
+  sheets =
+    tables.map(seen => Sheet { limits: seen.limits, weights: seen.weights, effort: seen.effort })
   overlap.cells_to_hide(sheets, counted)
 }
 
@@ -151,4 +177,16 @@ test "the comparer finds each kind of leak, and excuses an old one" {
 
   strict = Seen { ..one_sum(4, three), weights: [[none, none], [none, none]] }
   expect new_leak(catches, [strict, one_sum(3, three)])?.ends_with("of table 0") == true
+}
+
+test "the comparer compares efforts on one field, and no weight excuses them" {
+  catches = List.filled_by(5, diver => {
+    Caught { diver, grams: 1, efforts: Map.of_pairs([("hours", 1), ("dives", 1)]) }
+  })
+
+  (three, four) = (one_sum(3, [0, 1, 2]), one_sum(3, [0, 1, 2, 3]))
+  earlier = [three, four, Seen { ..three, effort: "hours" }]
+  expect new_leak(catches, earlier + [Seen { ..four, effort: "hours" }])
+    == "an outsider gets catches of diver 3 in hours"
+  expect new_leak(catches, earlier + [Seen { ..four, effort: "dives" }]) is none
 }

@@ -3,35 +3,44 @@
 // Each weight is a term, and a rival mixes terms until every catch that they neither know nor want
 // cancels out. This finds all such mixes. It then goes through the new table's weights, most wanted
 // first, and hides each one that would complete a mix that the rival couldn't make without it.
+//
+// Efforts mix just as the weights beside them do, but only with efforts on the same field. So those
+// get rivals of their own, who have fewer terms to mix, and fewer that excuse a new one.
 import ./grid { Cell, Grid, total }
 import ./linear { Mixes, Span, Vector }
+import ./names { Name }
 import ./summary { Weights }
 import ./tally { Entry, Grams, Limits }
 
-// A table, with the weights that it shows.
-pub data Sheet { limits: Limits, weights: Weights }
+// A table, with the weights that it shows. A rate table shows an effort on one field beside each.
+pub data Sheet { limits: Limits, weights: Weights, effort: Name? = none }
 
 // A cell in one of the sheets.
 pub data Place { sheet: Size, cell: Cell }
 
 // Catches that every sheet counts in the same cell are a lot, which no mix can split. This has each
-// diver's grams in each lot.
-pub type Catches { lots: Map<List<Place>, Map<Size, Int>> = Map() }
+// diver's share of each lot.
+pub type Catches { lots: Map<List<Place>, Map<Size, Share>> = Map() }
+
+data Share { grams: Int = 0, efforts: Map<Name, Int> = Map() }
 
 pub fn Catches.new() -> Catches { Catches {} }
 
 // `places` has the catch's cell in each sheet that counts it, in order, and no totals.
-pub fn Catches.add(edit self, places: [Place], diver: Size, grams: Grams) {
-  @lots.get_or_insert_by(places, () => Map()).get_or_insert(diver, 0) += grams
+// `efforts` has its effort on the field of each rate table among those.
+pub fn Catches.add(edit self, places: [Place], diver: Size, grams: Grams, efforts: Map<Name, Int>) {
+  edit share = @lots.get_or_insert_by(places, () => Map()).get_or_insert(diver, Share {})
+  share.grams += grams
+  for field, effort in efforts { share.efforts.get_or_insert(field, 0) += effort }
 }
 
 // The last sheet is the new one. Returns the cells and totals that it shows but mustn't.
 pub fn cells_to_hide(sheets: [Sheet], catches: Catches) -> List<Cell> {
   terms = Terms(sheets, catches)
   lots = lots_of(sheets, catches, terms)
-  var groups: List<Rivals> = [rivals_of_any_table(terms, lots)]
-  if keeps_divers_apart(sheets[sheets.size - 1]) {
-    groups.push(rivals_of_each_other(sheets, terms, lots))
+  var groups = rivals_who_mix(sheets, terms, lots, _ => true)
+  if sheets[sheets.size - 1].effort is some(field) and sheets.any(sheet => sheet.effort != field) {
+    groups.append(rivals_who_mix(sheets, terms, lots, sheet => sheet.effort == field))
   }
 
   var hidden = List<Cell>()
@@ -44,6 +53,22 @@ pub fn cells_to_hide(sheets: [Sheet], catches: Catches) -> List<Cell> {
   hidden
 }
 
+// They use only the terms of some sheets, but want the sensitive cells of all.
+fn rivals_who_mix(
+  sheets: [Sheet],
+  terms: Terms,
+  lots: [Lot],
+  uses: fn(Sheet) -> Bool,
+) -> List<Rivals> {
+  var groups: List<Rivals> = [rivals_of_any_table(terms, lots, terms.shown_in(sheets, uses))]
+  if keeps_divers_apart(sheets[sheets.size - 1]) {
+    free = terms.shown_in(sheets, sheet => uses(sheet) and keeps_divers_apart(sheet))
+    groups.push(rivals_of_each_other(terms, lots, free))
+  }
+
+  groups
+}
+
 // With a minimum of 2, a cell that's shown may be just a rival's and one other diver's.
 fn keeps_divers_apart(sheet: Sheet) -> Bool { sheet.limits.min_divers >= 3 }
 
@@ -54,8 +79,11 @@ data Terms { places: List<Place>, new_end: Size, shown_end: Size }
 fn Terms.new(sheets: [Sheet], catches: Catches) -> Terms {
   var new = List<Place>(), earlier = List<Place>(), sensitive = List<Place>()
   for number, sheet in sheets {
-    counted =
-      Grid(sheet.weights.size - 1, sheet.weights[total].size - 1, catches.entries_in(number))
+    counted = Grid(
+      sheet.weights.size - 1,
+      sheet.weights[total].size - 1,
+      catches.entries_in(number, sheet.effort),
+    )
     for row, line in sheet.weights {
       for column, weight in line {
         place = Place { sheet: number, cell: Cell { row, column } }
@@ -81,13 +109,25 @@ fn Terms.new(sheets: [Sheet], catches: Catches) -> Terms {
   Terms { places: new + earlier + sensitive, new_end: new.size, shown_end: new.size + earlier.size }
 }
 
-fn Catches.entries_in(self, sheet: Size) -> List<Entry> {
+fn Terms.shown_in(self, sheets: [Sheet], uses: fn(Sheet) -> Bool) -> List<Vector> {
+  var units = List<Vector>()
+  for term, place in @places[..@shown_end] {
+    if uses(sheets[place.sheet]) { units.push(Vector.unit(term)) }
+  }
+
+  units
+}
+
+fn Catches.entries_in(self, sheet: Size, field: Name?) -> List<Entry> {
   var entries = List<Entry>()
   for places, by_diver in @lots {
     place = places.get(places.partition_point(place => place.sheet < sheet)) else continue
     if place.sheet != sheet { continue }
     Cell { row, column } = place.cell
-    for diver, grams in by_diver { entries.push(Entry { diver, row, column, grams }) }
+    for diver, share in by_diver {
+      effort = if field is some(name) { share.efforts[name] } else { 0 }
+      entries.push(Entry { diver, row, column, grams: share.grams, effort })
+    }
   }
 
   entries
@@ -127,9 +167,9 @@ fn lots_of(sheets: [Sheet], catches: Catches, terms: Terms) -> List<Lot> {
 
 // An outsider, who wants any sensitive cell or any diver's catches, and each diver, who wants a
 // sensitive cell.
-fn rivals_of_any_table(terms: Terms, lots: [Lot]) -> Rivals {
-  units: List<Vector> = List.filled_by(terms.places.size, term => Vector.unit(term))
-  all = Mixes { free: units[..terms.shown_end], targets: units[terms.shown_end..] }
+fn rivals_of_any_table(terms: Terms, lots: [Lot], take free: List<Vector>) -> Rivals {
+  sensitive = terms.places.size - terms.shown_end
+  all = Mixes { free, targets: List.filled_by(sensitive, at => Vector.unit(terms.shown_end + at)) }
 
   // The search can leave out what's empty, which would otherwise last through all of it.
   (empty, basis) = all.cancelling(lots.map(lot => lot.terms))
@@ -149,12 +189,7 @@ fn rivals_of_any_table(terms: Terms, lots: [Lot]) -> Rivals {
 }
 
 // Each diver, who wants any other's catches.
-fn rivals_of_each_other(sheets: [Sheet], terms: Terms, lots: [Lot]) -> Rivals {
-  var free = List<Vector>()
-  for term, place in terms.places[..terms.shown_end] {
-    if keeps_divers_apart(sheets[place.sheet]) { free.push(Vector.unit(term)) }
-  }
-
+fn rivals_of_each_other(terms: Terms, lots: [Lot], take free: List<Vector>) -> Rivals {
   (empty, basis) = Mixes { free, targets: [] }.cancelling(lots.map(lot => lot.terms))
   divers = divers_in(lots)
   var found = List<Leaving>()

@@ -131,7 +131,7 @@ fn catches_in(state: State, tables: [Finished]) -> overlap.Catches {
     }
 
     next_number = divers.size
-    catches.add(places, divers.get_or_insert(stored.owner, next_number), logged.kg.units)
+    catches.add(places, divers.get_or_insert(stored.owner, next_number), logged.kg.units, Map())
   }
 
   catches

@@ -62,6 +62,14 @@ pub fn Period.chained(self, others: [Period]) -> Period {
 // Divers write their local date, and a day ends last at 12 hours behind UTC.
 pub fn Period.has_ended_everywhere(self, now: Moment) -> Bool { now >= @to.start_of_day() + 36h }
 
-pub data Definition { title: Title, period: Period, rows: Axis, columns: Axis, limits: Limits }
+// A rate table names the number field that has each catch's `effort`.
+pub data Definition {
+  title: Title,
+  period: Period,
+  rows: Axis,
+  columns: Axis,
+  limits: Limits,
+  effort: Name? = none,
+}
 
 pub fn Definition.splits_by(self, axis: Axis) -> Bool { @rows == axis or @columns == axis }

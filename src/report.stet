@@ -1,20 +1,21 @@
 // Works out a table from everyone's logs. It's the only module that reads other divers' catches,
-// and nothing leaves it but headings and the weights that are safe to show.
+// and nothing leaves it but headings and the figures that are safe to show.
 part report_claims
 
 import server/private_rows
-import ./grid { Cell }
+import ./grid { Cell, Grid }
 import ./layout { Axis, Definition, Group, Period }
-import ./logbook { Catch }
+import ./logbook { Catch, Number }
 import ./names { Name }
 import ./overlap { Place, Sheet }
 import ./state { Figures, State }
 import ./summary { Weights }
 import ./suppression
-import ./tally { Entry, Position }
+import ./tally { Entry, Millionths, Position }
 
 const ungrouped = "(other areas)"
 const not_given = "(not given)"
+const max_effort: Number = 100_000
 
 pub fn figures_for(state: State, definition: Definition) -> Figures {
   report_for(state, definition).figures
@@ -54,6 +55,7 @@ fn report_for(state: State, definition: Definition) -> Report {
 
     stored = row.value()
     logged = stored.read(private_rows.read_as(stored.owner)) else panic("it's read as its owner")
+    effort = counted_effort(logged, definition) else continue
     spec sources = sources + [Source { owner: stored.owner, logged }]
     next_number = divers.size
     entries.push(Entry {
@@ -61,6 +63,7 @@ fn report_for(state: State, definition: Definition) -> Report {
       row: rows.position_of(logged),
       column: columns.position_of(logged),
       grams: logged.kg.units,
+      effort,
     })
   }
 
@@ -75,7 +78,19 @@ fn report_for(state: State, definition: Definition) -> Report {
     figures.weights = suppression.safe_weights(entries, height, width, definition.limits, withheld)
   }
 
+  if definition.effort is not none {
+    figures.efforts = summary.efforts_beside(figures.weights, Grid(height, width, entries))
+  }
+
   Report { figures, sources: proof_only(sources), entries: proof_only(entries) }
+}
+
+// It's none if a rate table leaves the catch out. An ordinary table counts them all, with no
+// effort.
+fn counted_effort(logged: Catch, definition: Definition) -> Millionths? {
+  field = definition.effort else return 0
+  :number(effort) = try logged.fields.get(field) else panic("only a number field can be an effort")
+  if 0 < effort <= max_effort { effort.units } else { none }
 }
 
 fn hidden_cells(weights: Weights) -> List<Cell> {
@@ -100,7 +115,12 @@ fn unsafe_with_earlier(state: State, new: Finished) -> List<Cell> {
 
   if earlier.is_empty() { return [] }
   tables = earlier + [new]
-  sheets = tables.map(it => Sheet { limits: it.definition.limits, weights: it.figures.weights })
+  sheets = tables.map(it => Sheet {
+    limits: it.definition.limits,
+    weights: it.figures.weights,
+    effort: it.definition.effort,
+  })
+
   overlap.cells_to_hide(sheets, catches_in(state, tables))
 }
 
@@ -119,9 +139,11 @@ fn catches_in(state: State, tables: [Finished]) -> overlap.Catches {
   for row in state.catches.all_by(it => it.date).from(days.from).through(days.to) {
     stored = row.value()
     logged = stored.read(private_rows.read_as(stored.owner)) else panic("it's read as its owner")
-    var places = List<Place>()
+    var places = List<Place>(), efforts = Map<Name, Int>()
     for sheet, Finished { definition, .. } in tables {
       if not definition.period.has(logged.date) { continue }
+      effort = counted_effort(logged, definition) else continue
+      if definition.effort is some(field) { efforts[field] = effort }
       cell = Cell {
         row: rows[sheet][key_of(logged, definition.rows)],
         column: columns[sheet][key_of(logged, definition.columns)],
@@ -131,7 +153,7 @@ fn catches_in(state: State, tables: [Finished]) -> overlap.Catches {
     }
 
     next_number = divers.size
-    catches.add(places, divers.get_or_insert(stored.owner, next_number), logged.kg.units, Map())
+    catches.add(places, divers.get_or_insert(stored.owner, next_number), logged.kg.units, efforts)
   }
 
   catches

@@ -165,3 +165,49 @@ test "an association with no areas yet gets an empty table" {
   figures = summer(State {}, :area, :year)
   expect figures.rows.is_empty() and figures.weights == [[none, none, none]]
 }
+
+fn log_hours(edit state: State, diver: Str, hours: Number?, species: Str? = "blacklip") {
+  var fields = Map<Name, Value>()
+  if hours is some(number) { fields["hours"] = :number(number) }
+  if species is some(choice) { fields["species"] = :text(choice) }
+  logged = Catch { date: day("2027-01-01"), area: "13A", kg: 1, fields }
+  state.catches.put((diver, "{state.catches.size()}"), Private(diver, logged))
+}
+
+fn rates_by_species(state: State) -> Figures {
+  figures_for(state, Definition {
+    ..days("2027-01-01", "2027-01-01"),
+    rows: :field("species"),
+    limits: Limits { min_divers: 2, max_share_percent: 100 },
+    effort: "hours",
+  })
+}
+
+test "a rate table counts efforts from a millionth to 100,000, and nothing of any other catch" {
+  var state = association()
+  for species in ["greenlip", "blacklip"] {
+    log_hours(edit state, "ann", 0.000001, species)
+    log_hours(edit state, "bo", 100_000, species)
+  }
+
+  figures = rates_by_species(state)
+  expect figures.weights.map(line => line[1]) == [4_000, 2_000, 2_000]
+  expect figures.efforts.map(efforts => efforts.map(line => line[1]))
+    == some([200_000_000_002, 100_000_000_001, 100_000_000_001])
+
+  left_out: List<Number?> = [none, 0, -2, 100_000.000001]
+  for hours in left_out {
+    log_hours(edit state, "cy", hours, each(none, some("blacklip")))
+  }
+
+  expect rates_by_species(state) == figures
+}
+
+test "a diver whose catch is left out doesn't make up a rate table's numbers" {
+  var state = association()
+  log_hours(edit state, "ann", 1)
+  log_hours(edit state, "bo", none)
+  figures = rates_by_species(state)
+  expect figures.weights == [[none, none], [none, none], [none, none]]
+  expect figures.efforts == some(figures.weights)
+}

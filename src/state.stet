@@ -8,7 +8,7 @@ import ./access
 import ./layout { Definition, Grouping, Period }
 import ./logbook { Catch, Field }
 import ./names { Label, Name }
-import ./summary { Weights }
+import ./summary { Efforts, Weights }
 
 // The smallest place that a catch is logged under. Its key is its name.
 pub data Area {}
@@ -22,8 +22,14 @@ pub fn Stage.was_published(self) -> Bool { self is :published | :deleted }
 
 pub data SummaryTable { definition: Definition, stage: Stage = :planned }
 
-// What members see of a table: its headings, and the weights that aren't hidden.
-pub data Figures { rows: List<Text>, columns: List<Text>, weights: Weights }
+// What members see of a table: its headings, the weights that aren't hidden, and in a rate table
+// the efforts beside those.
+pub data Figures {
+  rows: List<Text>,
+  columns: List<Text>,
+  weights: Weights,
+  efforts: Efforts? = none,
+}
 
 pub data CatchIndexes { date: store.Index<Date> }
 

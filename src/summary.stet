@@ -1,11 +1,14 @@
 // A table as members will see it. It starts with its sensitive cells hidden, and all that can be
 // done to it is to hide more.
 import ./grid { Cell, Grid, Line, entries_in, total }
-import ./tally { Entry, Limits, Tally, is_safe_to_show, weight_of }
+import ./tally { Entry, Limits, Tally, effort_of, is_safe_to_show, weight_of }
 
 // The grams in each cell, by row and then column, or none where it's hidden. As in a Grid, the
 // totals are in row 0 and column 0.
 pub type Weights = List<List<Int?>>
+
+// The same for efforts, in millionths.
+pub type Efforts = List<List<Int?>>
 
 pub type Summary {
   pub readonly grid: Grid,
@@ -26,6 +29,27 @@ pub spec fn shows_only_safe_sums(weights: Weights, entries: [Entry], limits: Lim
       }
     }
   }
+}
+
+// An effort is shown just where a weight is, and is the exact sum of the same entries.
+pub spec fn are_efforts_beside(efforts: Efforts, weights: Weights, entries: [Entry]) -> Bool {
+  efforts.size == weights.size and every row, line in efforts {
+    line.size == weights[row].size and every column, effort in line {
+      match effort {
+        none => weights[row][column] is none
+        some(sum) =>
+          weights[row][column] is not none and sum == effort_of(entries_in(entries, row, column))
+      }
+    }
+  }
+}
+
+pub fn efforts_beside(weights: Weights, grid: Grid) -> Efforts {
+  claim are_efforts_beside(result, weights, grid.entries)
+
+  List.filled_by(weights.size, row => List.filled_by(weights[row].size, column => {
+    weights[row][column].map(_ => grid.at(Cell { row, column }).effort)
+  }))
 }
 
 pub fn Summary.new(take grid: Grid, limits: Limits) -> Summary {

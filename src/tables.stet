@@ -110,7 +110,7 @@ pub fn list_view(state: State) -> TableList {
 }
 
 fn view(id: Str, stored: SummaryTable) -> TableView {
-  Definition { title, period: Period { from, to }, rows, columns, limits } = stored.definition
+  Definition { title, period: Period { from, to }, rows, columns, limits, .. } = stored.definition
   Limits { min_divers, max_share_percent } = limits
   form = TableForm { title, from, to, rows, columns, min_divers, max_share_percent }
   TableView { id, form: format.Flat(form), status: stored.stage }

@@ -7,7 +7,7 @@ import server/request_search
 import server/scenarios { TestClient, anonymous, as_user, kill, start, wait }
 import server/two_worlds
 import ./comparer { Caught, Seen }
-import ./model { Kept, Kg }
+import ./model { Kept, Kg, Number }
 import ./suppression
 import ./tally { Limits }
 
@@ -532,6 +532,20 @@ fn Served.weights(self) -> List<List<Int?>> {
   lines.map(line => line.map(kg => kg?.units))
 }
 
+// One kind of figure, such as "rate", laid out in the same way, in millionths.
+fn served_millionths(reply: scenarios.Reply, kind: Str) -> List<List<Int?>> {
+  var keys: List<(Text, Text)> = [("total_{kind}", "column_totals_{kind}")]
+  for row in 0..reply.int_at("figures.rows.size") {
+    keys.push(("rows.{row}.total_{kind}", "rows.{row}.{kind}"))
+  }
+
+  keys.map(((whole, parts)) => {
+    line = [json.decode<Number?>(reply.json_at("figures.{whole}"))]
+      + json.decode<List<Number?>>(reply.json_at("figures.{parts}"))
+    line.map(figure => figure?.units)
+  })
+}
+
 // Defines the model's areas and fields, and a drawn grouping. Returns the officer, and the groups.
 fn set_up_model(edit rng: random.Rng) -> (TestClient, List<model.SentGroup>) {
   officer = log_in("officer")
@@ -742,9 +756,8 @@ fn zone_table() -> Text { area_table.replace(`"area"`, `{"grouping":"zones"}`) }
 
 type Season = plain | ann_alone_in_a
 
-// Three divers each log 20 kg in A, B and D, and 15 kg in C, in January and again in February. Ann
-// is a fourth. If she's alone in A, that's in January, for 47.5 kg. Returns the officer and Ann.
-fn set_up_season(season: Season) -> (TestClient, TestClient) {
+// Returns the officer.
+fn set_up_zones() -> TestClient {
   officer = log_in("officer")
   for area in ["A", "B", "C", "D"] {
     expect officer.post("/areas", json.object().put("name", area).finish()).status() == 201
@@ -752,6 +765,13 @@ fn set_up_season(season: Season) -> (TestClient, TestClient) {
 
   expect officer.post("/fields", species_field).status() == 201
   expect officer.post("/groupings", east_and_west).status() == 201
+  officer
+}
+
+// Three divers each log 20 kg in A, B and D, and 15 kg in C, in January and again in February. Ann
+// is a fourth. If she's alone in A, that's in January, for 47.5 kg. Returns the officer and Ann.
+fn set_up_season(season: Season) -> (TestClient, TestClient) {
+  officer = set_up_zones()
   ann = new_diver(officer, "ann")
   if season == :ann_alone_in_a { _ = log(ann, "2026-01-10", "A", "47.5") }
   for name in ["bo", "cy", "di"] {
@@ -768,16 +788,18 @@ fn set_up_season(season: Season) -> (TestClient, TestClient) {
 }
 
 // Returns each row with its total last, and then the row of totals, with "x" for what's hidden.
+// A rate table's figures are weight/effort/rate.
 fn sketch_of(reply: scenarios.Reply) -> List<Text> {
   expect reply.status() == 200
-  served = json.decode<Served>(reply.json_at("figures"))
-  lines =
-    served.rows.map(row => row.kg + [row.total_kg]) + [served.column_totals_kg + [served.total_kg]]
-  lines.map(line => {
-    line
-      .map(cell => if cell is some(kg) { kg.text().without_trailing_zeros() } else { "x" })
-      .join(" ")
-  })
+  kinds: List<Text> = if reply.contains("effort") { ["kg", "effort", "rate"] } else { ["kg"] }
+  tables = kinds.map(kind => served_millionths(reply, kind))
+  lines = List.filled_by(tables[0].size, row => List.filled_by(tables[0][row].size, column => {
+    shown = tables.filter_map(figures => figures[row][column])
+    if shown.is_empty() { return "x" }
+    shown.map(figure => Number.units(figure).text().without_trailing_zeros()).join("/")
+  }))
+
+  (lines[1..] + lines[..1]).map(line => (line[1..] + line[..1]).join(" "))
 }
 
 fn publish(officer: TestClient, path: Str) -> List<Text> {
@@ -926,6 +948,148 @@ test "a table that overlaps too much stays planned, and closes nothing" with sce
   })
 }
 
+fn rates_of(definition: Str, field: Str = "hours") -> Text {
+  definition.replace(`"rows"`, "\"effort\":\"{field}\",\"rows\"")
+}
+
+test "a table's effort is a number field, and only its own replies repeat it" with scenarios {
+  with_server(() => {
+    (officer, _) = set_up_hours()
+    expect officer.post("/fields", `{"name":"notes","type":"text"}`).status() == 201
+    for bad in ["depth", "species", "notes", "Not a name"] {
+      reply = officer.post("/tables", rates_of(area_table, bad))
+      expect reply.status() == 400 and reply.text_at("field") == "effort"
+    }
+
+    for (definition, is_rate) in [(area_table[..], false), (rates_of(area_table)[..], true)] {
+      added = officer.post("/tables", definition)
+      path = "/tables/{added.text_at("id")}"
+      for reply in [
+        added,
+        officer.get("/tables"),
+        officer.post("{path}/publish", ""),
+        officer.get(path),
+      ] {
+        expect reply.body.contains(`"effort":"hours"`) == is_rate
+        expect is_rate or not reply.body.contains("effort") and not reply.body.contains("rate")
+      }
+    }
+  })
+}
+
+// The plain season, where A takes 1 hour, B takes 2, and C and D take 3. The parameters are Bo's
+// hours in A, and everyone's weight in B, both in January. Returns the officer and Ann.
+fn set_up_hours(bo_in_a: Str = "1", kg_in_b: Str = "20") -> (TestClient, TestClient) {
+  officer = set_up_zones()
+  expect officer.post("/fields", hours_field).status() == 201
+  for name in ["bo", "cy", "di"] {
+    diver = new_diver(officer, name)
+    for date in ["2026-01-10", "2026-02-10"] {
+      in_a = if date == "2026-01-10" and name == "bo" { bo_in_a } else { "1" }
+      in_b = if date == "2026-01-10" { kg_in_b } else { "20" }
+      for (area, kg, hours) in [
+        ("A", "20", in_a),
+        ("B", in_b, "2"),
+        ("C", "15", "3"),
+        ("D", "20", "3"),
+      ] {
+        expect diver.post("/catches", timed_catch(date, area, kg, hours)).status() == 201
+      }
+    }
+  }
+
+  (officer, new_diver(officer, "ann"))
+}
+
+const plain_rates: List<Text> = [
+  "60/3/20 60/3/20 120/6/20",
+  "60/6/10 60/6/10 120/12/10",
+  "45/9/5 45/9/5 90/18/5",
+  "60/9/6.667 60/9/6.667 120/18/6.667",
+  "225/27/8.333 225/27/8.333 450/54/8.333",
+]
+
+test "a rate table shows exact efforts and rounded rates, and closes its days" with scenarios {
+  with_server(() => {
+    (officer, ann) = set_up_hours()
+    if each(false, true) {
+      for hours in ["", "0", "-2", "100000.000001"] {
+        expect ann.post("/catches", timed_catch("2026-01-10", "A", "50", hours)).status() == 201
+      }
+    }
+
+    path = define(officer, rates_of(area_table))
+    expect publish(officer, path) == plain_rates
+    expect ann.get(path).json_at("figures.rows.3")
+      == [
+        `{"name":"D","kg":[60.000,60.000],"effort":[9.000000,9.000000],"rate":[6.667,6.667],`,
+        `"total_kg":120.000,"total_effort":18.000000,"total_rate":6.667}`,
+      ].join("")
+
+    kill()
+    start([])
+    expect sketch_of(ann.get(path)) == plain_rates
+    expect ann.post("/catches", timed_catch("2026-01-11", "A", "5", "")).status() == 409
+  })
+}
+
+test "a rate that's halfway is rounded up" with scenarios {
+  with_server(() => {
+    (officer, _) = set_up_hours(kg_in_b: "20.001")
+    expect publish(officer, define(officer, rates_of(area_table)))[1]
+      .starts_with("60.003/6/10.001 ")
+  })
+}
+
+// With 3 hours Bo has just 60% of A's January. With 13, it takes two more cells to outweigh him.
+test "a cell is hidden once one diver has too much of its effort" with scenarios {
+  with_server(() => {
+    (hours, expected) = each(
+      (
+        "3",
+        [
+          "60/5/12 60/3/20 120/8/15",
+          plain_rates[1],
+          plain_rates[2],
+          plain_rates[3],
+          "225/29/7.759 225/27/8.333 450/56/8.036",
+        ],
+      ),
+      (
+        "4",
+        [
+          "x x 120/9/13.333",
+          plain_rates[1],
+          "x x 90/18/5",
+          plain_rates[3],
+          "225/30/7.5 225/27/8.333 450/57/7.895",
+        ],
+      ),
+      (
+        "13",
+        [
+          "x 60/3/20 x",
+          "x x 120/12/10",
+          "x x x",
+          plain_rates[3],
+          "225/39/5.769 225/27/8.333 450/66/6.818",
+        ],
+      ),
+    )
+    (officer, _) = set_up_hours(bo_in_a: hours)
+    expect publish(officer, define(officer, rates_of(area_table))) == expected
+  })
+}
+
+test "a catch that's outside a later range still counts" with scenarios {
+  with_server(() => {
+    (officer, _) = set_up_hours(bo_in_a: "13")
+    expect officer.put("/fields/hours", `{"required":false,"min":0.25,"max":12}`).status() == 200
+    path = define(officer, rates_of(area_table.replace(":60", ":100")))
+    expect publish(officer, path)[0].starts_with("60/15/4 ")
+  })
+}
+
 fn with_association(scene: fn()) {
   with_server(() => {
     officer = set_up_association()
@@ -958,6 +1122,8 @@ fn define_everything(officer: TestClient, unused_name: Str) {
   expect officer.delete("/groupings/{unused_name}").status() == 204
   january = define(officer, february_table.replace("2027-02", "2027-01"))
   expect officer.post("{january}/publish", "").status() == 200
+  rates = define(officer, rates_of(february_table.replace("2027-02", "2027-01"), "depth_m"))
+  expect officer.post("{rates}/publish", "").status() == 200
 }
 
 // The library's tests act as the officer too, and may add a required field between two set-ups.

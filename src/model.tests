@@ -20,6 +20,7 @@ const days: List<Text> = [
 ]
 
 pub type Kg = Decimal(3)
+pub type Number = Decimal(6)
 pub data SentCatch { date: Text, area: Text, kg: Kg, fields: Map<Text, Text> }
 pub SentCatch is Json
 

@@ -8,7 +8,8 @@ import server/verbs { Verbs }
 import ./access { Diver, Officer }
 import ./grid { total }
 import ./layout { Axis, Definition, Period, Title }
-import ./logbook { Kg }
+import ./logbook { Kg, Number }
+import ./names { Name }
 import ./refusals { bad_field }
 import ./report
 import ./state { database, Figures, Stage, State, SummaryTable }
@@ -41,6 +42,7 @@ pub data TableForm is Json {
   columns: Axis,
   min_divers: MinDivers,
   max_share_percent: Percent,
+  effort: Name? = none,
 }
 
 // A list leaves out the figures.
@@ -53,15 +55,32 @@ pub data TableView is Json {
 
 pub data TableList is Json { tables: List<TableView> }
 
-// A hidden weight is null, and nothing says why it's hidden.
-pub data RowView { name: Text, kg: List<Kg?>, total_kg: Kg? }
+// In kilograms for each unit of effort.
+pub type Rate = Decimal(3)
+
+// A hidden figure is null, and nothing says why it's hidden. An ordinary table leaves out the
+// efforts and the rates, by having none for the outer optional.
+pub data RowView {
+  name: Text,
+  kg: List<Kg?>,
+  effort: List<Number?>?? = none,
+  rate: List<Rate?>?? = none,
+  total_kg: Kg?,
+  total_effort: Number?? = none,
+  total_rate: Rate?? = none,
+}
+
 RowView is Json { writes_null = true }
 
 pub data FiguresView {
   columns: List<Text>,
   rows: List<RowView>,
   column_totals_kg: List<Kg?>,
+  column_totals_effort: List<Number?>?? = none,
+  column_totals_rate: List<Rate?>?? = none,
   total_kg: Kg?,
+  total_effort: Number?? = none,
+  total_rate: Rate?? = none,
 }
 
 FiguresView is Json { writes_null = true }
@@ -73,17 +92,39 @@ fn figures_view(figures: Figures) -> FiguresView {
     row.name == figures.rows[at] and is_line_in_kg(figures.weights[at + 1], row.total_kg, row.kg)
   }
 
-  kg = figures.weights.map(line => line.map(weight => weight.map(grams => Kg.units(grams))))
-  rows = List.filled_by(figures.rows.size, at => {
-    RowView { name: figures.rows[at], kg: kg[at + 1][1..], total_kg: kg[at + 1][total] }
-  })
-
+  totals = row_view(figures, total, "")
   FiguresView {
     columns: figures.columns,
-    rows,
-    column_totals_kg: kg[total][1..],
-    total_kg: kg[total][total],
+    rows: List.filled_by(figures.rows.size, at => row_view(figures, at + 1, figures.rows[at])),
+    column_totals_kg: totals.kg,
+    column_totals_effort: totals.effort,
+    column_totals_rate: totals.rate,
+    total_kg: totals.total_kg,
+    total_effort: totals.total_effort,
+    total_rate: totals.total_rate,
   }
+}
+
+fn row_view(figures: Figures, row: Size, name: Str) -> RowView {
+  weights = figures.weights[row]
+  kg = weights.map(weight => weight.map(grams => Kg.units(grams)))
+  plain = RowView { name, kg: kg[1..], total_kg: kg[total] }
+  all_efforts = figures.efforts else return plain
+  efforts = all_efforts[row].map(effort => effort.map(millionths => Number.units(millionths)))
+  rates: List<Rate?> = List.filled_by(kg.size, at => rate_of(try kg[at], try efforts[at]))
+  RowView {
+    ..plain,
+    effort: some(some(efforts[1..])),
+    rate: some(some(rates[1..])),
+    total_effort: some(efforts[total]),
+    total_rate: some(rates[total]),
+  }
+}
+
+fn rate_of(kg: Kg, effort: Number) -> Rate {
+  thousandths = kg.units.mul_div(1_000_000, effort.units, :half_up)
+    else panic("each catch has an effort, and at most 100,000 kg for each millionth of it")
+  Rate.units(thousandths)
 }
 
 spec fn is_line_in_kg(line: [Int?], total_kg: Kg?, parts: [Kg?]) -> Bool {
@@ -110,9 +151,10 @@ pub fn list_view(state: State) -> TableList {
 }
 
 fn view(id: Str, stored: SummaryTable) -> TableView {
-  Definition { title, period: Period { from, to }, rows, columns, limits, .. } = stored.definition
+  Definition { title, period: Period { from, to }, rows, columns, limits, effort } =
+    stored.definition
   Limits { min_divers, max_share_percent } = limits
-  form = TableForm { title, from, to, rows, columns, min_divers, max_share_percent }
+  form = TableForm { title, from, to, rows, columns, min_divers, max_share_percent, effort }
   TableView { id, form: format.Flat(form), status: stored.stage }
 }
 
@@ -221,7 +263,7 @@ fn delete(officer: Officer, request: Request, id: Str) -> Response {
 }
 
 fn checked_definition(state: State, form: TableForm) -> Definition {
-  TableForm { title, from, to, rows, columns, min_divers, max_share_percent } = form
+  TableForm { title, from, to, rows, columns, min_divers, max_share_percent, effort } = form
   if to < from { fail bad_field("to", "is before the period starts") }
   if from.year_month().months_until(to.year_month()) >= max_months {
     fail bad_field("to", "makes the period span more than 120 months")
@@ -230,8 +272,12 @@ fn checked_definition(state: State, form: TableForm) -> Definition {
   if rows == columns { fail bad_field("columns", "must differ from the rows") }
   check_axis(state, "rows", rows)
   check_axis(state, "columns", columns)
+  if effort is some(name) and state.fields.get(name)?.kind != :number {
+    fail bad_field("effort", "isn't a number field")
+  }
+
   limits = Limits { min_divers, max_share_percent }
-  Definition { title, period: Period { from, to }, rows, columns, limits }
+  Definition { title, period: Period { from, to }, rows, columns, limits, effort }
 }
 
 fn check_axis(state: State, input: Str, axis: Axis) {

@@ -1090,6 +1090,76 @@ test "a catch that's outside a later range still counts" with scenarios {
   })
 }
 
+test "a rate table and an ordinary one don't give away the catch that only one of them counts"
+    with scenarios {
+  with_server(() => {
+    (officer, ann) = set_up_hours()
+    expect ann.post("/catches", timed_catch("2026-01-10", "A", "50", "")).status() == 201
+    is_rate_first = each(false, true)
+    (ordinary, rates) = (define(officer, area_table), define(officer, rates_of(area_table)))
+    if is_rate_first {
+      expect publish(officer, rates) == plain_rates
+    } else {
+      expect publish(officer, ordinary)
+        == ["110 60 170", "60 60 120", "45 45 90", "60 60 120", "275 225 500"]
+    }
+
+    if each(false, true) {
+      expect officer.delete(if is_rate_first { rates } else { ordinary }).status() == 204
+      kill()
+      start([])
+    }
+
+    if is_rate_first {
+      expect publish(officer, ordinary)
+        == ["x 60 x", "60 60 120", "45 45 90", "60 60 120", "x 225 x"]
+    } else {
+      expect publish(officer, rates)
+        == ["x 60/3/20 x"[..]] + plain_rates[1..4] + ["x 225/27/8.333 x"]
+    }
+  })
+}
+
+test "a weight that everyone knows is no excuse for giving away the effort behind it"
+    with scenarios {
+  with_server(() => {
+    (officer, _) = set_up_hours(bo_in_a: "4")
+    expect publish(officer, define(officer, area_table)) == whole_areas
+    expect publish(officer, define(officer, rates_of(zone_table()))) == [
+      "120/12/10 120/9/13.333 240/21/11.429",
+      "105/18/5.833 105/18/5.833 210/36/5.833",
+      "225/30/7.5 225/27/8.333 450/57/7.895",
+    ]
+    expect publish(officer, define(officer, rates_of(area_table))) == [
+      "x x 120/9/13.333",
+      "x x 120/12/10",
+      "x x 90/18/5",
+      plain_rates[3],
+      "225/30/7.5 225/27/8.333 450/57/7.895",
+    ]
+  })
+}
+
+test "an ordinary table keeps back a cell that a rate table hid only for its effort"
+    with scenarios {
+  with_server(() => {
+    (officer, _) = set_up_hours(bo_in_a: "4")
+    expect publish(officer, define(officer, rates_of(area_table)))[0] == "x x 120/9/13.333"
+    expect publish(officer, define(officer, area_table))
+      == ["x x 120", "60 60 120", "x x 90", "60 60 120", "225 225 450"]
+  })
+}
+
+test "a rate table keeps back the effort of a cell that an ordinary table hid" with scenarios {
+  with_server(() => {
+    (officer, _) = set_up_hours()
+    expect publish(officer, define(officer, area_table)) == whole_areas
+    for definition in [area_table.replace(":3,", ":4,"), rates_of(area_table)] {
+      expect publish(officer, define(officer, definition)).all(line => line == "x x x")
+    }
+  })
+}
+
 fn with_association(scene: fn()) {
   with_server(() => {
     officer = set_up_association()

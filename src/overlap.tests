@@ -102,3 +102,21 @@ test "so it is among ordinary tables and rate tables on two fields" (seed: u32) 
   fields = List.filled_by(5, _ => kinds[rng.below(kinds.size)])
   check_against_rivals(edit rng, fields)
 }
+
+// A table of one cell, which counts the first few of four catches.
+fn first_catches(count: Int, effort: Name?) -> Seen {
+  cells = List.filled_by(4, at => if at < count { some(Cell { row: 1, column: 1 }) } else { none })
+  limits = Limits { min_divers: 3, max_share_percent: 60 }
+  Seen { limits, weights: [[count, count], [count, count]], cells, effort }
+}
+
+// The first two tables gave away the weight of the last catch.
+test "an effort is compared with those on its own field, and with no others" {
+  catches = List.filled_by(4, diver => {
+    Caught { diver, grams: 1, efforts: Map.of(effort_fields, field => (field, 1)) }
+  })
+
+  earlier = [first_catches(3, none), first_catches(4, none), first_catches(3, "hours")]
+  expect comparer.ask_overlap(catches, earlier + [first_catches(4, "hours")]).size == 4
+  expect comparer.ask_overlap(catches, earlier + [first_catches(4, "dives")]).is_empty()
+}

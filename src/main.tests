@@ -9,7 +9,7 @@ import server/two_worlds
 import ./comparer { Caught, Seen }
 import ./model { Kept, Kg, Number }
 import ./suppression
-import ./tally { Limits }
+import ./tally { Entry, Limits }
 
 fn with_server(scene: fn()) {
   settings = ["OFFICER_NAME=officer", "OFFICER_PASSWORD=officer password"]
@@ -558,16 +558,37 @@ fn set_up_model(edit rng: random.Rng) -> (TestClient, List<model.SentGroup>) {
     expect officer.post("/fields", field.finish()).status() == 201
   }
 
+  for name in model.number_fields {
+    expect officer.post("/fields", hours_field.replace("hours", name)).status() == 201
+  }
+
   groups = model.draw_groups(edit rng)
   grouping = json.object().put("name", "zones").put("groups", groups)
   expect officer.post("/groupings", grouping.finish()).status() == 201
   (officer, groups)
 }
 
+fn caught_from(kept: Kept) -> Caught {
+  var caught = Caught { diver: kept.diver, grams: kept.sent.kg.units }
+  for field in model.number_fields { caught.efforts[field] = kept.sent.number_in(field) }
+  caught
+}
+
+// Each weight that's shown has the model's effort and rate beside it, and no other has either.
+fn check_rates(reply: scenarios.Reply, weights: [List<Int?>], entries: [Entry]) {
+  (efforts, rates) = (served_millionths(reply, "effort"), served_millionths(reply, "rate"))
+  for row, line in weights {
+    expect efforts[row].size == line.size and rates[row].size == line.size
+    for column, weight in line {
+      wanted = weight.map(_ => model.effort_and_rate(entries, row, column))
+      expect efforts[row][column] == wanted.map(it => it.0)
+        and rates[row][column] == wanted.map(it => it.1)
+    }
+  }
+}
+
 // Hiding has its own proofs and tests, so this checks all that comes before it and after it.
-test "tables on every pair of axes agree with a plain model of the logs" (seed: u32)
-    with scenarios {
-  set_time_limit(5m)
+fn check_against_model(seed: u32, efforts: [Text?]) {
   with_server(() => {
     var rng = random.new(seed)
     (officer, groups) = set_up_model(edit rng)
@@ -578,27 +599,40 @@ test "tables on every pair of axes agree with a plain model of the logs" (seed: 
     logs = fill_logs(edit rng, divers, count)
     expect officer.delete(admission_of("cy")).status() == 204
 
-    catches = logs.map(kept => Caught { diver: kept.diver, grams: kept.sent.kg.units })
+    catches = logs.map(kept => caught_from(kept))
     var tables = List<Seen>()
-    for wanted in model.draw_tables(edit rng) {
+    for wanted in model.draw_tables(edit rng, efforts) {
       path = define(officer, json.encode(wanted))
       expect officer.post("{path}/publish", "").status() == 200
-      served = json.decode<Served>(divers[0].get(path).json_at("figures"))
+      reply = divers[0].get(path)
+      served = json.decode<Served>(reply.json_at("figures"))
       model.Sorted { rows, columns, entries } = model.sort_logs(logs, groups, wanted)
       limits = Limits { min_divers: wanted.min_divers, max_share_percent: wanted.max_share_percent }
       expect served.rows.map(row => row.name) == rows and served.columns == columns
       weights = suppression.safe_weights(entries, rows.size, columns.size, limits)
       cells = logs.map(kept => model.cell_of(kept.sent, groups, wanted, rows, columns))
-      alone = Seen { limits, weights, cells }
+      alone = Seen { limits, weights, cells, effort: wanted.effort }
 
       // This passes every earlier table, even those that the server leaves out as unrelated.
       withheld = comparer.cells_of(alone).filter(cell => weights[cell.row][cell.column] is none)
         + comparer.ask_overlap(catches, tables + [alone])
       expect served.weights()
         == suppression.safe_weights(entries, rows.size, columns.size, limits, withheld)
+      if wanted.effort is not none { check_rates(reply, served.weights(), entries) }
       tables.push(Seen { ..alone, weights: served.weights() })
     }
   })
+}
+
+test "tables on every pair of axes agree with a plain model of the logs" (seed: u32)
+    with scenarios {
+  set_time_limit(5m)
+  check_against_model(seed, [none])
+}
+
+test "rate tables among them agree with the model too" (seed: u32) with scenarios {
+  set_time_limit(5m)
+  check_against_model(seed, [none, "hours", "hours", "dives"])
 }
 
 // Gives later tables other headings, in another order, than earlier ones have.
@@ -612,16 +646,15 @@ fn change_headings(edit rng: random.Rng, officer: TestClient, new_name: Str) {
   }
 }
 
-test "no drawn table gives anything away together with those before it" (seed: u32) with scenarios {
-  set_time_limit(5m)
+fn check_against_rivals(seed: u32, efforts: [Text?]) {
   with_server(() => {
     var rng = random.new(seed), tables = List<Seen>()
     (officer, groups) = set_up_model(edit rng)
     divers = three_divers(officer) + [new_diver(officer, "di"), officer]
     count = 30 + rng.below(70)
     logs = fill_logs(edit rng, divers, count)
-    catches = logs.map(kept => Caught { diver: kept.diver, grams: kept.sent.kg.units })
-    var drawn = model.draw_tables(edit rng)
+    catches = logs.map(kept => caught_from(kept))
+    var drawn = model.draw_tables(edit rng, efforts)
     rng.shuffle(edit drawn)
     for number, wanted in drawn[..6] {
       path = define(officer, json.encode(wanted))
@@ -634,6 +667,7 @@ test "no drawn table gives anything away together with those before it" (seed: u
         },
         weights: served.weights(),
         cells: logs.map(kept => model.cell_of(kept.sent, groups, wanted, rows, served.columns)),
+        effort: wanted.effort,
       })
 
       expect comparer.new_leak(catches, tables) == none
@@ -642,6 +676,17 @@ test "no drawn table gives anything away together with those before it" (seed: u
       if rng.below(6) == 0 { restart_for("officer") }
     }
   })
+}
+
+test "no drawn table gives anything away together with those before it" (seed: u32) with scenarios {
+  set_time_limit(5m)
+  check_against_rivals(seed, [none])
+}
+
+test "no drawn rate table gives away a weight or an effort, among others of any kind" (seed: u32)
+    with scenarios {
+  set_time_limit(5m)
+  check_against_rivals(seed, [none, "hours", "hours", "dives"])
 }
 
 test "a period's logs are closed for good once a table of it is published" with scenarios {

@@ -14,6 +14,8 @@ pub const choice_fields: List<(Text, List<Text>)> = [
   ("port", ["other", "13A"]),
 ]
 
+pub const number_fields: List<Text> = ["hours", "dives"]
+
 // Catches and periods both use these, so many catches are on a period's edge, or just outside it.
 const days: List<Text> = [
   "2025-12-30", "2025-12-31", "2026-01-01", "2026-01-31", "2026-02-01", "2027-01-01",
@@ -21,7 +23,10 @@ const days: List<Text> = [
 
 pub type Kg = Decimal(3)
 pub type Number = Decimal(6)
-pub data SentCatch { date: Text, area: Text, kg: Kg, fields: Map<Text, Text> }
+pub type SentValue = number(Number) | text(Text)
+pub SentValue is Json { tag = :untagged }
+
+pub data SentCatch { date: Text, area: Text, kg: Kg, fields: Map<Text, SentValue> }
 pub SentCatch is Json
 
 pub data SentGroup { name: Text, areas: List<Text> }
@@ -37,6 +42,7 @@ pub data SentTable {
   columns: SentAxis,
   min_divers: Int,
   max_share_percent: Int,
+  effort: Text? = none,
 }
 
 pub SentTable is Json
@@ -46,11 +52,20 @@ pub data Kept { diver: Int, sent: SentCatch }
 
 fn one_of(edit rng: Rng, texts: [Text]) -> Text { texts[rng.below(texts.size)] }
 
-// Only the port is ever left out.
+// The species is never left out. A few numbers are on the edge of what counts as an effort.
 pub fn draw_catch(edit rng: Rng) -> SentCatch {
-  var fields = Map<Text, Text>()
+  var fields = Map<Text, SentValue>()
   for (name, choices) in choice_fields {
-    if name == "species" or rng.below(10) > 0 { fields[name] = one_of(edit rng, choices) }
+    if name == "species" or rng.below(10) > 0 { fields[name] = :text(one_of(edit rng, choices)) }
+  }
+
+  edges: List<Number> = [-2, 0, 0.000001, 100_000, 100_000.000001]
+  for name in number_fields {
+    match rng.below(40) {
+      0 => {}
+      1 => fields[name] = :number(edges[rng.below(edges.size)])
+      else => fields[name] = :number(Number.units(1 + rng.below(9_000_000)))
+    }
   }
 
   (date, area) = (one_of(edit rng, days), one_of(edit rng, area_names))
@@ -69,8 +84,8 @@ pub fn draw_groups(edit rng: Rng) -> List<SentGroup> {
   ]
 }
 
-// Returns a table for each pair of axes.
-pub fn draw_tables(edit rng: Rng) -> List<SentTable> {
+// Returns a table for each pair of axes, each with one of these efforts.
+pub fn draw_tables(edit rng: Rng, efforts: [Text?]) -> List<SentTable> {
   axes: List<SentAxis> = [
     :area,
     :month,
@@ -91,6 +106,7 @@ pub fn draw_tables(edit rng: Rng) -> List<SentTable> {
         columns,
         min_divers: 2 + rng.below(3),
         max_share_percent: 50 + 10 * rng.below(6),
+        effort: efforts[rng.below(efforts.size)],
       })
     }
   }
@@ -98,10 +114,20 @@ pub fn draw_tables(edit rng: Rng) -> List<SentTable> {
   tables
 }
 
+// In millionths. It's 0 if the catch has no number there.
+pub fn SentCatch.number_in(self, field: Text?) -> Int {
+  if field is some(name) and @fields.get(name) is some(:number(number)) { number.units } else { 0 }
+}
+
+fn is_counted(sent: SentCatch, wanted: SentTable) -> Bool {
+  wanted.from <= sent.date <= wanted.to
+    and (wanted.effort is none or 0 < sent.number_in(wanted.effort) <= 100_000_000_000)
+}
+
 pub data Sorted { rows: List<Text>, columns: List<Text>, entries: List<Entry> }
 
 pub fn sort_logs(logs: [Kept], groups: [SentGroup], wanted: SentTable) -> Sorted {
-  counted = logs.filter(kept => wanted.from <= kept.sent.date and kept.sent.date <= wanted.to)
+  counted = logs.filter(kept => is_counted(kept.sent, wanted))
   rows = headings(counted, groups, wanted, wanted.rows)
   columns = headings(counted, groups, wanted, wanted.columns)
   entries = counted.map(kept => Entry {
@@ -109,12 +135,13 @@ pub fn sort_logs(logs: [Kept], groups: [SentGroup], wanted: SentTable) -> Sorted
     row: position(rows, heading_of(kept.sent, groups, wanted.rows)),
     column: position(columns, heading_of(kept.sent, groups, wanted.columns)),
     grams: kept.sent.kg.units,
+    effort: kept.sent.number_in(wanted.effort),
   })
 
   Sorted { rows, columns, entries }
 }
 
-// Where a catch is in a table that has these headings, or none if it's outside the period.
+// Where a catch is in a table that has these headings, or none if it's left out.
 pub fn cell_of(
   sent: SentCatch,
   groups: [SentGroup],
@@ -122,7 +149,7 @@ pub fn cell_of(
   rows: [Text],
   columns: [Text],
 ) -> Cell? {
-  if sent.date < wanted.from or wanted.to < sent.date { return none }
+  if not is_counted(sent, wanted) { return none }
   Cell {
     row: position(rows, heading_of(sent, groups, wanted.rows)),
     column: position(columns, heading_of(sent, groups, wanted.columns)),
@@ -140,7 +167,11 @@ fn heading_of(sent: SentCatch, groups: [SentGroup], axis: SentAxis) -> Text {
     :year => sent.date[..4]
     :grouping(_) =>
       groups.first_where(group => group.areas.has(sent.area))?.name else "(other areas)"
-    :field(name) => sent.fields.get(name) else "(not given)"
+    :field(name) => if sent.fields.get(name) is some(:text(choice)) {
+      choice
+    } else {
+      "(not given)"
+    }
   }
 }
 
@@ -164,4 +195,12 @@ fn headings(counted: [Kept], groups: [SentGroup], wanted: SentTable, axis: SentA
       labels
     }
   }
+}
+
+// The effort and the rate of the catches in a cell or a total, in millionths.
+pub fn effort_and_rate(entries: [Entry], row: Int, column: Int) -> (Int, Int) {
+  own = entries.filter(it => (row == 0 or row == it.row) and (column == 0 or column == it.column))
+  (grams, effort) = (own.sum(it => it.grams), own.sum(it => it.effort))
+  (thousandths, left) = (grams * 1_000_000 / effort, grams * 1_000_000 % effort)
+  (effort, 1_000 * (thousandths + Int(2 * left >= effort)))
 }

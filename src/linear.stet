@@ -155,6 +155,11 @@ pub fn Mixes.size(self) -> Int {
 // Returns the mixes in which the factors of each set of terms add up to 0, and the free vectors
 // that it takes to get the others back. It's fastest if sets that share terms are near each other.
 pub fn Mixes.cancelling(self, sets: [List<Size>]) -> (Mixes, List<Vector>) {
+  @cancelling_up_to(sets, Int.max_value()) else panic("no mixes take that many factors")
+}
+
+// The same, but it gives up once it has taken more than `most` factors to say how they're mixed.
+pub fn Mixes.cancelling_up_to(self, sets: [List<Size>], most: Int) -> (Mixes, List<Vector>)? {
   var vectors = copy @free
   var front = eliminated(vectors, @free.size, sets)
   if not @targets.is_empty() {
@@ -170,7 +175,12 @@ pub fn Mixes.cancelling(self, sets: [List<Size>]) -> (Mixes, List<Vector>) {
     if front.rows[at].is_dropped { Vector {} } else { Vector.unit(at) }
   })
 
-  for step in reverse front.steps { uses[step.pivot] = mix_of(uses, step.added_to.parts) }
+  var factors = 0
+  for step in reverse front.steps {
+    uses[step.pivot] = mix_of(uses, step.added_to.parts)
+    factors += uses[step.pivot].parts.size
+    if factors > most { return none }
+  }
 
   var recipes = List.filled(vectors.size, List<Part>())
   for at, own in uses {

@@ -55,6 +55,14 @@ test "cancelling keeps just the mixes that add up to 0 in every set" (seed: u32)
   }
 }
 
+test "cancelling gives up past its limit, and otherwise gets the same mixes" {
+  units: List<Vector> = List.filled_by(4, term => Vector.unit(term))
+  all = Mixes { free: units, targets: [] }
+  sets: List<List<Size>> = [[0, 1], [1, 2], [2, 3]]
+  expect all.cancelling_up_to(sets, 3) == some(all.cancelling(sets))
+  expect all.cancelling_up_to(sets, 2) is none
+}
+
 // Whether a mix of the rows ends with `last`, and has none of the `lost` terms.
 fn has_mix_ending(rows: [List<Int>], last: Int, lost: [Int]) -> Bool {
   banned = rows.map(row => lost.map(term => row[term]) + row[last + 1..])

@@ -228,10 +228,12 @@ fn search(mixes: Mixes, lots: [Lot], ones: [Size], others: [Size], edit found: L
     }
   }
 
-  (left, _) = mixes.cancelling(rest)
-  if left.size() == 0 { return }
   if ones.size <= 1 and others.size == 1 {
-    found.push(Leaving { one: ones.first() else last, other: last, mixes: left })
+    (left, _) = mixes.cancelling(rest)
+    if left.size() > 0 {
+      found.push(Leaving { one: ones.first() else last, other: last, mixes: left })
+    }
+
     return
   }
 
@@ -241,13 +243,17 @@ fn search(mixes: Mixes, lots: [Lot], ones: [Size], others: [Size], edit found: L
     [(ones, others[..others.size / 2]), (ones, others[others.size / 2..])]
   }
 
-  // Mixes that have grown long are slower to go on from than to work out again.
-  has_grown = left.size() > 2 * mixes.size()
-  start: read Mixes = if has_grown { mixes } else { left }
-  uncancelled = if has_grown { lots } else { theirs[..] }
+  // Mixes that have grown long are slower to finish and go on from than to work out again.
+  most = 2 * mixes.size()
+  if mixes.cancelling_up_to(rest, most) is some((left, _)) and left.size() <= most {
+    if left.size() == 0 { return }
 
-  // allow(may-not-terminate): each call halves one of the lists of divers
-  for (these, those) in halves { search(start, uncancelled, these, those, edit found) }
+    // allow(may-not-terminate): each call halves one of the lists of divers
+    for (these, those) in halves { search(left, theirs, these, those, edit found) }
+  } else {
+    // allow(may-not-terminate): so does each of these
+    for (these, those) in halves { search(mixes, lots, these, those, edit found) }
+  }
 }
 
 // The earlier weights are there to stay, so this keeps only the new terms of each mix.

@@ -1,6 +1,7 @@
-// Times the built server on a year of eighteen overlapping tables. Then runs it on the largest
-// table that it allows, 500 areas by 120 months, alone and then beside another, and checks what it
-// publishes against the catches that were sent. Set CATCHES to try more of them.
+// Times the built server on a year of eighteen overlapping tables, and on another in which half are
+// rate tables. Then runs it on the largest table that it allows, 500 areas by 120 months: alone,
+// beside another, and as a rate table. It checks those against the catches that were sent. Set
+// CATCHES to try more of them.
 import exec
 import json { Json }
 import random
@@ -9,25 +10,29 @@ import tasks
 import web
 
 type Kg = Decimal(3)
+type Hours = Decimal(6)
 
 data Login is Json { name: Text, password: Text }
 data Session is Json { id: Text, token: Text }
 data Created is Json { id: Text }
 data Area is Json { name: Text }
-data NewCatch is Json { date: Text, area: Text, kg: Kg, fields: Map<Text, Text> = Map() }
+data Fields is Json { species: Text? = none, gear: Text? = none, hours: Hours? = none }
+data NewCatch is Json { date: Text, area: Text, kg: Kg, fields: Fields }
 data Group is Json { name: Text, areas: List<Text> }
-data Row is Json { kg: List<Kg?>, total_kg: Kg? }
+data Row is Json { kg: List<Kg?>, total_kg: Kg?, effort: List<Hours?> = [] }
 data Figures is Json { rows: List<Row>, column_totals_kg: List<Kg?>, total_kg: Kg? }
 data Published is Json { figures: Figures }
-data Sent { diver: Int, area: Int, month: Int, grams: Int }
+data Sent { diver: Int, area: Int, month: Int, grams: Int, hours: Hours? }
 
 const password = "a long password"
 const areas = 500
 const months = 120
 const divers = 50
 
-fn table_of(from: Str, to: Str, rows: Str, columns: Str) -> Text {
+fn table_of(from: Str, to: Str, rows: Str, columns: Str, is_rate: Bool = false) -> Text {
+  effort = if is_rate { `"effort":"hours",` } else { "" }
   `{"title":"Drawn","min_divers":3,"max_share_percent":60,`
+    + effort
     + "\"from\":\"{from}\",\"to\":\"{to}\",\"rows\":{rows},\"columns\":{columns}}"
 }
 
@@ -59,6 +64,11 @@ fn sign_in(path: Url, name: Str) -> (Text, web.Client) {
 
 fn area_name(area: Int) -> Text { "A{area.zero_pad(3)}" }
 
+// One catch in 50 has none.
+fn random_hours(edit rng: random.Rng) -> Hours? {
+  if rng.below(50) == 0 { none } else { Hours.units(250_000 + rng.below(8_000_000)) }
+}
+
 // The first areas are crowded, and the last are barely fished.
 fn random_catches(count: Int) -> List<Sent> {
   var rng = random.new(1), catches = List<Sent>()
@@ -69,6 +79,7 @@ fn random_catches(count: Int) -> List<Sent> {
       area,
       month: rng.below(months),
       grams: 1 + rng.below(500_000),
+      hours: random_hours(edit rng),
     })
   }
 
@@ -77,7 +88,13 @@ fn random_catches(count: Int) -> List<Sent> {
 
 fn send(client: web.Client, sent: Sent) {
   date = "{2010 + sent.month / 12}-{(1 + sent.month % 12).zero_pad(2)}-15"
-  body = NewCatch { date, area: area_name(sent.area), kg: Kg.units(sent.grams) }
+  body = NewCatch {
+    date,
+    area: area_name(sent.area),
+    kg: Kg.units(sent.grams),
+    fields: Fields { hours: sent.hours },
+  }
+
   _ = client.post_json<Created>("/catches", json.encode(body))
 }
 
@@ -116,6 +133,17 @@ fn check(figures: Figures, catches: [Sent]) -> Int {
   rows.sum(cells => cells.count(cell => cell is not none))
 }
 
+fn check_efforts(figures: Figures, catches: [Sent]) {
+  by_cell = catches.group_by(sent => (sent.area, sent.month))
+  for area, row in figures.rows {
+    for month, kg in row.kg {
+      expected =
+        kg.map(_ => by_cell[(area, month)].sum(sent => sent.hours else panic("it's counted")))
+      if row.effort[month] != expected { panic("an effort isn't the sum of its catches") }
+    }
+  }
+}
+
 fn add_areas(officer: web.Client, from: Int, to: Int) {
   for area in from..to {
     _ = officer.post_json<Area>("/areas", json.encode(Area { name: area_name(area) }))
@@ -132,8 +160,10 @@ fn publish(officer: web.Client, definition: Str) -> (Text, Published) {
   (id, published)
 }
 
-fn publish_a_year(officer: web.Client, clients: [web.Client], count: Int) {
-  choices: List<Text> = ["a", "b", "c", "d"]
+const choices: List<Text> = ["a", "b", "c", "d"]
+
+fn add_fields_and_zones(officer: web.Client) {
+  _ = officer.post_json<Area>("/fields", `{"name":"hours","type":"number"}`)
   for name in ["species", "gear"] {
     field = json.object().put("name", name).put("type", "choice").put("choices", choices)
     _ = officer.post_json<Area>("/fields", field.finish())
@@ -148,13 +178,23 @@ fn publish_a_year(officer: web.Client, clients: [web.Client], count: Int) {
     "/groupings",
     json.object().put("name", "zones").put("groups", groups).finish(),
   )
+}
+
+// With `has_rates`, every second table is a rate table.
+fn publish_a_year(
+  officer: web.Client,
+  clients: [web.Client],
+  count: Int,
+  year: Int,
+  has_rates: Bool,
+) {
   _ = tasks.map_index(divers, diver => {
     var rng = random.new(u32(diver))
     for _ in 0..count / divers {
-      var fields = Map<Text, Text>()
-      for name in ["species", "gear"] { fields[name] = choices[rng.below(4)] }
+      (species, gear) = (choices[rng.below(4)], choices[rng.below(4)])
+      fields = Fields { species, gear, hours: random_hours(edit rng) }
       _ = clients[diver].post_json<Created>("/catches", json.encode(NewCatch {
-        date: "2021-{(1 + rng.below(12)).zero_pad(2)}-15",
+        date: "{year}-{(1 + rng.below(12)).zero_pad(2)}-15",
         area: area_name(rng.below(1 + rng.below(100))),
         kg: Kg.units(1 + rng.below(500_000)),
         fields,
@@ -165,13 +205,11 @@ fn publish_a_year(officer: web.Client, clients: [web.Client], count: Int) {
   (area, month, zone) = (`"area"`, `"month"`, `{"grouping":"zones"}`)
   (species, gear) = (`{"field":"species"}`, `{"field":"gear"}`)
   for at in 1..=12 {
-    _ = publish(
-      officer,
-      table_of("2021-{at.zero_pad(2)}-01", "2021-{at.zero_pad(2)}-28", area, species),
-    )
+    (from, to) = ("{year}-{at.zero_pad(2)}-01", "{year}-{at.zero_pad(2)}-28")
+    _ = publish(officer, table_of(from, to, area, species, has_rates and at % 2 == 0))
   }
 
-  for (rows, columns) in [
+  for at, (rows, columns) in [
     (zone, month),
     (area, gear),
     (month, gear),
@@ -179,7 +217,10 @@ fn publish_a_year(officer: web.Client, clients: [web.Client], count: Int) {
     (species, gear),
     (area, month),
   ] {
-    _ = publish(officer, table_of("2021-01-01", "2021-12-31", rows, columns))
+    _ = publish(
+      officer,
+      table_of("{year}-01-01", "{year}-12-31", rows, columns, has_rates and at % 2 == 1),
+    )
   }
 }
 
@@ -194,7 +235,9 @@ fn main() {
   }
 
   add_areas(officer, 0, 100)
-  publish_a_year(officer, clients, catches.size)
+  add_fields_and_zones(officer)
+  publish_a_year(officer, clients, catches.size, 2021, has_rates: false)
+  publish_a_year(officer, clients, catches.size, 2022, has_rates: true)
 
   add_areas(officer, 100, areas)
   _ = tasks.map_index(divers, diver => {
@@ -212,6 +255,12 @@ fn main() {
   if check(shorter.figures, catches.filter(sent => sent.month < months - 1)) < 1_000 {
     panic("too much of the second table is hidden")
   }
+
+  (_, rates) =
+    publish(officer, table_of("2010-01-01", "2019-12-31", `"area"`, `"month"`, is_rate: true))
+  timed = catches.filter(sent => sent.hours is not none)
+  if check(rates.figures, timed) < 1_000 { panic("too much of the rate table is hidden") }
+  check_efforts(rates.figures, timed)
 
   // The figures are really on the disk.
   _ = exec.stop(server, :kill, 0s)

@@ -129,6 +129,14 @@ fn check_is_open(state: State, date: Date) {
 
 fn checked_catch(state: State, new: NewCatch, now: Moment) -> Catch {
   claim if succeeds { not state.is_closed(result.date) }
+  claim if succeeds {
+    every name, value in result.fields {
+      if value is :number(number) and state.fields.row(name) is some(field) {
+        (if field.min is some(low) { low <= number })
+          and (if field.max is some(high) { number <= high })
+      }
+    }
+  }
 
   if not logbook.has_begun_somewhere(new.date, now) { fail bad_field("date", "is in the future") }
   if not state.areas.has(new.area) { fail bad_field("area", "isn't a known area") }

@@ -53,6 +53,10 @@ fn report_for(state: State, definition: Definition) -> Report {
       is_placed(sources[at].logged, state, definition.columns, columns.labels, entry.column)
     }
 
+    invariant every at, entry in entries {
+      is_effort_of(entry.effort, sources[at].logged, definition)
+    }
+
     stored = row.value()
     logged = stored.read(private_rows.read_as(stored.owner)) else panic("it's read as its owner")
     effort = counted_effort(logged, definition) else continue
@@ -88,6 +92,10 @@ fn report_for(state: State, definition: Definition) -> Report {
 // It's none if a rate table leaves the catch out. An ordinary table counts them all, with no
 // effort.
 fn counted_effort(logged: Catch, definition: Definition) -> Millionths? {
+  claim every effort: Int {
+    (result == some(effort)) == is_effort_of(effort, logged, definition)
+  }
+
   field = definition.effort else return 0
   :number(effort) = try logged.fields.get(field) else panic("only a number field can be an effort")
   if 0 < effort <= max_effort { effort.units } else { none }

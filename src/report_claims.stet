@@ -5,7 +5,7 @@ part of report
 data Source { owner: Text, logged: Catch }
 
 spec fn Report.is_right(self, state: State, definition: Definition) -> Bool {
-  Figures { rows, columns, weights, .. } = @figures
+  Figures { rows, columns, weights, efforts } = @figures
   @entries.size == @sources.size
     and have_same_divers(@entries, @sources)
     and (every at, entry in @entries {
@@ -14,7 +14,20 @@ spec fn Report.is_right(self, state: State, definition: Definition) -> Bool {
         and is_placed(logged, state, definition.rows, rows, entry.row)
         and is_placed(logged, state, definition.columns, columns, entry.column)
     })
+    and (every at, entry in @entries {
+      is_effort_of(entry.effort, @sources[at].logged, definition)
+    })
+    and (efforts is none) == (definition.effort is none)
+    and (if efforts is some(sums) { summary.are_efforts_beside(sums, weights, @entries) })
     and suppression.is_protected(weights, @entries, rows.size, columns.size, definition.limits)
+}
+
+// A rate table's entry has the number that was logged, which is over 0 and at most 100,000.
+spec fn is_effort_of(effort: Int, logged: Catch, definition: Definition) -> Bool {
+  field = definition.effort else return effort == 0
+  logged.fields.get(field) is some(:number(number))
+    and number.units == effort
+    and 0 < effort <= 100_000_000_000
 }
 
 // One account is never counted as two divers, nor two as one.

@@ -92,6 +92,14 @@ fn figures_view(figures: Figures) -> FiguresView {
     row.name == figures.rows[at] and is_line_in_kg(figures.weights[at + 1], row.total_kg, row.kg)
   }
 
+  claim has_rates(
+    figures, total, result.total_effort, result.column_totals_effort, result.total_rate,
+    result.column_totals_rate,
+  )
+  claim every at, row in result.rows {
+    has_rates(figures, at + 1, row.total_effort, row.effort, row.total_rate, row.rate)
+  }
+
   totals = row_view(figures, total, "")
   FiguresView {
     columns: figures.columns,
@@ -106,12 +114,19 @@ fn figures_view(figures: Figures) -> FiguresView {
 }
 
 fn row_view(figures: Figures, row: Size, name: Str) -> RowView {
+  claim result.name == name and is_line_in_kg(figures.weights[row], result.total_kg, result.kg)
+  claim has_rates(figures, row, result.total_effort, result.effort, result.total_rate, result.rate)
+
   weights = figures.weights[row]
   kg = weights.map(weight => weight.map(grams => Kg.units(grams)))
   plain = RowView { name, kg: kg[1..], total_kg: kg[total] }
   all_efforts = figures.efforts else return plain
   efforts = all_efforts[row].map(effort => effort.map(millionths => Number.units(millionths)))
-  rates: List<Rate?> = List.filled_by(kg.size, at => rate_of(try kg[at], try efforts[at]))
+  rates: List<Rate?> = List.filled_by(kg.size, at => {
+    (weight, effort) = (kg[at], efforts[at])
+    rate_of(try weight, try effort)
+  })
+
   RowView {
     ..plain,
     effort: some(some(efforts[1..])),
@@ -122,6 +137,8 @@ fn row_view(figures: Figures, row: Size, name: Str) -> RowView {
 }
 
 fn rate_of(kg: Kg, effort: Number) -> Rate {
+  claim if kg >= 0 and effort > 0 { is_rounded_rate(result.units, kg.units, effort.units) }
+
   thousandths = kg.units.mul_div(1_000_000, effort.units, :half_up)
     else panic("each catch has an effort, and at most 100,000 kg for each millionth of it")
   Rate.units(thousandths)
@@ -131,6 +148,46 @@ spec fn is_line_in_kg(line: [Int?], total_kg: Kg?, parts: [Kg?]) -> Bool {
   line.size == parts.size + 1
     and total_kg?.units == line[total]
     and every at, kg in parts { kg?.units == line[at + 1] }
+}
+
+// A rate table's line has the saved efforts, and the rate for each beside its weight. An ordinary
+// table's has neither.
+spec fn has_rates(
+  figures: Figures,
+  row: Int,
+  total_effort: Number??,
+  efforts: List<Number?>??,
+  total_rate: Rate??,
+  rates: List<Rate?>??,
+) -> Bool {
+  saved = figures.efforts
+    else return total_effort is none and efforts is none and total_rate is none and rates is none
+  weights = figures.weights[row]
+  total_effort is some(effort)
+    and total_rate is some(rate)
+    and is_cell_with_rate(weights[total], saved[row][total], effort, rate)
+    and efforts is some(some(each_effort))
+    and rates is some(some(each_rate))
+    and each_effort.size + 1 == saved[row].size
+    and each_rate.size + 1 == weights.size
+    and every at, part in each_rate {
+      is_cell_with_rate(weights[at + 1], saved[row][at + 1], each_effort[at], part)
+    }
+}
+
+spec fn is_cell_with_rate(weight: Int?, saved: Int?, effort: Number?, rate: Rate?) -> Bool {
+  effort?.units == saved
+    and if weight is some(grams) and saved is some(millionths) {
+      rate is some(shown)
+        and if grams >= 0 and millionths > 0 { is_rounded_rate(shown.units, grams, millionths) }
+    } else {
+      rate is none
+    }
+}
+
+// The exact rate is from half a thousandth below this, to just under half a thousandth above it.
+spec fn is_rounded_rate(thousandths: Int, grams: Int, millionths: Int) -> Bool {
+  (2 * thousandths - 1) * millionths <= 2 * grams * 1_000_000 < (2 * thousandths + 1) * millionths
 }
 
 // A deleted table gets 404, as if it had never existed.

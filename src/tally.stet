@@ -136,6 +136,7 @@ pub fn Tally.only_other(self, insider: Int?) -> Int? {
 
     if insider == diver { continue }
     if found is some(earlier) {
+      prove @by_diver.has(earlier)
       prove @entries.any(entry => entry.diver == earlier)
         and earlier != diver
         and insider != earlier

@@ -140,7 +140,6 @@ pub fn Tally.only_other(self, insider: Int?) -> Int? {
       prove @entries.any(entry => entry.diver == earlier)
         and earlier != diver
         and insider != earlier
-      prove @entries.any(entry => entry.diver == diver)
       return none
     }
 

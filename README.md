@@ -3,7 +3,8 @@
 An HTTP service where abalone divers pool their logbooks without giving away their spots. The
 association's officer defines areas, groupings, log fields and two-way tables. Divers log their
 catches. When the officer publishes a table, the service hides each cell that has too few divers or
-a dominant one, and then hides more, so that the totals don't reveal them.
+a dominant one, and then hides more, so that the totals don't reveal them. A rate table
+also shows effort, such as hours, and the catch for each unit of it.
 
 A new table also hides whatever would give a catch away beside the tables published before it. See
 "Where the protection stops" below, and NOTES.md for the decisions that the spec left open.
@@ -52,6 +53,46 @@ The last reply has these `figures`, where null is a hidden weight:
  "column_totals_kg": [240.000, 129.500], "total_kg": 369.500}
 ```
 
+## Rate tables
+
+A table whose `effort` names a number field shows an effort and a rate beside each weight.
+
+**Make the field required, with a range, before the season.** Nobody can look for a slip such as 600
+for 6 in the logs, a published rate is final, and neither rule applies to catches already logged.
+Catches without hours also cost a lot of cells once an ordinary table covers the same days, since the
+difference between the two tables would give those catches away.
+
+```sh
+call $officer POST /fields '{"name": "hours", "type": "number", "required": true, "min": 0.25, "max": 12}'
+
+dive() { call $1 POST /catches "{\"date\": \"2026-12-05\", \"area\": \"$2\", \"kg\": $3, \"fields\": {\"hours\": $4}}"; }
+for name in ann bo cy; do
+  diver=$(enter login $name | pick token)
+  dive $diver 13A 20 3; dive $diver 13B 10 2; dive $diver 14A 30 1
+done
+dive $diver 14A 5 4  # Cy now has most of the hours here.
+
+table=$(call $officer POST /tables '{"title": "December", "from": "2026-12-01", "to": "2026-12-31",
+  "rows": "area", "columns": "month", "min_divers": 3, "max_share_percent": 60, "effort": "hours"}' | pick id)
+call $officer POST /tables/$table/publish
+```
+
+```json
+{"columns": ["2026-12"],
+ "rows": [{"name": "13A", "kg": [60.000], "effort": [9.000000], "rate": [6.667],
+           "total_kg": 60.000, "total_effort": 9.000000, "total_rate": 6.667},
+          {"name": "13B", "kg": [null], "effort": [null], "rate": [null],
+           "total_kg": null, "total_effort": null, "total_rate": null},
+          {"name": "14A", "kg": [null], "effort": [null], "rate": [null],
+           "total_kg": null, "total_effort": null, "total_rate": null}],
+ "column_totals_kg": [185.000], "column_totals_effort": [22.000000], "column_totals_rate": [8.409],
+ "total_kg": 185.000, "total_effort": 22.000000, "total_rate": 8.409}
+```
+
+It counts only catches whose effort is over 0 and at most 100,000, even in its weights. A rate is the
+weight divided by the effort, to three decimals, with halves rounded up. The three are hidden together,
+and a cell breaks the limits if one diver has too much of either its weight or its effort.
+
 ## Routes
 
 | Who | Route | Body |
@@ -65,10 +106,10 @@ The last reply has these `figures`, where null is a hidden weight:
 | Officer | `GET /members` | Role 0 has only joined, 1 is a diver and 2 is an officer. Takes `?from=` |
 | | `PUT` or `DELETE /members/:id/admission` | `DELETE` also takes another officer's role away |
 | | `POST /areas` | `name` |
-| | `POST /fields` | `name`, `type` (`choice`, `number` or `text`), `choices`, `required` |
-| | `PUT /fields/:name` | `choices`, `required` |
+| | `POST /fields` | `name`, `type` (`choice`, `number` or `text`), `choices`, `required`, and a number's `min` and `max` |
+| | `PUT /fields/:name` | `choices`, `required`, `min`, `max`. Leaving out `min` or `max` removes it |
 | | `POST /groupings`, `DELETE /groupings/:name` | `name`, and `groups`, each with a `name` and `areas` |
-| | `POST /tables`, `DELETE /tables/:id` | As above. An axis is `"area"`, `"month"`, `"year"`, `{"grouping": name}` or `{"field": name}` |
+| | `POST /tables`, `DELETE /tables/:id` | As above, where `effort` is optional. An axis is `"area"`, `"month"`, `"year"`, `{"grouping": name}` or `{"field": name}` |
 | | `POST /tables/:id/publish` | |
 
 A table's `status` is `planned`, then `closing`, then `published`. If a crash leaves it `closing`,
@@ -89,44 +130,53 @@ once its period is over.
 
 Tables are linked if they share a day, or are both linked to a third. **Linked tables may have 200,000
 cells between them, and each counts as at least 2,000.** A publish that would go over that gets 409
-`too_much_overlap`, and its table stays planned. Closing and deleted tables count. A table's cells are
-(rows + 1) × (columns + 1), with today's areas and choices, and always with a line for "(other areas)"
-or "(not given)". So over one year, any 19 tables of up to 100 areas fit.
+`too_much_overlap`, and its table stays planned. Closing, deleted and rate tables count. A table's
+cells are (rows + 1) × (columns + 1), with today's areas and choices, and always with a line for
+"(other areas)" or "(not given)". So over one year, any 19 tables of up to 100 areas fit.
 
 These were the slowest publishes, by hand, with 50 divers and evenly drawn catches:
 
 | Linked tables | Catches | Time |
 |-|-|-|
 | 12 monthly and 6 yearly, of 100 areas, with two fields of 4 choices | 20,000 | 2 s |
-| The same, with three fields of 16 choices | 10,000 | 9 s |
+| The same, if every second one is a rate table | 20,000 | 3 s |
+| The same, with three fields of 16 choices | 20,000 | 12 s |
+| The same, with fewer catches | 10,000 | 31 s |
+| The same, with still fewer | 5,000 | 108 s |
 | 12 monthly and 5 yearly, with one field of 100 choices | 60,000 | 7 s |
 | 80 of most of a year, each a day shorter | 20,000 | 15 s |
 | One by zone and three of 500 areas, by 120 months | 150,000 | 9 s |
+| The same, if every second one is a rate table | 150,000 | 10 s |
 
-Crossing several long fields is much slower. In the third case, one more table by a second field of
-100 choices ran out of memory. A publish gets 10 minutes and 1 GiB. Past those it fails, shows nothing,
-and leaves the table `closing`, so delete it.
+Crossing several long fields is much slower, with or without rate tables, and more so if the logs are
+sparse. Two crossed fields of 100 choices, with 60,000 catches, have run out of memory. A publish gets
+10 minutes and 1 GiB. Past those it fails, shows nothing, and leaves the table `closing`, so delete it.
 
 ## What's proved
 
 The proofs trust the library's sign-in and store, and say nothing of a call that never finishes.
 
 For one table's figures, worked out from any catches, and whatever it hides for earlier tables:
-- Each catch counts with its logged weight, under its own area, group, month, year or choice, and
-  each account counts as exactly one diver. Picking the period's catches is only tested.
+- Each catch counts with its logged weight, under its own area, group, month, year or choice, and each
+  account counts as exactly one diver. In a rate table it also has its logged effort, which is over 0
+  and at most 100,000. That it picks all such catches of the period, and no others, is only tested.
 - Every weight that's shown, totals included, is the exact sum of its catches. It comes from at
-  least `min_divers` divers, none of whom caught more than `max_share_percent` of it.
+  least `min_divers` divers, none of whom caught more than `max_share_percent` of it, or has more
+  than that of its effort.
+- A rate table has an effort just where it shows a weight, and it's the exact sum for the same catches.
 - No row or column with a visible total has exactly one hidden cell. If it has several, their sum,
   which anyone can get by subtraction, meets the same two limits.
 - However a rival adds and subtracts its shown weights, even knowing who fished where, the result is
   never a hidden cell or total that has catches, and never catches that are all one diver's.
 - A diver who subtracts their own catches too never gets the others' weight in a cell that breaks
   the limits. If `min_divers` is 3 or more, they never get catches that are all one other diver's.
-- A reply puts each saved weight under its own headings. Writing it as JSON is only tested.
+- A reply puts each saved weight and effort under its own headings, with the rate that those two round
+  to. An ordinary table's figures have no efforts or rates. Writing them as JSON is only tested.
 
 The three rules about subtraction are checked on every table: hiding goes on until the checks pass,
-and what's proved is that a table which passes them keeps the rules. **The rules about comparing
-tables are only tested.**
+and what's proved is that a table which passes them keeps the rules. Those proofs are about
+which catches a mix leaves, and not what they weigh, so they hold for a table's efforts too. **The
+rules about comparing tables are only tested.**
 
 For every route:
 - A stored catch is read only for its own diver, to index it by date, or to publish a table.
@@ -135,12 +185,17 @@ For every route:
 - No catch is added, changed or removed on a day that a closing, published or deleted table covers.
 - No area, field or choice is removed, nor a grouping that a table uses.
 
+The check on a new or corrected catch passes no number that's outside its field's range. That both
+routes use it, and that it allows both ends, is only tested.
+
 Another diver's log makes no difference to the reply or the refusal when a member adds, reads,
 corrects or deletes a catch, or reads tables, except through figures that have been published. That
 leaves out timing and a new catch's id, and trusts each handler to pass the real caller. For
 `GET /catches` and the other routes, it's only tested.
 
 ## Where the protection stops
+
+All that this says of weights and catches goes for efforts too.
 
 - **A sum across several rows and columns, or several tables, isn't held to the two limits.** It can
   be nearly all one diver's, or have just three divers when `min_divers` is higher. Here no diver may
@@ -159,7 +214,10 @@ leaves out timing and a new catch's id, and trusts each handler to pass the real
 - **Another table may give away a cell that's hidden only as cover,** since that one meets the limits.
   And stricter limits can't take back what an earlier table showed.
 - **A table whose `min_divers` is 2 can give a diver another's catches,** alone or with other tables.
-- **Totals put bounds on hidden cells,** since no weight is negative, and those can be narrow.
+- **Totals put bounds on hidden cells,** since no weight is negative, and those can be narrow. A
+  field's range can narrow those on efforts, and so can knowing a usual rate or length of dive.
+- **Efforts on different fields aren't compared.** If two fields measure the same thing, such as hours
+  and minutes, rate tables on both can give it away, so use one.
 - **What's left once a diver subtracts their own catch can be nearly all one rival's,** even in a cell
   that's shown. Two divers who pool their logs may get a third's catch exactly, and so may an
   officer who admits made-up divers.
@@ -173,24 +231,28 @@ leaves out timing and a new catch's id, and trusts each handler to pass the real
 
 Tested:
 - That no mix of several tables breaks the rules about subtraction, against rivals who solve all the
-  served weights exactly. It draws logs, axes, periods and limits, with deletions, restarts and new
-  headings in between. Also that each weight that's withheld for an earlier table is one that such a
-  rival could have used. The service's own check counts modulo a prime of 61 bits, so it could miss a
-  mix if that prime divided one of the problem's determinants.
+  served weights exactly, and the efforts on each field. It draws logs, axes, periods, limits and
+  kinds of table, with deletions, restarts and new headings in between. Also that each weight that's
+  withheld for an earlier table is one that such a rival could have used. The service's own check
+  counts modulo a prime of 61 bits, so it could miss a mix if that prime divided one of the problem's
+  determinants.
 - That two publishes at once allow for each other, even with crashes or a failing disk.
-- The limit on overlap, and that a year of 18 tables is published in time on the built server.
+- The limit on overlap, and that a year of 18 tables is published in time on the built server, with
+  and without rate tables.
 - Admitting and revoking, by several officers and across restarts, against a plain model.
 - The whole way from logging, correcting and deleting catches to the JSON that's served, against a
   plain model. It draws logs, groupings, periods and limits, for every pair of axes. That covers
-  picking a period's catches, which headings a table has, and saving its limits and figures.
+  picking a period's catches, leaving out those with no effort, which headings a table has, and saving
+  its limits and figures.
 - That hiding always finishes, and doesn't hide everything. A table with nothing sensitive is shown
   whole, but empty cells count as sensitive, so an unfished area or month can cost two more lines.
 - That a table adds up to the logs when publishing races with divers, crashes or a failing disk.
 - Who may call each route. Also that other people's replies are the same with or without a catch
   that's in no shown total and adds no heading, and when the weights of a diver's hidden catches
   differ but the totals don't.
-- The largest table, of 500 areas by 120 months, on the built server. The time to publish it grows
-  with the number of divers. By hand, with 300 divers and up to 200,000 catches, it took 2 to 5 s.
+- The largest table, of 500 areas by 120 months, on the built server, and as a rate table too. The
+  time to publish it grows with the number of divers. By hand, with 300 divers and up to 200,000
+  catches, it took 2 to 5 s.
 
 Checked on every change: only an officer edits definitions or lowers a role, and never their own,
 only admitted divers edit logs, a table's status only moves forward, its definition stays the same,

@@ -11,8 +11,8 @@ None.
    weights adds up to one hidden cell that has catches, or to catches that are all one diver's. Nor can
    a diver use their own log to get a cell that breaks the limits or, if `min_divers` is at least 3,
    catches that are all one other diver's.
-4. Every weight that's shown is the exact sum of its entries, and a published table's figures never
-   change.
+4. Every weight that's shown is the exact sum of its catches as they stood when its table was
+   published, late ones included, and a published table's figures never change.
 5. Nobody else can read or change my log, not even the officer.
 6. Only members whom the officer has admitted see tables or add to them.
 7. One officer always remains.
@@ -20,9 +20,10 @@ None.
    all one diver's, or a cell with catches that any of them hid for breaking its limits. Nor does a
    diver's own log get them such a cell or, from tables whose `min_divers` is at least 3, catches that
    are all one other diver's. A new table is excused what earlier ones gave that rival already. That
-   takes in rate tables and ordinary ones together, though they count different catches.
-9. Every effort that's shown is the exact sum, and every rate comes from the weight and the effort of
-   the very same catches. The three are shown together or not at all.
+   takes in rate tables and ordinary ones together, and tables from before and after a late catch,
+   though they count different catches.
+9. Every effort that's shown is the exact sum in the same way, and every rate comes from the weight and
+   the effort of the very same catches. The three are shown together or not at all.
 10. Rules 1 to 3 protect efforts as they do weights. A cell breaks a rate table's limits if one diver
     has too much of either, and a line's hidden cells must meet both between them.
 11. Rule 8 also holds for the efforts of all the rate tables on one field. Only earlier efforts excuse
@@ -40,7 +41,14 @@ None.
   keeps back the weight of one that broke them only by its effort. And a rate table keeps back the
   effort of one that another kind of table hid, if it counts all of that cell's catches.
 - The limit on overlap doesn't depend on which axes are slow. A year of 18 tables needn't be published
-  in 30 seconds each if they cross fields of more than 16 choices.
+  in 30 seconds each if they cross three fields of 16 choices, or fields of more than 16.
+- With `"late": true`, a diver can add a catch on a closed day, unless a table that covers the day is
+  `closing`. It's checked like any other, and can't be corrected or deleted. Only such a catch has
+  `late` in replies. `late` does nothing on an open day or in a correction, and can't be null.
+- A late catch counts in just the tables that are published after it, whenever they were planned. Rule
+  8 still applies, so those hide whatever would give it away beside the earlier ones, even a total.
+- Whether a hidden cell broke its table's limits depends only on the catches that the table counted.
+  So it's still kept from later tables once late catches have filled it.
 - Nothing says why a cell is hidden, how many divers a cell has, or how many catches a rate table
   left out.
 - The officer may keep a log like any diver. Starting the server with a new `OFFICER_NAME` adds

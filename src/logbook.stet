@@ -53,7 +53,15 @@ pub fn Field.is_in_range(self, value: Value) -> Bool {
 }
 
 // One entry in a diver's log. It has no Json line, so that it can't be sent by accident.
-pub data Catch { date: Date, area: Label, kg: CatchWeight, fields: Map<Name, Value> }
+pub data Catch {
+  date: Date,
+  area: Label,
+  kg: CatchWeight,
+  fields: Map<Name, Value>,
+
+  // If it was added on a closed day, how many tables had been published by then.
+  late_after: Size? = none,
+}
 
 // Divers write their local date, and the service doesn't know their time zone.
 pub fn has_begun_somewhere(date: Date, now: Moment) -> Bool { date.start_of_day() <= now + 14h }

@@ -73,7 +73,8 @@ fn report_for(state: State, definition: Definition) -> Report {
 
   (height, width) = (rows.labels.size, columns.labels.size)
   alone = suppression.safe_weights(entries, height, width, definition.limits)
-  var figures = Figures { rows: rows.labels, columns: columns.labels, weights: alone }
+  made_after = state.published_count()
+  var figures = Figures { rows: rows.labels, columns: columns.labels, weights: alone, made_after }
 
   // Hiding more for the table's own sake can't undo what's hidden for the earlier tables'.
   unsafe = unsafe_with_earlier(state, Finished { definition, figures })
@@ -132,7 +133,8 @@ fn unsafe_with_earlier(state: State, new: Finished) -> List<Cell> {
   overlap.cells_to_hide(sheets, catches_in(state, tables))
 }
 
-// These tables' days are closed, so the logs still have just the catches that they counted.
+// These tables' days are closed, so the logs still have the catches that they counted, and no
+// others but the late ones that they missed.
 fn catches_in(state: State, tables: [Finished]) -> overlap.Catches {
   require not tables.is_empty()
 
@@ -148,8 +150,8 @@ fn catches_in(state: State, tables: [Finished]) -> overlap.Catches {
     stored = row.value()
     logged = stored.read(private_rows.read_as(stored.owner)) else panic("it's read as its owner")
     var places = List<Place>(), efforts = Map<Name, Int>()
-    for sheet, Finished { definition, .. } in tables {
-      if not definition.period.has(logged.date) { continue }
+    for sheet, Finished { definition, figures } in tables {
+      if not definition.period.has(logged.date) or figures.missed(logged) { continue }
       effort = counted_effort(logged, definition) else continue
       if definition.effort is some(field) { efforts[field] = effort }
       cell = Cell {

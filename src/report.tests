@@ -116,6 +116,43 @@ test "a table allows for one that it's linked to only through another" {
     == [[none, none], [none, none], [4_000, 4_000]]
 }
 
+fn log_late(edit state: State, diver: Str, area: Label) {
+  late_after = state.published_count()
+  logged = Catch { date: day("2027-01-01"), area, kg: 1, fields: Map(), late_after }
+  state.catches.put((diver, "{state.catches.size()}"), Private(diver, logged))
+}
+
+// The first figures have a count of 0, as those from an earlier version do.
+test "a late catch is in just the tables after it, which don't give it away" {
+  var state = association()
+  for area in ["13A", "14A"] { log_pair(edit state, "2027-01-01", area, 2) }
+  one_day = days("2027-01-01", "2027-01-01")
+  expect publish(edit state, one_day).map(line => line[1]) == [8_000, 4_000, 4_000]
+  expect state.figures.get("0")?.made_after == 0
+
+  for diver in ["ann", "bo"] { log_late(edit state, diver, "13A") }
+  expect publish(edit state, one_day).map(line => line[1]) == [10_000, 6_000, 4_000]
+
+  log_late(edit state, "cy", "13A")
+  expect publish(edit state, one_day) == [[none, none], [none, none], [4_000, 4_000]]
+
+  log_late(edit state, "di", "13A")
+  expect publish(edit state, one_day).map(line => line[1]) == [12_000, 8_000, 4_000]
+}
+
+test "a late catch may need a heading that an earlier table doesn't have" {
+  var state = association()
+  for species in ["greenlip", "blacklip"] { log_pair(edit state, "2027-01-01", "13A", 2, species) }
+  by_species = Definition { ..days("2027-01-01", "2027-01-01"), rows: :field("species") }
+  for definition in [by_species, Definition { ..by_species, columns: :area }] {
+    _ = publish(edit state, definition)
+  }
+
+  state.areas.put("15A", Area {})
+  for diver in ["ann", "bo"] { log_late(edit state, diver, "15A") }
+  expect publish(edit state, by_species).map(line => line[1]) == [10_000, 4_000, 4_000, 2_000]
+}
+
 // The first of the 30 areas is some 20 times as popular as the last.
 fn draw_season(seed: u32) -> State {
   var rng = random.new(seed), state = State {}, tickets = List<Int>(), groups = List<Group>()

@@ -5,7 +5,7 @@ part of report
 data Source { owner: Text, logged: Catch }
 
 spec fn Report.is_right(self, state: State, definition: Definition) -> Bool {
-  Figures { rows, columns, weights, efforts } = @figures
+  Figures { rows, columns, weights, efforts, .. } = @figures
   @entries.size == @sources.size
     and have_same_divers(@entries, @sources)
     and (every at, entry in @entries {

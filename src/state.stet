@@ -29,6 +29,16 @@ pub data Figures {
   columns: List<Text>,
   weights: Weights,
   efforts: Efforts? = none,
+
+  // How many tables had been published when these were worked out. Figures that are older than
+  // this field have 0, which puts them before every late catch.
+  made_after: Size = 0,
+}
+
+// Whether the catch came in too late for these figures. None is added to a period while its table
+// is closing, so one that's added afterwards has that table in its count too.
+pub fn Figures.missed(self, logged: Catch) -> Bool {
+  logged.late_after is some(published) and published > @made_after
 }
 
 pub data CatchIndexes { date: store.Index<Date> }
@@ -78,6 +88,9 @@ pub fn State.is_closed(self, date: Date) -> Bool {
   @tables.all()
     .any(row => row.value().stage != :planned and row.value().definition.period.has(date))
 }
+
+// This includes deleted ones, so it never goes down.
+pub fn State.published_count(self) -> Size { @figures.size() }
 
 // The ids of the published tables, even deleted ones, that a table of this period has to allow for.
 pub fn State.published_with(self, period: Period) -> List<Text> {

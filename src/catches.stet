@@ -25,6 +25,7 @@ pub data NewCatch is Json {
   area: Label,
   kg: CatchWeight,
   fields: Map<Name, Value> = Map(),
+  late: Bool = false,
 }
 
 pub data CatchView is Json {
@@ -33,10 +34,12 @@ pub data CatchView is Json {
   area: Label,
   kg: CatchWeight,
   fields: Map<Name, Value>,
+  late: Bool?,  // It's true, or else left out.
 }
 
 fn view(id: Str, logged: Catch) -> CatchView {
-  CatchView { id, date: logged.date, area: logged.area, kg: logged.kg, fields: logged.fields }
+  Catch { date, area, kg, fields, late_after } = logged
+  CatchView { id, date, area, kg, fields, late: late_after.map(_ => true) }
 }
 
 type PageSize = Int where 1 <= it <= 200
@@ -92,7 +95,7 @@ pub fn add_for(
   new: NewCatch,
   now: Moment,
 ) -> CatchView {
-  logged = checked_catch(state, new, now)
+  logged = checked_catch(state, new, now, may_be_late: new.late)
   state.catches.insert(viewer.key(id), Private(viewer.id(), logged))
   view(id, logged)
 }
@@ -105,7 +108,7 @@ pub fn correct_for(
   now: Moment,
 ) -> CatchView {
   check_is_open(state, own_catch(state, viewer, id).date)
-  logged = checked_catch(state, new, now)
+  logged = checked_catch(state, new, now, may_be_late: false)
   state.catches.put(viewer.key(id), Private(viewer.id(), logged))
   view(id, logged)
 }
@@ -127,8 +130,17 @@ fn check_is_open(state: State, date: Date) {
   }
 }
 
-fn checked_catch(state: State, new: NewCatch, now: Moment) -> Catch {
-  claim if succeeds { not state.is_closed(result.date) }
+fn checked_catch(state: State, new: NewCatch, now: Moment, may_be_late: Bool) -> Catch {
+  claim if succeeds {
+    if state.is_closed(result.date) {
+      may_be_late
+        and not state.is_closing(result.date)
+        and result.late_after == state.published_count()
+    } else {
+      result.late_after is none
+    }
+  }
+
   claim if succeeds {
     every name, value in result.fields {
       if value is :number(number) and state.fields.row(name) is some(field) {
@@ -157,6 +169,15 @@ fn checked_catch(state: State, new: NewCatch, now: Moment) -> Catch {
     }
   }
 
-  check_is_open(state, new.date)
-  Catch { date: new.date, area: new.area, kg: new.kg, fields: new.fields }
+  logged = Catch { date: new.date, area: new.area, kg: new.kg, fields: new.fields }
+  if not (may_be_late and state.is_closed(new.date)) {
+    check_is_open(state, new.date)
+    return logged
+  }
+
+  if state.is_closing(new.date) {
+    fail error.conflict("a table that covers that day is being published", code: "period_closed")
+  }
+
+  Catch { ..logged, late_after: state.published_count() }
 }

@@ -1205,6 +1205,144 @@ test "a rate table keeps back the effort of a cell that an ordinary table hid" w
   })
 }
 
+fn marked(body: Str, late: Str = "true") -> Text { "{body[..body.size - 1]},\"late\":{late}}" }
+
+// 10 kg in A, in 2 hours.
+fn small_catch(date: Str = "2026-01-12") -> Text { timed_catch(date, "A", "10", "2") }
+
+// The plain season, where every catch takes 2 hours, with its table by area published. Returns the
+// officer, then Bo, Cy and Di, and then that table's path.
+fn set_up_first_table() -> (TestClient, List<TestClient>, Text) {
+  officer = set_up_zones()
+  expect officer.post("/fields", `{"name":"hours","type":"number","max":12}`).status() == 201
+  divers: List<TestClient> = ["bo", "cy", "di"].map(name => new_diver(officer, name))[..]
+  for diver in divers {
+    for date in ["2026-01-10", "2026-02-10"] {
+      for (area, kg) in [("A", "20"), ("B", "20"), ("C", "15"), ("D", "20")] {
+        expect diver.post("/catches", timed_catch(date, area, kg, "2")).status() == 201
+      }
+    }
+  }
+
+  first = define(officer, area_table)
+  expect publish(officer, first) == whole_areas
+  (officer, divers, first)
+}
+
+fn is_period_closed(reply: scenarios.Reply) -> Bool {
+  reply.status() == 409 and reply.text_at("error") == "period_closed"
+}
+
+// Returns the new catch's path.
+fn log_late(diver: TestClient, body: Str = small_catch()) -> Text {
+  reply = diver.post("/catches", marked(body))
+  expect reply.status() == 201 and reply.json_at("late") == "true"
+  "/catches/{reply.text_at("id")}"
+}
+
+test "a closed day takes a catch only if it's sent as late, and replies then say so"
+    with scenarios {
+  with_server(() => {
+    (_, divers, first) = set_up_first_table()
+    bo = divers[0]
+    for body in [small_catch(), marked(small_catch(), "false")] {
+      expect is_period_closed(bo.post("/catches", body))
+    }
+
+    path = log_late(bo)
+    if each(false, true) { restart_for("officer") }
+    expect bo.get(path).json_at("late") == "true"
+    listed = bo.get("/catches")
+    expect listed.int_at("catches.size") == 9 and listed.json_at("catches.0") == bo.get(path).body
+    for at in 1..9 { expect not listed.json_at("catches.{at}").contains(`"late"`) }
+    expect sketch_of(bo.get(first)) == whole_areas
+  })
+}
+
+test "a late catch is final, and private" with scenarios {
+  with_server(() => {
+    (officer, divers, _) = set_up_first_table()
+    bo = divers[0]
+    path = log_late(bo)
+    logged = bo.get(path).body
+    for body in [timed_catch("2026-01-12", "A", "11", "2"), small_catch("2026-03-05")] {
+      expect is_period_closed(bo.put(path, body)) and is_period_closed(bo.put(path, marked(body)))
+    }
+
+    expect is_period_closed(bo.delete(path))
+    expect bo.get(path).body == logged
+    for other in [divers[1], officer] { expect other.get(path).status() == 404 }
+  })
+}
+
+test "`late` does nothing on an open day, and moves no catch onto a closed one" with scenarios {
+  with_server(() => {
+    (officer, divers, _) = set_up_first_table()
+    bo = divers[0]
+    _ = define(officer, area_table.replace("02-28", "03-31"))
+    added = bo.post("/catches", marked(small_catch("2026-03-05")))
+    expect added.status() == 201 and not added.body.contains(`"late"`)
+    path = "/catches/{added.text_at("id")}"
+    heavier = timed_catch("2026-03-05", "A", "11", "2")
+    for body in [heavier, marked(heavier)] {
+      corrected = bo.put(path, body)
+      expect corrected.json_at("kg") == "11.000" and not corrected.body.contains(`"late"`)
+    }
+
+    for body in [small_catch(), marked(small_catch())] {
+      expect is_period_closed(bo.put(path, body))
+    }
+
+    expect bo.delete(path).status() == 204
+  })
+}
+
+test "a late catch is checked like any other" with scenarios {
+  with_server(() => {
+    (officer, divers, _) = set_up_first_table()
+    bo = divers[0]
+    for (body, field) in [
+      (marked(timed_catch("2026-01-12", "E", "10", "2")), "area"),
+      (marked(timed_catch("2026-01-12", "A", "10", "13")), "fields.hours"),
+      (marked(small_catch(), `"yes"`), "late"),
+      (marked(small_catch(), "null"), "late"),
+    ] {
+      reply = bo.post("/catches", body)
+      expect reply.status() == 400 and reply.text_at("field") == field
+    }
+
+    expect officer.delete(admission_of("bo")).status() == 204
+    expect bo.post("/catches", marked(small_catch())).status() == 403
+    expect bo.get("/catches").int_at("catches.size") == 8
+  })
+}
+
+test "a table that was already planned counts late catches" with scenarios {
+  with_server(() => {
+    (officer, divers, first) = set_up_first_table()
+    planned = define(officer, zone_table())
+    for diver in divers { _ = log_late(diver) }
+    expect publish(officer, planned) == ["150 120 270", "105 105 210", "255 225 480"]
+    expect sketch_of(officer.get(first)) == whole_areas
+  })
+}
+
+test "a rate table counts late catches on a deleted table's days" with scenarios {
+  with_server(() => {
+    (officer, divers, first) = set_up_first_table()
+    expect officer.delete(first).status() == 204
+    for diver in divers { _ = log_late(diver) }
+    restart_for("officer")
+    expect publish(officer, define(officer, rates_of(area_table))) == [
+      "90/12/7.5 60/6/10 150/18/8.333",
+      "60/6/10 60/6/10 120/12/10",
+      "45/6/7.5 45/6/7.5 90/12/7.5",
+      "60/6/10 60/6/10 120/12/10",
+      "255/30/8.5 225/24/9.375 480/54/8.889",
+    ]
+  })
+}
+
 fn with_association(scene: fn()) {
   with_server(() => {
     officer = set_up_association()
@@ -1273,7 +1411,9 @@ fn set_up_diver(name: Str) -> Customer {
   noted = catch_body("2027-02-10", "13A", "5")
     .replace(`"species"`, "\"notes\":\"{name}'s reef\",\"depth_m\":9,\"species\"")
   add_and_correct(diver, noted)
+  for late in ["true", "false"] { add_and_correct(diver, marked(noted, late)) }
   define_everything(officer, "spare-{name.bytes.sum(byte => Int(byte))}")
+  _ = log_late(diver, noted.replace("2027-02", "2027-01"))
   spare = log_in(name)
   Customer {
     people: [diver],

@@ -77,7 +77,7 @@ pub fn State.uses_grouping(self, name: Name) -> Bool {
   @tables.all().any(row => row.value().definition.splits_by(:grouping(name)))
 }
 
-// Whether catches on this day can no longer be added, changed or removed.
+// Whether catches on this day can no longer be changed or removed, and can only be added late.
 pub fn State.is_closed(self, date: Date) -> Bool {
   claim result == any id: Text {
     @tables.row(id) is some(stored)
@@ -87,6 +87,18 @@ pub fn State.is_closed(self, date: Date) -> Bool {
 
   @tables.all()
     .any(row => row.value().stage != :planned and row.value().definition.period.has(date))
+}
+
+// Whether a table is adding up this day's catches, so that even a late one has to wait.
+pub fn State.is_closing(self, date: Date) -> Bool {
+  claim result == any id: Text {
+    @tables.row(id) is some(stored)
+      and stored.stage == :closing
+      and stored.definition.period.from <= date <= stored.definition.period.to
+  }
+
+  @tables.all()
+    .any(row => row.value().stage == :closing and row.value().definition.period.has(date))
 }
 
 // This includes deleted ones, so it never goes down.
@@ -111,6 +123,14 @@ fn State.linked_to(self, period: Period, counts: fn(Stage) -> Bool) -> List<Text
 fn State.is_open_to(self, writer: access.Viewer, stored: Private<Catch>?) -> Bool {
   row = stored else return true
   access.read_catch(writer, row) is some(logged) and not @is_closed(logged.date)
+}
+
+fn State.takes_late(self, writer: access.Viewer, stored: Private<Catch>?) -> Bool {
+  row = stored else return false
+  access.read_catch(writer, row) is some(logged)
+    and logged.late_after == @published_count()
+    and @is_closed(logged.date)
+    and not @is_closing(logged.date)
 }
 
 pub State is saved_state.Stored {
@@ -199,9 +219,11 @@ pub State is saved_state.Stored {
     writer = access.writer_for(tx)
     only_open_days = catches.all_changes(before.catches, (_, old_catch, new_catch) => {
       after.is_open_to(writer, old_catch) and after.is_open_to(writer, new_catch)
+        or old_catch is none and after.takes_late(writer, new_catch)
     })
 
-    kept_only_open_days = tx.keeps_rule("a closed period's catches never change", only_open_days)
+    kept_only_open_days =
+      tx.keeps_rule("a closed period only gains late catches, and none changes", only_open_days)
     proved require kept_only_open_days
 
     tx.guard_rule("at most 500 areas", areas.size() <= 500, message: "There are too many areas.")

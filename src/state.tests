@@ -215,3 +215,28 @@ test "no catch enters or leaves a closed period" {
     .contains("closed")
   expect broken_rule("ann", state => state.catches.remove(("ann", "closed"))).contains("closed")
 }
+
+fn log_late(edit state: State, id: Str, date: Str, late_after: Size) {
+  logged = Catch { date: day(date), area: "13A", kg: 50, fields: Map(), late_after }
+  state.catches.put(("ann", id), Private("ann", logged))
+}
+
+test "a late catch is new, has the count of published tables, and is on no closing table's day" {
+  expect broken_rule("ann", state => log_late(edit state, "new", "2027-01-01", 1)) == ""
+  expect broken_rule("ann", state => log_late(edit state, "new", "2027-01-01", each(0, 2)))
+    .contains("closed")
+  id = each("first", "closed")
+  expect broken_rule("ann", state => log_late(edit state, id, "2027-01-01", 1)).contains("closed")
+
+  var before = sample_state()
+  before.tables.put("both", SummaryTable {
+    ..month_table("2027-01-31", "2027-02-01"),
+    stage: :closing,
+  })
+
+  var after = copy before, tx = saved_state.fake_tx("ann", Moment.epoch(), access.diver_role)
+  date = each("2027-01-30", "2027-01-31", "2027-02-01")
+  log_late(edit after, "new", date, 1)
+  saved_state.run_rules(before, after, edit tx)
+  expect (tx.broken_rule is none) == (date == "2027-01-30")
+}

@@ -1343,6 +1343,76 @@ test "a rate table counts late catches on a deleted table's days" with scenarios
   })
 }
 
+const without_late_cell: List<Text> = ["x 60 x", "60 60 120", "45 45 90", "60 60 120", "x 225 x"]
+
+// With two, either could subtract their own.
+test "a later table gives away no late catch of one diver, or of two" with scenarios {
+  with_server(() => {
+    (officer, divers, first) = set_up_first_table()
+    late_divers = each(1, 2)
+    for diver in divers[..late_divers] { _ = log_late(diver) }
+    if each(false, true) {
+      expect officer.delete(first).status() == 204
+      restart_for("officer")
+    }
+
+    expect publish(officer, define(officer, area_table)) == without_late_cell
+    expect publish(officer, define(officer, rates_of(zone_table())))
+      == ["x 120/12/10 x", "105/12/8.75 105/12/8.75 210/24/8.75", "x 225/24/9.375 x"]
+
+    for diver in divers[late_divers..] { _ = log_late(diver) }
+    expect publish(officer, define(officer, area_table))
+      == ["90 60 150", "60 60 120", "45 45 90", "60 60 120", "255 225 480"]
+  })
+}
+
+// The new cell would meet the limits, and the totals would say how much of it came late.
+test "filling a hidden cell with late catches doesn't give away Ann's" with scenarios {
+  with_server(() => {
+    (officer, _) = set_up_season(:ann_alone_in_a)
+    expect publish(officer, define(officer, area_table))[0] == "x x 107.5"
+    for name in ["bo", "cy", "di"] {
+      _ = log_late(log_in(name), catch_body("2026-01-12", "A", "20"))
+    }
+
+    expect publish(officer, define(officer, area_table))
+      == ["x x 167.5", "60 60 120", "x x 90", "60 60 120", "272.5 225 497.5"]
+  })
+}
+
+// This runs many times, with the tasks in other orders, and a crash or a disk fault at each write.
+test "whatever races or fails, a table counts just the late catches that came before it"
+    with scenarios {
+  set_time_limit(5m)
+  with_server(() => {
+    (officer, divers, first) = set_up_first_table()
+    for diver in divers { _ = log_late(diver) }
+    second = define(officer, area_table)
+    body = marked(timed_catch("2026-01-12", "A", "1", "2"))
+    replies = simulate(() => tasks.map_index(3, at => {
+      if at == 1 { officer.post("{second}/publish", "") } else { divers[0].post("/catches", body) }
+    }))
+
+    // A crash may have left it closing, which holds up late catches until it's published.
+    if officer.get(second).text_at("status") == "closing" {
+      expect is_period_closed(divers[0].post("/catches", body))
+    }
+
+    in_a = publish(officer, second)[0]
+    added = divers[0].get("/catches").int_at("catches.size") - 9
+    expect added >= [0, 2].count(at => replies[at].end is :status(201))
+    expect added <= [0, 2].count(at => replies[at].end is not :status(409))
+    counted = ["90 60 150", "91 60 151", "92 60 152"][..added + 1].find(in_a)
+      else panic("it counts only catches that are in the log")
+
+    // The next table hides the cell just if it has some of Bo's that the second one lacks.
+    third = publish(officer, define(officer, area_table))
+    expect third[0] == if counted == added { in_a } else { without_late_cell[0] }
+    expect sketch_of(officer.get(first)) == whole_areas
+    _ = log_late(divers[0])
+  })
+}
+
 fn with_association(scene: fn()) {
   with_server(() => {
     officer = set_up_association()

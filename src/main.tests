@@ -517,6 +517,24 @@ fn fill_logs(edit rng: random.Rng, divers: [TestClient], count: Int) -> List<Kep
   logs
 }
 
+// Sends a few catches as late, whether or not their days are closed. No table so far counts them.
+fn add_late_catches(
+  edit rng: random.Rng,
+  divers: [TestClient],
+  published: [model.SentTable],
+  edit logs: List<Kept>,
+  edit tables: List<Seen>,
+) {
+  for _ in 0..rng.below(8) {
+    (diver, sent) = (rng.below(divers.size), model.draw_catch(edit rng))
+    reply = divers[diver].post("/catches", marked(json.encode(sent)))
+    is_late = published.any(wanted => wanted.from <= sent.date <= wanted.to)
+    expect reply.status() == 201 and reply.body.contains(`"late":true`) == is_late
+    logs.push(Kept { diver, sent })
+    for edit seen in tables { seen.cells.push(none) }
+  }
+}
+
 data ServedRow { name: Text, kg: List<Kg?>, total_kg: Kg? }
 
 data Served is Json {
@@ -588,23 +606,27 @@ fn check_rates(reply: scenarios.Reply, weights: [List<Int?>], entries: [Entry]) 
 }
 
 // Hiding has its own proofs and tests, so this checks all that comes before it and after it.
-fn check_against_model(seed: u32, efforts: [Text?]) {
+fn check_against_model(seed: u32, efforts: [Text?], has_late: Bool = false) {
   with_server(() => {
     var rng = random.new(seed)
     (officer, groups) = set_up_model(edit rng)
 
     // The officer's catches count, and so do those of a diver who has been revoked.
-    divers = three_divers(officer) + [officer]
+    divers = [officer] + three_divers(officer)
     count = 60 + rng.below(140)
-    logs = fill_logs(edit rng, divers, count)
+    var logs = fill_logs(edit rng, divers, count), tables = List<Seen>()
     expect officer.delete(admission_of("cy")).status() == 204
 
-    catches = logs.map(kept => caught_from(kept))
-    var tables = List<Seen>()
-    for wanted in model.draw_tables(edit rng, efforts) {
+    drawn = model.draw_tables(edit rng, efforts)
+    for number, wanted in drawn {
       path = define(officer, json.encode(wanted))
+      if has_late {
+        add_late_catches(edit rng, divers[..3], drawn[..number], edit logs, edit tables)
+      }
+
+      catches = logs.map(kept => caught_from(kept))
       expect officer.post("{path}/publish", "").status() == 200
-      reply = divers[0].get(path)
+      reply = divers[1].get(path)
       served = json.decode<Served>(reply.json_at("figures"))
       model.Sorted { rows, columns, entries } = model.sort_logs(logs, groups, wanted)
       limits = Limits { min_divers: wanted.min_divers, max_share_percent: wanted.max_share_percent }
@@ -635,6 +657,11 @@ test "rate tables among them agree with the model too" (seed: u32) with scenario
   check_against_model(seed, [none, "hours", "hours", "dives"])
 }
 
+test "so do tables with late catches between them" (seed: u32) with scenarios {
+  set_time_limit(5m)
+  check_against_model(seed, [none, none, "hours", "dives"], has_late: true)
+}
+
 // Gives later tables other headings, in another order, than earlier ones have.
 fn change_headings(edit rng: random.Rng, officer: TestClient, new_name: Str) {
   expect officer.post("/areas", json.object().put("name", new_name).finish()).status() == 201
@@ -646,18 +673,21 @@ fn change_headings(edit rng: random.Rng, officer: TestClient, new_name: Str) {
   }
 }
 
-fn check_against_rivals(seed: u32, efforts: [Text?]) {
+fn check_against_rivals(seed: u32, efforts: [Text?], has_late: Bool = false) {
   with_server(() => {
     var rng = random.new(seed), tables = List<Seen>()
     (officer, groups) = set_up_model(edit rng)
     divers = three_divers(officer) + [new_diver(officer, "di"), officer]
     count = 30 + rng.below(70)
-    logs = fill_logs(edit rng, divers, count)
-    catches = logs.map(kept => caught_from(kept))
+    var logs = fill_logs(edit rng, divers, count)
     var drawn = model.draw_tables(edit rng, efforts)
     rng.shuffle(edit drawn)
     for number, wanted in drawn[..6] {
       path = define(officer, json.encode(wanted))
+      if has_late {
+        add_late_catches(edit rng, divers, drawn[..number], edit logs, edit tables)
+      }
+
       served = json.decode<Served>(officer.post("{path}/publish", "").json_at("figures"))
       rows = served.rows.map(row => row.name)
       tables.push(Seen {
@@ -670,7 +700,7 @@ fn check_against_rivals(seed: u32, efforts: [Text?]) {
         effort: wanted.effort,
       })
 
-      expect comparer.new_leak(catches, tables) == none
+      expect comparer.new_leak(logs.map(kept => caught_from(kept)), tables) == none
       if rng.below(3) == 0 { expect officer.delete(path).status() == 204 }
       if rng.below(3) == 0 { change_headings(edit rng, officer, "0{number}") }
       if rng.below(6) == 0 { restart_for("officer") }
@@ -687,6 +717,12 @@ test "no drawn rate table gives away a weight or an effort, among others of any 
     with scenarios {
   set_time_limit(5m)
   check_against_rivals(seed, [none, "hours", "hours", "dives"])
+}
+
+test "no drawn table gives anything away, with late catches between them" (seed: u32)
+    with scenarios {
+  set_time_limit(5m)
+  check_against_rivals(seed, [none, none, "hours", "hours", "dives"], has_late: true)
 }
 
 test "a period's logs are closed for good once a table of it is published" with scenarios {

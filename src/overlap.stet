@@ -244,7 +244,7 @@ fn search(mixes: Mixes, lots: [Lot], ones: [Size], others: [Size], edit found: L
   }
 
   // Mixes that have grown long are slower to finish and go on from than to work out again.
-  most = 2 * mixes.size()
+  most = 8 * mixes.size()
   if mixes.cancelling_up_to(rest, most) is some((left, _)) and left.size() <= most {
     if left.size() == 0 { return }
 

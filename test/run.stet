@@ -1,7 +1,7 @@
-// Times the built server on a year of eighteen overlapping tables, and on another in which half are
-// rate tables. Then runs it on the largest table that it allows, 500 areas by 120 months: alone,
-// beside another, and as a rate table. It checks those against the catches that were sent. Set
-// CATCHES to try more of them.
+// Times the built server on a year of eighteen overlapping tables, on another in which half are
+// rate tables, and on a third with late catches between its tables. Then runs it on the largest
+// table that it allows, 500 areas by 120 months: alone, beside another, and as a rate table. It
+// checks those against the catches that were sent. Set CATCHES to try more of them.
 import exec
 import json { Json }
 import random
@@ -17,7 +17,7 @@ data Session is Json { id: Text, token: Text }
 data Created is Json { id: Text }
 data Area is Json { name: Text }
 data Fields is Json { species: Text? = none, gear: Text? = none, hours: Hours? = none }
-data NewCatch is Json { date: Text, area: Text, kg: Kg, fields: Fields }
+data NewCatch is Json { date: Text, area: Text, kg: Kg, fields: Fields, late: Bool? = none }
 data Group is Json { name: Text, areas: List<Text> }
 data Row is Json { kg: List<Kg?>, total_kg: Kg?, effort: List<Hours?> = [] }
 data Figures is Json { rows: List<Row>, column_totals_kg: List<Kg?>, total_kg: Kg? }
@@ -180,33 +180,48 @@ fn add_fields_and_zones(officer: web.Client) {
   )
 }
 
-// With `has_rates`, every second table is a rate table.
+fn draw_catch(edit rng: random.Rng, year: Int, month: Int?) -> NewCatch {
+  (species, gear) = (choices[rng.below(4)], choices[rng.below(4)])
+  fields = Fields { species, gear, hours: random_hours(edit rng) }
+  NewCatch {
+    date: "{year}-{(month else (1 + rng.below(12))).zero_pad(2)}-15",
+    area: area_name(rng.below(1 + rng.below(100))),
+    kg: Kg.units(1 + rng.below(500_000)),
+    fields,
+  }
+}
+
+fn send_late(edit rng: random.Rng, clients: [web.Client], count: Int, year: Int, month: Int?) {
+  for _ in 0..count {
+    body = NewCatch { ..draw_catch(edit rng, year, month), late: true }
+    _ = clients[rng.below(divers)].post_json<Created>("/catches", json.encode(body))
+  }
+}
+
+// With `has_rates`, every second table is a rate table. `late` catches follow each table.
 fn publish_a_year(
   officer: web.Client,
   clients: [web.Client],
   count: Int,
   year: Int,
   has_rates: Bool,
+  late: Int = 0,
 ) {
   _ = tasks.map_index(divers, diver => {
     var rng = random.new(u32(diver))
     for _ in 0..count / divers {
-      (species, gear) = (choices[rng.below(4)], choices[rng.below(4)])
-      fields = Fields { species, gear, hours: random_hours(edit rng) }
-      _ = clients[diver].post_json<Created>("/catches", json.encode(NewCatch {
-        date: "{year}-{(1 + rng.below(12)).zero_pad(2)}-15",
-        area: area_name(rng.below(1 + rng.below(100))),
-        kg: Kg.units(1 + rng.below(500_000)),
-        fields,
-      }))
+      body = draw_catch(edit rng, year, none)
+      _ = clients[diver].post_json<Created>("/catches", json.encode(body))
     }
   })
 
   (area, month, zone) = (`"area"`, `"month"`, `{"grouping":"zones"}`)
   (species, gear) = (`{"field":"species"}`, `{"field":"gear"}`)
+  var late_rng = random.new(divers)
   for at in 1..=12 {
     (from, to) = ("{year}-{at.zero_pad(2)}-01", "{year}-{at.zero_pad(2)}-28")
     _ = publish(officer, table_of(from, to, area, species, has_rates and at % 2 == 0))
+    send_late(edit late_rng, clients, late, year, at)
   }
 
   for at, (rows, columns) in [
@@ -221,6 +236,7 @@ fn publish_a_year(
       officer,
       table_of("{year}-01-01", "{year}-12-31", rows, columns, has_rates and at % 2 == 1),
     )
+    send_late(edit late_rng, clients, late, year, none)
   }
 }
 
@@ -238,6 +254,7 @@ fn main() {
   add_fields_and_zones(officer)
   publish_a_year(officer, clients, catches.size, 2021, has_rates: false)
   publish_a_year(officer, clients, catches.size, 2022, has_rates: true)
+  publish_a_year(officer, clients, catches.size, 2023, has_rates: true, late: 25)
 
   add_areas(officer, 100, areas)
   _ = tasks.map_index(divers, diver => {

@@ -95,6 +95,15 @@ pub fn add_for(
   new: NewCatch,
   now: Moment,
 ) -> CatchView {
+  // A mistyped date never slips onto a closed day, and the diver is told when a catch is final.
+  claim if succeeds {
+    if (old state).is_closed(new.date) {
+      new.late and result.late == true
+    } else {
+      result.late is none
+    }
+  }
+
   logged = checked_catch(state, new, now, may_be_late: new.late)
   state.catches.insert(viewer.key(id), Private(viewer.id(), logged))
   view(id, logged)

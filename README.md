@@ -101,7 +101,7 @@ and a cell breaks the limits if one diver has too much of either its weight or i
 | | `GET /healthz` | |
 | Signed in | `POST /logout`, `POST /password` | `password`, `new_password` for the second |
 | | `GET /catches`, `GET /catches/:id` | Their own, last entered first. Takes `?limit=`, and the reply's `next` as `?from=` |
-| Diver | `POST /catches`, `PUT /catches/:id`, `DELETE /catches/:id` | `date`, `area`, `kg`, `fields` |
+| Diver | `POST /catches`, `PUT /catches/:id`, `DELETE /catches/:id` | `date`, `area`, `kg`, `fields`, and `late` to add one on a closed day |
 | | `GET /areas`, `/fields`, `/groupings`, `/tables`, `/tables/:id` | |
 | Officer | `GET /members` | Role 0 has only joined, 1 is a diver and 2 is an officer. Takes `?from=` |
 | | `PUT` or `DELETE /members/:id/admission` | `DELETE` also takes another officer's role away |
@@ -121,7 +121,9 @@ carry an `Idempotency-Key`. Publishing ignores the key, since it's always safe t
 Tables aren't live, since a rival would see each catch land in its cell. The officer publishes one
 once its period is over.
 
-- **Wait for late logbooks.** Publishing closes a table's days for good. Deleting the table only takes
+- **You needn't wait for every logbook, but a late one can cost later tables some cells.** See "Late
+  logbooks" below.
+- **Publishing closes a table's days for good,** to all but late catches. Deleting the table only takes
   it out of view, since members may have read it, and later tables still allow for it.
 - **Publish the table that you want most first.** Earlier figures never change, so the first table
   keeps the most. In drawn seasons, one by area that followed one by zone typically kept 85% of the
@@ -147,10 +149,33 @@ These were the slowest publishes, by hand, with 50 divers and evenly drawn catch
 | 80 of most of a year, each a day shorter | 20,000 | 15 s |
 | One by zone and three of 500 areas, by 120 months | 150,000 | 9 s |
 | The same, if every second one is a rate table | 150,000 | 10 s |
+| 12 monthly and 6 yearly, with two fields of 4 choices, and 25 late catches after each | 20,000 | 10 s |
+| The same, with two fields of 16 choices | 5,000 | 20 s |
+| 12 monthly and 5 yearly, with one field of 100 choices, and 25 late catches after each | 60,000 | 39 s |
 
 Crossing several long fields is much slower, with or without rate tables, and more so if the logs are
 sparse. Two crossed fields of 100 choices, with 60,000 catches, have run out of memory. A publish gets
 10 minutes and 1 GiB. Past those it fails, shows nothing, and leaves the table `closing`, so delete it.
+
+## Late logbooks
+
+A catch on a closed day gets 409 `period_closed`, which catches a mistyped date. If the date is right,
+the diver sends it again with `"late": true`:
+
+```sh
+call $diver POST /catches '{"date": "2026-12-20", "area": "13A", "kg": 10, "fields": {"hours": 2}, "late": true}'
+```
+
+Replies then have `"late": true` for that catch. **It's final,** so check it first. Published tables
+stay as they are, and every later one counts it. While a table that covers the day is `closing`, it gets
+409 too, and can be sent again afterwards. On an open day, `late` makes no difference.
+
+A later table, less an earlier one, would leave just the late catches. So the later one hides each
+figure that would give away one diver's or, if `min_divers` is 3 or more, two divers'. If Bo alone is
+late with a catch in A in January, a year's table that follows January's hides that cell, and can lose
+the totals for A, January and the year too. Once three divers are late in that cell, it can show them
+all. **So it's still worth a short wait for a diver who fished in many places.** Late catches don't
+bring back a cell that was hidden for its limits, where the totals would say how much was added.
 
 ## What's proved
 
@@ -182,11 +207,15 @@ For every route:
 - A stored catch is read only for its own diver, to index it by date, or to publish a table.
 - Nobody adds to, changes or removes from another diver's log.
 - A published table's definition and figures are never changed or forgotten, even if it's deleted.
-- No catch is added, changed or removed on a day that a closing, published or deleted table covers.
+- No catch is changed or removed on a day that a closing, published or deleted table covers, or moved
+  onto one. A catch that's added there is marked as late, and none is while a closing table covers it.
 - No area, field or choice is removed, nor a grouping that a table uses.
 
 The check on a new or corrected catch passes no number that's outside its field's range. That both
 routes use it, and that it allows both ends, is only tested.
+
+Adding a catch on a closed day succeeds only if it was sent as late, and the reply has `late` for just
+such a catch. That it's accepted, and which tables count it, is only tested.
 
 Another diver's log makes no difference to the reply or the refusal when a member adds, reads,
 corrects or deletes a catch, or reads tables, except through figures that have been published. That
@@ -211,6 +240,7 @@ All that this says of weights and catches goes for efforts too.
   | D | 3 | 3 | x | x | 10 |
   | Total | 10 | 10 | 13 | 13 | 46 |
 
+- **Nor is the sum of late catches,** which two tables can give once three divers have some in it.
 - **Another table may give away a cell that's hidden only as cover,** since that one meets the limits.
   And stricter limits can't take back what an earlier table showed.
 - **A table whose `min_divers` is 2 can give a diver another's catches,** alone or with other tables.
@@ -223,7 +253,8 @@ All that this says of weights and catches goes for efforts too.
   officer who admits made-up divers.
 - **Which cells are hidden can show where somebody fished.** In a month that only one diver fished,
   their area may have fewer hidden cells than the rest. A "(not given)" line shows that somebody left
-  the field out.
+  the field out. A cell that one table shows and a later one hides can mark a late catch, and members
+  may know who was away.
 - **A table keeps the figures that it was published with.** Those from an earlier version may give
   a diver's catches away, alone or together. One that such a version deleted is forgotten.
 
@@ -232,21 +263,22 @@ All that this says of weights and catches goes for efforts too.
 Tested:
 - That no mix of several tables breaks the rules about subtraction, against rivals who solve all the
   served weights exactly, and the efforts on each field. It draws logs, axes, periods, limits and
-  kinds of table, with deletions, restarts and new headings in between. Also that each weight that's
-  withheld for an earlier table is one that such a rival could have used. The service's own check
-  counts modulo a prime of 61 bits, so it could miss a mix if that prime divided one of the problem's
-  determinants.
+  kinds of table, with late catches, deletions, restarts and new headings in between. Also that each
+  weight that's withheld for an earlier table is one that such a rival could have used. The service's
+  own check counts modulo a prime of 61 bits, so it could miss a mix if that prime divided one of the
+  problem's determinants.
 - That two publishes at once allow for each other, even with crashes or a failing disk.
 - The limit on overlap, and that a year of 18 tables is published in time on the built server, with
-  and without rate tables.
+  and without rate tables and late catches.
 - Admitting and revoking, by several officers and across restarts, against a plain model.
 - The whole way from logging, correcting and deleting catches to the JSON that's served, against a
   plain model. It draws logs, groupings, periods and limits, for every pair of axes. That covers
-  picking a period's catches, leaving out those with no effort, which headings a table has, and saving
-  its limits and figures.
+  picking a period's catches, late ones included, leaving out those with no effort, which headings a
+  table has, and saving its limits and figures.
 - That hiding always finishes, and doesn't hide everything. A table with nothing sensitive is shown
   whole, but empty cells count as sensitive, so an unfished area or month can cost two more lines.
-- That a table adds up to the logs when publishing races with divers, crashes or a failing disk.
+- That a table adds up to the logs when publishing races with divers, crashes or a failing disk,
+  and that the next table knows which late catches it counted.
 - Who may call each route. Also that other people's replies are the same with or without a catch
   that's in no shown total and adds no heading, and when the weights of a diver's hidden catches
   differ but the totals don't.

@@ -1,7 +1,10 @@
 # Notes
 
 ## Open questions
-None.
+1. Is it acceptable that hiding a late catch can mark its place? If Bo alone is late, in A in January,
+   the next table hides that cell, which the first one showed. Members who know that he was away learn
+   where he fished, but not what he caught. For now it's allowed, since the ticket has every later table
+   count the catch. Leaving late catches out until three divers have some in a cell would avoid it.
 
 ## Rules that must always hold
 1. A weight is never shown if too few divers caught it, or if one diver caught too much of it. That

@@ -37,3 +37,56 @@ those that NOTES.md had then. The owner has since had 1 and the first half of 7 
    zeros would save most of those, but would show where nobody fishes.
 7. **Accounts (question 6).** A second officer can't revoke the first. Names that look alike, such as
    "ann" with a Cyrillic "a", can both join, and the officer admits people by name alone.
+
+## 2027-01-07: second review, after rate tables and late catches
+
+Tried on the built server: odd dates, numbers and text; strangers; a repeated late catch, with and
+without a key; data from the build before late catches; the limit on overlap; a full rate table of 500
+areas by 120 months; and a kill during a publish, then two publishes at once. 630 drawn tables, of both
+kinds and with late catches between them, were checked against an exact rival written for this review.
+It found no wrong figure and no leak that NOTES.md rules out. The one bug is in speed. Below,
+`min_divers` is 3 and `max_share_percent` is 60 unless it says otherwise.
+
+### Bug
+1. **A sparse year can take over 30 seconds a publish, in cases that NOTES.md doesn't excuse.** The
+   owner asked that 12 monthly and 6 yearly tables, of 100 areas and 50 divers, each be published within
+   30 seconds. NOTES.md excuses only three fields of 16 choices, or fields of more than 16. Draw 5,000
+   catches evenly over divers, areas, months and choices, at 20 to 300 kg, on the 15th. Publish each
+   month by area and field `w`, and then these for the year, in order. The figures did come out. Times
+   are from an otherwise idle machine with 4 cores.
+   - **Four fields of 12 choices, and no late catches:** area by `x`, area by `y`, area by `z`, `w` by
+     `x`, `y` by `z`, `x` by `y`. The last two took 37 s and 63 s.
+   - **Two fields of 16 choices, with drawn late catches after each table:** `w` by `x`, area by `x`,
+     area by month, month by `x`, month by `w`, area by `w`. With 25 late catches each time, the last
+     took 36 s, where README.md gives 20 s as the slowest. It took 51 s with 50, and 21 s with none.
+
+### Gaps for the owner to decide, worst first
+Each was seen in the program as it is now, and neither the spec nor the ticket rules it out. Unless it
+says otherwise, three divers logged 20 kg each in four areas, in January and in February, and a first
+table by area and month showed all of it.
+1. **One late diver can blank every later table of a period.** Ann added 0.001 kg late in each of the
+   eight cells. The next table by area, and one by zone and year, showed nothing, not even the grand
+   total. Nobody can remove those catches, and the officer can't see whose they are. An honest late
+   logbook from everywhere would do the same, until two more divers are late there. Leaving late
+   catches out until three divers have some in a cell would avoid this, and gap 5.
+2. **The sum of late catches isn't held to the share limit.** Ann was late with 80 kg in A's January,
+   and two others with 0.5 kg each. The next table showed 141 where the first had 60, so everyone gets
+   a sum that's 99% Ann's. Two rivals who send those small catches on purpose get hers exactly.
+3. **Two rivals can open a hidden cell after they've seen it.** Ann alone fished A in January (47.5 kg),
+   and the first table hid it. Bo and Cy each added 30 kg there late, and the next table showed 107.5.
+   Pooling logs was a known gap, but they can now pick the cell afterwards. Bo alone got nothing.
+   NOTES.md says that such a cell is "still kept from later tables once late catches have filled it",
+   which is true of its old weight, and not of the cell.
+4. **One table with a `min_divers` of 2 lets a lone rival read a late catch.** Ann was late with 33 kg,
+   and Bo with 0.001 kg in the same cell. The next table showed 93.001, whether it or the first table
+   had the minimum of 2. So going back to 3 doesn't help. Refusing 2 would.
+5. **A lone late catch marks its place (NOTES.md, question 1).** After Ann's 10 kg in A's January, the
+   next table hid just that cell and its three totals.
+6. **A late catch that's mistyped or sent twice stays for good.** Without an `Idempotency-Key`, sending
+   10 kg twice logged it twice. And 1,000 kg for 10 made its cell break the share limit.
+7. **Rate tables on hours and on minutes give each other away.** Ann added 5 kg and 12 hours to A's
+   January, beside 6 hours of the others'. After an ordinary table, one on hours hid that cell, with B's
+   as cover. One on minutes, with no share limit, showed B's as 360, which gives A's 18 hours.
+
+The first review's gaps 2 (a diver's own large catch) and 6 (empty lines) were seen again, and a name
+with a Cyrillic "a" can still join. Its gaps 3 to 5 are still in README.md, and weren't shown again.

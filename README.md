@@ -179,48 +179,56 @@ bring back a cell that was hidden for its limits, where the totals would say how
 
 ## What's proved
 
-The proofs trust the library's sign-in and store, and say nothing of a call that never finishes.
+The proofs trust the library's sign-in and store, and say nothing of a call that never finishes. They
+cover the code that works out an answer. Reading a request, storing a catch just as it was sent, saving
+a table's limits and figures, and writing JSON are only tested.
 
-For one table's figures, worked out from any catches, and whatever it hides for earlier tables:
-- Each catch counts with its logged weight, under its own area, group, month, year or choice, and each
-  account counts as exactly one diver. In a rate table it also has its logged effort, which is over 0
-  and at most 100,000. That it picks all such catches of the period, and no others, is only tested.
-- Every weight that's shown, totals included, is the exact sum of its catches. It comes from at
-  least `min_divers` divers, none of whom caught more than `max_share_percent` of it, or has more
-  than that of its effort.
-- A rate table has an effort just where it shows a weight, and it's the exact sum for the same catches.
+**One table's figures,** for any catches, and whatever it also hides because of earlier tables:
+- Each catch that a table counts has its logged weight, and goes under its own area, group, month, year
+  or choice. In a rate table it has its logged effort too, which is over 0 and at most 100,000. Each
+  account counts as exactly one diver. That a table counts the right catches, once each, is only
+  tested. That includes which late ones it counts.
+- Every weight that's shown, totals included, is the exact sum of those catches.
+- Every weight that's shown meets the limits: it comes from at least `min_divers` divers, and none of
+  them has more than `max_share_percent` of it or, in a rate table, of its effort.
+- A rate table shows an effort just where it shows a weight, and it's the exact sum for the same catches.
+- A reply puts each saved weight and effort under its own headings. Each rate is that weight divided by
+  that effort, correctly rounded. An ordinary table has no efforts or rates.
+
+**Subtracting within one table.** These three are checked on every publish, and more is hidden until
+the checks pass. What's proved is that a table which passes keeps them, for efforts as well as weights.
 - No row or column with a visible total has exactly one hidden cell. If it has several, their sum,
-  which anyone can get by subtraction, meets the same two limits.
-- However a rival adds and subtracts its shown weights, even knowing who fished where, the result is
+  which anyone can get by subtraction, meets the limits.
+- However a rival adds and subtracts the shown weights, even knowing who fished where, the result is
   never a hidden cell or total that has catches, and never catches that are all one diver's.
 - A diver who subtracts their own catches too never gets the others' weight in a cell that breaks
   the limits. If `min_divers` is 3 or more, they never get catches that are all one other diver's.
-- A reply puts each saved weight and effort under its own headings, with the rate that those two round
-  to. An ordinary table's figures have no efforts or rates. Writing them as JSON is only tested.
 
-The three rules about subtraction are checked on every table: hiding goes on until the checks pass,
-and what's proved is that a table which passes them keeps the rules. Those proofs are about
-which catches a mix leaves, and not what they weigh, so they hold for a table's efforts too. **The
-rules about comparing tables are only tested.**
+**Comparing several tables is only tested.** So is keeping a late catch secret from someone who has
+the tables from before and after it. A table that hid everything would meet all the rules above, so
+that tables show anything is only tested too.
 
-For every route:
+**On every route:**
 - A stored catch is read only for its own diver, to index it by date, or to publish a table.
 - Nobody adds to, changes or removes from another diver's log.
 - A published table's definition and figures are never changed or forgotten, even if it's deleted.
-- No catch is changed or removed on a day that a closing, published or deleted table covers, or moved
-  onto one. A catch that's added there is marked as late, and none is while a closing table covers it.
+- A day is closed if a closing, published or deleted table covers it. No catch on a closed day is changed
+  or removed, and none is moved onto one.
+- A catch that's added on a closed day is stored as late. No catch is added on a day while a table that
+  covers it is `closing`.
 - No area, field or choice is removed, nor a grouping that a table uses.
 
-The check on a new or corrected catch passes no number that's outside its field's range. That both
-routes use it, and that it allows both ends, is only tested.
+**When a diver sends a catch:**
+- The check on a new or corrected catch passes no number that's outside its field's range. That both
+  routes use the check, and that it allows both ends of the range, is only tested.
+- A catch is added on a closed day only if it was sent as late. The reply to adding a catch has `late`
+  just when its day was closed. That a late catch is accepted, and still has `late` when it's read
+  back, is only tested.
 
-Adding a catch on a closed day succeeds only if it was sent as late, and the reply has `late` for just
-such a catch. That it's accepted, and which tables count it, is only tested.
-
-Another diver's log makes no difference to the reply or the refusal when a member adds, reads,
-corrects or deletes a catch, or reads tables, except through figures that have been published. That
-leaves out timing and a new catch's id, and trusts each handler to pass the real caller. For
-`GET /catches` and the other routes, it's only tested.
+**Another diver's log makes no difference to your reply or refusal** when you add, read, correct or
+delete a catch, or read tables, except through figures that have been published. The proof leaves out
+timing, a new catch's id and the refusal for a full log, and trusts each route to pass on who is really
+calling. For `GET /catches` and the other routes, this is only tested.
 
 ## Where the protection stops
 

@@ -90,3 +90,67 @@ table by area and month showed all of it.
 
 The first review's gaps 2 (a diver's own large catch) and 6 (empty lines) were seen again, and a name
 with a Cyrillic "a" can still join. Its gaps 3 to 5 are still in README.md, and weren't shown again.
+
+## 2027-01-07: third review, where the second didn't look
+
+Tried on the built server: what a run of tables gives away by which figures it hides; years of weekly
+and rolling tables, with many fields, crossed groupings, and 5 to 300 divers; a long publish beside 16
+busy callers, sent ten times over, hung up on, and stopped by SIGTERM; full quotas of catches, fields,
+groupings and tables; paging; a data file that's cut short, damaged, missing, linked or in use; and data
+from the first build and from the one before rate tables. It found two bugs, and no wrong figure or
+lost data. Below, `min_divers` is 3 and `max_share_percent` is 60 unless it says otherwise.
+
+### Bugs, worst first
+1. **The officer can get a diver's hidden catch to the gram, with no accomplice or made-up diver.**
+   Three divers log 20 kg each in A, B, C and D on 10 January and 10 February 2026, except in A in
+   January. Only Ann fished there, for 147.5 kg. Every table covers 1 January to 28 February.
+   - A table by area and month hides her cell, and shows 327.5 for January.
+   - Tables by year and month hide January with a `max_share_percent` of 45, and show it with 46. So
+     she took between 147.375 and 150.65 kg. Any member who sees the two can tell that much.
+   - The officer adds a late catch of their own, of 0.277 kg in A on 10 January, and publishes with 45
+     again. February is hidden. After another of 0.001 kg, February is shown. So her catch is between
+     45% of 327.777 and 45% of 327.778, which leaves only 147.5. With 147.501, it's hidden both times.
+
+   A script with just the officer's token got her exact catch in 21 logs of 21, with weights from 140
+   to 260 kg. It took 14 to 19 tables after the first, and deleted each one at once. It should have got
+   nothing: NOTES.md's rules 5 and 8 keep her catch from the officer and from a rival's own log. And the
+   owner asked that nobody get a catch by comparing tables, except where README.md says that the
+   protection stops. That says that hidden cells can show where somebody fished, but not how much.
+   The diver has to have the largest share of some total, which a zone can arrange: through one, the
+   same steps told 47.5 kg from 47.501. Stepping the share limit also told 9 hidden hours from 9.5,
+   and stepping `min_divers` gave the number of divers in a total.
+2. **A year of 18 tables with short fields can take minutes, or never be published.** This goes beyond
+   the second review's bug, since no field is crossed with another, and none has over 8 choices. Make
+   seven fields of 8 choices. Draw 5,000 catches evenly over 50 divers, 100 areas, the days of 2025 and
+   the choices, at 20 to 300 kg. Publish each month by area and the first field, and then the year by
+   area and each of the other six. The owner asked for each within 30 seconds, and NOTES.md doesn't
+   excuse these. The 17th took about 20 s. In one draw the 18th ran for 496 s, and then got 500 for
+   needing over 1 GiB. In another it took 328 s. With 20,000 catches it took 3 s. The machine had 4
+   cores, and little else to do.
+
+The second review's bug is still there: with two fields of 16 choices, the last table took 36 s in this
+draw, even with no late catches.
+
+### Gaps for the owner to decide, worst first
+Each was seen in the program as it is now, and neither the spec nor a ticket rules it out.
+1. **The limit on overlap can end a series for good.** With three tables each month of the last twelve
+   months, the 101st got 409 `too_much_overlap`, and so did those of the next two months. After nine
+   years of monthly tables, one for all nine years was refused. One for eight years passed, and then
+   only three more tables fitted in those years. Nothing warns of this, and deleting frees nothing.
+2. **A mistyped period can't be taken back.** A table that ran to 28 December for 28 February closed ten
+   more months. After it was deleted, Bo still couldn't remove a slip of 600 kg in June.
+3. **A diver who joins again after losing a password loses their cover.** Ann logged 25 kg under one
+   name and 22.5 under the other, and Bo 10 in the same cell. It showed 57.5, which gives Bo her 47.5.
+   The owner has left lost passwords as they are, but nothing can join two accounts, or leave one out.
+4. **Whoever can read the data folder can read the logs.** A diver's note was there as plain text. If
+   the officer runs the server, divers have to trust them. README.md says only that it's unencrypted.
+5. **Some pairs of axes are accepted, but hide nearly everything.** By month and year, from November to
+   February, every month and its total was hidden, though none broke the limits. So was every area, by
+   area and zone. Cells that can't have catches count as sensitive, and the days close all the same.
+6. **Two crossed fields of 100 choices still run out of memory,** as README.md says. With 60,000 catches,
+   and after a table by area for each field, it took 198 s to get 500. The year's late catches were
+   then refused until the officer deleted the table.
+7. **A catch with a mistyped year is accepted.** One dated 0026-01-10 got 201, and misses 2026's tables.
+
+The first review's gap 3 (narrow bounds) was seen again. Its gap 4 didn't show in the one log that was
+tried, and its gap 5 wasn't tried.

@@ -1449,6 +1449,115 @@ test "whatever races or fails, a table counts just the late catches that came be
   })
 }
 
+// Bo, Cy and Di each log 20 kg in 2 hours in every area, in January and again in February. If Ann
+// is alone in A, that's in January, for 147.5 kg. Returns the officer and Ann.
+fn set_up_even_log(season: Season = :plain) -> (TestClient, TestClient) {
+  officer = set_up_zones()
+  expect officer.post("/fields", hours_field).status() == 201
+  ann = new_diver(officer, "ann")
+  if season == :ann_alone_in_a { _ = log(ann, "2026-01-10", "A", "147.5") }
+  for name in ["bo", "cy", "di"] {
+    diver = new_diver(officer, name)
+    for date in ["2026-01-10", "2026-02-10"] {
+      for area in ["A", "B", "C", "D"] {
+        if season == :ann_alone_in_a and area == "A" and date == "2026-01-10" { continue }
+        expect diver.post("/catches", timed_catch(date, area, "20", "2")).status() == 201
+      }
+    }
+  }
+
+  (officer, ann)
+}
+
+fn year_table() -> Text { area_table.replace(`"area"`, `"year"`) }
+
+// These are days in 2026.
+fn table_for(from: Str, to: Str, max_share: Int = 60, min_divers: Int = 3) -> Text {
+  area_table
+    .replace(`"2026-01-01","to":"2026-02-28"`, "\"2026-{from}\",\"to\":\"2026-{to}\"")
+    .replace(":60", ":{max_share}")
+    .replace(":3,", ":{min_divers},")
+}
+
+// Publishing has to be refused with this code, and leave the table planned.
+fn check_refused(officer: TestClient, path: Str, code: Str) {
+  refused = officer.post("{path}/publish", "")
+  expect refused.status() == 409 and refused.text_at("error") == code
+  after = officer.get(path)
+  expect after.text_at("status") == "planned" and not after.contains("figures")
+}
+
+test "other limits can't be tried on a hidden catch, even once its table is deleted"
+    with scenarios {
+  with_server(() => {
+    (officer, _) = set_up_even_log(:ann_alone_in_a)
+    first = define(officer, area_table)
+    expect publish(officer, first)[0].starts_with("x ")
+    if each(false, true) {
+      expect officer.delete(first).status() == 204
+      restart_for("officer")
+    }
+
+    for definition in [
+      year_table().replace(":60", ":45"),
+      year_table().replace(":60", ":46"),
+      year_table().replace(":3,", ":2,"),
+      year_table().replace(":3,", ":4,"),
+      rates_of(year_table().replace(":60", ":100")),
+    ] {
+      check_refused(officer, define(officer, definition), "limits_differ")
+    }
+
+    expect publish(officer, define(officer, year_table())) == ["327.5 240 567.5", "327.5 240 567.5"]
+  })
+}
+
+test "limits can change from one day to the next, but no table spans the change" with scenarios {
+  with_server(() => {
+    (officer, ann) = set_up_even_log()
+    for month in [table_for("01-01", "01-31", 60), table_for("02-01", "02-28", 70)] {
+      expect publish(officer, define(officer, month))
+        == ["60 60", "60 60", "60 60", "60 60", "240 240"]
+    }
+
+    for definition in [
+      table_for("01-01", "02-28", 60),
+      table_for("01-01", "02-28", 70),
+      table_for("02-01", "03-31", 60),
+    ] {
+      check_refused(officer, define(officer, definition), "limits_differ")
+    }
+
+    _ = log(ann, "2026-03-05", "A", "5")
+  })
+}
+
+test "of two tables with different limits that are published at once, exactly one is"
+    with scenarios {
+  with_server(() => {
+    (officer, _) = set_up_even_log()
+    paths = [60, 70].map(share => define(officer, table_for("04-01", "04-30", share)))
+    statuses = simulate(
+      only: [],
+      () => tasks.map_index(2, at => officer.post("{paths[at]}/publish", "").status()),
+    )
+    expect statuses.sorted() == [200, 409]
+    check_refused(officer, paths[Int(statuses[0] == 200)], "limits_differ")
+  })
+}
+
+test "the officer can't add a catch on a closed day, even as a late one" with scenarios {
+  with_server(() => {
+    (officer, _) = set_up_even_log()
+    _ = publish(officer, define(officer, area_table))
+    body = catch_body("2026-01-10", "A", "0.277")
+    expect is_period_closed(officer.post("/catches", marked(body)))
+    expect officer.get("/catches").int_at("catches.size") == 0
+    _ = log_late(log_in("bo"), body)
+    expect officer.post("/catches", marked(body.replace("01-10", "03-05"))).status() == 201
+  })
+}
+
 fn with_association(scene: fn()) {
   with_server(() => {
     officer = set_up_association()

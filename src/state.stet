@@ -9,6 +9,7 @@ import ./layout { Definition, Grouping, Period }
 import ./logbook { Catch, Field }
 import ./names { Label, Name }
 import ./summary { Efforts, Weights }
+import ./tally { Limits }
 
 // The smallest place that a catch is logged under. Its key is its name.
 pub data Area {}
@@ -101,6 +102,31 @@ pub fn State.is_closing(self, date: Date) -> Bool {
     .any(row => row.value().stage == :closing and row.value().definition.period.has(date))
 }
 
+// Whether a table with these limits would bring none that are new to a closed day. Figures that
+// are hidden under one pair and shown under another say how large a hidden catch is. A day that an
+// earlier version closed may have several pairs.
+pub fn State.keeps_limits(self, period: Period, limits: Limits) -> Bool {
+  claim result == every date: Date {
+    if period.has(date) and @is_closed(date) { @has_limits(date, limits) }
+  }
+
+  period.from.through(period.to).all(date => not @is_closed(date) or @has_limits(date, limits))
+}
+
+fn State.has_limits(self, date: Date, limits: Limits) -> Bool {
+  claim result == any id: Text {
+    @tables.row(id) is some(stored)
+      and stored.stage is :closing | :published | :deleted
+      and stored.definition.period.from <= date <= stored.definition.period.to
+      and stored.definition.limits == limits
+  }
+
+  @tables.all().any(row => {
+    SummaryTable { definition, stage } = row.value()
+    stage != :planned and definition.period.has(date) and definition.limits == limits
+  })
+}
+
 // This includes deleted ones, so it never goes down.
 pub fn State.published_count(self) -> Size { @figures.size() }
 
@@ -185,6 +211,16 @@ pub State is saved_state.Stored {
       tables_move_forward,
     )
 
+    days_keep_limits = tables.all_changes(before.tables, (_, old_table, new_table) => {
+      later = new_table else return true
+      old_table?.stage != :planned
+        or later.stage == :planned
+        or before.keeps_limits(later.definition.period, later.definition.limits)
+    })
+
+    kept_days_keep_limits = tx.keeps_rule("a closed day keeps its limits", days_keep_limits)
+    proved require kept_days_keep_limits
+
     figures_are_final = figures.all_changes(before.figures, (id, old_figures, _) => {
       old_figures is none and tables.get(id)?.stage == :published
     })
@@ -225,6 +261,14 @@ pub State is saved_state.Stored {
     kept_only_open_days =
       tx.keeps_rule("a closed period only gains late catches, and none changes", only_open_days)
     proved require kept_only_open_days
+
+    // The officer could publish again after each one, and watch what it hid.
+    no_late_officer = catches.all_changes(before.catches, (_, _, new_catch) => {
+      not is_officer or after.is_open_to(writer, new_catch)
+    })
+
+    kept_no_late_officer = tx.keeps_rule("an officer adds nothing to a closed day", no_late_officer)
+    proved require kept_no_late_officer
 
     tx.guard_rule("at most 500 areas", areas.size() <= 500, message: "There are too many areas.")
     tx.guard_rule("at most 50 fields", fields.size() <= 50, message: "There are too many fields.")

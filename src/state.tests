@@ -1,5 +1,6 @@
 // These tests break each rule in `State.rules` on purpose. The routes never do, so nothing else
 // would notice if a rule were weakened or removed.
+import random
 import time { Date }
 import server/members
 import ./layout { Group, Period }
@@ -239,4 +240,51 @@ test "a late catch is new, has the count of published tables, and is on no closi
   log_late(edit after, "new", date, 1)
   saved_state.run_rules(before, after, edit tx)
   expect (tx.broken_rule is none) == (date == "2027-01-30")
+}
+
+test "an officer adds no late catch" {
+  date = each("2027-01-31", "2027-02-01")
+  logged = Catch { date: day(date), area: "13A", kg: 50, fields: Map(), late_after: 1 }
+  broken = broken_rule(
+    "officer",
+    state => state.catches.put(("officer", "new"), Private("officer", logged)),
+  )
+  expect broken == if date == "2027-01-31" { "an officer adds nothing to a closed day" } else { "" }
+}
+
+// Days are numbered from 1 January 2026.
+data DrawnTable { first: Int, last: Int, limits: Limits, stage: Stage }
+
+fn draw_table(edit rng: random.Rng, stage: Stage) -> DrawnTable {
+  first = rng.below(8)
+  limits = Limits { min_divers: 3 + rng.below(4) / 3, max_share_percent: 60 + rng.below(4) / 3 }
+  DrawnTable { first, last: first + rng.below(5), limits, stage }
+}
+
+fn DrawnTable.stored(self) -> SummaryTable {
+  ends = [@first, @last].map(number => "2026-01-{(number + 1).zero_pad(2)}")
+  SummaryTable {
+    definition: Definition { ..month_table(ends[0], ends[1]).definition, limits: @limits },
+    stage: @stage,
+  }
+}
+
+// The earlier tables may disagree, as those from an earlier version do.
+test "a table can close just if no closed day would gain a pair of limits" (seed: u32) {
+  var rng = random.new(seed), before = State {}, pairs = List.filled(12, Set<Limits>())
+  for id in 0..rng.below(6) {
+    stage = Stage.all[rng.below(4)]
+    earlier = draw_table(edit rng, stage)
+    before.tables.put("{id}", earlier.stored())
+    if stage == :planned { continue }
+    for number in earlier.first..=earlier.last { pairs[number].add(earlier.limits) }
+  }
+
+  new = draw_table(edit rng, :planned)
+  before.tables.put("new", new.stored())
+  var after = copy before, tx = saved_state.fake_tx("officer", Moment.epoch(), access.officer_role)
+  set_stage(edit after, "new", :closing)
+  saved_state.run_rules(before, after, edit tx)
+  expect (tx.broken_rule is none)
+    == pairs[new.first..=new.last].all(known => known.is_empty() or known.has(new.limits))
 }

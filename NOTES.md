@@ -31,10 +31,15 @@
     has too much of either, and a line's hidden cells must meet both between them.
 11. Rule 8 also holds for the efforts of all the rate tables on one field. Only earlier efforts excuse
     a new table there, and never a weight that was given away.
+12. A closed day keeps its limits: no table closes it again with another `min_divers` or
+    `max_share_percent`. Where an earlier version left several pairs on a day, any of those will do.
+13. An officer adds no catch on a closed day. Those that an earlier version took stay, and count.
 
 ## Other rules
-- Each table has its own limits, and can't be edited. `min_divers` is at least 2. A diver whose share
-  is exactly `max_share_percent` isn't dominant, so 100 turns that limit off.
+- A table can't be edited. `min_divers` is at least 2. A diver whose share is exactly
+  `max_share_percent` isn't dominant, so 100 turns that limit off.
+- A publish is checked for `period_not_over`, then `limits_differ`, and then `too_much_overlap`. A table
+  that's already `closing` has passed those, and isn't checked again.
 - A table that overlaps earlier ones hides all that it would alone, and then more. It keeps its totals
   first, and then its heaviest cells.
 - A rate table counts only catches whose value for its field is over 0 and at most 100,000. The rest
@@ -54,7 +59,7 @@
   So it's still kept from later tables once late catches have filled it.
 - Nothing says why a cell is hidden, how many divers a cell has, or how many catches a rate table
   left out.
-- The officer may keep a log like any diver. Starting the server with a new `OFFICER_NAME` adds
+- The officer may keep a log on open days. Starting the server with a new `OFFICER_NAME` adds
   another officer, and a name that has been used adds nobody.
 - An officer can revoke another, who is then like any revoked diver, and a diver if admitted again.
   Revoking oneself, or admitting an officer, gets 409 `is_officer`.

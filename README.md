@@ -128,6 +128,10 @@ once its period is over.
 - **Publish the table that you want most first.** Earlier figures never change, so the first table
   keeps the most. In drawn seasons, one by area that followed one by zone typically kept 85% of the
   weights that it would have alone. It can be much less if a zone has just one well-fished area.
+- **A day keeps the limits of its first table, so no table can span a change of limits.** If January
+  has a share limit of 60 and February one of 70, no table can ever cover both. A publish gets 409
+  `limits_differ` if it shares a day with a closing, published or deleted table that has another
+  `min_divers` or `max_share_percent`. Its table stays planned. That goes for rate tables too.
 - **Choose a `min_divers` of 3 or more.** With 2, either diver in a cell can get the other's catch.
 
 Tables are linked if they share a day, or are both linked to a third. **Linked tables may have 200,000
@@ -168,7 +172,8 @@ call $diver POST /catches '{"date": "2026-12-20", "area": "13A", "kg": 10, "fiel
 
 Replies then have `"late": true` for that catch. **It's final,** so check it first. Published tables
 stay as they are, and every later one counts it. While a table that covers the day is `closing`, it gets
-409 too, and can be sent again afterwards. On an open day, `late` makes no difference.
+409 too, and can be sent again afterwards. On an open day, `late` makes no difference. An officer's
+catch on a closed day always gets 409, since they could publish after each one and watch what's hidden.
 
 A later table, less an earlier one, would leave just the late catches. So the later one hides each
 figure that would give away one diver's or, if `min_divers` is 3 or more, two divers'. If Bo alone is
@@ -215,7 +220,8 @@ that tables show anything is only tested too.
 - A day is closed if a closing, published or deleted table covers it. No catch on a closed day is changed
   or removed, and none is moved onto one.
 - A catch that's added on a closed day is stored as late. No catch is added on a day while a table that
-  covers it is `closing`.
+  covers it is `closing`. An officer adds none on a closed day.
+- No table closes a day that's already closed, unless a table with the very same limits covers it.
 - No area, field or choice is removed, nor a grouping that a table uses.
 
 **When a diver sends a catch:**
@@ -263,6 +269,9 @@ All that this says of weights and catches goes for efforts too.
   their area may have fewer hidden cells than the rest. A "(not given)" line shows that somebody left
   the field out. A cell that one table shows and a later one hides can mark a late catch, and members
   may know who was away.
+- **An officer who publishes many tables on purpose may still narrow a catch down.** Whether a figure is
+  hidden says which side of the share limit its largest diver is on. The limits can't change, but the
+  officer chooses each table's days and groups, and can log catches on days that are still open.
 - **A table keeps the figures that it was published with.** Those from an earlier version may give
   a diver's catches away, alone or together. One that such a version deleted is forgotten.
 

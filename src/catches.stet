@@ -66,7 +66,7 @@ fn show(caller: SignedIn<Text>, request: Request, id: Str) -> CatchView {
 fn add(diver: Diver, request: Request, new: NewCatch) -> Response {
   database.write(request, diver.caller, (state, tx) => {
     id = tx.new_id()
-    Created(add_for(edit state, access.writer_for(tx), id, new, tx.now)).respond()
+    Created(add_for(edit state, access.writer_for(tx), id, new, tx.now, tx.role)).respond()
   })
 }
 
@@ -94,17 +94,18 @@ pub fn add_for(
   id: Str,
   new: NewCatch,
   now: Moment,
+  role: Int,
 ) -> CatchView {
   // A mistyped date never slips onto a closed day, and the diver is told when a catch is final.
   claim if succeeds {
     if (old state).is_closed(new.date) {
-      new.late and result.late == true
+      new.late and role < access.officer_role and result.late == true
     } else {
       result.late is none
     }
   }
 
-  logged = checked_catch(state, new, now, may_be_late: new.late)
+  logged = checked_catch(state, new, now, may_be_late: new.late and role < access.officer_role)
   state.catches.insert(viewer.key(id), Private(viewer.id(), logged))
   view(id, logged)
 }

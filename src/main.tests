@@ -518,6 +518,7 @@ fn fill_logs(edit rng: random.Rng, divers: [TestClient], count: Int) -> List<Kep
 }
 
 // Sends a few catches as late, whether or not their days are closed. No table so far counts them.
+// The first of the divers is the officer.
 fn add_late_catches(
   edit rng: random.Rng,
   divers: [TestClient],
@@ -529,6 +530,11 @@ fn add_late_catches(
     (diver, sent) = (rng.below(divers.size), model.draw_catch(edit rng))
     reply = divers[diver].post("/catches", marked(json.encode(sent)))
     is_late = published.any(wanted => wanted.from <= sent.date <= wanted.to)
+    if is_late and diver == 0 {
+      expect is_period_closed(reply)
+      continue
+    }
+
     expect reply.status() == 201 and reply.body.contains(`"late":true`) == is_late
     logs.push(Kept { diver, sent })
     for edit seen in tables { seen.cells.push(none) }
@@ -612,7 +618,7 @@ fn check_against_model(seed: u32, efforts: [Text?], has_late: Bool = false) {
     (officer, groups) = set_up_model(edit rng)
 
     // The officer's catches count, and so do those of a diver who has been revoked.
-    divers = [officer] + three_divers(officer)
+    divers = [officer, new_diver(officer, "di")] + three_divers(officer)
     count = 60 + rng.below(140)
     var logs = fill_logs(edit rng, divers, count), tables = List<Seen>()
     expect officer.delete(admission_of("cy")).status() == 204
@@ -621,7 +627,7 @@ fn check_against_model(seed: u32, efforts: [Text?], has_late: Bool = false) {
     for number, wanted in drawn {
       path = define(officer, json.encode(wanted))
       if has_late {
-        add_late_catches(edit rng, divers[..3], drawn[..number], edit logs, edit tables)
+        add_late_catches(edit rng, divers[..4], drawn[..number], edit logs, edit tables)
       }
 
       catches = logs.map(kept => caught_from(kept))
@@ -677,7 +683,7 @@ fn check_against_rivals(seed: u32, efforts: [Text?], has_late: Bool = false) {
   with_server(() => {
     var rng = random.new(seed), tables = List<Seen>()
     (officer, groups) = set_up_model(edit rng)
-    divers = three_divers(officer) + [new_diver(officer, "di"), officer]
+    divers = [officer, new_diver(officer, "di")] + three_divers(officer)
     count = 30 + rng.below(70)
     var logs = fill_logs(edit rng, divers, count)
     var drawn = model.draw_tables(edit rng, efforts)
@@ -1228,16 +1234,6 @@ test "an ordinary table keeps back a cell that a rate table hid only for its eff
     expect publish(officer, define(officer, rates_of(area_table)))[0] == "x x 120/9/13.333"
     expect publish(officer, define(officer, area_table))
       == ["x x 120", "60 60 120", "x x 90", "60 60 120", "225 225 450"]
-  })
-}
-
-test "a rate table keeps back the effort of a cell that an ordinary table hid" with scenarios {
-  with_server(() => {
-    (officer, _) = set_up_hours()
-    expect publish(officer, define(officer, area_table)) == whole_areas
-    for definition in [area_table.replace(":3,", ":4,"), rates_of(area_table)] {
-      expect publish(officer, define(officer, definition)).all(line => line == "x x x")
-    }
   })
 }
 

@@ -84,7 +84,8 @@ pub fn draw_groups(edit rng: Rng) -> List<SentGroup> {
   ]
 }
 
-// Returns a table for each pair of axes, each with one of these efforts.
+// Returns a table for each pair of axes, each with one of these efforts. They share days, so they
+// have the same limits.
 pub fn draw_tables(edit rng: Rng, efforts: [Text?]) -> List<SentTable> {
   axes: List<SentAxis> = [
     :area,
@@ -94,6 +95,7 @@ pub fn draw_tables(edit rng: Rng, efforts: [Text?]) -> List<SentTable> {
     :field("species"),
     :field("port"),
   ]
+  (min_divers, max_share_percent) = (2 + rng.below(3), 50 + 10 * rng.below(6))
   var tables = List<SentTable>()
   for rows in axes {
     for columns in axes.filter(axis => axis != rows) {
@@ -104,8 +106,8 @@ pub fn draw_tables(edit rng: Rng, efforts: [Text?]) -> List<SentTable> {
         to: ends[1],
         rows,
         columns,
-        min_divers: 2 + rng.below(3),
-        max_share_percent: 50 + 10 * rng.below(6),
+        min_divers,
+        max_share_percent,
         effort: efforts[rng.below(efforts.size)],
       })
     }

@@ -11,7 +11,7 @@ import ./tables { TableList, TableView }
 // page.
 pub type Call =
   | show_catch(id: Text)
-  | add_catch(id: Text, new: NewCatch)
+  | add_catch(id: Text, new: NewCatch, role: Int)
   | correct_catch(id: Text, new: NewCatch)
   | delete_catch(id: Text)
   | list_tables
@@ -32,7 +32,7 @@ fn outcome_of(take state: State, viewer: Viewer, call: Call, now: Moment) -> Out
 fn reply_to(edit state: State, viewer: Viewer, call: Call, now: Moment) -> Outcome {
   match call {
     :show_catch(id) => :one_catch(catches.show_for(state, viewer, id))
-    :add_catch(id, new) => :one_catch(catches.add_for(edit state, viewer, id, new, now))
+    :add_catch(id, new, role) => :one_catch(catches.add_for(edit state, viewer, id, new, now, role))
     :correct_catch(id, new) => :one_catch(catches.correct_for(edit state, viewer, id, new, now))
     :delete_catch(id) => {
       catches.delete_for(edit state, viewer, id)

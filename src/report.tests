@@ -248,3 +248,20 @@ test "a diver whose catch is left out doesn't make up a rate table's numbers" {
   expect figures.weights == [[none, none], [none, none], [none, none]]
   expect figures.efforts == some(figures.weights)
 }
+
+// Only data from an earlier version has two pairs of limits on one day.
+test "a rate table keeps back the effort of a cell that an ordinary table hid" {
+  var state = association()
+  for species in ["greenlip", "blacklip"] {
+    for diver in ["ann", "bo", "cy"] { log_hours(edit state, diver, 1, species) }
+  }
+
+  limits = Limits { min_divers: 3, max_share_percent: 60 }
+  ordinary = Definition { ..days("2027-01-01", "2027-01-01"), rows: :field("species"), limits }
+  rates = Definition { ..ordinary, effort: "hours" }
+  expect shown_count(publish(edit state, ordinary)) == 6
+  expect shown_count(figures_for(state, rates).weights) == 6
+  for definition in [Definition { ..ordinary, limits: Limits { ..limits, min_divers: 4 } }, rates] {
+    expect shown_count(publish(edit state, definition)) == 0
+  }
+}

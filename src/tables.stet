@@ -243,6 +243,10 @@ fn publish(officer: Officer, request: Request, id: Str) -> Response {
         fail error.conflict("the table's period isn't over yet", code: "period_not_over")
       }
 
+      if not state.keeps_limits(stored.definition.period, stored.definition.limits) {
+        fail error.conflict("it shares a day with a table of other limits", code: "limits_differ")
+      }
+
       if has_too_much_overlap(state, stored.definition) {
         fail error.conflict("it overlaps too much that's published", code: "too_much_overlap")
       }

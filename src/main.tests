@@ -1554,6 +1554,77 @@ test "the officer can't add a catch on a closed day, even as a late one" with sc
   })
 }
 
+fn counting_late(definition: Str, value: Str = "false") -> Text {
+  definition.replace(`"rows"`, "\"count_late\":{value},\"rows\"")
+}
+
+const even_areas: List<Text> = ["60 60 120", "60 60 120", "60 60 120", "60 60 120", "240 240 480"]
+
+test "a table can leave out late catches that would blank it" with scenarios {
+  with_server(() => {
+    (officer, ann) = set_up_even_log()
+    expect publish(officer, define(officer, area_table)) == even_areas
+    for date in ["2026-01-12", "2026-02-12"] {
+      for area in ["A", "B", "C", "D"] { _ = log_late(ann, timed_catch(date, area, "0.001", "1")) }
+    }
+
+    expect publish(officer, define(officer, area_table)).all(line => line == "x x x")
+    paths = [zone_table(), rates_of(area_table)].map(it => define(officer, counting_late(it)))
+    expect publish(officer, paths[0]) == ["120 120 240", "120 120 240", "240 240 480"]
+    expect publish(officer, paths[1])
+      == List<Text>.filled(4, "60/6/10 60/6/10 120/12/10") + ["240/24/10 240/24/10 480/48/10"]
+
+    if each(false, true) { restart_for("officer") }
+    for at, path in paths {
+      expect ann.get(path).json_at("count_late") == "false"
+      expect ann.get("/tables").json_at("tables.{2 + at}.count_late") == "false"
+    }
+  })
+}
+
+test "`count_late` is true or false, and replies repeat only false" with scenarios {
+  with_server(() => {
+    officer = set_up_zones()
+    for bad in [`"no"`, "null", "0"] {
+      reply = officer.post("/tables", counting_late(area_table, bad))
+      expect reply.status() == 400 and reply.text_at("field") == "count_late"
+    }
+
+    for definition in [area_table, counting_late(area_table, "true"), counting_late(area_table)] {
+      added = officer.post("/tables", definition)
+      path = "/tables/{added.text_at("id")}"
+      for reply in [
+        added,
+        officer.get("/tables"),
+        officer.post("{path}/publish", ""),
+        officer.get(path),
+      ] {
+        expect reply.body.count("late") == Int(definition.contains("false"))
+        expect reply.body.contains(`"count_late":false`) == definition.contains("false")
+      }
+    }
+  })
+}
+
+test "tables with and without a late catch don't give it away, in either order" with scenarios {
+  with_server(() => {
+    (officer, ann) = set_up_even_log()
+    _ = publish(officer, define(officer, table_for("01-12", "01-12")))
+    _ = log_late(ann)
+    (counting, leaving_out) =
+      (define(officer, area_table), define(officer, counting_late(area_table)))
+    guarded: List<Text> = ["x 60 x", "60 60 120", "60 60 120", "60 60 120", "x 240 x"]
+    if each(false, true) {
+      expect publish(officer, counting)
+        == ["70 60 130", "60 60 120", "60 60 120", "60 60 120", "250 240 490"]
+      expect publish(officer, leaving_out) == guarded
+    } else {
+      expect publish(officer, leaving_out) == even_areas
+      expect publish(officer, counting) == guarded
+    }
+  })
+}
+
 fn with_association(scene: fn()) {
   with_server(() => {
     officer = set_up_association()

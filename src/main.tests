@@ -536,7 +536,7 @@ fn add_late_catches(
     }
 
     expect reply.status() == 201 and reply.body.contains(`"late":true`) == is_late
-    logs.push(Kept { diver, sent })
+    logs.push(Kept { diver, sent, is_late })
     for edit seen in tables { seen.cells.push(none) }
   }
 }
@@ -638,7 +638,7 @@ fn check_against_model(seed: u32, efforts: [Text?], has_late: Bool = false) {
       limits = Limits { min_divers: wanted.min_divers, max_share_percent: wanted.max_share_percent }
       expect served.rows.map(row => row.name) == rows and served.columns == columns
       weights = suppression.safe_weights(entries, rows.size, columns.size, limits)
-      cells = logs.map(kept => model.cell_of(kept.sent, groups, wanted, rows, columns))
+      cells = logs.map(kept => model.cell_of(kept, groups, wanted, rows, columns))
       alone = Seen { limits, weights, cells, effort: wanted.effort }
 
       // This passes every earlier table, even those that the server leaves out as unrelated.
@@ -702,7 +702,7 @@ fn check_against_rivals(seed: u32, efforts: [Text?], has_late: Bool = false) {
           max_share_percent: wanted.max_share_percent,
         },
         weights: served.weights(),
-        cells: logs.map(kept => model.cell_of(kept.sent, groups, wanted, rows, served.columns)),
+        cells: logs.map(kept => model.cell_of(kept, groups, wanted, rows, served.columns)),
         effort: wanted.effort,
       })
 

@@ -43,12 +43,13 @@ pub data SentTable {
   min_divers: Int,
   max_share_percent: Int,
   effort: Text? = none,
+  count_late: Bool? = none,
 }
 
 pub SentTable is Json
 
 // A catch that's in a log now.
-pub data Kept { diver: Int, sent: SentCatch }
+pub data Kept { diver: Int, sent: SentCatch, is_late: Bool = false }
 
 fn one_of(edit rng: Rng, texts: [Text]) -> Text { texts[rng.below(texts.size)] }
 
@@ -109,6 +110,7 @@ pub fn draw_tables(edit rng: Rng, efforts: [Text?]) -> List<SentTable> {
         min_divers,
         max_share_percent,
         effort: efforts[rng.below(efforts.size)],
+        count_late: if rng.below(2) == 0 { none } else { rng.below(4) == 0 },
       })
     }
   }
@@ -121,15 +123,16 @@ pub fn SentCatch.number_in(self, field: Text?) -> Int {
   if field is some(name) and @fields.get(name) is some(:number(number)) { number.units } else { 0 }
 }
 
-fn is_counted(sent: SentCatch, wanted: SentTable) -> Bool {
-  wanted.from <= sent.date <= wanted.to
-    and (wanted.effort is none or 0 < sent.number_in(wanted.effort) <= 100_000_000_000)
+fn is_counted(kept: Kept, wanted: SentTable) -> Bool {
+  wanted.from <= kept.sent.date <= wanted.to
+    and not (kept.is_late and wanted.count_late == false)
+    and (wanted.effort is none or 0 < kept.sent.number_in(wanted.effort) <= 100_000_000_000)
 }
 
 pub data Sorted { rows: List<Text>, columns: List<Text>, entries: List<Entry> }
 
 pub fn sort_logs(logs: [Kept], groups: [SentGroup], wanted: SentTable) -> Sorted {
-  counted = logs.filter(kept => is_counted(kept.sent, wanted))
+  counted = logs.filter(kept => is_counted(kept, wanted))
   rows = headings(counted, groups, wanted, wanted.rows)
   columns = headings(counted, groups, wanted, wanted.columns)
   entries = counted.map(kept => Entry {
@@ -145,16 +148,16 @@ pub fn sort_logs(logs: [Kept], groups: [SentGroup], wanted: SentTable) -> Sorted
 
 // Where a catch is in a table that has these headings, or none if it's left out.
 pub fn cell_of(
-  sent: SentCatch,
+  kept: Kept,
   groups: [SentGroup],
   wanted: SentTable,
   rows: [Text],
   columns: [Text],
 ) -> Cell? {
-  if not is_counted(sent, wanted) { return none }
+  if not is_counted(kept, wanted) { return none }
   Cell {
-    row: position(rows, heading_of(sent, groups, wanted.rows)),
-    column: position(columns, heading_of(sent, groups, wanted.columns)),
+    row: position(rows, heading_of(kept.sent, groups, wanted.rows)),
+    column: position(columns, heading_of(kept.sent, groups, wanted.columns)),
   }
 }
 

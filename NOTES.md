@@ -1,10 +1,7 @@
 # Notes
 
 ## Open questions
-1. Is it acceptable that hiding a late catch can mark its place? If Bo alone is late, in A in January,
-   the next table hides that cell, which the first one showed. Members who know that he was away learn
-   where he fished, but not what he caught. For now it's allowed, since the ticket has every later table
-   count the catch. Leaving late catches out until three divers have some in a cell would avoid it.
+None.
 
 ## Rules that must always hold
 1. A weight is never shown if too few divers caught it, or if one diver caught too much of it. That
@@ -15,7 +12,8 @@
    a diver use their own log to get a cell that breaks the limits or, if `min_divers` is at least 3,
    catches that are all one other diver's.
 4. Every weight that's shown is the exact sum of its catches as they stood when its table was
-   published, late ones included, and a published table's figures never change.
+   published, with the late ones unless it has `"count_late": false`. A published table's figures never
+   change.
 5. Nobody else can read or change my log, not even the officer.
 6. Only members whom the officer has admitted see tables or add to them.
 7. One officer always remains.
@@ -23,8 +21,8 @@
    all one diver's, or a cell with catches that any of them hid for breaking its limits. Nor does a
    diver's own log get them such a cell or, from tables whose `min_divers` is at least 3, catches that
    are all one other diver's. A new table is excused what earlier ones gave that rival already. That
-   takes in rate tables and ordinary ones together, and tables from before and after a late catch,
-   though they count different catches.
+   takes in rate tables and ordinary ones together, and tables with and without a late catch, though
+   they count different catches.
 9. Every effort that's shown is the exact sum in the same way, and every rate comes from the weight and
    the effort of the very same catches. The three are shown together or not at all.
 10. Rules 1 to 3 protect efforts as they do weights. A cell breaks a rate table's limits if one diver
@@ -55,10 +53,12 @@
   `late` in replies. `late` does nothing on an open day or in a correction, and can't be null.
 - A late catch counts in just the tables that are published after it, whenever they were planned. Rule
   8 still applies, so those hide whatever would give it away beside the earlier ones, even a total.
+  That may mark its place.
+- In a table with `"count_late": false`, a late catch adds no weight, effort, diver or "(not given)"
+  line. `count_late` can't be null, and replies have it only if it's false.
 - Whether a hidden cell broke its table's limits depends only on the catches that the table counted.
   So it's still kept from later tables once late catches have filled it.
-- Nothing says why a cell is hidden, how many divers a cell has, or how many catches a rate table
-  left out.
+- Nothing says why a cell is hidden, how many divers a cell has, or how many catches a table left out.
 - The officer may keep a log on open days. Starting the server with a new `OFFICER_NAME` adds
   another officer, and a name that has been used adds nobody.
 - An officer can revoke another, who is then like any revoked diver, and a diver if admitted again.

@@ -109,7 +109,7 @@ and a cell breaks the limits if one diver has too much of either its weight or i
 | | `POST /fields` | `name`, `type` (`choice`, `number` or `text`), `choices`, `required`, and a number's `min` and `max` |
 | | `PUT /fields/:name` | `choices`, `required`, `min`, `max`. Leaving out `min` or `max` removes it |
 | | `POST /groupings`, `DELETE /groupings/:name` | `name`, and `groups`, each with a `name` and `areas` |
-| | `POST /tables`, `DELETE /tables/:id` | As above, where `effort` is optional. An axis is `"area"`, `"month"`, `"year"`, `{"grouping": name}` or `{"field": name}` |
+| | `POST /tables`, `DELETE /tables/:id` | As above, where `effort` and `count_late` are optional. An axis is `"area"`, `"month"`, `"year"`, `{"grouping": name}` or `{"field": name}` |
 | | `POST /tables/:id/publish` | |
 
 A table's `status` is `planned`, then `closing`, then `published`. If a crash leaves it `closing`,
@@ -171,7 +171,7 @@ call $diver POST /catches '{"date": "2026-12-20", "area": "13A", "kg": 10, "fiel
 ```
 
 Replies then have `"late": true` for that catch. **It's final,** so check it first. Published tables
-stay as they are, and every later one counts it. While a table that covers the day is `closing`, it gets
+stay as they are, and later ones count it. While a table that covers the day is `closing`, it gets
 409 too, and can be sent again afterwards. On an open day, `late` makes no difference. An officer's
 catch on a closed day always gets 409, since they could publish after each one and watch what's hidden.
 
@@ -182,6 +182,12 @@ the totals for A, January and the year too. Once three divers are late in that c
 all. **So it's still worth a short wait for a diver who fished in many places.** Late catches don't
 bring back a cell that was hidden for its limits, where the totals would say how much was added.
 
+**Plan a table with `"count_late": false` when late catches would cost it too much,** as when one or two
+divers are late in many cells, which can blank a whole table. It leaves out every late catch, and
+nothing says how many there were. Replies about it repeat `"count_late": false`. It works best if no
+table of those days has shown a late catch yet. Otherwise the two would differ by the late catches, so
+it hides the figures that would give those away, just as a table that counts them would after it.
+
 ## What's proved
 
 The proofs trust the library's sign-in and store, and say nothing of a call that never finishes. They
@@ -191,8 +197,8 @@ a table's limits and figures, and writing JSON are only tested.
 **One table's figures,** for any catches, and whatever it also hides because of earlier tables:
 - Each catch that a table counts has its logged weight, and goes under its own area, group, month, year
   or choice. In a rate table it has its logged effort too, which is over 0 and at most 100,000. Each
-  account counts as exactly one diver. That a table counts the right catches, once each, is only
-  tested. That includes which late ones it counts.
+  account counts as exactly one diver. A table with `"count_late": false` counts no late catch. That
+  a table counts all the right catches, once each, is only tested.
 - Every weight that's shown, totals included, is the exact sum of those catches.
 - Every weight that's shown meets the limits: it comes from at least `min_divers` divers, and none of
   them has more than `max_share_percent` of it or, in a rate table, of its effort.
@@ -280,7 +286,7 @@ All that this says of weights and catches goes for efforts too.
 Tested:
 - That no mix of several tables breaks the rules about subtraction, against rivals who solve all the
   served weights exactly, and the efforts on each field. It draws logs, axes, periods, limits and
-  kinds of table, with late catches, deletions, restarts and new headings in between. Also that each
+  kinds of table, with or without `count_late`, and with late catches, deletions, restarts and new headings in between. Also that each
   weight that's withheld for an earlier table is one that such a rival could have used. The service's
   own check counts modulo a prime of 61 bits, so it could miss a mix if that prime divided one of the
   problem's determinants.

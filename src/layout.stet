@@ -70,6 +70,7 @@ pub data Definition {
   columns: Axis,
   limits: Limits,
   effort: Name? = none,
+  count_late: Bool = true,
 }
 
 pub fn Definition.splits_by(self, axis: Axis) -> Bool { @rows == axis or @columns == axis }

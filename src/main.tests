@@ -1659,6 +1659,7 @@ fn define_everything(officer: TestClient, unused_name: Str) {
   expect officer.post("{january}/publish", "").status() == 200
   rates = define(officer, rates_of(february_table.replace("2027-02", "2027-01"), "depth_m"))
   expect officer.post("{rates}/publish", "").status() == 200
+  _ = define(officer, counting_late(february_table))
 }
 
 // The library's tests act as the officer too, and may add a required field between two set-ups.

@@ -54,7 +54,7 @@ fn report_for(state: State, definition: Definition) -> Report {
     }
 
     invariant every at, entry in entries {
-      is_effort_of(entry.effort, sources[at].logged, definition)
+      is_counted_with(entry.effort, sources[at].logged, definition)
     }
 
     stored = row.value()
@@ -90,13 +90,14 @@ fn report_for(state: State, definition: Definition) -> Report {
   Report { figures, sources: proof_only(sources), entries: proof_only(entries) }
 }
 
-// It's none if a rate table leaves the catch out. An ordinary table counts them all, with no
-// effort.
+// It's none if the table leaves the catch out, for being late or for having no effort. An ordinary
+// table needs none, and counts it as 0.
 fn counted_effort(logged: Catch, definition: Definition) -> Millionths? {
   claim every effort: Int {
-    (result == some(effort)) == is_effort_of(effort, logged, definition)
+    (result == some(effort)) == is_counted_with(effort, logged, definition)
   }
 
+  if logged.late_after is not none and not definition.count_late { return none }
   field = definition.effort else return 0
   :number(effort) = try logged.fields.get(field) else panic("only a number field can be an effort")
   if 0 < effort <= max_effort { effort.units } else { none }
@@ -134,7 +135,7 @@ fn unsafe_with_earlier(state: State, new: Finished) -> List<Cell> {
 }
 
 // These tables' days are closed, so the logs still have the catches that they counted, and no
-// others but the late ones that they missed.
+// others but the late ones that they missed or left out.
 fn catches_in(state: State, tables: [Finished]) -> overlap.Catches {
   require not tables.is_empty()
 

@@ -15,11 +15,15 @@ spec fn Report.is_right(self, state: State, definition: Definition) -> Bool {
         and is_placed(logged, state, definition.columns, columns, entry.column)
     })
     and (every at, entry in @entries {
-      is_effort_of(entry.effort, @sources[at].logged, definition)
+      is_counted_with(entry.effort, @sources[at].logged, definition)
     })
     and (efforts is none) == (definition.effort is none)
     and (if efforts is some(sums) { summary.are_efforts_beside(sums, weights, @entries) })
     and suppression.is_protected(weights, @entries, rows.size, columns.size, definition.limits)
+}
+
+spec fn is_counted_with(effort: Int, logged: Catch, definition: Definition) -> Bool {
+  (definition.count_late or logged.late_after is none) and is_effort_of(effort, logged, definition)
 }
 
 // A rate table's entry has the number that was logged, which is over 0 and at most 100,000.

@@ -34,7 +34,7 @@ pub fn add_routes(edit router: http.Router<Text>) {
 }
 
 // The limits have no defaults, so that a forgotten one can't loosen a table.
-pub data TableForm is Json {
+pub data TableForm {
   title: Title,
   from: Date,
   to: Date,
@@ -43,7 +43,10 @@ pub data TableForm is Json {
   min_divers: MinDivers,
   max_share_percent: Percent,
   effort: Name? = none,
+  count_late: Bool = true,
 }
+
+pub TableForm is Json { omits_defaults = true }
 
 // A list leaves out the figures.
 pub data TableView is Json {
@@ -208,10 +211,21 @@ pub fn list_view(state: State) -> TableList {
 }
 
 fn view(id: Str, stored: SummaryTable) -> TableView {
-  Definition { title, period: Period { from, to }, rows, columns, limits, effort } =
+  Definition { title, period: Period { from, to }, rows, columns, limits, effort, count_late } =
     stored.definition
   Limits { min_divers, max_share_percent } = limits
-  form = TableForm { title, from, to, rows, columns, min_divers, max_share_percent, effort }
+  form = TableForm {
+    title,
+    from,
+    to,
+    rows,
+    columns,
+    min_divers,
+    max_share_percent,
+    effort,
+    count_late,
+  }
+
   TableView { id, form: format.Flat(form), status: stored.stage }
 }
 
@@ -324,7 +338,8 @@ fn delete(officer: Officer, request: Request, id: Str) -> Response {
 }
 
 fn checked_definition(state: State, form: TableForm) -> Definition {
-  TableForm { title, from, to, rows, columns, min_divers, max_share_percent, effort } = form
+  TableForm { title, from, to, rows, columns, min_divers, max_share_percent, effort, count_late } =
+    form
   if to < from { fail bad_field("to", "is before the period starts") }
   if from.year_month().months_until(to.year_month()) >= max_months {
     fail bad_field("to", "makes the period span more than 120 months")
@@ -338,7 +353,7 @@ fn checked_definition(state: State, form: TableForm) -> Definition {
   }
 
   limits = Limits { min_divers, max_share_percent }
-  Definition { title, period: Period { from, to }, rows, columns, limits, effort }
+  Definition { title, period: Period { from, to }, rows, columns, limits, effort, count_late }
 }
 
 fn check_axis(state: State, input: Str, axis: Axis) {

@@ -1625,6 +1625,24 @@ test "tables with and without a late catch don't give it away, in either order" 
   })
 }
 
+test "axes whose cells can't all have catches are refused" with scenarios {
+  with_server(() => {
+    (officer, _) = set_up_even_log()
+    winter = area_table.replace("2026-01-01", "2025-11-01")
+    for (definition, axes) in [
+      (winter[..], `"year","columns":"month"`),
+      (winter[..], `"month","columns":"year"`),
+      (area_table[..], `"area","columns":{"grouping":"zones"}`),
+      (area_table[..], `{"grouping":"zones"},"columns":"area"`),
+    ] {
+      reply = officer.post("/tables", definition.replace(`"area","columns":"month"`, axes))
+      expect reply.status() == 400 and reply.text_at("field") == "columns"
+    }
+
+    expect publish(officer, define(officer, year_table())) == ["240 240 480", "240 240 480"]
+  })
+}
+
 fn with_association(scene: fn()) {
   with_server(() => {
     officer = set_up_association()

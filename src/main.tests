@@ -1643,6 +1643,45 @@ test "axes whose cells can't all have catches are refused" with scenarios {
   })
 }
 
+test "any table of a log that's fished everywhere is shown whole, or else refused for its axes"
+    with scenarios {
+  with_server(() => {
+    officer = set_up_zones()
+    months = ["2025-11", "2025-12", "2026-01", "2026-02"]
+    for diver in three_divers(officer) {
+      for month in months {
+        for area in ["A", "B", "C", "D"] {
+          for species in ["blacklip", "greenlip"] {
+            _ = log(diver, "{month}-10", area, "20", species)
+          }
+        }
+      }
+    }
+
+    axes = [`"area"`, `"month"`, `"year"`, `{"grouping":"zones"}`, `{"field":"species"}`]
+    first = each(0..4)
+    last = each(first..4)
+    period = area_table
+      .replace("2026-02-28", "{months[last]}-28")
+      .replace("2026-01-01", "{months[first]}-01")
+    var refused = 0
+    for rows in axes {
+      for columns in axes.filter(axis => axis != rows) {
+        definition = period.replace(`"area","columns":"month"`, "{rows},\"columns\":{columns}")
+        reply = officer.post("/tables", definition)
+        if reply.status() == 400 and reply.text_at("field") == "columns" {
+          refused += 1
+        } else {
+          shown = publish(officer, "/tables/{reply.text_at("id")}")
+          expect shown.all(line => not line.contains("x"))
+        }
+      }
+    }
+
+    expect refused == if first < 2 and last >= 2 { 4 } else { 2 }
+  })
+}
+
 fn with_association(scene: fn()) {
   with_server(() => {
     officer = set_up_association()

@@ -1,7 +1,9 @@
 # Notes
 
 ## Open questions
-None.
+1. Should one grouping against another be refused too? A cell whose two groups share no area can't have
+   catches, so it's hidden, and can cost the others as area by zone did. For now it's allowed, since
+   groupings that cross, such as zones and depths, make a useful table.
 
 ## Rules that must always hold
 1. A weight is never shown if too few divers caught it, or if one diver caught too much of it. That
@@ -76,7 +78,9 @@ None.
 - A field's `min` and `max` are both allowed values, and may be equal. A `PUT` that leaves one out, or
   sends null, removes it.
 - A grouping can't be edited, or deleted while a table uses it. Each area is in at most one group.
-- Only a choice field can be an axis, and a table's two axes differ.
+- Only a choice field can be an axis, and a table's two axes differ. Area can't be planned against a
+  grouping, nor month against year unless the period is within one calendar year. Such a table that an
+  earlier version planned can still be published.
 - A table has a line for every area, group, choice, month or year, fished or not. Areas that a grouping
   leaves out go under "(other areas)". Catches without the field go under "(not given)", if any exist.
 - Names of fields and groupings are 1 to 40 of a-z, 0-9, _ and -. Those of areas, groups and choices

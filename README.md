@@ -112,6 +112,10 @@ and a cell breaks the limits if one diver has too much of either its weight or i
 | | `POST /tables`, `DELETE /tables/:id` | As above, where `effort` and `count_late` are optional. An axis is `"area"`, `"month"`, `"year"`, `{"grouping": name}` or `{"field": name}` |
 | | `POST /tables/:id/publish` | |
 
+A table's axes have to differ. Area against a grouping gets 400 with `field` set to `columns`, either way
+round, and so does month against year unless the period is within one calendar year. Most of their
+cells could never have catches, and hiding those would hide every area or month.
+
 A table's `status` is `planned`, then `closing`, then `published`. If a crash leaves it `closing`,
 publish it again. A refusal looks like `{"error": "period_closed", "message": "…"}`, and a write may
 carry an `Idempotency-Key`. Publishing ignores the key, since it's always safe to repeat.
@@ -295,7 +299,7 @@ Tested:
   and without rate tables and late catches.
 - Admitting and revoking, by several officers and across restarts, against a plain model.
 - The whole way from logging, correcting and deleting catches to the JSON that's served, against a
-  plain model. It draws logs, groupings, periods and limits, for every pair of axes. That covers
+  plain model. It draws logs, groupings, periods and limits, for every pair of axes that's allowed. That covers
   picking a period's catches, late ones included, leaving out those with no effort, which headings a
   table has, and saving its limits and figures.
 - That hiding always finishes, and doesn't hide everything. A table with nothing sensitive is shown

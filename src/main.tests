@@ -1717,6 +1717,13 @@ fn define_everything(officer: TestClient, unused_name: Str) {
   rates = define(officer, rates_of(february_table.replace("2027-02", "2027-01"), "depth_m"))
   expect officer.post("{rates}/publish", "").status() == 200
   _ = define(officer, counting_late(february_table))
+  for axes in [
+    `"month","columns":"area"`,
+    `"year","columns":{"grouping":"zones"}`,
+    `"area","columns":"year"`,
+  ] {
+    _ = define(officer, area_table.replace(`"area","columns":"month"`, axes))
+  }
 }
 
 // The library's tests act as the officer too, and may add a required field between two set-ups.

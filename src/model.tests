@@ -85,8 +85,14 @@ pub fn draw_groups(edit rng: Rng) -> List<SentGroup> {
   ]
 }
 
-// Returns a table for each pair of axes, each with one of these efforts. They share days, so they
-// have the same limits.
+fn may_cross(rows: SentAxis, columns: SentAxis, from: Str, to: Str) -> Bool {
+  both = [rows, columns]
+  not (both.has(:area) and both.has(:grouping("zones")))
+    and not (both.has(:month) and both.has(:year) and from[..4] != to[..4])
+}
+
+// Returns a table for each pair of axes that may cross, each with one of these efforts. They share
+// days, so they have the same limits.
 pub fn draw_tables(edit rng: Rng, efforts: [Text?]) -> List<SentTable> {
   axes: List<SentAxis> = [
     :area,
@@ -101,6 +107,7 @@ pub fn draw_tables(edit rng: Rng, efforts: [Text?]) -> List<SentTable> {
   for rows in axes {
     for columns in axes.filter(axis => axis != rows) {
       ends = [one_of(edit rng, days), one_of(edit rng, days)].sorted()
+      if not may_cross(rows, columns, ends[0], ends[1]) { continue }
       tables.push(SentTable {
         title: "Drawn",
         from: ends[0],

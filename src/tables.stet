@@ -348,12 +348,27 @@ fn checked_definition(state: State, form: TableForm) -> Definition {
   if rows == columns { fail bad_field("columns", "must differ from the rows") }
   check_axis(state, "rows", rows)
   check_axis(state, "columns", columns)
+  period = Period { from, to }
+  if lies_within(rows, columns, period) or lies_within(columns, rows, period) {
+    fail bad_field("columns", "would make cells that can't have catches")
+  }
+
   if effort is some(name) and state.fields.get(name)?.kind != :number {
     fail bad_field("effort", "isn't a number field")
   }
 
   limits = Limits { min_divers, max_share_percent }
-  Definition { title, period: Period { from, to }, rows, columns, limits, effort, count_late }
+  Definition { title, period, rows, columns, limits, effort, count_late }
+}
+
+// Whether each of `inner`'s lines is within one of `outer`'s. The cells that it has in the others
+// are always empty, so they'd be hidden, and the line's only catches with them.
+fn lies_within(inner: Axis, outer: Axis, period: Period) -> Bool {
+  match (inner, outer) {
+    (:area, :grouping(_)) => true
+    (:month, :year) => period.from.year != period.to.year
+    else => false
+  }
 }
 
 fn check_axis(state: State, input: Str, axis: Axis) {

@@ -8,66 +8,17 @@ import random
 import settings
 import tasks
 import web
+import ./served {
+  Area, Created, Figures, Hours, Kg, Published, add_areas, add_zones, area_name, divers, publish,
+  random_hours, sign_everyone_in, start, table_of,
+}
 
-type Kg = Decimal(3)
-type Hours = Decimal(6)
-
-data Login is Json { name: Text, password: Text }
-data Session is Json { id: Text, token: Text }
-data Created is Json { id: Text }
-data Area is Json { name: Text }
 data Fields is Json { species: Text? = none, gear: Text? = none, hours: Hours? = none }
 data NewCatch is Json { date: Text, area: Text, kg: Kg, fields: Fields, late: Bool? = none }
-data Group is Json { name: Text, areas: List<Text> }
-data Row is Json { kg: List<Kg?>, total_kg: Kg?, effort: List<Hours?> = [] }
-data Figures is Json { rows: List<Row>, column_totals_kg: List<Kg?>, total_kg: Kg? }
-data Published is Json { figures: Figures }
 data Sent { diver: Int, area: Int, month: Int, grams: Int, hours: Hours? }
 
-const password = "a long password"
 const areas = 500
 const months = 120
-const divers = 50
-
-fn table_of(from: Str, to: Str, rows: Str, columns: Str, is_rate: Bool = false) -> Text {
-  effort = if is_rate { `"effort":"hours",` } else { "" }
-  `{"title":"Drawn","min_divers":3,"max_share_percent":60,`
-    + effort
-    + "\"from\":\"{from}\",\"to\":\"{to}\",\"rows\":{rows},\"columns\":{columns}}"
-}
-
-// Starts the server, and waits until it says that it's ready.
-fn start() -> exec.Child {
-  program = settings.program("PROGRAM") else panic("PROGRAM isn't set")
-  options = exec.Start {
-    output: :pipe,
-    settings: [
-      exec.EnvVar { name: "OFFICER_NAME", value: "officer" },
-      exec.EnvVar { name: "OFFICER_PASSWORD", value: password },
-    ],
-    overrides: exec.any_environment(),
-  }
-
-  :started(server) = exec.start(program, options) else panic("the server didn't start")
-  if Exec.stream(server, :output)?.next() is none { panic("the server didn't start") }
-  server
-}
-
-// Returns the member's id, and a client that's signed in as them.
-fn sign_in(path: Url, name: Str) -> (Text, web.Client) {
-  url = settings.url("URL") else panic("URL isn't set")
-  var client = web.Client { site: web.site(url), timeout: 2m }
-  session = client.post_json<Session>(path, json.encode(Login { name, password }))
-  client.auth = web.bearer_from_secret(copy session.token, url)
-  (session.id, client)
-}
-
-fn area_name(area: Int) -> Text { "A{area.zero_pad(3)}" }
-
-// One catch in 50 has none.
-fn random_hours(edit rng: random.Rng) -> Hours? {
-  if rng.below(50) == 0 { none } else { Hours.units(250_000 + rng.below(8_000_000)) }
-}
 
 // The first areas are crowded, and the last are barely fished.
 fn random_catches(count: Int) -> List<Sent> {
@@ -144,22 +95,6 @@ fn check_efforts(figures: Figures, catches: [Sent]) {
   }
 }
 
-fn add_areas(officer: web.Client, from: Int, to: Int) {
-  for area in from..to {
-    _ = officer.post_json<Area>("/areas", json.encode(Area { name: area_name(area) }))
-  }
-}
-
-fn publish(officer: web.Client, definition: Str) -> (Text, Published) {
-  id = officer.post_json<Created>("/tables", definition).id
-  began = Clock.monotonic()
-  published = officer.post_json<Published>("/tables/{id}/publish", `{}`)
-  took = Clock.monotonic() - began
-  Console.print("{published.figures.rows.size} rows were published in {took}")
-  if took > 30s { panic("publishing took too long") }
-  (id, published)
-}
-
 const choices: List<Text> = ["a", "b", "c", "d"]
 
 fn add_fields_and_zones(officer: web.Client) {
@@ -169,15 +104,7 @@ fn add_fields_and_zones(officer: web.Client) {
     _ = officer.post_json<Area>("/fields", field.finish())
   }
 
-  groups = List.filled_by(10, zone => Group {
-    name: "{zone}",
-    areas: List.filled_by(10, at => area_name(zone * 10 + at)),
-  })
-
-  _ = officer.post_json<Area>(
-    "/groupings",
-    json.object().put("name", "zones").put("groups", groups).finish(),
-  )
+  add_zones(officer)
 }
 
 fn draw_catch(edit rng: random.Rng, year: Int, month: Int?) -> NewCatch {
@@ -242,14 +169,8 @@ fn publish_a_year(
 
 fn main() {
   catches = random_catches(settings.int("CATCHES", min: 20_000) else 20_000)
-  var server = start(), clients = List<web.Client>()
-  (_, officer) = sign_in("/login", "officer")
-  for diver in 0..divers {
-    (id, client) = sign_in("/join", "diver{diver}")
-    _ = officer.request("/members/{id}/admission", web.Request { method: "PUT" })
-    clients.push(client)
-  }
-
+  var server = start()
+  (officer, clients) = sign_everyone_in()
   add_areas(officer, 0, 100)
   add_fields_and_zones(officer)
   publish_a_year(officer, clients, catches.size, 2021, has_rates: false)

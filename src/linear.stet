@@ -10,12 +10,16 @@ type Factor = Int where 0 <= it < prime
 
 fn product(a: Factor, b: Factor) -> Factor {
   whole = i128(a) * b
-  sum = Int(whole & prime) + Int(whole >> 61)  // 1 << 61 is 1, modulo the prime.
-  if sum < prime { sum } else { sum - prime }
+  reduced(Int(whole & prime) + Int(whole >> 61))  // 1 << 61 is 1, modulo the prime.
 }
 
-fn add(a: Factor, b: Factor) -> Factor {
-  if a + b < prime { a + b } else { a + b - prime }
+fn add(a: Factor, b: Factor) -> Factor { reduced(a + b) }
+
+// This has no `if`, which would go either way at random, and double the time of an elimination.
+fn reduced(sum: Int) -> Factor {
+  require 0 <= sum < 2 * prime
+
+  (sum + ((sum + 1) >> 61)) & prime
 }
 
 // By Euclid's algorithm.
@@ -199,8 +203,8 @@ pub fn Mixes.cancelling_up_to(self, sets: [List<Size>], most: Int) -> (Mixes, Li
 // Its factors in that set came to `sum`, and `later` has those that later sets need.
 data Step { set: Size, pivot: Size, added_to: Vector, sum: Factor, later: List<Part> }
 
-// The terms that a vector may have, and when the last of them is last needed.
-data Row { terms: Set<Size>, end: Int, is_dropped: Bool = false }
+// The terms that a vector may have, some of them twice, and when the last of them is last needed.
+data Row { terms: List<Size>, end: Int, is_dropped: Bool = false }
 
 // Gaussian elimination that forgets each term after the last set that has it.
 type Front {
@@ -228,10 +232,10 @@ fn Front.new(vectors: [Vector], free: Size, sets: [List<Size>]) -> Front {
 
   var columns = Map<Size, Vector>(), rows = List<Row>()
   for at, vector in vectors {
-    var row = Row { terms: Set(), end: 0 }
+    var row = Row { terms: [], end: 0 }
     for Part { term, factor } in vector.parts {
       row.end = max(row.end, ends.get(term) else continue)
-      row.terms.add(term)
+      row.terms.push(term)
       columns.get_or_insert_by(term, () => Vector {}).parts.push(Part { term: at, factor })
     }
 
@@ -271,11 +275,11 @@ fn Front.cancel(edit self, now: Size, set: [Size]) {
 fn Front.drop(edit self, dropped: Size, shares: Vector) -> List<Part> {
   var parts = List<Part>()
   @rows[dropped].is_dropped = true
-  for term in replace(edit @rows[dropped].terms, Set()) {
+  for term in replace(edit @rows[dropped].terms, []) {
     edit column = @columns.get(term) else continue
     factor = column.factor(dropped)
     if factor == 0 { continue }
-    column = column.merged(shares, prime - factor, at => @rows[at].terms.add(term))
+    column = column.merged(shares, prime - factor, at => @rows[at].terms.push(term))
     parts.push(Part { term, factor })
   }
 

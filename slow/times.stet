@@ -1,6 +1,6 @@
-// Times each run of tables that README.md gives a time for, apart from those in test/sparse.stet.
+// Times each run of tables that README.md gives a time for, apart from those in sparse.stet.
 // README.md says how to run it.
-import /test/years { Run, Table, day, year_of }
+import ./years { Run, Table, day, year_of }
 
 fn main() {
   short_fields = Run {

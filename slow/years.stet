@@ -6,7 +6,7 @@ import random { Rng }
 import tasks
 import time { Date }
 import web
-import ./served { Area, Created, Hours, Kg, divers }
+import /test/served { Area, Created, Hours, Kg, divers }
 
 // An axis is "area", "month", "zones" or the name of a field.
 pub data Table { from: Date, to: Date, rows: Text, columns: Text }

@@ -18,8 +18,8 @@ pub data Run {
   choices: Int,
   catches: Int,
   tables: List<Table>,
-  late: Int = 0,             // How many late catches follow each table.
-  has_rates: Bool = false,   // Whether every second table is a rate table.
+  late: Int = 0,            // How many late catches follow each table.
+  has_rates: Bool = false,  // Whether every second table is a rate table.
   limit: Duration = 30s,
 }
 
@@ -90,21 +90,23 @@ fn days_of(tables: [Table]) -> List<Date> {
 // Publishes the tables in order. Returns the sum of every weight that they show.
 pub fn Run.publish_all(self) -> Kg {
   var shown: Kg = 0, slowest = 0s, rng = random.new(divers)
-  @with_logs((officer, clients) => for at, it in @tables {
-    began = Clock.monotonic()
-    (_, published) = served.publish(officer, it.definition(@has_rates and at % 2 == 1), @limit)
-    slowest = max(slowest, Clock.monotonic() - began)
-    served.Figures { rows, column_totals_kg, total_kg } = published.figures
-    for kg in rows.flat_map(row => row.kg + [row.total_kg]) + column_totals_kg + [total_kg] {
-      shown += kg else continue
-    }
+  @with_logs(
+    (officer, clients) => for at, it in @tables {
+      began = Clock.monotonic()
+      (_, published) = served.publish(officer, it.definition(@has_rates and at % 2 == 1), @limit)
+      slowest = max(slowest, Clock.monotonic() - began)
+      served.Figures { rows, column_totals_kg, total_kg } = published.figures
+      for kg in rows.flat_map(row => row.kg + [row.total_kg]) + column_totals_kg + [total_kg] {
+        shown += kg else continue
+      }
 
-    closed = days_of(@tables[..=at])
-    for _ in 0..@late {
-      client = clients[rng.below(divers)]
-      @send_catch(edit rng, client, closed, late: true)
+      closed = days_of(@tables[..=at])
+      for _ in 0..@late {
+        client = clients[rng.below(divers)]
+        @send_catch(edit rng, client, closed, late: true)
+      }
     }
-  })
+  )
 
   Console.print("{@name}: the slowest took {slowest}, and {shown} kg were shown")
   shown

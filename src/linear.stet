@@ -2,6 +2,8 @@
 //
 // Fractions would grow without limit, so factors are taken modulo a prime. That gives another
 // answer only if the prime divides one of the problem's determinants.
+part probing
+
 import random
 
 const prime = (1 << 61) - 1
@@ -168,8 +170,8 @@ pub fn Mixes.cancelling_up_to(self, sets: [List<Size>], most: Int) -> (Mixes, Li
   var front = eliminated(vectors, @free.size, sets)
   if not @targets.is_empty() {
     // A target that won't last can grow long before it's dropped, so most are ruled out first.
-    probe = front.probe(sets)
-    vectors.append(@targets.filter(target => weighed(target.parts, probe) == 0))
+    probe = front.probe(sets, 0)
+    vectors.append(@targets.filter(target => weighed(target.parts, probe.of_terms) == 0))
     front = eliminated(vectors, @free.size, sets)
   }
 
@@ -200,8 +202,8 @@ pub fn Mixes.cancelling_up_to(self, sets: [List<Size>], most: Int) -> (Mixes, Li
 }
 
 // A vector that was dropped at a set, after it had been added so many times to each of some others.
-// Its factors in that set came to `sum`, and `later` has those that later sets need.
-data Step { set: Size, pivot: Size, added_to: Vector, sum: Factor, later: List<Part> }
+// Its factors in that set came to 1 over `scale`, and `later` has those that later sets need.
+data Step { set: Size, pivot: Size, added_to: Vector, scale: Factor, later: List<Part> }
 
 // The terms that a vector may have, some of them twice, and when the last of them is last needed.
 data Row { terms: List<Size>, end: Int, is_dropped: Bool = false }
@@ -264,10 +266,11 @@ fn Front.cancel(edit self, now: Size, set: [Size]) {
     return
   }
 
-  shares = sums.times(inverse(pivot.factor))
+  scale = inverse(pivot.factor)
+  shares = sums.times(scale)
   later = @drop(pivot.term, shares)
   added_to = Vector.unit(pivot.term).plus(shares, prime - 1)
-  @steps.push(Step { set: now, pivot: pivot.term, added_to, sum: pivot.factor, later })
+  @steps.push(Step { set: now, pivot: pivot.term, added_to, scale, later })
 }
 
 // Subtracts a vector from each of some, so many times. One of them is itself, once. Returns the
@@ -286,24 +289,33 @@ fn Front.drop(edit self, dropped: Size, shares: Vector) -> List<Part> {
   parts
 }
 
+// `of_terms` ends with the last term that's in a set.
+data Probe { of_sets: List<Factor>, of_terms: List<Factor> }
+
 // Gives each set a weight, and each term those of its sets, so that every vector weighs 0. So does
 // a target that they can cancel. Most of the weights are random, so few other targets do.
-fn Front.probe(self, sets: [List<Size>]) -> Map<Size, Factor> {
-  var weights = Map<Size, Factor>(), rng = random.new(1), steps = @steps[..]
+// Each `number` gives another probe.
+fn Front.probe(self, sets: [List<Size>], number: Size) -> Probe {
+  var weights = List<Factor>(), rng = random.new(number), steps = @steps[..]
+  var of_sets: List<Factor> = List.filled(sets.size, 0)
   for now, set in reverse sets {
     var weight: Factor = rng.below(prime)
     if steps.last() is some(step) and step.set == now {
-      weight = product(weighed(step.later, weights), prime - inverse(step.sum))
+      weight = product(weighed(step.later, weights), prime - step.scale)
       steps = steps[..steps.size - 1]
     }
 
-    for term in set { weights[term] = add(weights.get(term) else 0, weight) }
+    of_sets[now] = weight
+    for term in set {
+      weights.grow_to(term + 1, 0)
+      weights[term] = add(weights[term], weight)
+    }
   }
 
-  weights
+  Probe { of_sets, of_terms: weights }
 }
 
-fn weighed(parts: [Part], weights: Map<Size, Factor>) -> Factor {
+fn weighed(parts: [Part], weights: [Factor]) -> Factor {
   var sum: Factor = 0
   for Part { term, factor } in parts { sum = add(sum, product(factor, weights.get(term) else 0)) }
   sum

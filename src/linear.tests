@@ -63,6 +63,54 @@ test "cancelling gives up past its limit, and otherwise gets the same mixes" {
   expect all.cancelling_up_to(sets, 2) is none
 }
 
+test "a long sum of products is reduced in time" (size: u8, below: u8) {
+  factors: List<Factor> = List.filled(size, prime - 1 - below)
+  expect dot(factors, factors) == Int(size) * (1 + Int(below)) * (1 + Int(below))
+}
+
+// The rank of the rows that aren't `left`, with the free terms and any one target.
+fn rank_without(rows: [List<Int>], left: [Size], free: Size, target: Size? = none) -> Int {
+  cancelled = List.filled_by(rows.size, at => at).filter(at => not left.has(at))
+  rank(
+    cancelled.map(at => rows[at][..free] + [if target is some(term) { rows[at][term] } else { 0 }])
+  )
+}
+
+test "a group's loose sets are just those that a mix can leave, and all that a target needs" (
+  seed: u32,
+) {
+  var rng = random.new(seed)
+  (count, free) = (1 + rng.below(12), rng.below(terms + 1))
+  rows = draw_rows(edit rng, count)
+  sets = rows.map(row => terms_in(row))
+  var order: List<Size> = List.filled_by(count, at => at)
+  rng.shuffle(edit order)
+  both = order[..rng.below(count + 1)]
+  own = both[..rng.below(both.size + 1)]
+
+  units: List<Vector> = List.filled_by(terms, term => Vector.unit(term))
+  mixes = Mixes { free: units[..free], targets: units[free..] }
+  prints = mixes.prints(eliminated(mixes.free, free, sets), sets, both.size)
+  var group = Group(both.size)
+  group.add(own, prints)
+  for (left, loose) in [(own, group.loose), (both, group.loose_with(both[own.size..], prints))] {
+    expect loose == Set.of(left.filter(set => {
+      rank_without(rows, left.filter(other => other != set), free) > rank_without(rows, left, free)
+    }))
+  }
+
+  group.add_targets(prints)
+  loose = group.loose.keys()
+  expect loose.all(set => own.has(set))
+  for target in free..terms {
+    is_inside = order[own.size..].all(set => rows[set][target] == 0)
+    lasts = rank_without(rows, own, free, target) == rank_without(rows, own, free)
+    if lasts and not is_inside {
+      expect rank_without(rows, loose, free, target) == rank_without(rows, loose, free)
+    }
+  }
+}
+
 // Whether a mix of the rows ends with `last`, and has none of the `lost` terms.
 fn has_mix_ending(rows: [List<Int>], last: Int, lost: [Int]) -> Bool {
   banned = rows.map(row => lost.map(term => row[term]) + row[last + 1..])

@@ -7,7 +7,7 @@
 // Efforts mix just as the weights beside them do, but only with efforts on the same field. So those
 // get rivals of their own, who have fewer terms to mix, and fewer that excuse a new one.
 import ./grid { Cell, Grid, total }
-import ./linear { Mixes, Span, Vector }
+import ./linear { Group, Mixes, Span, Vector }
 import ./names { Name }
 import ./summary { Weights }
 import ./tally { Entry, Grams, Limits }
@@ -173,8 +173,7 @@ fn rivals_of_any_table(terms: Terms, lots: [Lot], take free: List<Vector>) -> Ri
 
   // The search can leave out what's empty, which would otherwise last through all of it.
   (empty, basis) = all.cancelling(lots.map(lot => lot.terms))
-  var found = List<Leaving>()
-  search(Mixes { ..all, free: basis }, lots, [], divers_in(lots), edit found)
+  found = leaving(Mixes { ..all, free: basis }, lots, in_pairs: false)
 
   var rivals = Rivals(terms.new_end, empty.free)
   outsider = rivals.add([])
@@ -191,12 +190,10 @@ fn rivals_of_any_table(terms: Terms, lots: [Lot], take free: List<Vector>) -> Ri
 // Each diver, who wants any other's catches.
 fn rivals_of_each_other(terms: Terms, lots: [Lot], take free: List<Vector>) -> Rivals {
   (empty, basis) = Mixes { free, targets: [] }.cancelling(lots.map(lot => lot.terms))
-  divers = divers_in(lots)
-  var found = List<Leaving>()
-  search(Mixes { free: basis, targets: [] }, lots, divers, divers, edit found)
+  found = leaving(Mixes { free: basis, targets: [] }, lots, in_pairs: true)
 
   var rivals = Rivals(terms.new_end, empty.free)
-  for diver in divers {
+  for diver in divers_in(lots) {
     pairs = found.filter(pair => pair.one == diver or pair.other == diver)
     rival =
       rivals.add(pairs.filter(pair => pair.one == pair.other).flat_map(pair => pair.mixes.free))
@@ -210,6 +207,71 @@ fn divers_in(lots: [Lot]) -> List<Size> { Set.of(lots.flat_map(lot => lot.divers
 
 // The mixes that leave no catches but those of two divers, who may be the same.
 data Leaving { one: Size, other: Size, mixes: Mixes }
+
+// Finds those for each diver, or for each pair. It may leave out a target that's all the diver's.
+fn leaving(mixes: Mixes, lots: [Lot], in_pairs: Bool) -> List<Leaving> {
+  divers = divers_in(lots)
+  ones: [Size] = if in_pairs { divers } else { [] }
+  var found = List<Leaving>()
+  loose = loose_lots(mixes, lots, in_pairs) else {
+    search(mixes, lots, ones, divers, edit found)
+    return found
+  }
+
+  var theirs = List<Lot>(), rest = List<List<Size>>()
+  for at, lot in lots {
+    if loose.has(at) { theirs.push(lot) } else { rest.push(lot.terms) }
+  }
+
+  search(mixes.cancelling(rest).0, theirs, ones, divers, edit found)
+  found
+}
+
+// With nearly as many terms as lots, halving the divers shares little, and the search starts afresh
+// for every few of them. This finds the lots that its mixes can leave, so that all the others can
+// be cancelled just once. It's none if that wouldn't save time.
+fn loose_lots(mixes: Mixes, lots: [Lot], in_pairs: Bool) -> Set<Size>? {
+  // By two divers, in order, who are the same if it's one diver's.
+  var owned = Map<(Size, Size), List<Size>>()
+  for at, lot in lots {
+    if lot.divers is [one] { owned.get_or_insert((one, one), []).push(at) }
+    if lot.divers is [one, other] {
+      owned.get_or_insert((min(one, other), max(one, other)), []).push(at)
+    }
+  }
+
+  divers = divers_in(lots)
+  var sizes = List<Size>()
+  for at, one in divers {
+    own = lots_owned(owned, one, one).size
+    sizes.push(own)
+    if not in_pairs { continue }
+    for other in divers[at + 1..] {
+      sizes.push(own + lots_owned(owned, other, other).size + lots_owned(owned, one, other).size)
+    }
+  }
+
+  prints = try mixes.prints_if_quicker(lots.map(lot => lot.terms), sizes)
+  room = try sizes.max()
+  var loose = Set<Size>()
+  for at, one in divers {
+    var group = Group(room)
+    group.add(lots_owned(owned, one, one), prints)
+    group.add_targets(prints)
+    loose.add_all(group.loose)
+    if not in_pairs { continue }
+    for other in divers[at + 1..] {
+      added = lots_owned(owned, other, other) + lots_owned(owned, one, other)
+      loose.add_all(group.loose_with(added, prints))
+    }
+  }
+
+  loose
+}
+
+fn lots_owned(owned: Map<(Size, Size), List<Size>>, one: Size, other: Size) -> [Size] {
+  owned.get((one, other)) else []
+}
 
 // Finds those for each of `ones` with each of `others` that isn't lower, or for each of `others`
 // alone if there are no `ones`. Both are in order. Halving them shares most of the work, and few

@@ -4,7 +4,7 @@ import random
 import tasks
 import server/access_test { Customer }
 import server/request_search
-import server/scenarios { TestClient, anonymous, as_user, kill, start, wait }
+import server/scenarios { TestClient, anonymous, as_user, kill, set_disk_fault, start, wait }
 import server/two_worlds
 import ./comparer { Caught, Seen }
 import ./model { Kept, Kg, Number }
@@ -1679,6 +1679,28 @@ test "any table of a log that's fished everywhere is shown whole, or else refuse
     }
 
     expect refused == if first < 2 and last >= 2 { 4 } else { 2 }
+  })
+}
+
+// The slow disk uses up the time while the table is being closed.
+test "a publish that runs out of time is refused, and opens the days that only it closed"
+    with scenarios {
+  with_server(() => {
+    (officer, ann) = set_up_even_log()
+    _ = publish(officer, define(officer, table_for("01-01", "01-31")))
+    path = define(officer, area_table)
+    set_disk_fault(:slow(170s))
+    refused = officer.with_timeout(1h).post("{path}/publish", "")
+    set_disk_fault(:ok)
+    expect refused.status() == 409 and refused.text_at("error") == "too_much_work"
+    if each(false, true) { restart_for("officer") }
+    expect ann.get(path).text_at("status") == "planned" and not ann.get(path).contains("figures")
+
+    expect is_period_closed(ann.post("/catches", small_catch()))
+    for name in ["bo", "cy", "di"] { _ = log_late(log_in(name)) }
+    expect not ann.post("/catches", marked(small_catch("2026-02-12"))).body.contains("late")
+    expect publish(officer, path)
+      == ["90 70 160", "60 60 120", "60 60 120", "60 60 120", "270 250 520"]
   })
 }
 

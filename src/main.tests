@@ -1704,6 +1704,31 @@ test "a publish that runs out of time is refused, and opens the days that only i
   })
 }
 
+// This runs many times, with the tasks in other orders.
+test "however a publish is refused, its table isn't left closing" with scenarios {
+  with_server(() => {
+    (officer, ann) = set_up_even_log()
+    restart_for("second")
+    (second, admission) = (log_in("second"), admission_of("officer"))
+    path = define(officer, area_table)
+    (way, refusal) = each(("revoke", 403), ("log out", 401), ("other limits", 409))
+    rival = define(second, table_for("02-01", "02-28", 70))
+    statuses = simulate(only: [], () => tasks.map_index(2, at => {
+      if at == 0 { return officer.post("{path}/publish", "").status() }
+      match way {
+        "revoke" => second.delete(admission).status()
+        "log out" => officer.post("/logout", "").status()
+        else => second.post("{rival}/publish", "").status()
+      }
+    }))
+
+    is_out = statuses[0] == 200
+    expect is_out or statuses[0] == refusal
+    expect ann.get(path).text_at("status") == if is_out { "published" } else { "planned" }
+    expect ann.post("/catches", small_catch()).status() == if is_out { 409 } else { 201 }
+  })
+}
+
 fn with_association(scene: fn()) {
   with_server(() => {
     officer = set_up_association()

@@ -34,12 +34,19 @@
 12. A closed day keeps its limits: no table closes it again with another `min_divers` or
     `max_share_percent`. Where an earlier version left several pairs on a day, any of those will do.
 13. An officer adds no catch on a closed day. Those that an earlier version took stay, and count.
+14. A publish answers within three minutes. If it's refused, it shows nothing, and its table is left
+    `planned`, so that the days that only it closed are open. Only a crash, a shutdown or a failing disk
+    leaves a table `closing`.
 
 ## Other rules
 - A table can't be edited. `min_divers` is at least 2. A diver whose share is exactly
   `max_share_percent` isn't dominant, so 100 turns that limit off.
 - A publish is checked for `period_not_over`, then `limits_differ`, and then `too_much_overlap`. A table
   that's already `closing` has passed those, and isn't checked again.
+- A publish gets `too_much_work` after 165 seconds or 1 GiB, or if the server has too many long reads
+  waiting. So it depends on the logs, the machine and what else it's doing, and may be tried again.
+- If several requests publish one table, and one gives up, the others close its days again and start
+  afresh. One that gives up after another has published the table gets 200.
 - A table that overlaps earlier ones hides all that it would alone, and then more. It keeps its totals
   first, and then its heaviest cells.
 - A rate table counts only catches whose value for its field is over 0 and at most 100,000. The rest
@@ -48,8 +55,8 @@
 - A cell that breaks any table's limits is kept from later tables of every kind. So an ordinary table
   keeps back the weight of one that broke them only by its effort. And a rate table keeps back the
   effort of one that another kind of table hid, if it counts all of that cell's catches.
-- The limit on overlap doesn't depend on which axes are slow. A year of 18 tables needn't be published
-  in 30 seconds each if they cross three fields of 16 choices, or fields of more than 16.
+- The limit on overlap doesn't depend on which axes are slow. 30 seconds for each publish is promised
+  only where README.md says so.
 - With `"late": true`, a diver can add a catch on a closed day, unless a table that covers the day is
   `closing`. It's checked like any other, and can't be corrected or deleted. Only such a catch has
   `late` in replies. `late` does nothing on an open day or in a correction, and can't be null.

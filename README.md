@@ -162,8 +162,10 @@ These were the slowest publishes, by hand, with 50 divers and evenly drawn catch
 | 12 monthly and 5 yearly, with one field of 100 choices, and 25 late catches after each | 60,000 | 39 s |
 
 Crossing several long fields is much slower, with or without rate tables, and more so if the logs are
-sparse. Two crossed fields of 100 choices, with 60,000 catches, have run out of memory. A publish gets
-10 minutes and 1 GiB. Past those it fails, shows nothing, and leaves the table `closing`, so delete it.
+sparse. **Every publish answers within three minutes.** If its table can't be checked in 165 seconds and
+1 GiB, it gets 409 `too_much_work`, as two crossed fields of 100 choices do with 60,000 catches. The
+table then shows nothing and is planned again, and the days that only it closed are open. Unlike the
+other refusals, this one depends on the logs, and on how busy the server is.
 
 ## Late logbooks
 
@@ -314,5 +316,5 @@ Tested:
   catches, it took 2 to 5 s.
 
 Checked on every change: only an officer edits definitions or lowers a role, and never their own,
-only admitted divers edit logs, a table's status only moves forward, its definition stays the same,
-and the quotas hold.
+only admitted divers edit logs, a table's status only moves forward or from `closing` back to
+`planned`, its definition stays the same, and the quotas hold.

@@ -14,14 +14,15 @@ import ./tally { Limits }
 // The smallest place that a catch is logged under. Its key is its name.
 pub data Area {}
 
-// While a table is `closing`, its period's logs are closed and its figures are being worked out. A
-// `deleted` one was published, and is now out of view.
+// While a table is `closing`, its period's logs are closed and its figures are being worked out. If
+// that's given up, it's `planned` again. A `deleted` one was published, and is now out of view.
 pub type Stage = planned | closing | published | deleted
 pub Stage is Json
 
 pub fn Stage.was_published(self) -> Bool { self is :published | :deleted }
 
-pub data SummaryTable { definition: Definition, stage: Stage = :planned }
+// `closings` counts the times that it has begun closing.
+pub data SummaryTable { definition: Definition, stage: Stage = :planned, closings: Size = 0 }
 
 // What members see of a table: its headings, the weights that aren't hidden, and in a rate table
 // the efforts beside those.
@@ -122,7 +123,7 @@ fn State.has_limits(self, date: Date, limits: Limits) -> Bool {
   }
 
   @tables.all().any(row => {
-    SummaryTable { definition, stage } = row.value()
+    SummaryTable { definition, stage, closings: _ } = row.value()
     stage != :planned and definition.period.has(date) and definition.limits == limits
   })
 }
@@ -159,6 +160,10 @@ fn State.takes_late(self, writer: access.Viewer, stored: Private<Catch>?) -> Boo
     and not @is_closing(logged.date)
 }
 
+fn is_reopening(earlier: SummaryTable?, later: SummaryTable?) -> Bool {
+  earlier?.stage == :closing and later?.stage == :planned
+}
+
 pub State is saved_state.Stored {
   keeps_members = true
 
@@ -170,7 +175,10 @@ pub State is saved_state.Stored {
     by_officer = areas.all_changes(before.areas, (_, _, _) => is_officer)
       and fields.all_changes(before.fields, (_, _, _) => is_officer)
       and groupings.all_changes(before.groupings, (_, _, _) => is_officer)
-      and tables.all_changes(before.tables, (_, _, _) => is_officer)
+      and tables.all_changes(before.tables, (_, old_table, new_table) => {
+        is_officer or tx.user_id == "" and is_reopening(old_table, new_table)
+      })
+
     tx.guard_rule("only the officer changes definitions", by_officer)
 
     officer_stays = tx.members.new_roles()
@@ -202,12 +210,13 @@ pub State is saved_state.Stored {
       later = new_table else return not figures.has(id)
       earlier = old_table else return later.stage == :planned
       later.definition == earlier.definition
-        and Int(later.stage) == Int(earlier.stage) + 1
+        and (Int(later.stage) == Int(earlier.stage) + 1 or is_reopening(old_table, new_table))
+        and later.closings == earlier.closings + Int(later.stage == :closing)
         and figures.has(id) == later.stage.was_published()
     })
 
     tx.guard_rule(
-      "a table goes from planned to closing to published to deleted",
+      "a table goes from planned to closing, and back or on to published and deleted",
       tables_move_forward,
     )
 

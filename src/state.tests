@@ -164,7 +164,10 @@ test "a grouping stays while a table uses it" {
 fn figures_of(grams: Int) -> Figures { Figures { rows: [], columns: [], weights: [[grams]] } }
 
 fn set_stage(edit state: State, id: Str, stage: Stage) {
-  expect state.tables.update(id, stored => { stored.stage = stage })
+  expect state.tables.update(id, stored => {
+    stored.stage = stage
+    stored.closings += Int(stage == :closing)
+  })
 }
 
 test "a table can't skip closing, go back, or change its definition" {
@@ -182,6 +185,24 @@ test "a table can't skip closing, go back, or change its definition" {
       stage: :closing,
     })
   }).contains("goes from")
+}
+
+test "a closing table can be planned again, by the officer or the server, and counts its closings" {
+  var before = sample_state()
+  set_stage(edit before, "february", :closing)
+  (user, role) = each(("officer", access.officer_role), ("", 0), ("ann", access.diver_role))
+  (stage, closings) = (each(Stage.planned, Stage.published), each(0, 1, 2))
+  var after = copy before, tx = saved_state.fake_tx(user, Moment.epoch(), role)
+  after.tables.put("february", SummaryTable {
+    ..month_table("2027-02-01", "2027-02-28"),
+    stage,
+    closings,
+  })
+
+  if stage == :published { after.figures.put("february", figures_of(1)) }
+  saved_state.run_rules(before, after, edit tx)
+  expect (tx.broken_rule is none)
+    == (closings == 1 and (user == "officer" or user == "" and stage == :planned))
 }
 
 test "figures come only with a published table, and neither ever goes" {

@@ -1,5 +1,7 @@
+import random
+import server/private_rows { Private }
 import ./layout { Group, Grouping }
-import ./logbook { Field }
+import ./logbook { Catch, Field }
 import ./state { Area }
 
 fn association(areas: Int) -> State {
@@ -43,6 +45,37 @@ test "three of the largest tables fit, or 100 of the smallest" {
   expect how_many_fit(association(100), table_of(:year, :month, "2026-01-01", "2026-01-01")) == 100
   expect cell_count(association(500), table_of(:area, :year, "2010-12-31", "2019-01-01"))
     == 501 * 11
+}
+
+fn log_a_kilogram(edit state: State, diver: Str, date: Date) {
+  logged = Catch { date, area: "A", kg: 1, fields: Map() }
+  state.catches.put((diver, "{state.catches.size()}"), Private(diver, logged))
+}
+
+// Each step is one that any of several requests could take next.
+test "figures add up to the logs, however requests close, draft, give up and save" (seed: u32) {
+  var rng = random.new(seed), state = State {}, drafts = List<Draft>()
+  definition = table_of(:area, :month, "2026-01-01", "2026-01-31")
+  Period { from, to } = definition.period
+  state.areas.put("A", Area {})
+  state.tables.put("only", SummaryTable { definition })
+  for diver in ["ann", "bo", "cy"] { log_a_kilogram(edit state, diver, from) }
+  for _ in 0..30 {
+    match rng.below(5) {
+      0 => close(edit state, "only", to.start_of_day() + 48h)
+      1 => drafts.push(draft_of(state, "only"))
+      2 => expect (reopen(edit state, "only") is not none) == state.figures.has("only")
+      3 => if not state.is_closed(from) {
+        log_a_kilogram(edit state, "{state.catches.size()}", from)
+      }
+      else => if rng.choice(drafts) is some(draft)
+          and save(edit state, "only", draft) is some(shown) {
+        expect shown.figures?.total_kg == Kg.units(1_000 * state.catches.size())
+      }
+    }
+
+    expect state.is_closed(from) or not state.figures.has("only")
+  }
 }
 
 test "a rate has three decimals, with halves rounded up" {

@@ -222,8 +222,10 @@ pub State is saved_state.Stored {
 
     days_keep_limits = tables.all_changes(before.tables, (_, old_table, new_table) => {
       later = new_table else return true
-      old_table?.stage != :planned
-        or later.stage == :planned
+      later.stage == :planned
+        or old_table is some(earlier)
+          and earlier.stage != :planned
+          and earlier.definition == later.definition
         or before.keeps_limits(later.definition.period, later.definition.limits)
     })
 

@@ -127,7 +127,7 @@ once its period is over.
 
 - **You needn't wait for every logbook, but a late one can cost later tables some cells.** See "Late
   logbooks" below.
-- **Publishing closes a table's days for good,** to all but late catches. Deleting the table only takes
+- **Once a table is published, its days are closed for good,** to all but late catches. Deleting the table only takes
   it out of view, since members may have read it, and later tables still allow for it.
 - **Publish the table that you want most first.** Earlier figures never change, so the first table
   keeps the most. In drawn seasons, one by area that followed one by zone typically kept 85% of the
@@ -144,28 +144,34 @@ cells between them, and each counts as at least 2,000.** A publish that would go
 cells are (rows + 1) × (columns + 1), with today's areas and choices, and always with a line for
 "(other areas)" or "(not given)". So over one year, any 19 tables of up to 100 areas fit.
 
-These were the slowest publishes, by hand, with 50 divers and evenly drawn catches:
+These were the slowest publishes, with 50 divers and evenly drawn catches. The scripts in slow/ have
+each run's axes. **Each publish is promised within 30 seconds for these runs alone,** and not for the
+three that are marked.
 
 | Linked tables | Catches | Time |
 |-|-|-|
-| 12 monthly and 6 yearly, of 100 areas, with two fields of 4 choices | 20,000 | 2 s |
+| 12 monthly and 6 yearly, of 100 areas, with two fields of 4 choices | 20,000 | 1 s |
 | The same, if every second one is a rate table | 20,000 | 3 s |
-| The same, with three fields of 16 choices | 20,000 | 12 s |
-| The same, with fewer catches | 10,000 | 31 s |
-| The same, with still fewer | 5,000 | 108 s |
-| 12 monthly and 5 yearly, with one field of 100 choices | 60,000 | 7 s |
-| 80 of most of a year, each a day shorter | 20,000 | 15 s |
-| One by zone and three of 500 areas, by 120 months | 150,000 | 9 s |
-| The same, if every second one is a rate table | 150,000 | 10 s |
-| 12 monthly and 6 yearly, with two fields of 4 choices, and 25 late catches after each | 20,000 | 10 s |
-| The same, with two fields of 16 choices | 5,000 | 20 s |
-| 12 monthly and 5 yearly, with one field of 100 choices, and 25 late catches after each | 60,000 | 39 s |
+| 12 monthly and 6 yearly, with three fields of 16 choices | 20,000 | 16 s |
+| The same, with fewer catches (not promised) | 10,000 | 20 s |
+| The same, with still fewer (not promised) | 5,000 | 15 s |
+| 12 monthly and 6 yearly, with four fields of 12 choices | 5,000 | 6 s |
+| 12 monthly and 5 yearly, with one field of 100 choices | 60,000 | 11 s |
+| The same, with 25 late catches after each (not promised) | 60,000 | 24 s |
+| 80 of most of a year, each a day shorter | 20,000 | 5 s |
+| One by zone and three of 500 areas, by 120 months | 150,000 | 6 s |
+| The same, if every second one is a rate table | 150,000 | 12 s |
+| 12 monthly and 6 yearly, with two fields of 4 choices, and 25 late catches after each | 20,000 | 9 s |
+| The same, with two fields of 16 choices, on either of two sets of axes | 5,000 | 13 s |
 
-Crossing several long fields is much slower, with or without rate tables, and more so if the logs are
-sparse. **Every publish answers within three minutes.** If its table can't be checked in 165 seconds and
-1 GiB, it gets 409 `too_much_work`, as two crossed fields of 100 choices do with 60,000 catches. The
-table then shows nothing and is planned again, and the days that only it closed are open. Unlike the
-other refusals, this one depends on the logs, and on how busy the server is.
+Crossing several long fields can be much slower, and so can sparse logs with many fields. With seven
+fields of 8 choices and 5,000 catches, the last of 18 tables took from 20 s to 2 minutes.
+
+**Every publish answers within three minutes.** If its table can't be checked in 165 seconds and 1 GiB,
+it gets 409 `too_much_work`, as two crossed fields of 100 choices do with 60,000 catches. The table then
+shows nothing and is planned again, and the days that only it closed are open. Unlike the other
+refusals, this one depends on the logs, and on how busy the server is. Each publish has its own 1 GiB,
+so set `STET_MEMORY` to the bytes that the machine can spare, if nothing else limits the server.
 
 ## Late logbooks
 
@@ -292,18 +298,27 @@ All that this says of weights and catches goes for efforts too.
 Tested:
 - That no mix of several tables breaks the rules about subtraction, against rivals who solve all the
   served weights exactly, and the efforts on each field. It draws logs, axes, periods, limits and
-  kinds of table, with or without `count_late`, and with late catches, deletions, restarts and new headings in between. Also that each
-  weight that's withheld for an earlier table is one that such a rival could have used. The service's
-  own check counts modulo a prime of 61 bits, so it could miss a mix if that prime divided one of the
-  problem's determinants.
+  kinds of table, with or without `count_late`, and with late catches, deletions, restarts and new
+  headings in between. Also that each weight that's withheld for an earlier table is one that such a
+  rival could have used. The service's own check counts modulo a prime of 61 bits, with some random
+  factors, so it could miss a mix if that prime happened to divide one of its determinants.
 - That two publishes at once allow for each other, even with crashes or a failing disk.
+- That a refused publish leaves its table planned, and that figures from before its days were opened
+  again are never saved.
+- That a table which keeps to its days' limits is accepted, and which pairs of axes are refused.
 - The limit on overlap, and that a year of 18 tables is published in time on the built server, with
   and without rate tables and late catches.
+- The other times above, and the three minutes, by slow/sparse.stet, slow/times.stet and
+  slow/too_much_work.stet. Each takes minutes, so the gate leaves them out. To run one:
+
+      stet build && stet build slow/times.stet -o tmp/times
+      bin=$PWD/tmp; cd "$(mktemp -d)" && PROGRAM=$bin/main PORT=8099 URL=http://127.0.0.1:8099 $bin/times
+
 - Admitting and revoking, by several officers and across restarts, against a plain model.
 - The whole way from logging, correcting and deleting catches to the JSON that's served, against a
-  plain model. It draws logs, groupings, periods and limits, for every pair of axes that's allowed. That covers
-  picking a period's catches, late ones included, leaving out those with no effort, which headings a
-  table has, and saving its limits and figures.
+  plain model. It draws logs, groupings, periods and limits, for every pair of axes that's allowed.
+  That covers picking a period's catches, late ones included, leaving out those with no effort, which
+  headings a table has, and saving its limits and figures.
 - That hiding always finishes, and doesn't hide everything. A table with nothing sensitive is shown
   whole, but empty cells count as sensitive, so an unfished area or month can cost two more lines.
 - That a table adds up to the logs when publishing races with divers, crashes or a failing disk,

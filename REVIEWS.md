@@ -47,7 +47,7 @@ kinds and with late catches between them, were checked against an exact rival wr
 It found no wrong figure and no leak that NOTES.md rules out. The one bug is in speed. Below,
 `min_divers` is 3 and `max_share_percent` is 60 unless it says otherwise.
 
-### Bug
+### Bug, since fixed
 1. **A sparse year can take over 30 seconds a publish, in cases that NOTES.md doesn't excuse.** The
    owner asked that 12 monthly and 6 yearly tables, of 100 areas and 50 divers, each be published within
    30 seconds. NOTES.md excuses only three fields of 16 choices, or fields of more than 16. Draw 5,000
@@ -101,6 +101,8 @@ from the first build and from the one before rate tables. It found two bugs, and
 lost data. Below, `min_divers` is 3 and `max_share_percent` is 60 unless it says otherwise.
 
 ### Bugs, worst first
+Both have since been answered as the owner asked, and so have gaps 5 and 6. README.md says what's left
+of the first.
 1. **The officer can get a diver's hidden catch to the gram, with no accomplice or made-up diver.**
    Three divers log 20 kg each in A, B, C and D on 10 January and 10 February 2026, except in A in
    January. Only Ann fished there, for 147.5 kg. Every table covers 1 January to 28 February.

@@ -61,6 +61,7 @@ pub fn Run.send_catch(self, edit rng: Rng, client: web.Client, days: [Date], lat
 
 // Calls `scene` with the officer and the divers, once the catches have been sent.
 pub fn Run.with_logs<E>(self, scene: fn(web.Client, [web.Client]) fails E) {
+  if io.exists("data") { panic("run this in an empty folder, since it removes data/") }
   var server = served.start()
   (officer, clients) = served.sign_everyone_in()
   served.add_areas(officer, 0, @areas)

@@ -165,7 +165,8 @@ three that are marked.
 | The same, with two fields of 16 choices, on either of two sets of axes | 5,000 | 13 s |
 
 Crossing several long fields can be much slower, and so can sparse logs with many fields. With seven
-fields of 8 choices and 5,000 catches, the last of 18 tables took from 20 s to 2 minutes.
+fields of 8 choices and 5,000 catches, the last of 18 tables took 26 s in one draw, and was too much
+work in others.
 
 **Every publish answers within three minutes.** If its table can't be checked in 165 seconds and 1 GiB,
 it gets 409 `too_much_work`, as two crossed fields of 100 choices do with 60,000 catches. The table then

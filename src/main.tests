@@ -7,7 +7,7 @@ import server/request_search
 import server/scenarios { TestClient, anonymous, as_user, kill, set_disk_fault, start, wait }
 import server/two_worlds
 import ./comparer { Caught, Seen }
-import ./model { Kept, Kg, Number }
+import ./model { Kept, Kg, Number, SentAxis, SentTable }
 import ./suppression
 import ./tally { Entry, Limits }
 
@@ -35,6 +35,10 @@ fn new_diver(officer: TestClient, name: Str) -> TestClient {
   diver = join(name)
   expect officer.put(admission_of(name), "").status() == 204
   diver
+}
+
+fn is_bad_field(reply: scenarios.Reply, field: Str) -> Bool {
+  reply.status() == 400 and reply.text_at("field") == field
 }
 
 test "someone who joins sees nothing until they're admitted, or once that's revoked"
@@ -75,7 +79,7 @@ test "an officer who is revoked by another loses the role at once, and for good"
     second = log_in("second")
     expect second.put(admission_of("officer"), "").text_at("error") == "is_officer"
     expect second.delete(admission_of("officer")).status() == 204
-    expect first.post("/tables", february_table).status() == 403
+    expect plan(first, february_table).status() == 403
     expect first.get("/tables").status() == 403
     expect first.get(own).status() == 200 and first.delete(own).status() == 403
 
@@ -368,11 +372,30 @@ test "a grouping puts known areas in one group each" with scenarios {
   })
 }
 
-const february_table = `{"title":"February","from":"2027-02-01","to":"2027-02-28","rows":{"grouping":"zones"},"columns":{"field":"species"},"min_divers":3,"max_share_percent":60}`
+const february_table = SentTable {
+  title: "February",
+  from: "2027-02-01",
+  to: "2027-02-28",
+  rows: :grouping("zones"),
+  columns: :field("species"),
+  min_divers: 3,
+  max_share_percent: 60,
+}
+
+const january_table = SentTable {
+  ..february_table,
+  title: "January",
+  from: "2027-01-01",
+  to: "2027-01-28",
+}
+
+fn plan(officer: TestClient, wanted: SentTable) -> scenarios.Reply {
+  officer.post("/tables", json.encode(wanted))
+}
 
 // Returns the new table's path.
-fn define(officer: TestClient, definition: Str) -> Text {
-  reply = officer.post("/tables", definition)
+fn define(officer: TestClient, wanted: SentTable) -> Text {
+  reply = plan(officer, wanted)
   expect reply.status() == 201
   "/tables/{reply.text_at("id")}"
 }
@@ -382,7 +405,7 @@ test "the officer defines a table, and divers can read its definition" with scen
     officer = set_up_association()
     ann = new_diver(officer, "ann")
     expect officer.post("/groupings", zones).status() == 201
-    expect ann.post("/tables", february_table).status() == 403
+    expect plan(ann, february_table).status() == 403
     path = define(officer, february_table)
     expect ann.get(path).int_at("min_divers") == 3
     expect ann.get("/tables").text_at("tables.0.rows.grouping") == "zones"
@@ -430,23 +453,23 @@ test "a table needs a period, two axes and limits that hide a lone diver" with s
     officer = set_up_association()
     expect officer.post("/groupings", zones).status() == 201
     expect officer.post("/fields", `{"name":"notes","type":"text"}`).status() == 201
-    for (from, to, field) in [
-      ("2027-02-28", "2027-01-31", "to"),
-      ("2027-02-28", "2037-02-01", "to"),
-      ("zones", "bays", "rows"),
-      ("species", "boat", "columns"),
-      ("species", "notes", "columns"),
-      (`{"field":"species"}`, `{"grouping":"zones"}`, "columns"),
-      (":3,", ":1,", "min_divers"),
-      (":60", ":0", "max_share_percent"),
-      (":60", ":101", "max_share_percent"),
-      (`,"max_share_percent":60`, "", "max_share_percent"),
+    for (bad, field) in [
+      (SentTable { ..february_table, to: "2027-01-31" }, "to"),
+      (SentTable { ..february_table, to: "2037-02-01" }, "to"),
+      (SentTable { ..february_table, rows: :grouping("bays") }, "rows"),
+      (SentTable { ..february_table, columns: :field("boat") }, "columns"),
+      (SentTable { ..february_table, columns: :field("notes") }, "columns"),
+      (SentTable { ..february_table, columns: :grouping("zones") }, "columns"),
+      (SentTable { ..february_table, min_divers: 1 }, "min_divers"),
+      (SentTable { ..february_table, max_share_percent: 0 }, "max_share_percent"),
+      (SentTable { ..february_table, max_share_percent: 101 }, "max_share_percent"),
     ] {
-      reply = officer.post("/tables", february_table.replace(from, to))
-      expect reply.status() == 400 and reply.text_at("field") == field
+      expect is_bad_field(plan(officer, bad), field)
     }
 
-    _ = define(officer, february_table.replace("2027-02-28", "2037-01-31"))
+    no_share_limit = `{"title":"February","from":"2027-02-01","to":"2027-02-28","rows":"area","columns":"month","min_divers":3}`
+    expect is_bad_field(officer.post("/tables", no_share_limit), "max_share_percent")
+    _ = define(officer, SentTable { ..february_table, to: "2037-01-31" })
   })
 }
 
@@ -471,7 +494,7 @@ test "a published table shows exact sums, and hides Ann's spot and what would re
     }
 
     _ = log(divers[0], "2027-02-14", "14A", "7.777", "greenlip")
-    path = define(officer, february_table.replace(`{"grouping":"zones"}`, `"area"`))
+    path = define(officer, SentTable { ..february_table, rows: :area })
     expect not divers[1].get(path).contains("figures")
     expect officer.post("{path}/publish", "").text_at("error") == "period_not_over"
 
@@ -522,7 +545,7 @@ fn fill_logs(edit rng: random.Rng, divers: [TestClient], count: Int) -> List<Kep
 fn add_late_catches(
   edit rng: random.Rng,
   divers: [TestClient],
-  published: [model.SentTable],
+  published: [SentTable],
   edit logs: List<Kept>,
   edit tables: List<Seen>,
 ) {
@@ -625,7 +648,7 @@ fn check_against_model(seed: u32, efforts: [Text?], has_late: Bool = false) {
 
     drawn = model.draw_tables(edit rng, efforts)
     for number, wanted in drawn {
-      path = define(officer, json.encode(wanted))
+      path = define(officer, wanted)
       if has_late {
         add_late_catches(edit rng, divers[..4], drawn[..number], edit logs, edit tables)
       }
@@ -689,7 +712,7 @@ fn check_against_rivals(seed: u32, efforts: [Text?], has_late: Bool = false) {
     var drawn = model.draw_tables(edit rng, efforts)
     rng.shuffle(edit drawn)
     for number, wanted in drawn[..6] {
-      path = define(officer, json.encode(wanted))
+      path = define(officer, wanted)
       if has_late {
         add_late_catches(edit rng, divers, drawn[..number], edit logs, edit tables)
       }
@@ -803,7 +826,7 @@ test "a used Idempotency-Key doesn't leave a period closed with no table" with s
   with_server(() => {
     officer = set_up_association()
     first = set_up_february(officer, [new_diver(officer, "ann")])
-    second = define(officer, february_table.replace("2027-02", "2027-01"))
+    second = define(officer, january_table)
     keyed = officer.with_header("idempotency-key", "publish")
     for path in [first, second, first] {
       reply = keyed.post("{path}/publish", "")
@@ -837,9 +860,20 @@ test "a table that's deleted while it's being published leaves its period open, 
 const east_and_west =
   `{"name":"zones","groups":[{"name":"East","areas":["A","B"]},{"name":"West","areas":["C","D"]}]}`
 
-const area_table = `{"title":"Season","from":"2026-01-01","to":"2026-02-28","rows":"area","columns":"month","min_divers":3,"max_share_percent":60}`
+const area_table = SentTable {
+  title: "Season",
+  from: "2026-01-01",
+  to: "2026-02-28",
+  rows: :area,
+  columns: :month,
+  min_divers: 3,
+  max_share_percent: 60,
+}
 
-fn zone_table() -> Text { area_table.replace(`"area"`, `{"grouping":"zones"}`) }
+const zone_table = SentTable { ..area_table, rows: :grouping("zones") }
+const year_table = SentTable { ..area_table, rows: :year }
+const area_rates = SentTable { ..area_table, effort: "hours" }
+const zone_rates = SentTable { ..zone_table, effort: "hours" }
 
 type Season = plain | ann_alone_in_a
 
@@ -898,7 +932,7 @@ const whole_zones: List<Text> = ["107.5 120 227.5", "105 105 210", "212.5 225 43
 test "deleting a published table only takes it out of view" with scenarios {
   with_server(() => {
     (officer, ann) = set_up_season(:ann_alone_in_a)
-    path = define(officer, zone_table())
+    path = define(officer, zone_table)
     expect publish(officer, path) == whole_zones
     expect officer.delete(path).status() == 204
 
@@ -913,14 +947,14 @@ test "deleting a published table only takes it out of view" with scenarios {
     expect late.status() == 409 and late.text_at("error") == "period_closed"
     in_use = officer.delete("/groupings/zones")
     expect in_use.status() == 409 and in_use.text_at("error") == "in_use"
-    expect publish(officer, define(officer, zone_table())) == whole_zones
+    expect publish(officer, define(officer, zone_table)) == whole_zones
   })
 }
 
 test "a table by area doesn't give away Ann's catch from an earlier one by zone" with scenarios {
   with_server(() => {
     (officer, ann) = set_up_season(:ann_alone_in_a)
-    first = define(officer, zone_table())
+    first = define(officer, zone_table)
     expect publish(officer, first) == whole_zones
     expect publish(officer, define(officer, area_table))
       == ["x x 107.5", "x x 120", "x x 90", "60 60 120", "212.5 225 437.5"]
@@ -933,7 +967,7 @@ test "a table by zone doesn't give away what an earlier one by area hid" with sc
     (officer, _) = set_up_season(:ann_alone_in_a)
     expect publish(officer, define(officer, area_table))
       == ["x x 107.5", "60 60 120", "x x 90", "60 60 120", "212.5 225 437.5"]
-    expect publish(officer, define(officer, zone_table()))
+    expect publish(officer, define(officer, zone_table))
       == ["x x 227.5", "x x 210", "212.5 225 437.5"]
   })
 }
@@ -945,7 +979,7 @@ const without_last_day: List<Text> = ["60 x x", "60 60 120", "45 45 90", "60 60 
 fn set_up_last_day() -> (TestClient, List<Text>) {
   (officer, ann) = set_up_season(:plain)
   _ = log(ann, "2026-02-28", "A", "77.7")
-  (officer, ["02-27", "02-28"].map(day => define(officer, area_table.replace("02-28", day))))
+  (officer, ["2026-02-27", "2026-02-28"].map(to => define(officer, SentTable { ..area_table, to })))
 }
 
 test "a table that's a day longer doesn't give away that day, even if the first was deleted"
@@ -986,7 +1020,7 @@ test "of two tables that are published at once, one hides the last day, whatever
 test "tables that are published at once all succeed" with scenarios {
   with_server(() => {
     (officer, paths) = set_up_last_day()
-    all = paths + [define(officer, zone_table()), paths[0]]
+    all = paths + [define(officer, zone_table), paths[0]]
     statuses = simulate(
       only: [],
       () => tasks.map_index(4, at => officer.post("{all[at]}/publish", "").status()),
@@ -998,13 +1032,16 @@ test "tables that are published at once all succeed" with scenarios {
 test "tables that give nothing away together are all shown whole" with scenarios {
   with_server(() => {
     (officer, _) = set_up_season(:plain)
-    for month in [area_table.replace("02-28", "01-31"), area_table.replace("01-01", "02-01")] {
+    for month in [
+      SentTable { ..area_table, to: "2026-01-31" },
+      SentTable { ..area_table, from: "2026-02-01" },
+    ] {
       expect publish(officer, define(officer, month))
         == ["60 60", "60 60", "45 45", "60 60", "225 225"]
     }
 
     expect publish(officer, define(officer, area_table)) == whole_areas
-    expect publish(officer, define(officer, zone_table()))
+    expect publish(officer, define(officer, zone_table))
       == ["120 120 240", "105 105 210", "225 225 450"]
   })
 }
@@ -1013,9 +1050,9 @@ test "a table that overlaps too much stays planned, and closes nothing" with sce
   set_time_limit(5m)
   with_server(() => {
     (officer, ann) = set_up_season(:plain)
-    january = area_table.replace("02-28", "01-31")
+    january = SentTable { ..area_table, to: "2026-01-31" }
     for at in 0..99 {
-      path = define(officer, january.replace("2026-01-01", "2026-01-31"))
+      path = define(officer, SentTable { ..january, from: "2026-01-31" })
       expect officer.post("{path}/publish", "").status() == 200
       if at % 2 == 0 { expect officer.delete(path).status() == 204 }
     }
@@ -1026,17 +1063,13 @@ test "a table that overlaps too much stays planned, and closes nothing" with sce
     expect statuses.sorted() == [200, 409]
 
     // This shares no day with the first 99, but is linked to them by the last.
-    path = define(officer, area_table.replace("2026-01-01", "2025-12-01").replace("02-28", "01-01"))
+    path = define(officer, SentTable { ..area_table, from: "2025-12-01", to: "2026-01-01" })
     refused = officer.post("{path}/publish", "")
     expect refused.status() == 409 and refused.text_at("error") == "too_much_overlap"
     expect officer.get(path).text_at("status") == "planned"
     _ = log(ann, "2025-12-31", "A", "5")
-    _ = publish(officer, define(officer, area_table.replace("01-01", "02-01")))
+    _ = publish(officer, define(officer, SentTable { ..area_table, from: "2026-02-01" }))
   })
-}
-
-fn rates_of(definition: Str, field: Str = "hours") -> Text {
-  definition.replace(`"rows"`, "\"effort\":\"{field}\",\"rows\"")
 }
 
 test "a table's effort is a number field, and only its own replies repeat it" with scenarios {
@@ -1044,12 +1077,11 @@ test "a table's effort is a number field, and only its own replies repeat it" wi
     (officer, _) = set_up_hours()
     expect officer.post("/fields", `{"name":"notes","type":"text"}`).status() == 201
     for bad in ["depth", "species", "notes", "Not a name"] {
-      reply = officer.post("/tables", rates_of(area_table, bad))
-      expect reply.status() == 400 and reply.text_at("field") == "effort"
+      expect is_bad_field(plan(officer, SentTable { ..area_table, effort: bad }), "effort")
     }
 
-    for (definition, is_rate) in [(area_table[..], false), (rates_of(area_table)[..], true)] {
-      added = officer.post("/tables", definition)
+    for (definition, is_rate) in [(area_table, false), (area_rates, true)] {
+      added = plan(officer, definition)
       path = "/tables/{added.text_at("id")}"
       for reply in [
         added,
@@ -1105,7 +1137,7 @@ test "a rate table shows exact efforts and rounded rates, and closes its days" w
       }
     }
 
-    path = define(officer, rates_of(area_table))
+    path = define(officer, area_rates)
     expect publish(officer, path) == plain_rates
     expect ann.get(path).json_at("figures.rows.3")
       == [
@@ -1123,8 +1155,7 @@ test "a rate table shows exact efforts and rounded rates, and closes its days" w
 test "a rate that's halfway is rounded up" with scenarios {
   with_server(() => {
     (officer, _) = set_up_hours(kg_in_b: "20.001")
-    expect publish(officer, define(officer, rates_of(area_table)))[1]
-      .starts_with("60.003/6/10.001 ")
+    expect publish(officer, define(officer, area_rates))[1].starts_with("60.003/6/10.001 ")
   })
 }
 
@@ -1164,7 +1195,7 @@ test "a cell is hidden once one diver has too much of its effort" with scenarios
       ),
     )
     (officer, _) = set_up_hours(bo_in_a: hours)
-    expect publish(officer, define(officer, rates_of(area_table))) == expected
+    expect publish(officer, define(officer, area_rates)) == expected
   })
 }
 
@@ -1172,7 +1203,7 @@ test "a catch that's outside a later range still counts" with scenarios {
   with_server(() => {
     (officer, _) = set_up_hours(bo_in_a: "13")
     expect officer.put("/fields/hours", `{"required":false,"min":0.25,"max":12}`).status() == 200
-    path = define(officer, rates_of(area_table.replace(":60", ":100")))
+    path = define(officer, SentTable { ..area_rates, max_share_percent: 100 })
     expect publish(officer, path)[0].starts_with("60/15/4 ")
   })
 }
@@ -1183,7 +1214,7 @@ test "a rate table and an ordinary one don't give away the catch that only one o
     (officer, ann) = set_up_hours()
     expect ann.post("/catches", timed_catch("2026-01-10", "A", "50", "")).status() == 201
     is_rate_first = each(false, true)
-    (ordinary, rates) = (define(officer, area_table), define(officer, rates_of(area_table)))
+    (ordinary, rates) = (define(officer, area_table), define(officer, area_rates))
     if is_rate_first {
       expect publish(officer, rates) == plain_rates
     } else {
@@ -1212,12 +1243,12 @@ test "a weight that everyone knows is no excuse for giving away the effort behin
   with_server(() => {
     (officer, _) = set_up_hours(bo_in_a: "4")
     expect publish(officer, define(officer, area_table)) == whole_areas
-    expect publish(officer, define(officer, rates_of(zone_table()))) == [
+    expect publish(officer, define(officer, zone_rates)) == [
       "120/12/10 120/9/13.333 240/21/11.429",
       "105/18/5.833 105/18/5.833 210/36/5.833",
       "225/30/7.5 225/27/8.333 450/57/7.895",
     ]
-    expect publish(officer, define(officer, rates_of(area_table))) == [
+    expect publish(officer, define(officer, area_rates)) == [
       "x x 120/9/13.333",
       "x x 120/12/10",
       "x x 90/18/5",
@@ -1231,7 +1262,7 @@ test "an ordinary table keeps back a cell that a rate table hid only for its eff
     with scenarios {
   with_server(() => {
     (officer, _) = set_up_hours(bo_in_a: "4")
-    expect publish(officer, define(officer, rates_of(area_table)))[0] == "x x 120/9/13.333"
+    expect publish(officer, define(officer, area_rates))[0] == "x x 120/9/13.333"
     expect publish(officer, define(officer, area_table))
       == ["x x 120", "60 60 120", "x x 90", "60 60 120", "225 225 450"]
   })
@@ -1311,7 +1342,7 @@ test "`late` does nothing on an open day, and moves no catch onto a closed one" 
   with_server(() => {
     (officer, divers, _) = set_up_first_table()
     bo = divers[0]
-    _ = define(officer, area_table.replace("02-28", "03-31"))
+    _ = define(officer, SentTable { ..area_table, to: "2026-03-31" })
     added = bo.post("/catches", marked(small_catch("2026-03-05")))
     expect added.status() == 201 and not added.body.contains(`"late"`)
     path = "/catches/{added.text_at("id")}"
@@ -1352,7 +1383,7 @@ test "a late catch is checked like any other" with scenarios {
 test "a table that was already planned counts late catches" with scenarios {
   with_server(() => {
     (officer, divers, first) = set_up_first_table()
-    planned = define(officer, zone_table())
+    planned = define(officer, zone_table)
     for diver in divers { _ = log_late(diver) }
     expect publish(officer, planned) == ["150 120 270", "105 105 210", "255 225 480"]
     expect sketch_of(officer.get(first)) == whole_areas
@@ -1365,7 +1396,7 @@ test "a rate table counts late catches on a deleted table's days" with scenarios
     expect officer.delete(first).status() == 204
     for diver in divers { _ = log_late(diver) }
     restart_for("officer")
-    expect publish(officer, define(officer, rates_of(area_table))) == [
+    expect publish(officer, define(officer, area_rates)) == [
       "90/12/7.5 60/6/10 150/18/8.333",
       "60/6/10 60/6/10 120/12/10",
       "45/6/7.5 45/6/7.5 90/12/7.5",
@@ -1389,7 +1420,7 @@ test "a later table gives away no late catch of one diver, or of two" with scena
     }
 
     expect publish(officer, define(officer, area_table)) == without_late_cell
-    expect publish(officer, define(officer, rates_of(zone_table())))
+    expect publish(officer, define(officer, zone_rates))
       == ["x 120/12/10 x", "105/12/8.75 105/12/8.75 210/24/8.75", "x 225/24/9.375 x"]
 
     for diver in divers[late_divers..] { _ = log_late(diver) }
@@ -1465,16 +1496,6 @@ fn set_up_even_log(season: Season = :plain) -> (TestClient, TestClient) {
   (officer, ann)
 }
 
-fn year_table() -> Text { area_table.replace(`"area"`, `"year"`) }
-
-// These are days in 2026.
-fn table_for(from: Str, to: Str, max_share: Int = 60, min_divers: Int = 3) -> Text {
-  area_table
-    .replace(`"2026-01-01","to":"2026-02-28"`, "\"2026-{from}\",\"to\":\"2026-{to}\"")
-    .replace(":60", ":{max_share}")
-    .replace(":3,", ":{min_divers},")
-}
-
 // Publishing has to be refused with this code, and leave the table planned.
 fn check_refused(officer: TestClient, path: Str, code: Str) {
   refused = officer.post("{path}/publish", "")
@@ -1495,31 +1516,34 @@ test "other limits can't be tried on a hidden catch, even once its table is dele
     }
 
     for definition in [
-      year_table().replace(":60", ":45"),
-      year_table().replace(":60", ":46"),
-      year_table().replace(":3,", ":2,"),
-      year_table().replace(":3,", ":4,"),
-      rates_of(year_table().replace(":60", ":100")),
+      SentTable { ..year_table, max_share_percent: 45 },
+      SentTable { ..year_table, max_share_percent: 46 },
+      SentTable { ..year_table, min_divers: 2 },
+      SentTable { ..year_table, min_divers: 4 },
+      SentTable { ..year_table, max_share_percent: 100, effort: "hours" },
     ] {
       check_refused(officer, define(officer, definition), "limits_differ")
     }
 
-    expect publish(officer, define(officer, year_table())) == ["327.5 240 567.5", "327.5 240 567.5"]
+    expect publish(officer, define(officer, year_table)) == ["327.5 240 567.5", "327.5 240 567.5"]
   })
 }
 
 test "limits can change from one day to the next, but no table spans the change" with scenarios {
   with_server(() => {
     (officer, ann) = set_up_even_log()
-    for month in [table_for("01-01", "01-31", 60), table_for("02-01", "02-28", 70)] {
+    for month in [
+      SentTable { ..area_table, to: "2026-01-31" },
+      SentTable { ..area_table, from: "2026-02-01", max_share_percent: 70 },
+    ] {
       expect publish(officer, define(officer, month))
         == ["60 60", "60 60", "60 60", "60 60", "240 240"]
     }
 
     for definition in [
-      table_for("01-01", "02-28", 60),
-      table_for("01-01", "02-28", 70),
-      table_for("02-01", "03-31", 60),
+      area_table,
+      SentTable { ..area_table, max_share_percent: 70 },
+      SentTable { ..area_table, from: "2026-02-01", to: "2026-03-31" },
     ] {
       check_refused(officer, define(officer, definition), "limits_differ")
     }
@@ -1532,7 +1556,8 @@ test "of two tables with different limits that are published at once, exactly on
     with scenarios {
   with_server(() => {
     (officer, _) = set_up_even_log()
-    paths = [60, 70].map(share => define(officer, table_for("04-01", "04-30", share)))
+    april = SentTable { ..area_table, from: "2026-04-01", to: "2026-04-30" }
+    paths = [60, 70].map(share => define(officer, SentTable { ..april, max_share_percent: share }))
     statuses = simulate(
       only: [],
       () => tasks.map_index(2, at => officer.post("{paths[at]}/publish", "").status()),
@@ -1554,10 +1579,6 @@ test "the officer can't add a catch on a closed day, even as a late one" with sc
   })
 }
 
-fn counting_late(definition: Str, value: Str = "false") -> Text {
-  definition.replace(`"rows"`, "\"count_late\":{value},\"rows\"")
-}
-
 const even_areas: List<Text> = ["60 60 120", "60 60 120", "60 60 120", "60 60 120", "240 240 480"]
 
 test "a table can leave out late catches that would blank it" with scenarios {
@@ -1569,7 +1590,8 @@ test "a table can leave out late catches that would blank it" with scenarios {
     }
 
     expect publish(officer, define(officer, area_table)).all(line => line == "x x x")
-    paths = [zone_table(), rates_of(area_table)].map(it => define(officer, counting_late(it)))
+    paths =
+      [zone_table, area_rates].map(it => define(officer, SentTable { ..it, count_late: false }))
     expect publish(officer, paths[0]) == ["120 120 240", "120 120 240", "240 240 480"]
     expect publish(officer, paths[1])
       == List<Text>.filled(4, "60/6/10 60/6/10 120/12/10") + ["240/24/10 240/24/10 480/48/10"]
@@ -1586,12 +1608,20 @@ test "`count_late` is true or false, and replies repeat only false" with scenari
   with_server(() => {
     officer = set_up_zones()
     for bad in [`"no"`, "null", "0"] {
-      reply = officer.post("/tables", counting_late(area_table, bad))
-      expect reply.status() == 400 and reply.text_at("field") == "count_late"
+      body = json.object()
+        .raw("count_late", bad)
+        .put("title", "Season")
+        .put("from", "2026-01-01")
+        .put("to", "2026-02-28")
+        .put("rows", "area")
+        .put("columns", "month")
+        .put("min_divers", 3)
+        .put("max_share_percent", 60)
+      expect is_bad_field(officer.post("/tables", body.finish()), "count_late")
     }
 
-    for definition in [area_table, counting_late(area_table, "true"), counting_late(area_table)] {
-      added = officer.post("/tables", definition)
+    for count_late in [none, some(true), some(false)] {
+      added = plan(officer, SentTable { ..area_table, count_late })
       path = "/tables/{added.text_at("id")}"
       for reply in [
         added,
@@ -1599,8 +1629,8 @@ test "`count_late` is true or false, and replies repeat only false" with scenari
         officer.post("{path}/publish", ""),
         officer.get(path),
       ] {
-        expect reply.body.count("late") == Int(definition.contains("false"))
-        expect reply.body.contains(`"count_late":false`) == definition.contains("false")
+        expect reply.body.count("late") == Int(count_late == false)
+        expect reply.body.contains(`"count_late":false`) == (count_late == false)
       }
     }
   })
@@ -1609,10 +1639,15 @@ test "`count_late` is true or false, and replies repeat only false" with scenari
 test "tables with and without a late catch don't give it away, in either order" with scenarios {
   with_server(() => {
     (officer, ann) = set_up_even_log()
-    _ = publish(officer, define(officer, table_for("01-12", "01-12")))
+    _ = publish(officer, define(officer, SentTable {
+      ..area_table,
+      from: "2026-01-12",
+      to: "2026-01-12",
+    }))
+
     _ = log_late(ann)
     (counting, leaving_out) =
-      (define(officer, area_table), define(officer, counting_late(area_table)))
+      (define(officer, area_table), define(officer, SentTable { ..area_table, count_late: false }))
     guarded: List<Text> = ["x 60 x", "60 60 120", "60 60 120", "60 60 120", "x 240 x"]
     if each(false, true) {
       expect publish(officer, counting)
@@ -1628,18 +1663,17 @@ test "tables with and without a late catch don't give it away, in either order" 
 test "axes whose cells can't all have catches are refused" with scenarios {
   with_server(() => {
     (officer, _) = set_up_even_log()
-    winter = area_table.replace("2026-01-01", "2025-11-01")
-    for (definition, axes) in [
-      (winter[..], `"year","columns":"month"`),
-      (winter[..], `"month","columns":"year"`),
-      (area_table[..], `"area","columns":{"grouping":"zones"}`),
-      (area_table[..], `{"grouping":"zones"},"columns":"area"`),
+    winter = SentTable { ..area_table, from: "2025-11-01" }
+    for bad in [
+      SentTable { ..winter, rows: :year, columns: :month },
+      SentTable { ..winter, rows: :month, columns: :year },
+      SentTable { ..area_table, rows: :area, columns: :grouping("zones") },
+      SentTable { ..area_table, rows: :grouping("zones"), columns: :area },
     ] {
-      reply = officer.post("/tables", definition.replace(`"area","columns":"month"`, axes))
-      expect reply.status() == 400 and reply.text_at("field") == "columns"
+      expect is_bad_field(plan(officer, bad), "columns")
     }
 
-    expect publish(officer, define(officer, year_table())) == ["240 240 480", "240 240 480"]
+    expect publish(officer, define(officer, year_table)) == ["240 240 480", "240 240 480"]
   })
 }
 
@@ -1658,18 +1692,15 @@ test "any table of a log that's fished everywhere is shown whole, or else refuse
       }
     }
 
-    axes = [`"area"`, `"month"`, `"year"`, `{"grouping":"zones"}`, `{"field":"species"}`]
+    axes: List<SentAxis> = [:area, :month, :year, :grouping("zones"), :field("species")]
     first = each(0..4)
     last = each(first..4)
-    period = area_table
-      .replace("2026-02-28", "{months[last]}-28")
-      .replace("2026-01-01", "{months[first]}-01")
+    (from, to) = ("{months[first]}-01", "{months[last]}-28")
     var refused = 0
     for rows in axes {
       for columns in axes.filter(axis => axis != rows) {
-        definition = period.replace(`"area","columns":"month"`, "{rows},\"columns\":{columns}")
-        reply = officer.post("/tables", definition)
-        if reply.status() == 400 and reply.text_at("field") == "columns" {
+        reply = plan(officer, SentTable { ..area_table, from, to, rows, columns })
+        if is_bad_field(reply, "columns") {
           refused += 1
         } else {
           shown = publish(officer, "/tables/{reply.text_at("id")}")
@@ -1687,7 +1718,7 @@ test "a publish that runs out of time is refused, and opens the days that only i
     with scenarios {
   with_server(() => {
     (officer, ann) = set_up_even_log()
-    _ = publish(officer, define(officer, table_for("01-01", "01-31")))
+    _ = publish(officer, define(officer, SentTable { ..area_table, to: "2026-01-31" }))
     path = define(officer, area_table)
     set_disk_fault(:slow(170s))
     refused = officer.with_timeout(1h).post("{path}/publish", "")
@@ -1712,7 +1743,7 @@ test "however a publish is refused, its table isn't left closing" with scenarios
     (second, admission) = (log_in("second"), admission_of("officer"))
     path = define(officer, area_table)
     (way, refusal) = each(("revoke", 403), ("log out", 401), ("other limits", 409))
-    rival = define(second, table_for("02-01", "02-28", 70))
+    rival = define(second, SentTable { ..area_table, from: "2026-02-01", max_share_percent: 70 })
     statuses = simulate(only: [], () => tasks.map_index(2, at => {
       if at == 0 { return officer.post("{path}/publish", "").status() }
       match way {
@@ -1759,17 +1790,17 @@ fn define_everything(officer: TestClient, unused_name: Str) {
   expect officer.put("/fields/{unused_name}-hours", "\{{range}").status() == 200
   expect officer.post("/groupings", zones.replace("zones", unused_name)).status() == 201
   expect officer.delete("/groupings/{unused_name}").status() == 204
-  january = define(officer, february_table.replace("2027-02", "2027-01"))
+  january = define(officer, january_table)
   expect officer.post("{january}/publish", "").status() == 200
-  rates = define(officer, rates_of(february_table.replace("2027-02", "2027-01"), "depth_m"))
+  rates = define(officer, SentTable { ..january_table, effort: "depth_m" })
   expect officer.post("{rates}/publish", "").status() == 200
-  _ = define(officer, counting_late(february_table))
-  for axes in [
-    `"month","columns":"area"`,
-    `"year","columns":{"grouping":"zones"}`,
-    `"area","columns":"year"`,
+  _ = define(officer, SentTable { ..february_table, count_late: false })
+  for wanted in [
+    SentTable { ..area_table, rows: :month, columns: :area },
+    SentTable { ..area_table, rows: :year, columns: :grouping("zones") },
+    SentTable { ..area_table, rows: :area, columns: :year },
   ] {
-    _ = define(officer, area_table.replace(`"area","columns":"month"`, axes))
+    _ = define(officer, wanted)
   }
 }
 
@@ -1863,7 +1894,7 @@ test "nobody else can tell where Ann fished, even from a published table" with s
     expect bo.delete(log(bo, "2027-02-10", "14A", "3")).status() == 204
     own = log(bo, "2027-01-10", "14A", "3")
     expect bo.put(own, catch_body("2027-01-10", "14A", "4")).status() == 200
-    january = define(officer, february_table.replace("2027-02", "2027-01"))
+    january = define(officer, january_table)
     expect officer.post("{january}/publish", "").status() == 200
   })
 }
@@ -1896,7 +1927,7 @@ test "nobody else can tell where Ann did well, even from totals that include her
     }
 
     expect bo.delete(log(bo, "2027-02-10", "14A", "3")).status() == 204
-    by_area = february_table.replace("2027-02", "2027-01").replace(`{"grouping":"zones"}`, `"area"`)
+    by_area = SentTable { ..january_table, rows: :area }
     published = officer.post("{define(officer, by_area)}/publish", "")
     expect published.json_at("figures.column_totals_kg") == "[190.000,190.000]"
   })

@@ -7,7 +7,7 @@ import server/request_search
 import server/scenarios { TestClient, anonymous, as_user, kill, set_disk_fault, start, wait }
 import server/two_worlds
 import ./comparer { Caught, Seen }
-import ./model { Kept, Kg, Number, SentAxis, SentTable }
+import ./model { Kept, Kg, Number, SentAxis, SentCatch, SentTable, SentValue }
 import ./suppression
 import ./tally { Entry, Limits }
 
@@ -74,7 +74,7 @@ fn role_of(name: Str) -> Int {
 test "an officer who is revoked by another loses the role at once, and for good" with scenarios {
   with_server(() => {
     first = set_up_association()
-    own = log(first, "2027-02-10", "13A", "5")
+    own = log(first, "2027-02-10", "13A", 5)
     restart_for("second")
     second = log_in("second")
     expect second.put(admission_of("officer"), "").text_at("error") == "is_officer"
@@ -207,13 +207,37 @@ fn set_up_association() -> TestClient {
   officer
 }
 
-fn catch_body(date: Str, area: Str, kg: Str, species: Str = "blacklip") -> Text {
-  "\{\"date\":\"{date}\",\"area\":\"{area}\",\"kg\":{kg},\"fields\":\{\"species\":\"{species}\"}}"
+// What's none is left out.
+fn catch_body(
+  date: Str,
+  area: Str,
+  kg: Kg,
+  species: Str? = "blacklip",
+  hours: Number? = none,
+  late: Bool? = none,
+) -> Text {
+  var fields = Map<Text, SentValue>()
+  if species is some(choice) { fields["species"] = :text(choice) }
+  if hours is some(number) { fields["hours"] = :number(number) }
+  json.encode(SentCatch { date, area, kg, fields, late })
+}
+
+// 5 kg in 13A, with just the fields in this JSON.
+fn catch_with(date: Str, fields: Str, late: Bool? = none) -> Text {
+  values = json.try_decode<Map<Text, SentValue>>(fields) else panic("those are fields")
+  json.encode(SentCatch { date, area: "13A", kg: 5, fields: values, late })
 }
 
 // Returns the new catch's path.
-fn log(diver: TestClient, date: Str, area: Str, kg: Str, species: Str = "blacklip") -> Text {
-  reply = diver.post("/catches", catch_body(date, area, kg, species))
+fn log(
+  diver: TestClient,
+  date: Str,
+  area: Str,
+  kg: Kg,
+  species: Str? = "blacklip",
+  hours: Number? = none,
+) -> Text {
+  reply = diver.post("/catches", catch_body(date, area, kg, species, hours))
   expect reply.status() == 201
   "/catches/{reply.text_at("id")}"
 }
@@ -222,16 +246,16 @@ test "a diver keeps a log that nobody else can read or change" with scenarios {
   with_server(() => {
     officer = set_up_association()
     (ann, bo) = (new_diver(officer, "ann"), new_diver(officer, "bo"))
-    path = log(ann, "2027-02-10", "13A", "41.5")
+    path = log(ann, "2027-02-10", "13A", 41.5)
     for other in [bo, officer] {
       expect other.get("/catches").int_at("catches.size") == 0
       expect other.get(path).status() == 404
-      expect other.put(path, catch_body("2027-02-10", "13A", "1")).status() == 404
+      expect other.put(path, catch_body("2027-02-10", "13A", 1)).status() == 404
       expect other.delete(path).status() == 404
     }
 
     expect ann.get(path).json_at("kg") == "41.500"
-    expect ann.put(path, catch_body("2027-02-10", "13B", "42")).status() == 200
+    expect ann.put(path, catch_body("2027-02-10", "13B", 42)).status() == 200
     expect ann.get(path).text_at("area") == "13B"
     expect ann.delete(path).status() == 204
     expect ann.get(path).status() == 404
@@ -242,9 +266,9 @@ test "a log is listed in pages, and can still be read once its diver is revoked"
   with_server(() => {
     officer = set_up_association()
     ann = new_diver(officer, "ann")
-    paths = ["13A", "13B", "14A"].map(area => log(ann, "2027-02-10", area, "5"))
+    paths = ["13A", "13B", "14A"].map(area => log(ann, "2027-02-10", area, 5))
     expect officer.delete(admission_of("ann")).status() == 204
-    expect ann.post("/catches", catch_body("2027-02-10", "13A", "5")).status() == 403
+    expect ann.post("/catches", catch_body("2027-02-10", "13A", 5)).status() == 403
     expect ann.delete(paths[0]).status() == 403
 
     first = ann.get("/catches?limit=2")
@@ -260,28 +284,32 @@ test "a catch has to fit the areas, the fields and the calendar" with scenarios 
     expect officer.post("/fields", `{"name":"depth_m","type":"number"}`).status() == 201
     expect officer.post("/fields", `{"name":"notes","type":"text"}`).status() == 201
     ann = new_diver(officer, "ann")
-    good = `{"date":"2027-03-01","area":"13A","kg":5,"fields":{"species":"blacklip","depth_m":7.5,"notes":"swell"}}`
-    for (from, to, field) in [
-      ("2027-03-01", "2027-03-02", "date"),
-      ("13A", "99Z", "area"),
-      (`"kg":5`, `"kg":0`, "kg"),
-      (`"kg":5`, `"kg":5.0001`, "kg"),
-      (`"kg":5`, `"kg":100000.001`, "kg"),
-      ("blacklip", "cod", "fields.species"),
-      (`"species":"blacklip",`, "", "fields.species"),
-      ("7.5", `"deep"`, "fields.depth_m"),
-      (`"swell"`, "2", "fields.notes"),
-      ("notes", "boat", "fields.boat"),
+    for (field, bad) in [
+      ("date", catch_body("2027-03-02", "13A", 5)),
+      ("area", catch_body("2027-03-01", "99Z", 5)),
+      ("kg", catch_body("2027-03-01", "13A", 0)),
+      ("kg", `{"date":"2027-03-01","area":"13A","kg":5.0001,"fields":{"species":"blacklip"}}`),
+      ("kg", catch_body("2027-03-01", "13A", 100_000.001)),
     ] {
-      reply = ann.post("/catches", good.replace(from, to))
-      expect reply.status() == 400 and reply.text_at("field") == field
+      expect is_bad_field(ann.post("/catches", bad), field)
     }
 
-    expect ann.post("/catches", good).status() == 201
+    for (field, fields) in [
+      ("fields.species", `{"species":"cod","depth_m":7.5,"notes":"swell"}`),
+      ("fields.species", `{"depth_m":7.5,"notes":"swell"}`),
+      ("fields.depth_m", `{"species":"blacklip","depth_m":"deep","notes":"swell"}`),
+      ("fields.notes", `{"species":"blacklip","depth_m":7.5,"notes":2}`),
+      ("fields.boat", `{"species":"blacklip","depth_m":7.5,"boat":"swell"}`),
+    ] {
+      expect is_bad_field(ann.post("/catches", catch_with("2027-03-01", fields)), field)
+    }
+
+    good = `{"species":"blacklip","depth_m":7.5,"notes":"swell"}`
+    expect ann.post("/catches", catch_with("2027-03-01", good)).status() == 201
 
     // By noon in Greenwich, it's tomorrow in New Zealand.
     wait(3h)
-    expect ann.post("/catches", good.replace("03-01", "03-02")).status() == 201
+    expect ann.post("/catches", catch_with("2027-03-02", good)).status() == 201
   })
 }
 
@@ -293,8 +321,7 @@ test "only a number field has a range, and its min isn't above its max" with sce
       (`{"name":"notes","type":"text","max":1}`, "max"),
       (`{"name":"hours","type":"number","min":5,"max":4}`, "min"),
     ] {
-      reply = officer.post("/fields", bad)
-      expect reply.status() == 400 and reply.text_at("field") == field
+      expect is_bad_field(officer.post("/fields", bad), field)
     }
 
     added = officer.post("/fields", `{"name":"hours","type":"number","min":-4,"max":-4}`)
@@ -308,18 +335,12 @@ test "only a number field has a range, and its min isn't above its max" with sce
 
 const hours_field = `{"name":"hours","type":"number"}`
 
-// It has no hours if they're "".
-fn timed_catch(date: Str, area: Str, kg: Str, hours: Str) -> Text {
-  body = catch_body(date, area, kg)
-  if hours.is_empty() { body } else { body.replace(`"species"`, "\"hours\":{hours},\"species\"") }
-}
-
 test "a range keeps slips out of new and corrected catches, and leaves old ones" with scenarios {
   with_server(() => {
     officer = set_up_association()
     expect officer.post("/fields", hours_field).status() == 201
     bo = new_diver(officer, "bo")
-    slip = timed_catch("2026-01-10", "13A", "20", "13")
+    slip = catch_body("2026-01-10", "13A", 20, hours: 13)
     path = "/catches/{bo.post("/catches", slip).text_at("id")}"
     ranged = officer.put("/fields/hours", `{"required":false,"min":0.25,"max":12}`)
     expect ranged.body.ends_with(`"required":false,"min":0.250000,"max":12.000000}`)
@@ -327,24 +348,27 @@ test "a range keeps slips out of new and corrected catches, and leaves old ones"
     kill()
     start([])
     expect bo.get("/fields").json_at("fields.0") == ranged.body
-    for hours in ["0.25", "12", ""] {
-      expect bo.post("/catches", timed_catch("2026-03-10", "13A", "5", hours)).status() == 201
-    }
+    allowed: List<Number?> = [0.25, 12, none]
+    for hours in allowed { _ = log(bo, "2026-03-10", "13A", 5, hours: hours) }
 
     for refused in [
-      bo.post("/catches", timed_catch("2026-03-10", "13A", "5", "0.249999")),
-      bo.post("/catches", timed_catch("2026-03-10", "13A", "5", "12.000001")),
+      bo.post("/catches", catch_body("2026-03-10", "13A", 5, hours: 0.249999)),
+      bo.post("/catches", catch_body("2026-03-10", "13A", 5, hours: 12.000001)),
       bo.put(path, slip),
     ] {
-      expect refused.status() == 400 and refused.text_at("field") == "fields.hours"
+      expect is_bad_field(refused, "fields.hours")
     }
 
     expect bo.get(path).json_at("fields.hours") == "13.000000"
-    for (one_end, statuses) in [(`"min":0.250000}`, [400, 201]), (`"max":12.000000}`, [201, 400])] {
-      changed = officer.put("/fields/hours", `{"required":false,` + one_end)
-      expect changed.body.ends_with(`"required":false,` + one_end)
-      for at, hours in ["-2", "600"] {
-        expect bo.post("/catches", timed_catch("2026-03-10", "13A", "5", hours)).status()
+    outside: List<Number> = [-2, 600]
+    for (one_end, statuses) in [
+      (`{"required":false,"min":0.250000}`, [400, 201]),
+      (`{"required":false,"max":12.000000}`, [201, 400]),
+    ] {
+      // The reply ends with the same members.
+      expect officer.put("/fields/hours", one_end).body.ends_with(one_end.trim_prefix(`{`))
+      for at, hours in outside {
+        expect bo.post("/catches", catch_body("2026-03-10", "13A", 5, hours: hours)).status()
           == statuses[at]
       }
     }
@@ -357,8 +381,14 @@ test "a grouping puts known areas in one group each" with scenarios {
   with_server(() => {
     officer = set_up_association()
     ann = new_diver(officer, "ann")
-    for (from, to) in [("14A", "13A"), ("14A", "99Z"), ("West", "East"), (`"14A"`, "")] {
-      expect officer.post("/groupings", zones.replace(from, to)).status() == 400
+    for bad in [
+      `[{"name":"East","areas":["13A","13B"]},{"name":"West","areas":["13A"]}]`,
+      `[{"name":"East","areas":["13A","13B"]},{"name":"West","areas":["99Z"]}]`,
+      `[{"name":"East","areas":["13A","13B"]},{"name":"East","areas":["14A"]}]`,
+      `[{"name":"East","areas":["13A","13B"]},{"name":"West","areas":[]}]`,
+    ] {
+      grouping = json.object().put("name", "zones").raw("groups", bad)
+      expect officer.post("/groupings", grouping.finish()).status() == 400
     }
 
     expect ann.post("/groupings", zones).status() == 403
@@ -440,7 +470,7 @@ test "a catch that races with its diver's revocation is either kept or refused" 
     admission = admission_of("ann")
     statuses = simulate(only: [], () => tasks.map_index(2, at => {
       if at == 0 { return officer.delete(admission).status() }
-      ann.post("/catches", catch_body("2027-02-10", "13A", "5")).status()
+      ann.post("/catches", catch_body("2027-02-10", "13A", 5)).status()
     }))
 
     expect statuses == [204, 201] or statuses == [204, 403]
@@ -486,14 +516,14 @@ test "a published table shows exact sums, and hides Ann's spot and what would re
     officer = set_up_association()
     divers = three_divers(officer)
     for diver in divers {
-      _ = log(diver, "2027-02-01", "13A", "10.001")
-      _ = log(diver, "2027-02-02", "13A", "20", "greenlip")
-      _ = log(diver, "2027-02-03", "13B", "5")
-      _ = log(diver, "2027-02-04", "13B", "6", "greenlip")
-      _ = log(diver, "2027-02-28", "14A", "30")
+      _ = log(diver, "2027-02-01", "13A", 10.001)
+      _ = log(diver, "2027-02-02", "13A", 20, "greenlip")
+      _ = log(diver, "2027-02-03", "13B", 5)
+      _ = log(diver, "2027-02-04", "13B", 6, "greenlip")
+      _ = log(diver, "2027-02-28", "14A", 30)
     }
 
-    _ = log(divers[0], "2027-02-14", "14A", "7.777", "greenlip")
+    _ = log(divers[0], "2027-02-14", "14A", 7.777, "greenlip")
     path = define(officer, SentTable { ..february_table, rows: :area })
     expect not divers[1].get(path).contains("figures")
     expect officer.post("{path}/publish", "").text_at("error") == "period_not_over"
@@ -551,7 +581,7 @@ fn add_late_catches(
 ) {
   for _ in 0..rng.below(8) {
     (diver, sent) = (rng.below(divers.size), model.draw_catch(edit rng))
-    reply = divers[diver].post("/catches", marked(json.encode(sent)))
+    reply = divers[diver].post("/catches", json.encode(SentCatch { ..sent, late: true }))
     is_late = published.any(wanted => wanted.from <= sent.date <= wanted.to)
     if is_late and diver == 0 {
       expect is_period_closed(reply)
@@ -606,7 +636,8 @@ fn set_up_model(edit rng: random.Rng) -> (TestClient, List<model.SentGroup>) {
   }
 
   for name in model.number_fields {
-    expect officer.post("/fields", hours_field.replace("hours", name)).status() == 201
+    field = json.object().put("name", name).put("type", "number")
+    expect officer.post("/fields", field.finish()).status() == 201
   }
 
   groups = model.draw_groups(edit rng)
@@ -760,15 +791,15 @@ test "a period's logs are closed for good once a table of it is published" with 
     expect officer.post("/groupings", zones).status() == 201
     ann = new_diver(officer, "ann")
     (first, second) = (define(officer, february_table), define(officer, february_table))
-    (february, march) = (log(ann, "2027-02-28", "13A", "5"), log(ann, "2027-03-01", "13A", "5"))
+    (february, march) = (log(ann, "2027-02-28", "13A", 5), log(ann, "2027-03-01", "13A", 5))
     wait_for_february_to_end()
     for path in [first, second] { expect officer.post("{path}/publish", "").status() == 200 }
 
     expect officer.delete(first).status() == 204
     for refused in [
-      ann.post("/catches", catch_body("2027-02-01", "13A", "5")),
-      ann.put(february, catch_body("2027-03-01", "13A", "5")),
-      ann.put(march, catch_body("2027-02-28", "13A", "5")),
+      ann.post("/catches", catch_body("2027-02-01", "13A", 5)),
+      ann.put(february, catch_body("2027-03-01", "13A", 5)),
+      ann.put(march, catch_body("2027-02-28", "13A", 5)),
       ann.delete(february),
     ] {
       expect refused.status() == 409 and refused.text_at("error") == "period_closed"
@@ -786,7 +817,7 @@ fn set_up_february(officer: TestClient, divers: [TestClient]) -> Text {
   expect officer.post("/groupings", zones).status() == 201
   for diver in divers {
     for area in ["13A", "14A"] {
-      for species in ["blacklip", "greenlip"] { _ = log(diver, "2027-02-10", area, "25", species) }
+      for species in ["blacklip", "greenlip"] { _ = log(diver, "2027-02-10", area, 25, species) }
     }
   }
 
@@ -803,7 +834,7 @@ test "whatever races or fails during publishing, the table adds up to the logs" 
     path = set_up_february(officer, divers)
     replies = simulate(() => tasks.map_index(5, at => {
       if at % 2 == 1 { return officer.post("{path}/publish", "") }
-      divers[at / 2].post("/catches", catch_body("2027-02-11", "13A", "1"))
+      divers[at / 2].post("/catches", catch_body("2027-02-11", "13A", 1))
     }))
 
     published = officer.post("{path}/publish", "")
@@ -852,7 +883,7 @@ test "a table that's deleted while it's being published leaves its period open, 
 
     expect statuses == [200, 204] or statuses == [404, 204]
     expect ann.get(path).status() == 404
-    late = ann.post("/catches", catch_body("2027-02-11", "13A", "1"))
+    late = ann.post("/catches", catch_body("2027-02-11", "13A", 1))
     expect late.status() == if statuses[0] == 200 { 409 } else { 201 }
   })
 }
@@ -894,13 +925,13 @@ fn set_up_zones() -> TestClient {
 fn set_up_season(season: Season) -> (TestClient, TestClient) {
   officer = set_up_zones()
   ann = new_diver(officer, "ann")
-  if season == :ann_alone_in_a { _ = log(ann, "2026-01-10", "A", "47.5") }
+  if season == :ann_alone_in_a { _ = log(ann, "2026-01-10", "A", 47.5) }
   for name in ["bo", "cy", "di"] {
     diver = new_diver(officer, name)
     for date in ["2026-01-10", "2026-02-10"] {
-      for (area, kg) in [("A", "20"), ("B", "20"), ("C", "15"), ("D", "20")] {
+      for (area, kg) in [("A", 20), ("B", 20), ("C", 15), ("D", 20)] {
         if season == :ann_alone_in_a and area == "A" and date == "2026-01-10" { continue }
-        _ = log(diver, date, area, kg)
+        _ = log(diver, date, area, Kg(kg))
       }
     }
   }
@@ -943,7 +974,7 @@ test "deleting a published table only takes it out of view" with scenarios {
       expect gone.status() == 404
     }
 
-    late = ann.post("/catches", catch_body("2026-01-20", "A", "5"))
+    late = ann.post("/catches", catch_body("2026-01-20", "A", 5))
     expect late.status() == 409 and late.text_at("error") == "period_closed"
     in_use = officer.delete("/groupings/zones")
     expect in_use.status() == 409 and in_use.text_at("error") == "in_use"
@@ -978,7 +1009,7 @@ const without_last_day: List<Text> = ["60 x x", "60 60 120", "45 45 90", "60 60 
 // Only Ann fishes on 28 February. Returns the officer, and tables without that day and with it.
 fn set_up_last_day() -> (TestClient, List<Text>) {
   (officer, ann) = set_up_season(:plain)
-  _ = log(ann, "2026-02-28", "A", "77.7")
+  _ = log(ann, "2026-02-28", "A", 77.7)
   (officer, ["2026-02-27", "2026-02-28"].map(to => define(officer, SentTable { ..area_table, to })))
 }
 
@@ -1067,7 +1098,7 @@ test "a table that overlaps too much stays planned, and closes nothing" with sce
     refused = officer.post("{path}/publish", "")
     expect refused.status() == 409 and refused.text_at("error") == "too_much_overlap"
     expect officer.get(path).text_at("status") == "planned"
-    _ = log(ann, "2025-12-31", "A", "5")
+    _ = log(ann, "2025-12-31", "A", 5)
     _ = publish(officer, define(officer, SentTable { ..area_table, from: "2026-02-01" }))
   })
 }
@@ -1098,21 +1129,21 @@ test "a table's effort is a number field, and only its own replies repeat it" wi
 
 // The plain season, where A takes 1 hour, B takes 2, and C and D take 3. The parameters are Bo's
 // hours in A, and everyone's weight in B, both in January. Returns the officer and Ann.
-fn set_up_hours(bo_in_a: Str = "1", kg_in_b: Str = "20") -> (TestClient, TestClient) {
+fn set_up_hours(bo_in_a: Int = 1, kg_in_b: Kg = 20) -> (TestClient, TestClient) {
   officer = set_up_zones()
   expect officer.post("/fields", hours_field).status() == 201
   for name in ["bo", "cy", "di"] {
     diver = new_diver(officer, name)
     for date in ["2026-01-10", "2026-02-10"] {
-      in_a = if date == "2026-01-10" and name == "bo" { bo_in_a } else { "1" }
-      in_b = if date == "2026-01-10" { kg_in_b } else { "20" }
+      in_a = if date == "2026-01-10" and name == "bo" { bo_in_a } else { 1 }
+      in_b = if date == "2026-01-10" { kg_in_b } else { 20 }
       for (area, kg, hours) in [
-        ("A", "20", in_a),
-        ("B", in_b, "2"),
-        ("C", "15", "3"),
-        ("D", "20", "3"),
+        ("A", Kg(20), in_a),
+        ("B", in_b, 2),
+        ("C", Kg(15), 3),
+        ("D", Kg(20), 3),
       ] {
-        expect diver.post("/catches", timed_catch(date, area, kg, hours)).status() == 201
+        _ = log(diver, date, area, kg, hours: Number(hours))
       }
     }
   }
@@ -1132,9 +1163,8 @@ test "a rate table shows exact efforts and rounded rates, and closes its days" w
   with_server(() => {
     (officer, ann) = set_up_hours()
     if each(false, true) {
-      for hours in ["", "0", "-2", "100000.000001"] {
-        expect ann.post("/catches", timed_catch("2026-01-10", "A", "50", hours)).status() == 201
-      }
+      left_out: List<Number?> = [none, 0, -2, 100_000.000001]
+      for hours in left_out { _ = log(ann, "2026-01-10", "A", 50, hours: hours) }
     }
 
     path = define(officer, area_rates)
@@ -1148,13 +1178,13 @@ test "a rate table shows exact efforts and rounded rates, and closes its days" w
     kill()
     start([])
     expect sketch_of(ann.get(path)) == plain_rates
-    expect ann.post("/catches", timed_catch("2026-01-11", "A", "5", "")).status() == 409
+    expect ann.post("/catches", catch_body("2026-01-11", "A", 5)).status() == 409
   })
 }
 
 test "a rate that's halfway is rounded up" with scenarios {
   with_server(() => {
-    (officer, _) = set_up_hours(kg_in_b: "20.001")
+    (officer, _) = set_up_hours(kg_in_b: 20.001)
     expect publish(officer, define(officer, area_rates))[1].starts_with("60.003/6/10.001 ")
   })
 }
@@ -1164,7 +1194,7 @@ test "a cell is hidden once one diver has too much of its effort" with scenarios
   with_server(() => {
     (hours, expected) = each(
       (
-        "3",
+        3,
         [
           "60/5/12 60/3/20 120/8/15",
           plain_rates[1],
@@ -1174,7 +1204,7 @@ test "a cell is hidden once one diver has too much of its effort" with scenarios
         ],
       ),
       (
-        "4",
+        4,
         [
           "x x 120/9/13.333",
           plain_rates[1],
@@ -1184,7 +1214,7 @@ test "a cell is hidden once one diver has too much of its effort" with scenarios
         ],
       ),
       (
-        "13",
+        13,
         [
           "x 60/3/20 x",
           "x x 120/12/10",
@@ -1201,7 +1231,7 @@ test "a cell is hidden once one diver has too much of its effort" with scenarios
 
 test "a catch that's outside a later range still counts" with scenarios {
   with_server(() => {
-    (officer, _) = set_up_hours(bo_in_a: "13")
+    (officer, _) = set_up_hours(bo_in_a: 13)
     expect officer.put("/fields/hours", `{"required":false,"min":0.25,"max":12}`).status() == 200
     path = define(officer, SentTable { ..area_rates, max_share_percent: 100 })
     expect publish(officer, path)[0].starts_with("60/15/4 ")
@@ -1212,7 +1242,7 @@ test "a rate table and an ordinary one don't give away the catch that only one o
     with scenarios {
   with_server(() => {
     (officer, ann) = set_up_hours()
-    expect ann.post("/catches", timed_catch("2026-01-10", "A", "50", "")).status() == 201
+    _ = log(ann, "2026-01-10", "A", 50)
     is_rate_first = each(false, true)
     (ordinary, rates) = (define(officer, area_table), define(officer, area_rates))
     if is_rate_first {
@@ -1241,7 +1271,7 @@ test "a rate table and an ordinary one don't give away the catch that only one o
 test "a weight that everyone knows is no excuse for giving away the effort behind it"
     with scenarios {
   with_server(() => {
-    (officer, _) = set_up_hours(bo_in_a: "4")
+    (officer, _) = set_up_hours(bo_in_a: 4)
     expect publish(officer, define(officer, area_table)) == whole_areas
     expect publish(officer, define(officer, zone_rates)) == [
       "120/12/10 120/9/13.333 240/21/11.429",
@@ -1261,17 +1291,17 @@ test "a weight that everyone knows is no excuse for giving away the effort behin
 test "an ordinary table keeps back a cell that a rate table hid only for its effort"
     with scenarios {
   with_server(() => {
-    (officer, _) = set_up_hours(bo_in_a: "4")
+    (officer, _) = set_up_hours(bo_in_a: 4)
     expect publish(officer, define(officer, area_rates))[0] == "x x 120/9/13.333"
     expect publish(officer, define(officer, area_table))
       == ["x x 120", "60 60 120", "x x 90", "60 60 120", "225 225 450"]
   })
 }
 
-fn marked(body: Str, late: Str = "true") -> Text { "{body[..body.size - 1]},\"late\":{late}}" }
-
 // 10 kg in A, in 2 hours.
-fn small_catch(date: Str = "2026-01-12") -> Text { timed_catch(date, "A", "10", "2") }
+fn small_catch(date: Str = "2026-01-12", late: Bool? = none) -> Text {
+  catch_body(date, "A", 10, hours: 2, late: late)
+}
 
 // The plain season, where every catch takes 2 hours, with its table by area published. Returns the
 // officer, then Bo, Cy and Di, and then that table's path.
@@ -1281,8 +1311,8 @@ fn set_up_first_table() -> (TestClient, List<TestClient>, Text) {
   divers: List<TestClient> = ["bo", "cy", "di"].map(name => new_diver(officer, name))[..]
   for diver in divers {
     for date in ["2026-01-10", "2026-02-10"] {
-      for (area, kg) in [("A", "20"), ("B", "20"), ("C", "15"), ("D", "20")] {
-        expect diver.post("/catches", timed_catch(date, area, kg, "2")).status() == 201
+      for (area, kg) in [("A", 20), ("B", 20), ("C", 15), ("D", 20)] {
+        _ = log(diver, date, area, Kg(kg), hours: 2)
       }
     }
   }
@@ -1296,9 +1326,9 @@ fn is_period_closed(reply: scenarios.Reply) -> Bool {
   reply.status() == 409 and reply.text_at("error") == "period_closed"
 }
 
-// Returns the new catch's path.
-fn log_late(diver: TestClient, body: Str = small_catch()) -> Text {
-  reply = diver.post("/catches", marked(body))
+// Sends a catch that has to be taken as late, and returns its path.
+fn log_late(diver: TestClient, body: Str = small_catch(late: true)) -> Text {
+  reply = diver.post("/catches", body)
   expect reply.status() == 201 and reply.json_at("late") == "true"
   "/catches/{reply.text_at("id")}"
 }
@@ -1308,7 +1338,7 @@ test "a closed day takes a catch only if it's sent as late, and replies then say
   with_server(() => {
     (_, divers, first) = set_up_first_table()
     bo = divers[0]
-    for body in [small_catch(), marked(small_catch(), "false")] {
+    for body in [small_catch(), small_catch(late: false)] {
       expect is_period_closed(bo.post("/catches", body))
     }
 
@@ -1328,8 +1358,10 @@ test "a late catch is final, and private" with scenarios {
     bo = divers[0]
     path = log_late(bo)
     logged = bo.get(path).body
-    for body in [timed_catch("2026-01-12", "A", "11", "2"), small_catch("2026-03-05")] {
-      expect is_period_closed(bo.put(path, body)) and is_period_closed(bo.put(path, marked(body)))
+    for late in [none, some(true)] {
+      heavier = catch_body("2026-01-12", "A", 11, hours: 2, late: late)
+      expect is_period_closed(bo.put(path, heavier))
+      expect is_period_closed(bo.put(path, small_catch("2026-03-05", late)))
     }
 
     expect is_period_closed(bo.delete(path))
@@ -1343,16 +1375,15 @@ test "`late` does nothing on an open day, and moves no catch onto a closed one" 
     (officer, divers, _) = set_up_first_table()
     bo = divers[0]
     _ = define(officer, SentTable { ..area_table, to: "2026-03-31" })
-    added = bo.post("/catches", marked(small_catch("2026-03-05")))
+    added = bo.post("/catches", small_catch("2026-03-05", late: true))
     expect added.status() == 201 and not added.body.contains(`"late"`)
     path = "/catches/{added.text_at("id")}"
-    heavier = timed_catch("2026-03-05", "A", "11", "2")
-    for body in [heavier, marked(heavier)] {
-      corrected = bo.put(path, body)
+    for late in [none, some(true)] {
+      corrected = bo.put(path, catch_body("2026-03-05", "A", 11, hours: 2, late: late))
       expect corrected.json_at("kg") == "11.000" and not corrected.body.contains(`"late"`)
     }
 
-    for body in [small_catch(), marked(small_catch())] {
+    for body in [small_catch(), small_catch(late: true)] {
       expect is_period_closed(bo.put(path, body))
     }
 
@@ -1364,18 +1395,23 @@ test "a late catch is checked like any other" with scenarios {
   with_server(() => {
     (officer, divers, _) = set_up_first_table()
     bo = divers[0]
-    for (body, field) in [
-      (marked(timed_catch("2026-01-12", "E", "10", "2")), "area"),
-      (marked(timed_catch("2026-01-12", "A", "10", "13")), "fields.hours"),
-      (marked(small_catch(), `"yes"`), "late"),
-      (marked(small_catch(), "null"), "late"),
+    for (field, bad) in [
+      ("area", catch_body("2026-01-12", "E", 10, hours: 2, late: true)),
+      ("fields.hours", catch_body("2026-01-12", "A", 10, hours: 13, late: true)),
+      (
+        "late",
+        `{"date":"2026-01-12","area":"A","kg":10,"fields":{"species":"blacklip"},"late":"yes"}`,
+      ),
+      (
+        "late",
+        `{"date":"2026-01-12","area":"A","kg":10,"fields":{"species":"blacklip"},"late":null}`,
+      ),
     ] {
-      reply = bo.post("/catches", body)
-      expect reply.status() == 400 and reply.text_at("field") == field
+      expect is_bad_field(bo.post("/catches", bad), field)
     }
 
     expect officer.delete(admission_of("bo")).status() == 204
-    expect bo.post("/catches", marked(small_catch())).status() == 403
+    expect bo.post("/catches", small_catch(late: true)).status() == 403
     expect bo.get("/catches").int_at("catches.size") == 8
   })
 }
@@ -1435,7 +1471,7 @@ test "filling a hidden cell with late catches doesn't give away Ann's" with scen
     (officer, _) = set_up_season(:ann_alone_in_a)
     expect publish(officer, define(officer, area_table))[0] == "x x 107.5"
     for name in ["bo", "cy", "di"] {
-      _ = log_late(log_in(name), catch_body("2026-01-12", "A", "20"))
+      _ = log_late(log_in(name), catch_body("2026-01-12", "A", 20, late: true))
     }
 
     expect publish(officer, define(officer, area_table))
@@ -1451,7 +1487,7 @@ test "whatever races or fails, a table counts just the late catches that came be
     (officer, divers, first) = set_up_first_table()
     for diver in divers { _ = log_late(diver) }
     second = define(officer, area_table)
-    body = marked(timed_catch("2026-01-12", "A", "1", "2"))
+    body = catch_body("2026-01-12", "A", 1, hours: 2, late: true)
     replies = simulate(() => tasks.map_index(3, at => {
       if at == 1 { officer.post("{second}/publish", "") } else { divers[0].post("/catches", body) }
     }))
@@ -1482,13 +1518,13 @@ fn set_up_even_log(season: Season = :plain) -> (TestClient, TestClient) {
   officer = set_up_zones()
   expect officer.post("/fields", hours_field).status() == 201
   ann = new_diver(officer, "ann")
-  if season == :ann_alone_in_a { _ = log(ann, "2026-01-10", "A", "147.5") }
+  if season == :ann_alone_in_a { _ = log(ann, "2026-01-10", "A", 147.5) }
   for name in ["bo", "cy", "di"] {
     diver = new_diver(officer, name)
     for date in ["2026-01-10", "2026-02-10"] {
       for area in ["A", "B", "C", "D"] {
         if season == :ann_alone_in_a and area == "A" and date == "2026-01-10" { continue }
-        expect diver.post("/catches", timed_catch(date, area, "20", "2")).status() == 201
+        _ = log(diver, date, area, 20, hours: 2)
       }
     }
   }
@@ -1548,7 +1584,7 @@ test "limits can change from one day to the next, but no table spans the change"
       check_refused(officer, define(officer, definition), "limits_differ")
     }
 
-    _ = log(ann, "2026-03-05", "A", "5")
+    _ = log(ann, "2026-03-05", "A", 5)
   })
 }
 
@@ -1571,11 +1607,12 @@ test "the officer can't add a catch on a closed day, even as a late one" with sc
   with_server(() => {
     (officer, _) = set_up_even_log()
     _ = publish(officer, define(officer, area_table))
-    body = catch_body("2026-01-10", "A", "0.277")
-    expect is_period_closed(officer.post("/catches", marked(body)))
+    body = catch_body("2026-01-10", "A", 0.277, late: true)
+    expect is_period_closed(officer.post("/catches", body))
     expect officer.get("/catches").int_at("catches.size") == 0
     _ = log_late(log_in("bo"), body)
-    expect officer.post("/catches", marked(body.replace("01-10", "03-05"))).status() == 201
+    expect officer.post("/catches", catch_body("2026-03-05", "A", 0.277, late: true)).status()
+      == 201
   })
 }
 
@@ -1586,7 +1623,9 @@ test "a table can leave out late catches that would blank it" with scenarios {
     (officer, ann) = set_up_even_log()
     expect publish(officer, define(officer, area_table)) == even_areas
     for date in ["2026-01-12", "2026-02-12"] {
-      for area in ["A", "B", "C", "D"] { _ = log_late(ann, timed_catch(date, area, "0.001", "1")) }
+      for area in ["A", "B", "C", "D"] {
+        _ = log_late(ann, catch_body(date, area, 0.001, hours: 1, late: true))
+      }
     }
 
     expect publish(officer, define(officer, area_table)).all(line => line == "x x x")
@@ -1686,7 +1725,7 @@ test "any table of a log that's fished everywhere is shown whole, or else refuse
       for month in months {
         for area in ["A", "B", "C", "D"] {
           for species in ["blacklip", "greenlip"] {
-            _ = log(diver, "{month}-10", area, "20", species)
+            _ = log(diver, "{month}-10", area, 20, species)
           }
         }
       }
@@ -1729,7 +1768,7 @@ test "a publish that runs out of time is refused, and opens the days that only i
 
     expect is_period_closed(ann.post("/catches", small_catch()))
     for name in ["bo", "cy", "di"] { _ = log_late(log_in(name)) }
-    expect not ann.post("/catches", marked(small_catch("2026-02-12"))).body.contains("late")
+    expect not ann.post("/catches", small_catch("2026-02-12", late: true)).body.contains("late")
     expect publish(officer, path)
       == ["90 70 160", "60 60 120", "60 60 120", "60 60 120", "270 250 520"]
   })
@@ -1772,10 +1811,12 @@ fn with_association(scene: fn()) {
 
 // Sends each of the officer's routes a request that works, for the library's tests to copy.
 fn define_everything(officer: TestClient, unused_name: Str) {
-  expect officer.post(
-    "/fields",
-    species_field.replace("species", unused_name).replace("true", "false"),
-  ).status() == 201
+  choice = json.object()
+    .put("name", unused_name)
+    .put("type", "choice")
+    .texts("choices", ["blacklip", "greenlip"])
+    .put("required", false)
+  expect officer.post("/fields", choice.finish()).status() == 201
   wider = `{"choices":["blacklip","greenlip","roei"],"required":false}`
   expect officer.put("/fields/{unused_name}", wider).status() == 200
   for kind in ["number", "text"] {
@@ -1783,12 +1824,14 @@ fn define_everything(officer: TestClient, unused_name: Str) {
     expect officer.post("/fields", field.finish()).status() == 201
   }
 
-  range = `"required":false,"min":0.25,"max":12}`
-  expect officer.post("/fields", "\{\"name\":\"{unused_name}-hours\",\"type\":\"number\",{range}")
-      .status()
-    == 201
-  expect officer.put("/fields/{unused_name}-hours", "\{{range}").status() == 200
-  expect officer.post("/groupings", zones.replace("zones", unused_name)).status() == 201
+  range = json.object().put("required", false).raw("min", "0.25").put("max", 12)
+  ranged = range.put("name", "{unused_name}-hours").put("type", "number")
+  expect officer.post("/fields", ranged.finish()).status() == 201
+  expect officer.put("/fields/{unused_name}-hours", range.finish()).status() == 200
+  grouping = json.object()
+    .put("name", unused_name)
+    .raw("groups", `[{"name":"East","areas":["13A","13B"]},{"name":"West","areas":["14A"]}]`)
+  expect officer.post("/groupings", grouping.finish()).status() == 201
   expect officer.delete("/groupings/{unused_name}").status() == 204
   january = define(officer, january_table)
   expect officer.post("{january}/publish", "").status() == 200
@@ -1810,8 +1853,9 @@ fn make_new_fields_optional(officer: TestClient) {
   for at in 0..listed.int_at("fields.size") {
     name = listed.text_at("fields.{at}.name")
     if name == "species" or listed.json_at("fields.{at}.required") == "false" { continue }
-    optional = "\{\"choices\":{listed.json_at("fields.{at}.choices")},\"required\":false}"
-    expect officer.put("/fields/{name}", optional).status() == 200
+    optional =
+      json.object().raw("choices", listed.json_at("fields.{at}.choices")).put("required", false)
+    expect officer.put("/fields/{name}", optional.finish()).status() == 200
   }
 }
 
@@ -1833,12 +1877,17 @@ fn set_up_diver(name: Str) -> Customer {
   officer = log_in("officer")
   make_new_fields_optional(officer)
   diver = renew_password(new_diver(officer, name), name)
-  noted = catch_body("2027-02-10", "13A", "5")
-    .replace(`"species"`, "\"notes\":\"{name}'s reef\",\"depth_m\":9,\"species\"")
-  add_and_correct(diver, noted)
-  for late in ["true", "false"] { add_and_correct(diver, marked(noted, late)) }
+  noted = json.object()
+    .put("notes", "{name}'s reef")
+    .put("depth_m", 9)
+    .put("species", "blacklip")
+    .finish()
+  for late in [none, some(true), some(false)] {
+    add_and_correct(diver, catch_with("2027-02-10", noted, late))
+  }
+
   define_everything(officer, "spare-{name.bytes.sum(byte => Int(byte))}")
-  _ = log_late(diver, noted.replace("2027-02", "2027-01"))
+  _ = log_late(diver, catch_with("2027-01-10", noted, late: true))
   spare = log_in(name)
   Customer {
     people: [diver],
@@ -1859,9 +1908,8 @@ fn set_up_diver_with_lone_values(name: Str) -> Customer {
   customer = set_up_diver(name)
   optional = `{"choices":["blacklip","greenlip"],"required":false}`
   expect customer.staff[0].put("/fields/species", optional).status() == 200
-  for value in [`"depth_m":9`, "\"notes\":\"{name}'s ledge\""] {
-    body = catch_body("2027-02-10", "13A", "5").replace(`"species":"blacklip"`, value)
-    add_and_correct(customer.people[0], body)
+  for lone in [json.object().put("depth_m", 9), json.object().put("notes", "{name}'s ledge")] {
+    add_and_correct(customer.people[0], catch_with("2027-02-10", lone.finish()))
   }
 
   customer
@@ -1889,11 +1937,11 @@ test "nobody else can tell where Ann fished, even from a published table" with s
     _ = worlds.secretly(
       owner: ann,
       outsiders: [bo, officer, anonymous()],
-      () => ann.post("/catches", catch_body("2027-01-10", "14A", "80")),
+      () => ann.post("/catches", catch_body("2027-01-10", "14A", 80)),
     )
-    expect bo.delete(log(bo, "2027-02-10", "14A", "3")).status() == 204
-    own = log(bo, "2027-01-10", "14A", "3")
-    expect bo.put(own, catch_body("2027-01-10", "14A", "4")).status() == 200
+    expect bo.delete(log(bo, "2027-02-10", "14A", 3)).status() == 204
+    own = log(bo, "2027-01-10", "14A", 3)
+    expect bo.put(own, catch_body("2027-01-10", "14A", 4)).status() == 200
     january = define(officer, january_table)
     expect officer.post("{january}/publish", "").status() == 200
   })
@@ -1901,10 +1949,10 @@ test "nobody else can tell where Ann fished, even from a published table" with s
 
 // Ann has 13B and 14A to herself, and takes 40 kg from each, and 40 kg of each species.
 fn fish_both_spots(ann: TestClient, rich: Str, poor: Str) -> scenarios.Reply {
-  _ = log(ann, "2027-01-10", "13B", "39", rich)
-  _ = log(ann, "2027-01-10", "13B", "1", poor)
-  _ = log(ann, "2027-01-10", "14A", "1", rich)
-  ann.post("/catches", catch_body("2027-01-10", "14A", "39", poor))
+  _ = log(ann, "2027-01-10", "13B", 39, rich)
+  _ = log(ann, "2027-01-10", "13B", 1, poor)
+  _ = log(ann, "2027-01-10", "14A", 1, rich)
+  ann.post("/catches", catch_body("2027-01-10", "14A", 39, poor))
 }
 
 test "nobody else can tell where Ann did well, even from totals that include her catches"
@@ -1922,11 +1970,11 @@ test "nobody else can tell where Ann did well, even from totals that include her
     )
     for diver in [ann, bo, divers[2]] {
       for species in ["blacklip", "greenlip"] {
-        add_and_correct(diver, catch_body("2027-01-10", "13A", "50", species))
+        add_and_correct(diver, catch_body("2027-01-10", "13A", 50, species))
       }
     }
 
-    expect bo.delete(log(bo, "2027-02-10", "14A", "3")).status() == 204
+    expect bo.delete(log(bo, "2027-02-10", "14A", 3)).status() == 204
     by_area = SentTable { ..january_table, rows: :area }
     published = officer.post("{define(officer, by_area)}/publish", "")
     expect published.json_at("figures.column_totals_kg") == "[190.000,190.000]"

@@ -26,7 +26,14 @@ pub type Number = Decimal(6)
 pub type SentValue = number(Number) | text(Text)
 pub SentValue is Json { tag = :untagged }
 
-pub data SentCatch { date: Text, area: Text, kg: Kg, fields: Map<Text, SentValue> }
+pub data SentCatch {
+  date: Text,
+  area: Text,
+  kg: Kg,
+  fields: Map<Text, SentValue>,
+  late: Bool? = none,
+}
+
 pub SentCatch is Json
 
 pub data SentGroup { name: Text, areas: List<Text> }

@@ -906,8 +906,6 @@ const year_table = SentTable { ..area_table, rows: :year }
 const area_rates = SentTable { ..area_table, effort: "hours" }
 const zone_rates = SentTable { ..zone_table, effort: "hours" }
 
-type Season = plain | ann_alone_in_a
-
 // Returns the officer.
 fn set_up_zones() -> TestClient {
   officer = log_in("officer")
@@ -920,23 +918,50 @@ fn set_up_zones() -> TestClient {
   officer
 }
 
-// Three divers each log 20 kg in A, B and D, and 15 kg in C, in January and again in February. Ann
-// is a fourth. If she's alone in A, that's in January, for 47.5 kg. Returns the officer and Ann.
-fn set_up_season(season: Season) -> (TestClient, TestClient) {
+// Bo, Cy and Di each fish every area on 10 January 2026, and again on 10 February. Ann is a fourth
+// diver, who usually has no catches.
+data Season {
+  kg: [Kg; 4] = [20, 20, 20, 20],     // What each of the three takes from A, B, C and D.
+  hours: [Number; 4] = [2, 2, 2, 2],  // How long that takes them.
+  bo_hours_in_a: Number? = none,      // In January, if his are different.
+  ann_alone_in_a: Kg? = none,         // Her catch there in January, if the others stay away.
+}
+
+const even_season = Season {}
+
+// C is the lightest area, so its cells are the first to be hidden as cover.
+const plain_season = Season { kg: [20, 20, 15, 20] }
+const ann_alone_season = Season { ..plain_season, ann_alone_in_a: 47.5 }
+const timed_season = Season { ..plain_season, hours: [1, 2, 3, 3] }
+
+// `divers` are Bo, Cy and Di.
+data Members { officer: TestClient, ann: TestClient, divers: List<TestClient> }
+
+fn set_up_season(season: Season) -> Members {
   officer = set_up_zones()
+  expect officer.post("/fields", hours_field).status() == 201
   ann = new_diver(officer, "ann")
-  if season == :ann_alone_in_a { _ = log(ann, "2026-01-10", "A", 47.5) }
+  if season.ann_alone_in_a is some(kg) { _ = log(ann, "2026-01-10", "A", kg) }
+
+  var divers = List<TestClient>()
   for name in ["bo", "cy", "di"] {
     diver = new_diver(officer, name)
     for date in ["2026-01-10", "2026-02-10"] {
-      for (area, kg) in [("A", 20), ("B", 20), ("C", 15), ("D", 20)] {
-        if season == :ann_alone_in_a and area == "A" and date == "2026-01-10" { continue }
-        _ = log(diver, date, area, Kg(kg))
+      for at, area in ["A", "B", "C", "D"] {
+        var hours = season.hours[at]
+        if area == "A" and date == "2026-01-10" {
+          if season.ann_alone_in_a is not none { continue }
+          if name == "bo" { hours = season.bo_hours_in_a else hours }
+        }
+
+        _ = log(diver, date, area, season.kg[at], hours: hours)
       }
     }
+
+    divers.push(diver)
   }
 
-  (officer, ann)
+  Members { officer, ann, divers }
 }
 
 // Returns each row with its total last, and then the row of totals, with "x" for what's hidden.
@@ -962,7 +987,7 @@ const whole_zones: List<Text> = ["107.5 120 227.5", "105 105 210", "212.5 225 43
 
 test "deleting a published table only takes it out of view" with scenarios {
   with_server(() => {
-    (officer, ann) = set_up_season(:ann_alone_in_a)
+    Members { officer, ann, .. } = set_up_season(ann_alone_season)
     path = define(officer, zone_table)
     expect publish(officer, path) == whole_zones
     expect officer.delete(path).status() == 204
@@ -984,7 +1009,7 @@ test "deleting a published table only takes it out of view" with scenarios {
 
 test "a table by area doesn't give away Ann's catch from an earlier one by zone" with scenarios {
   with_server(() => {
-    (officer, ann) = set_up_season(:ann_alone_in_a)
+    Members { officer, ann, .. } = set_up_season(ann_alone_season)
     first = define(officer, zone_table)
     expect publish(officer, first) == whole_zones
     expect publish(officer, define(officer, area_table))
@@ -995,7 +1020,7 @@ test "a table by area doesn't give away Ann's catch from an earlier one by zone"
 
 test "a table by zone doesn't give away what an earlier one by area hid" with scenarios {
   with_server(() => {
-    (officer, _) = set_up_season(:ann_alone_in_a)
+    officer = set_up_season(ann_alone_season).officer
     expect publish(officer, define(officer, area_table))
       == ["x x 107.5", "60 60 120", "x x 90", "60 60 120", "212.5 225 437.5"]
     expect publish(officer, define(officer, zone_table))
@@ -1008,7 +1033,7 @@ const without_last_day: List<Text> = ["60 x x", "60 60 120", "45 45 90", "60 60 
 
 // Only Ann fishes on 28 February. Returns the officer, and tables without that day and with it.
 fn set_up_last_day() -> (TestClient, List<Text>) {
-  (officer, ann) = set_up_season(:plain)
+  Members { officer, ann, .. } = set_up_season(plain_season)
   _ = log(ann, "2026-02-28", "A", 77.7)
   (officer, ["2026-02-27", "2026-02-28"].map(to => define(officer, SentTable { ..area_table, to })))
 }
@@ -1062,7 +1087,7 @@ test "tables that are published at once all succeed" with scenarios {
 
 test "tables that give nothing away together are all shown whole" with scenarios {
   with_server(() => {
-    (officer, _) = set_up_season(:plain)
+    officer = set_up_season(plain_season).officer
     for month in [
       SentTable { ..area_table, to: "2026-01-31" },
       SentTable { ..area_table, from: "2026-02-01" },
@@ -1080,7 +1105,7 @@ test "tables that give nothing away together are all shown whole" with scenarios
 test "a table that overlaps too much stays planned, and closes nothing" with scenarios {
   set_time_limit(5m)
   with_server(() => {
-    (officer, ann) = set_up_season(:plain)
+    Members { officer, ann, .. } = set_up_season(plain_season)
     january = SentTable { ..area_table, to: "2026-01-31" }
     for at in 0..99 {
       path = define(officer, SentTable { ..january, from: "2026-01-31" })
@@ -1105,7 +1130,7 @@ test "a table that overlaps too much stays planned, and closes nothing" with sce
 
 test "a table's effort is a number field, and only its own replies repeat it" with scenarios {
   with_server(() => {
-    (officer, _) = set_up_hours()
+    officer = set_up_season(timed_season).officer
     expect officer.post("/fields", `{"name":"notes","type":"text"}`).status() == 201
     for bad in ["depth", "species", "notes", "Not a name"] {
       expect is_bad_field(plan(officer, SentTable { ..area_table, effort: bad }), "effort")
@@ -1127,30 +1152,6 @@ test "a table's effort is a number field, and only its own replies repeat it" wi
   })
 }
 
-// The plain season, where A takes 1 hour, B takes 2, and C and D take 3. The parameters are Bo's
-// hours in A, and everyone's weight in B, both in January. Returns the officer and Ann.
-fn set_up_hours(bo_in_a: Int = 1, kg_in_b: Kg = 20) -> (TestClient, TestClient) {
-  officer = set_up_zones()
-  expect officer.post("/fields", hours_field).status() == 201
-  for name in ["bo", "cy", "di"] {
-    diver = new_diver(officer, name)
-    for date in ["2026-01-10", "2026-02-10"] {
-      in_a = if date == "2026-01-10" and name == "bo" { bo_in_a } else { 1 }
-      in_b = if date == "2026-01-10" { kg_in_b } else { 20 }
-      for (area, kg, hours) in [
-        ("A", Kg(20), in_a),
-        ("B", in_b, 2),
-        ("C", Kg(15), 3),
-        ("D", Kg(20), 3),
-      ] {
-        _ = log(diver, date, area, kg, hours: Number(hours))
-      }
-    }
-  }
-
-  (officer, new_diver(officer, "ann"))
-}
-
 const plain_rates: List<Text> = [
   "60/3/20 60/3/20 120/6/20",
   "60/6/10 60/6/10 120/12/10",
@@ -1161,7 +1162,7 @@ const plain_rates: List<Text> = [
 
 test "a rate table shows exact efforts and rounded rates, and closes its days" with scenarios {
   with_server(() => {
-    (officer, ann) = set_up_hours()
+    Members { officer, ann, .. } = set_up_season(timed_season)
     if each(false, true) {
       left_out: List<Number?> = [none, 0, -2, 100_000.000001]
       for hours in left_out { _ = log(ann, "2026-01-10", "A", 50, hours: hours) }
@@ -1184,7 +1185,7 @@ test "a rate table shows exact efforts and rounded rates, and closes its days" w
 
 test "a rate that's halfway is rounded up" with scenarios {
   with_server(() => {
-    (officer, _) = set_up_hours(kg_in_b: 20.001)
+    officer = set_up_season(Season { ..timed_season, kg: [20, 20.001, 15, 20] }).officer
     expect publish(officer, define(officer, area_rates))[1].starts_with("60.003/6/10.001 ")
   })
 }
@@ -1224,14 +1225,14 @@ test "a cell is hidden once one diver has too much of its effort" with scenarios
         ],
       ),
     )
-    (officer, _) = set_up_hours(bo_in_a: hours)
+    officer = set_up_season(Season { ..timed_season, bo_hours_in_a: Number(hours) }).officer
     expect publish(officer, define(officer, area_rates)) == expected
   })
 }
 
 test "a catch that's outside a later range still counts" with scenarios {
   with_server(() => {
-    (officer, _) = set_up_hours(bo_in_a: 13)
+    officer = set_up_season(Season { ..timed_season, bo_hours_in_a: 13 }).officer
     expect officer.put("/fields/hours", `{"required":false,"min":0.25,"max":12}`).status() == 200
     path = define(officer, SentTable { ..area_rates, max_share_percent: 100 })
     expect publish(officer, path)[0].starts_with("60/15/4 ")
@@ -1241,7 +1242,7 @@ test "a catch that's outside a later range still counts" with scenarios {
 test "a rate table and an ordinary one don't give away the catch that only one of them counts"
     with scenarios {
   with_server(() => {
-    (officer, ann) = set_up_hours()
+    Members { officer, ann, .. } = set_up_season(timed_season)
     _ = log(ann, "2026-01-10", "A", 50)
     is_rate_first = each(false, true)
     (ordinary, rates) = (define(officer, area_table), define(officer, area_rates))
@@ -1271,7 +1272,7 @@ test "a rate table and an ordinary one don't give away the catch that only one o
 test "a weight that everyone knows is no excuse for giving away the effort behind it"
     with scenarios {
   with_server(() => {
-    (officer, _) = set_up_hours(bo_in_a: 4)
+    officer = set_up_season(Season { ..timed_season, bo_hours_in_a: 4 }).officer
     expect publish(officer, define(officer, area_table)) == whole_areas
     expect publish(officer, define(officer, zone_rates)) == [
       "120/12/10 120/9/13.333 240/21/11.429",
@@ -1291,7 +1292,7 @@ test "a weight that everyone knows is no excuse for giving away the effort behin
 test "an ordinary table keeps back a cell that a rate table hid only for its effort"
     with scenarios {
   with_server(() => {
-    (officer, _) = set_up_hours(bo_in_a: 4)
+    officer = set_up_season(Season { ..timed_season, bo_hours_in_a: 4 }).officer
     expect publish(officer, define(officer, area_rates))[0] == "x x 120/9/13.333"
     expect publish(officer, define(officer, area_table))
       == ["x x 120", "60 60 120", "x x 90", "60 60 120", "225 225 450"]
@@ -1303,23 +1304,11 @@ fn small_catch(date: Str = "2026-01-12", late: Bool? = none) -> Text {
   catch_body(date, "A", 10, hours: 2, late: late)
 }
 
-// The plain season, where every catch takes 2 hours, with its table by area published. Returns the
-// officer, then Bo, Cy and Di, and then that table's path.
-fn set_up_first_table() -> (TestClient, List<TestClient>, Text) {
-  officer = set_up_zones()
-  expect officer.post("/fields", `{"name":"hours","type":"number","max":12}`).status() == 201
-  divers: List<TestClient> = ["bo", "cy", "di"].map(name => new_diver(officer, name))[..]
-  for diver in divers {
-    for date in ["2026-01-10", "2026-02-10"] {
-      for (area, kg) in [("A", 20), ("B", 20), ("C", 15), ("D", 20)] {
-        _ = log(diver, date, area, Kg(kg), hours: 2)
-      }
-    }
-  }
-
-  first = define(officer, area_table)
-  expect publish(officer, first) == whole_areas
-  (officer, divers, first)
+// Publishes the plain season's first table, which is shown whole. Returns its path.
+fn publish_by_area(officer: TestClient) -> Text {
+  path = define(officer, area_table)
+  expect publish(officer, path) == whole_areas
+  path
 }
 
 fn is_period_closed(reply: scenarios.Reply) -> Bool {
@@ -1336,7 +1325,8 @@ fn log_late(diver: TestClient, body: Str = small_catch(late: true)) -> Text {
 test "a closed day takes a catch only if it's sent as late, and replies then say so"
     with scenarios {
   with_server(() => {
-    (_, divers, first) = set_up_first_table()
+    Members { officer, divers, .. } = set_up_season(plain_season)
+    first = publish_by_area(officer)
     bo = divers[0]
     for body in [small_catch(), small_catch(late: false)] {
       expect is_period_closed(bo.post("/catches", body))
@@ -1354,7 +1344,8 @@ test "a closed day takes a catch only if it's sent as late, and replies then say
 
 test "a late catch is final, and private" with scenarios {
   with_server(() => {
-    (officer, divers, _) = set_up_first_table()
+    Members { officer, divers, .. } = set_up_season(plain_season)
+    _ = publish_by_area(officer)
     bo = divers[0]
     path = log_late(bo)
     logged = bo.get(path).body
@@ -1372,7 +1363,8 @@ test "a late catch is final, and private" with scenarios {
 
 test "`late` does nothing on an open day, and moves no catch onto a closed one" with scenarios {
   with_server(() => {
-    (officer, divers, _) = set_up_first_table()
+    Members { officer, divers, .. } = set_up_season(plain_season)
+    _ = publish_by_area(officer)
     bo = divers[0]
     _ = define(officer, SentTable { ..area_table, to: "2026-03-31" })
     added = bo.post("/catches", small_catch("2026-03-05", late: true))
@@ -1393,7 +1385,9 @@ test "`late` does nothing on an open day, and moves no catch onto a closed one" 
 
 test "a late catch is checked like any other" with scenarios {
   with_server(() => {
-    (officer, divers, _) = set_up_first_table()
+    Members { officer, divers, .. } = set_up_season(plain_season)
+    _ = publish_by_area(officer)
+    expect officer.put("/fields/hours", `{"required":false,"max":12}`).status() == 200
     bo = divers[0]
     for (field, bad) in [
       ("area", catch_body("2026-01-12", "E", 10, hours: 2, late: true)),
@@ -1418,7 +1412,8 @@ test "a late catch is checked like any other" with scenarios {
 
 test "a table that was already planned counts late catches" with scenarios {
   with_server(() => {
-    (officer, divers, first) = set_up_first_table()
+    Members { officer, divers, .. } = set_up_season(plain_season)
+    first = publish_by_area(officer)
     planned = define(officer, zone_table)
     for diver in divers { _ = log_late(diver) }
     expect publish(officer, planned) == ["150 120 270", "105 105 210", "255 225 480"]
@@ -1428,7 +1423,8 @@ test "a table that was already planned counts late catches" with scenarios {
 
 test "a rate table counts late catches on a deleted table's days" with scenarios {
   with_server(() => {
-    (officer, divers, first) = set_up_first_table()
+    Members { officer, divers, .. } = set_up_season(plain_season)
+    first = publish_by_area(officer)
     expect officer.delete(first).status() == 204
     for diver in divers { _ = log_late(diver) }
     restart_for("officer")
@@ -1447,7 +1443,8 @@ const without_late_cell: List<Text> = ["x 60 x", "60 60 120", "45 45 90", "60 60
 // With two, either could subtract their own.
 test "a later table gives away no late catch of one diver, or of two" with scenarios {
   with_server(() => {
-    (officer, divers, first) = set_up_first_table()
+    Members { officer, divers, .. } = set_up_season(plain_season)
+    first = publish_by_area(officer)
     late_divers = each(1, 2)
     for diver in divers[..late_divers] { _ = log_late(diver) }
     if each(false, true) {
@@ -1468,10 +1465,10 @@ test "a later table gives away no late catch of one diver, or of two" with scena
 // The new cell would meet the limits, and the totals would say how much of it came late.
 test "filling a hidden cell with late catches doesn't give away Ann's" with scenarios {
   with_server(() => {
-    (officer, _) = set_up_season(:ann_alone_in_a)
+    Members { officer, divers, .. } = set_up_season(ann_alone_season)
     expect publish(officer, define(officer, area_table))[0] == "x x 107.5"
-    for name in ["bo", "cy", "di"] {
-      _ = log_late(log_in(name), catch_body("2026-01-12", "A", 20, late: true))
+    for diver in divers {
+      _ = log_late(diver, catch_body("2026-01-12", "A", 20, late: true))
     }
 
     expect publish(officer, define(officer, area_table))
@@ -1484,7 +1481,8 @@ test "whatever races or fails, a table counts just the late catches that came be
     with scenarios {
   set_time_limit(5m)
   with_server(() => {
-    (officer, divers, first) = set_up_first_table()
+    Members { officer, divers, .. } = set_up_season(plain_season)
+    first = publish_by_area(officer)
     for diver in divers { _ = log_late(diver) }
     second = define(officer, area_table)
     body = catch_body("2026-01-12", "A", 1, hours: 2, late: true)
@@ -1512,26 +1510,6 @@ test "whatever races or fails, a table counts just the late catches that came be
   })
 }
 
-// Bo, Cy and Di each log 20 kg in 2 hours in every area, in January and again in February. If Ann
-// is alone in A, that's in January, for 147.5 kg. Returns the officer and Ann.
-fn set_up_even_log(season: Season = :plain) -> (TestClient, TestClient) {
-  officer = set_up_zones()
-  expect officer.post("/fields", hours_field).status() == 201
-  ann = new_diver(officer, "ann")
-  if season == :ann_alone_in_a { _ = log(ann, "2026-01-10", "A", 147.5) }
-  for name in ["bo", "cy", "di"] {
-    diver = new_diver(officer, name)
-    for date in ["2026-01-10", "2026-02-10"] {
-      for area in ["A", "B", "C", "D"] {
-        if season == :ann_alone_in_a and area == "A" and date == "2026-01-10" { continue }
-        _ = log(diver, date, area, 20, hours: 2)
-      }
-    }
-  }
-
-  (officer, ann)
-}
-
 // Publishing has to be refused with this code, and leave the table planned.
 fn check_refused(officer: TestClient, path: Str, code: Str) {
   refused = officer.post("{path}/publish", "")
@@ -1543,7 +1521,7 @@ fn check_refused(officer: TestClient, path: Str, code: Str) {
 test "other limits can't be tried on a hidden catch, even once its table is deleted"
     with scenarios {
   with_server(() => {
-    (officer, _) = set_up_even_log(:ann_alone_in_a)
+    officer = set_up_season(Season { ..even_season, ann_alone_in_a: 147.5 }).officer
     first = define(officer, area_table)
     expect publish(officer, first)[0].starts_with("x ")
     if each(false, true) {
@@ -1567,7 +1545,7 @@ test "other limits can't be tried on a hidden catch, even once its table is dele
 
 test "limits can change from one day to the next, but no table spans the change" with scenarios {
   with_server(() => {
-    (officer, ann) = set_up_even_log()
+    Members { officer, ann, .. } = set_up_season(even_season)
     for month in [
       SentTable { ..area_table, to: "2026-01-31" },
       SentTable { ..area_table, from: "2026-02-01", max_share_percent: 70 },
@@ -1591,7 +1569,7 @@ test "limits can change from one day to the next, but no table spans the change"
 test "of two tables with different limits that are published at once, exactly one is"
     with scenarios {
   with_server(() => {
-    (officer, _) = set_up_even_log()
+    officer = set_up_season(even_season).officer
     april = SentTable { ..area_table, from: "2026-04-01", to: "2026-04-30" }
     paths = [60, 70].map(share => define(officer, SentTable { ..april, max_share_percent: share }))
     statuses = simulate(
@@ -1605,12 +1583,12 @@ test "of two tables with different limits that are published at once, exactly on
 
 test "the officer can't add a catch on a closed day, even as a late one" with scenarios {
   with_server(() => {
-    (officer, _) = set_up_even_log()
+    Members { officer, divers, .. } = set_up_season(even_season)
     _ = publish(officer, define(officer, area_table))
     body = catch_body("2026-01-10", "A", 0.277, late: true)
     expect is_period_closed(officer.post("/catches", body))
     expect officer.get("/catches").int_at("catches.size") == 0
-    _ = log_late(log_in("bo"), body)
+    _ = log_late(divers[0], body)
     expect officer.post("/catches", catch_body("2026-03-05", "A", 0.277, late: true)).status()
       == 201
   })
@@ -1620,7 +1598,7 @@ const even_areas: List<Text> = ["60 60 120", "60 60 120", "60 60 120", "60 60 12
 
 test "a table can leave out late catches that would blank it" with scenarios {
   with_server(() => {
-    (officer, ann) = set_up_even_log()
+    Members { officer, ann, .. } = set_up_season(even_season)
     expect publish(officer, define(officer, area_table)) == even_areas
     for date in ["2026-01-12", "2026-02-12"] {
       for area in ["A", "B", "C", "D"] {
@@ -1677,7 +1655,7 @@ test "`count_late` is true or false, and replies repeat only false" with scenari
 
 test "tables with and without a late catch don't give it away, in either order" with scenarios {
   with_server(() => {
-    (officer, ann) = set_up_even_log()
+    Members { officer, ann, .. } = set_up_season(even_season)
     _ = publish(officer, define(officer, SentTable {
       ..area_table,
       from: "2026-01-12",
@@ -1701,7 +1679,7 @@ test "tables with and without a late catch don't give it away, in either order" 
 
 test "axes whose cells can't all have catches are refused" with scenarios {
   with_server(() => {
-    (officer, _) = set_up_even_log()
+    officer = set_up_season(even_season).officer
     winter = SentTable { ..area_table, from: "2025-11-01" }
     for bad in [
       SentTable { ..winter, rows: :year, columns: :month },
@@ -1756,7 +1734,7 @@ test "any table of a log that's fished everywhere is shown whole, or else refuse
 test "a publish that runs out of time is refused, and opens the days that only it closed"
     with scenarios {
   with_server(() => {
-    (officer, ann) = set_up_even_log()
+    Members { officer, ann, divers } = set_up_season(even_season)
     _ = publish(officer, define(officer, SentTable { ..area_table, to: "2026-01-31" }))
     path = define(officer, area_table)
     set_disk_fault(:slow(170s))
@@ -1767,7 +1745,7 @@ test "a publish that runs out of time is refused, and opens the days that only i
     expect ann.get(path).text_at("status") == "planned" and not ann.get(path).contains("figures")
 
     expect is_period_closed(ann.post("/catches", small_catch()))
-    for name in ["bo", "cy", "di"] { _ = log_late(log_in(name)) }
+    for diver in divers { _ = log_late(diver) }
     expect not ann.post("/catches", small_catch("2026-02-12", late: true)).body.contains("late")
     expect publish(officer, path)
       == ["90 70 160", "60 60 120", "60 60 120", "60 60 120", "270 250 520"]
@@ -1777,7 +1755,7 @@ test "a publish that runs out of time is refused, and opens the days that only i
 // This runs many times, with the tasks in other orders.
 test "however a publish is refused, its table isn't left closing" with scenarios {
   with_server(() => {
-    (officer, ann) = set_up_even_log()
+    Members { officer, ann, .. } = set_up_season(even_season)
     restart_for("second")
     (second, admission) = (log_in("second"), admission_of("officer"))
     path = define(officer, area_table)

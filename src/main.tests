@@ -4,41 +4,29 @@ import random
 import tasks
 import server/access_test { Customer }
 import server/request_search
-import server/scenarios { TestClient, anonymous, as_user, kill, set_disk_fault, start, wait }
+import server/scenarios { TestClient, anonymous, kill, set_disk_fault, start, wait }
 import server/two_worlds
 import ./comparer { Caught, Seen }
-import ./model { Kept, Kg, Number, SentAxis, SentCatch, SentTable, SentValue }
+import ./model { Kept, Kg, Number, SentAxis, SentCatch, SentTable }
 import ./suppression
 import ./tally { Entry, Limits }
+import ./scenes/association {
+  february_table, hours_field, january_table, set_up_association, species_field,
+  wait_for_february_to_end, zones,
+}
+import ./scenes/season {
+  Members, Season, ann_alone_season, area_rates, area_table, even_areas, even_season, plain_season,
+  set_up_season, set_up_zones, timed_season, whole_areas, year_table, zone_rates, zone_table,
+}
+import ./scenes/steps {
+  admission_of, catch_body, catch_with, check_refused, credentials, define, is_bad_field,
+  is_period_closed, join, log, log_in, log_late, new_diver, plan, publish, restart_for,
+  served_millionths, sketch_of, small_catch, three_divers,
+}
 
-fn with_server(scene: fn()) {
+pub fn with_server(scene: fn()) {
   settings = ["OFFICER_NAME=officer", "OFFICER_PASSWORD=officer password"]
   scenarios.run(main, settings: settings, scene)
-}
-
-fn credentials(name: Str) -> Text { "name={name}&password={name}+password" }
-
-fn join(name: Str) -> TestClient {
-  as_user(name).with_login(anonymous().post("/join", credentials(name), :form))
-}
-
-fn log_in(name: Str) -> TestClient {
-  as_user(name).with_login(anonymous().post("/login", credentials(name), :form))
-}
-
-fn admission_of(name: Str) -> Text {
-  id = anonymous().post("/login", credentials(name), :form).text_at("id")
-  "/members/{id}/admission"
-}
-
-fn new_diver(officer: TestClient, name: Str) -> TestClient {
-  diver = join(name)
-  expect officer.put(admission_of(name), "").status() == 204
-  diver
-}
-
-fn is_bad_field(reply: scenarios.Reply, field: Str) -> Bool {
-  reply.status() == 400 and reply.text_at("field") == field
 }
 
 test "someone who joins sees nothing until they're admitted, or once that's revoked"
@@ -59,12 +47,6 @@ test "someone who joins sees nothing until they're admitted, or once that's revo
     expect officer.delete(admission_of("officer")).status() == 409
     expect officer.put("/members/nobody/admission", "").status() == 404
   })
-}
-
-// Restarts the server with this OFFICER_NAME.
-fn restart_for(name: Str) {
-  kill()
-  start(["OFFICER_NAME={name}", "OFFICER_PASSWORD={name} password"])
 }
 
 fn role_of(name: Str) -> Int {
@@ -167,9 +149,6 @@ test "only the officer adds an area, and it survives a crash" with scenarios {
   })
 }
 
-const species_field =
-  `{"name":"species","type":"choice","choices":["blacklip","greenlip"],"required":true}`
-
 test "the officer defines fields, and can add choices but not remove them" with scenarios {
   with_server(() => {
     officer = log_in("officer")
@@ -194,52 +173,6 @@ test "the officer defines fields, and can add choices but not remove them" with 
     expect officer.put("/fields/boat", wider).status() == 404
     expect ann.get("/fields").int_at("fields.0.choices.size") == 3
   })
-}
-
-// Returns the officer of an association that has three areas, and logs species.
-fn set_up_association() -> TestClient {
-  officer = log_in("officer")
-  for area in ["13A", "13B", "14A"] {
-    expect officer.post("/areas", json.object().put("name", area).finish()).status() == 201
-  }
-
-  expect officer.post("/fields", species_field).status() == 201
-  officer
-}
-
-// What's none is left out.
-fn catch_body(
-  date: Str,
-  area: Str,
-  kg: Kg,
-  species: Str? = "blacklip",
-  hours: Number? = none,
-  late: Bool? = none,
-) -> Text {
-  var fields = Map<Text, SentValue>()
-  if species is some(choice) { fields["species"] = :text(choice) }
-  if hours is some(number) { fields["hours"] = :number(number) }
-  json.encode(SentCatch { date, area, kg, fields, late })
-}
-
-// 5 kg in 13A, with just the fields in this JSON.
-fn catch_with(date: Str, fields: Str, late: Bool? = none) -> Text {
-  values = json.try_decode<Map<Text, SentValue>>(fields) else panic("those are fields")
-  json.encode(SentCatch { date, area: "13A", kg: 5, fields: values, late })
-}
-
-// Returns the new catch's path.
-fn log(
-  diver: TestClient,
-  date: Str,
-  area: Str,
-  kg: Kg,
-  species: Str? = "blacklip",
-  hours: Number? = none,
-) -> Text {
-  reply = diver.post("/catches", catch_body(date, area, kg, species, hours))
-  expect reply.status() == 201
-  "/catches/{reply.text_at("id")}"
 }
 
 test "a diver keeps a log that nobody else can read or change" with scenarios {
@@ -333,8 +266,6 @@ test "only a number field has a range, and its min isn't above its max" with sce
   })
 }
 
-const hours_field = `{"name":"hours","type":"number"}`
-
 test "a range keeps slips out of new and corrected catches, and leaves old ones" with scenarios {
   with_server(() => {
     officer = set_up_association()
@@ -375,8 +306,6 @@ test "a range keeps slips out of new and corrected catches, and leaves old ones"
   })
 }
 
-const zones = `{"name":"zones","groups":[{"name":"East","areas":["13A","13B"]},{"name":"West","areas":["14A"]}]}`
-
 test "a grouping puts known areas in one group each" with scenarios {
   with_server(() => {
     officer = set_up_association()
@@ -400,34 +329,6 @@ test "a grouping puts known areas in one group each" with scenarios {
     expect officer.delete("/groupings/zones").status() == 204
     expect officer.delete("/groupings/zones").status() == 404
   })
-}
-
-const february_table = SentTable {
-  title: "February",
-  from: "2027-02-01",
-  to: "2027-02-28",
-  rows: :grouping("zones"),
-  columns: :field("species"),
-  min_divers: 3,
-  max_share_percent: 60,
-}
-
-const january_table = SentTable {
-  ..february_table,
-  title: "January",
-  from: "2027-01-01",
-  to: "2027-01-28",
-}
-
-fn plan(officer: TestClient, wanted: SentTable) -> scenarios.Reply {
-  officer.post("/tables", json.encode(wanted))
-}
-
-// Returns the new table's path.
-fn define(officer: TestClient, wanted: SentTable) -> Text {
-  reply = plan(officer, wanted)
-  expect reply.status() == 201
-  "/tables/{reply.text_at("id")}"
 }
 
 test "the officer defines a table, and divers can read its definition" with scenarios {
@@ -501,13 +402,6 @@ test "a table needs a period, two axes and limits that hide a lone diver" with s
     expect is_bad_field(officer.post("/tables", no_share_limit), "max_share_percent")
     _ = define(officer, SentTable { ..february_table, to: "2037-01-31" })
   })
-}
-
-// Scenes start just after 09:00 UTC on 1 March, and February lasts until noon somewhere.
-fn wait_for_february_to_end() { wait(3h) }
-
-fn three_divers(officer: TestClient) -> List<TestClient> {
-  ["ann", "bo", "cy"].map(name => new_diver(officer, name))[..]
 }
 
 test "a published table shows exact sums, and hides Ann's spot and what would reveal it"
@@ -607,20 +501,6 @@ data Served is Json {
 fn Served.weights(self) -> List<List<Int?>> {
   lines = [[@total_kg] + @column_totals_kg] + @rows.map(row => [row.total_kg] + row.kg)
   lines.map(line => line.map(kg => kg?.units))
-}
-
-// One kind of figure, such as "rate", laid out in the same way, in millionths.
-fn served_millionths(reply: scenarios.Reply, kind: Str) -> List<List<Int?>> {
-  var keys: List<(Text, Text)> = [("total_{kind}", "column_totals_{kind}")]
-  for row in 0..reply.int_at("figures.rows.size") {
-    keys.push(("rows.{row}.total_{kind}", "rows.{row}.{kind}"))
-  }
-
-  keys.map(((whole, parts)) => {
-    line = [json.decode<Number?>(reply.json_at("figures.{whole}"))]
-      + json.decode<List<Number?>>(reply.json_at("figures.{parts}"))
-    line.map(figure => figure?.units)
-  })
 }
 
 // Defines the model's areas and fields, and a drawn grouping. Returns the officer, and the groups.
@@ -888,101 +768,6 @@ test "a table that's deleted while it's being published leaves its period open, 
   })
 }
 
-const east_and_west =
-  `{"name":"zones","groups":[{"name":"East","areas":["A","B"]},{"name":"West","areas":["C","D"]}]}`
-
-const area_table = SentTable {
-  title: "Season",
-  from: "2026-01-01",
-  to: "2026-02-28",
-  rows: :area,
-  columns: :month,
-  min_divers: 3,
-  max_share_percent: 60,
-}
-
-const zone_table = SentTable { ..area_table, rows: :grouping("zones") }
-const year_table = SentTable { ..area_table, rows: :year }
-const area_rates = SentTable { ..area_table, effort: "hours" }
-const zone_rates = SentTable { ..zone_table, effort: "hours" }
-
-// Returns the officer.
-fn set_up_zones() -> TestClient {
-  officer = log_in("officer")
-  for area in ["A", "B", "C", "D"] {
-    expect officer.post("/areas", json.object().put("name", area).finish()).status() == 201
-  }
-
-  expect officer.post("/fields", species_field).status() == 201
-  expect officer.post("/groupings", east_and_west).status() == 201
-  officer
-}
-
-// Bo, Cy and Di each fish every area on 10 January 2026, and again on 10 February. Ann is a fourth
-// diver, who usually has no catches.
-data Season {
-  kg: [Kg; 4] = [20, 20, 20, 20],     // What each of the three takes from A, B, C and D.
-  hours: [Number; 4] = [2, 2, 2, 2],  // How long that takes them.
-  bo_hours_in_a: Number? = none,      // In January, if his are different.
-  ann_alone_in_a: Kg? = none,         // Her catch there in January, if the others stay away.
-}
-
-const even_season = Season {}
-
-// C is the lightest area, so its cells are the first to be hidden as cover.
-const plain_season = Season { kg: [20, 20, 15, 20] }
-const ann_alone_season = Season { ..plain_season, ann_alone_in_a: 47.5 }
-const timed_season = Season { ..plain_season, hours: [1, 2, 3, 3] }
-
-// `divers` are Bo, Cy and Di.
-data Members { officer: TestClient, ann: TestClient, divers: List<TestClient> }
-
-fn set_up_season(season: Season) -> Members {
-  officer = set_up_zones()
-  expect officer.post("/fields", hours_field).status() == 201
-  ann = new_diver(officer, "ann")
-  if season.ann_alone_in_a is some(kg) { _ = log(ann, "2026-01-10", "A", kg) }
-
-  var divers = List<TestClient>()
-  for name in ["bo", "cy", "di"] {
-    diver = new_diver(officer, name)
-    for date in ["2026-01-10", "2026-02-10"] {
-      for at, area in ["A", "B", "C", "D"] {
-        var hours = season.hours[at]
-        if area == "A" and date == "2026-01-10" {
-          if season.ann_alone_in_a is not none { continue }
-          if name == "bo" { hours = season.bo_hours_in_a else hours }
-        }
-
-        _ = log(diver, date, area, season.kg[at], hours: hours)
-      }
-    }
-
-    divers.push(diver)
-  }
-
-  Members { officer, ann, divers }
-}
-
-// Returns each row with its total last, and then the row of totals, with "x" for what's hidden.
-// A rate table's figures are weight/effort/rate.
-fn sketch_of(reply: scenarios.Reply) -> List<Text> {
-  expect reply.status() == 200
-  kinds: List<Text> = if reply.contains("effort") { ["kg", "effort", "rate"] } else { ["kg"] }
-  tables = kinds.map(kind => served_millionths(reply, kind))
-  lines = List.filled_by(tables[0].size, row => List.filled_by(tables[0][row].size, column => {
-    shown = tables.filter_map(figures => figures[row][column])
-    if shown.is_empty() { return "x" }
-    shown.map(figure => Number.units(figure).text().without_trailing_zeros()).join("/")
-  }))
-
-  (lines[1..] + lines[..1]).map(line => (line[1..] + line[..1]).join(" "))
-}
-
-fn publish(officer: TestClient, path: Str) -> List<Text> {
-  sketch_of(officer.post("{path}/publish", ""))
-}
-
 const whole_zones: List<Text> = ["107.5 120 227.5", "105 105 210", "212.5 225 437.5"]
 
 test "deleting a published table only takes it out of view" with scenarios {
@@ -1028,7 +813,6 @@ test "a table by zone doesn't give away what an earlier one by area hid" with sc
   })
 }
 
-const whole_areas: List<Text> = ["60 60 120", "60 60 120", "45 45 90", "60 60 120", "225 225 450"]
 const without_last_day: List<Text> = ["60 x x", "60 60 120", "45 45 90", "60 60 120", "225 x x"]
 
 // Only Ann fishes on 28 February. Returns the officer, and tables without that day and with it.
@@ -1299,27 +1083,11 @@ test "an ordinary table keeps back a cell that a rate table hid only for its eff
   })
 }
 
-// 10 kg in A, in 2 hours.
-fn small_catch(date: Str = "2026-01-12", late: Bool? = none) -> Text {
-  catch_body(date, "A", 10, hours: 2, late: late)
-}
-
 // Publishes the plain season's first table, which is shown whole. Returns its path.
 fn publish_by_area(officer: TestClient) -> Text {
   path = define(officer, area_table)
   expect publish(officer, path) == whole_areas
   path
-}
-
-fn is_period_closed(reply: scenarios.Reply) -> Bool {
-  reply.status() == 409 and reply.text_at("error") == "period_closed"
-}
-
-// Sends a catch that has to be taken as late, and returns its path.
-fn log_late(diver: TestClient, body: Str = small_catch(late: true)) -> Text {
-  reply = diver.post("/catches", body)
-  expect reply.status() == 201 and reply.json_at("late") == "true"
-  "/catches/{reply.text_at("id")}"
 }
 
 test "a closed day takes a catch only if it's sent as late, and replies then say so"
@@ -1510,14 +1278,6 @@ test "whatever races or fails, a table counts just the late catches that came be
   })
 }
 
-// Publishing has to be refused with this code, and leave the table planned.
-fn check_refused(officer: TestClient, path: Str, code: Str) {
-  refused = officer.post("{path}/publish", "")
-  expect refused.status() == 409 and refused.text_at("error") == code
-  after = officer.get(path)
-  expect after.text_at("status") == "planned" and not after.contains("figures")
-}
-
 test "other limits can't be tried on a hidden catch, even once its table is deleted"
     with scenarios {
   with_server(() => {
@@ -1593,8 +1353,6 @@ test "the officer can't add a catch on a closed day, even as a late one" with sc
       == 201
   })
 }
-
-const even_areas: List<Text> = ["60 60 120", "60 60 120", "60 60 120", "60 60 120", "240 240 480"]
 
 test "a table can leave out late catches that would blank it" with scenarios {
   with_server(() => {

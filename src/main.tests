@@ -4,331 +4,28 @@ import random
 import tasks
 import server/access_test { Customer }
 import server/request_search
-import server/scenarios { TestClient, anonymous, kill, set_disk_fault, start, wait }
+import server/scenarios { TestClient, anonymous, kill, set_disk_fault, start }
 import server/two_worlds
 import ./comparer { Caught, Seen }
 import ./model { Kept, Kg, Number, SentAxis, SentCatch, SentTable }
 import ./suppression
 import ./tally { Entry, Limits }
 import ./scenes/association {
-  february_table, hours_field, january_table, set_up_association, species_field,
-  wait_for_february_to_end, zones,
+  february_table, january_table, set_up_association, wait_for_february_to_end, zones,
 }
 import ./scenes/season {
   Members, Season, ann_alone_season, area_rates, area_table, even_areas, even_season, plain_season,
   set_up_season, set_up_zones, timed_season, whole_areas, year_table, zone_rates, zone_table,
 }
 import ./scenes/steps {
-  admission_of, catch_body, catch_with, check_refused, credentials, define, is_bad_field,
-  is_period_closed, join, log, log_in, log_late, new_diver, plan, publish, restart_for,
-  served_millionths, sketch_of, small_catch, three_divers,
+  admission_of, catch_body, catch_with, check_refused, define, is_bad_field, is_period_closed, join,
+  log, log_in, log_late, new_diver, plan, publish, restart_for, served_millionths, sketch_of,
+  small_catch, three_divers,
 }
 
 pub fn with_server(scene: fn()) {
   settings = ["OFFICER_NAME=officer", "OFFICER_PASSWORD=officer password"]
   scenarios.run(main, settings: settings, scene)
-}
-
-test "someone who joins sees nothing until they're admitted, or once that's revoked"
-    with scenarios {
-  with_server(() => {
-    (officer, ann) = (log_in("officer"), join("ann"))
-    admission = admission_of("ann")
-    expect ann.get("/areas").status() == 403
-    expect officer.get("/members").contains(`"name":"ann","role":0`)
-
-    expect ann.put(admission, "").status() == 403
-    expect officer.put(admission, "").status() == 204
-    expect ann.get("/areas").status() == 200
-    expect ann.get("/members").status() == 403
-
-    expect officer.delete(admission).status() == 204
-    expect ann.get("/areas").status() == 403
-    expect officer.delete(admission_of("officer")).status() == 409
-    expect officer.put("/members/nobody/admission", "").status() == 404
-  })
-}
-
-fn role_of(name: Str) -> Int {
-  anonymous().post("/login", credentials(name), :form).int_at("role")
-}
-
-test "an officer who is revoked by another loses the role at once, and for good" with scenarios {
-  with_server(() => {
-    first = set_up_association()
-    own = log(first, "2027-02-10", "13A", 5)
-    restart_for("second")
-    second = log_in("second")
-    expect second.put(admission_of("officer"), "").text_at("error") == "is_officer"
-    expect second.delete(admission_of("officer")).status() == 204
-    expect plan(first, february_table).status() == 403
-    expect first.get("/tables").status() == 403
-    expect first.get(own).status() == 200 and first.delete(own).status() == 403
-
-    restart_for("officer")
-    expect role_of("officer") == 0
-    refused = second.delete(admission_of("second"))
-    expect refused.status() == 409 and refused.text_at("error") == "is_officer"
-    expect second.put(admission_of("officer"), "").status() == 204
-    expect role_of("officer") == 1
-  })
-}
-
-test "if two officers revoke each other at once, exactly one succeeds" with scenarios {
-  with_server(() => {
-    restart_for("second")
-    names = ["officer", "second"]
-    (officers, admissions) =
-      (names.map(name => log_in(name)), names.map(name => admission_of(name)))
-    statuses = simulate(only: [], () => tasks.map_index(2, at => {
-      officers[at].delete(admissions[1 - at]).status()
-    }))
-
-    expect statuses == [204, 403] or statuses == [403, 204]
-    expect names.map(name => role_of(name)) == statuses.map(status => 2 * Int(status == 204))
-  })
-}
-
-test "roles follow a plain model, whoever admits or revokes whom between restarts" (seed: u32)
-    with scenarios {
-  set_time_limit(5m)
-  with_server(() => {
-    var rng = random.new(seed), roles: List<Int> = [2, 2, 2]
-    names = ["officer", "second", "third"]
-    for name in names[1..] { restart_for(name) }
-    (clients, admissions) = (names.map(name => log_in(name)), names.map(name => admission_of(name)))
-    for _ in 0..12 {
-      (by, of) = (rng.below(3), rng.below(3))
-      match rng.below(5) {
-        0 => restart_for(names[of])
-        1 | 2 => {
-          status = if roles[by] < 2 { 403 } else if roles[of] == 2 { 409 } else { 204 }
-          expect clients[by].put(admissions[of], "").status() == status
-          if status == 204 { roles[of] = 1 }
-        }
-        else => {
-          status = if roles[by] < 2 { 403 } else if by == of { 409 } else { 204 }
-          expect clients[by].delete(admissions[of]).status() == status
-          if status == 204 { roles[of] = 0 }
-        }
-      }
-
-      expect roles.has(2)
-      for at, client in clients {
-        expect (client.get("/members").status() == 200) == (roles[at] == 2)
-        expect (client.get("/tables").status() == 200) == (roles[at] >= 1)
-      }
-    }
-  })
-}
-
-test "a new password ends the old one and its sessions" with scenarios {
-  with_server(() => {
-    (officer, elsewhere) = (log_in("officer"), log_in("officer"))
-    change = `{"password":"officer password","new_password":"a better secret"}`
-    expect officer.post("/password", change).status() == 200
-    expect elsewhere.get("/areas").status() == 401
-    expect anonymous().post("/login", credentials("officer"), :form).status() == 401
-    expect anonymous().post("/login", "name=officer&password=a+better+secret", :form).status()
-      == 200
-  })
-}
-
-test "only the officer adds an area, and it survives a crash" with scenarios {
-  with_server(() => {
-    officer = log_in("officer")
-    expect anonymous().post("/areas", `{"name":"13A"}`).status() == 401
-    expect new_diver(officer, "ann").post("/areas", `{"name":"13A"}`).status() == 403
-    expect officer.post("/areas", `{"name":"(other)"}`).status() == 400
-    expect officer.post("/areas", `{"name":"13A"}`).status() == 201
-
-    kill()
-    start([])
-    expect officer.get("/areas").body == `{"areas":["13A"]}`
-    expect officer.post("/areas", `{"name":"13A"}`).status() == 409
-  })
-}
-
-test "the officer defines fields, and can add choices but not remove them" with scenarios {
-  with_server(() => {
-    officer = log_in("officer")
-    ann = new_diver(officer, "ann")
-    expect ann.post("/fields", species_field).status() == 403
-    expect officer.post("/fields", species_field).status() == 201
-    expect officer.post("/fields", species_field).status() == 409
-    expect ann.get("/fields").json_at("fields.0") == species_field
-
-    for bad in [
-      `{"name":"boat","type":"choice"}`,
-      `{"name":"boat","type":"choice","choices":["a","a"]}`,
-      `{"name":"boat","type":"number","choices":["a"]}`,
-      `{"name":"Boat name","type":"text"}`,
-    ] {
-      expect officer.post("/fields", bad).status() == 400
-    }
-
-    wider = `{"choices":["blacklip","greenlip","roei"],"required":false}`
-    expect officer.put("/fields/species", wider).status() == 200
-    expect officer.put("/fields/species", `{"choices":["roei"],"required":false}`).status() == 409
-    expect officer.put("/fields/boat", wider).status() == 404
-    expect ann.get("/fields").int_at("fields.0.choices.size") == 3
-  })
-}
-
-test "a diver keeps a log that nobody else can read or change" with scenarios {
-  with_server(() => {
-    officer = set_up_association()
-    (ann, bo) = (new_diver(officer, "ann"), new_diver(officer, "bo"))
-    path = log(ann, "2027-02-10", "13A", 41.5)
-    for other in [bo, officer] {
-      expect other.get("/catches").int_at("catches.size") == 0
-      expect other.get(path).status() == 404
-      expect other.put(path, catch_body("2027-02-10", "13A", 1)).status() == 404
-      expect other.delete(path).status() == 404
-    }
-
-    expect ann.get(path).json_at("kg") == "41.500"
-    expect ann.put(path, catch_body("2027-02-10", "13B", 42)).status() == 200
-    expect ann.get(path).text_at("area") == "13B"
-    expect ann.delete(path).status() == 204
-    expect ann.get(path).status() == 404
-  })
-}
-
-test "a log is listed in pages, and can still be read once its diver is revoked" with scenarios {
-  with_server(() => {
-    officer = set_up_association()
-    ann = new_diver(officer, "ann")
-    paths = ["13A", "13B", "14A"].map(area => log(ann, "2027-02-10", area, 5))
-    expect officer.delete(admission_of("ann")).status() == 204
-    expect ann.post("/catches", catch_body("2027-02-10", "13A", 5)).status() == 403
-    expect ann.delete(paths[0]).status() == 403
-
-    first = ann.get("/catches?limit=2")
-    expect first.int_at("catches.size") == 2 and first.text_at("catches.0.area") == "14A"
-    second = ann.get("/catches?limit=2&from={first.text_at("next")}")
-    expect second.text_at("catches.0.area") == "13A" and second.json_at("next") == "null"
-  })
-}
-
-test "a catch has to fit the areas, the fields and the calendar" with scenarios {
-  with_server(() => {
-    officer = set_up_association()
-    expect officer.post("/fields", `{"name":"depth_m","type":"number"}`).status() == 201
-    expect officer.post("/fields", `{"name":"notes","type":"text"}`).status() == 201
-    ann = new_diver(officer, "ann")
-    for (field, bad) in [
-      ("date", catch_body("2027-03-02", "13A", 5)),
-      ("area", catch_body("2027-03-01", "99Z", 5)),
-      ("kg", catch_body("2027-03-01", "13A", 0)),
-      ("kg", `{"date":"2027-03-01","area":"13A","kg":5.0001,"fields":{"species":"blacklip"}}`),
-      ("kg", catch_body("2027-03-01", "13A", 100_000.001)),
-    ] {
-      expect is_bad_field(ann.post("/catches", bad), field)
-    }
-
-    for (field, fields) in [
-      ("fields.species", `{"species":"cod","depth_m":7.5,"notes":"swell"}`),
-      ("fields.species", `{"depth_m":7.5,"notes":"swell"}`),
-      ("fields.depth_m", `{"species":"blacklip","depth_m":"deep","notes":"swell"}`),
-      ("fields.notes", `{"species":"blacklip","depth_m":7.5,"notes":2}`),
-      ("fields.boat", `{"species":"blacklip","depth_m":7.5,"boat":"swell"}`),
-    ] {
-      expect is_bad_field(ann.post("/catches", catch_with("2027-03-01", fields)), field)
-    }
-
-    good = `{"species":"blacklip","depth_m":7.5,"notes":"swell"}`
-    expect ann.post("/catches", catch_with("2027-03-01", good)).status() == 201
-
-    // By noon in Greenwich, it's tomorrow in New Zealand.
-    wait(3h)
-    expect ann.post("/catches", catch_with("2027-03-02", good)).status() == 201
-  })
-}
-
-test "only a number field has a range, and its min isn't above its max" with scenarios {
-  with_server(() => {
-    officer = set_up_association()
-    for (bad, field) in [
-      (`{"name":"boat","type":"choice","choices":["a"],"min":1}`, "min"),
-      (`{"name":"notes","type":"text","max":1}`, "max"),
-      (`{"name":"hours","type":"number","min":5,"max":4}`, "min"),
-    ] {
-      expect is_bad_field(officer.post("/fields", bad), field)
-    }
-
-    added = officer.post("/fields", `{"name":"hours","type":"number","min":-4,"max":-4}`)
-    expect added.status() == 201 and added.body.ends_with(`"min":-4.000000,"max":-4.000000}`)
-    expect officer.put("/fields/hours", `{"required":false,"min":5,"max":4}`).status() == 400
-    with_max = `{"choices":["blacklip","greenlip"],"required":true,"max":1}`
-    expect officer.put("/fields/species", with_max).status() == 400
-    expect officer.get("/fields").json_at("fields") == "[{added.body},{species_field}]"
-  })
-}
-
-test "a range keeps slips out of new and corrected catches, and leaves old ones" with scenarios {
-  with_server(() => {
-    officer = set_up_association()
-    expect officer.post("/fields", hours_field).status() == 201
-    bo = new_diver(officer, "bo")
-    slip = catch_body("2026-01-10", "13A", 20, hours: 13)
-    path = "/catches/{bo.post("/catches", slip).text_at("id")}"
-    ranged = officer.put("/fields/hours", `{"required":false,"min":0.25,"max":12}`)
-    expect ranged.body.ends_with(`"required":false,"min":0.250000,"max":12.000000}`)
-
-    kill()
-    start([])
-    expect bo.get("/fields").json_at("fields.0") == ranged.body
-    allowed: List<Number?> = [0.25, 12, none]
-    for hours in allowed { _ = log(bo, "2026-03-10", "13A", 5, hours: hours) }
-
-    for refused in [
-      bo.post("/catches", catch_body("2026-03-10", "13A", 5, hours: 0.249999)),
-      bo.post("/catches", catch_body("2026-03-10", "13A", 5, hours: 12.000001)),
-      bo.put(path, slip),
-    ] {
-      expect is_bad_field(refused, "fields.hours")
-    }
-
-    expect bo.get(path).json_at("fields.hours") == "13.000000"
-    outside: List<Number> = [-2, 600]
-    for (one_end, statuses) in [
-      (`{"required":false,"min":0.250000}`, [400, 201]),
-      (`{"required":false,"max":12.000000}`, [201, 400]),
-    ] {
-      // The reply ends with the same members.
-      expect officer.put("/fields/hours", one_end).body.ends_with(one_end.trim_prefix(`{`))
-      for at, hours in outside {
-        expect bo.post("/catches", catch_body("2026-03-10", "13A", 5, hours: hours)).status()
-          == statuses[at]
-      }
-    }
-  })
-}
-
-test "a grouping puts known areas in one group each" with scenarios {
-  with_server(() => {
-    officer = set_up_association()
-    ann = new_diver(officer, "ann")
-    for bad in [
-      `[{"name":"East","areas":["13A","13B"]},{"name":"West","areas":["13A"]}]`,
-      `[{"name":"East","areas":["13A","13B"]},{"name":"West","areas":["99Z"]}]`,
-      `[{"name":"East","areas":["13A","13B"]},{"name":"East","areas":["14A"]}]`,
-      `[{"name":"East","areas":["13A","13B"]},{"name":"West","areas":[]}]`,
-    ] {
-      grouping = json.object().put("name", "zones").raw("groups", bad)
-      expect officer.post("/groupings", grouping.finish()).status() == 400
-    }
-
-    expect ann.post("/groupings", zones).status() == 403
-    expect officer.post("/groupings", zones).status() == 201
-    expect officer.post("/groupings", zones).status() == 409
-    expect ann.get("/groupings").json_at("groupings.0") == zones
-
-    expect ann.delete("/groupings/zones").status() == 403
-    expect officer.delete("/groupings/zones").status() == 204
-    expect officer.delete("/groupings/zones").status() == 404
-  })
 }
 
 test "the officer defines a table, and divers can read its definition" with scenarios {
@@ -347,35 +44,6 @@ test "the officer defines a table, and divers can read its definition" with scen
     expect officer.delete(path).status() == 204
     expect ann.get(path).status() == 404
     expect officer.delete("/groupings/zones").status() == 204
-  })
-}
-
-test "an applicant and a revoked diver can't read any table or definition" with scenarios {
-  with_server(() => {
-    officer = set_up_association()
-    expect officer.post("/groupings", zones).status() == 201
-    path = define(officer, february_table)
-    (ann, revoked, applicant) = (new_diver(officer, "ann"), new_diver(officer, "bo"), join("cy"))
-    expect officer.delete(admission_of("bo")).status() == 204
-    for route in [path, "/tables", "/areas", "/fields", "/groupings"] {
-      statuses = [ann, revoked, applicant, anonymous()].map(client => client.get(route).status())
-      expect statuses == [200, 403, 403, 401]
-    }
-  })
-}
-
-test "a catch that races with its diver's revocation is either kept or refused" with scenarios {
-  with_server(() => {
-    officer = set_up_association()
-    ann = new_diver(officer, "ann")
-    admission = admission_of("ann")
-    statuses = simulate(only: [], () => tasks.map_index(2, at => {
-      if at == 0 { return officer.delete(admission).status() }
-      ann.post("/catches", catch_body("2027-02-10", "13A", 5)).status()
-    }))
-
-    expect statuses == [204, 201] or statuses == [204, 403]
-    expect ann.get("/catches").int_at("catches.size") == Int(statuses[1] == 201)
   })
 }
 

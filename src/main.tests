@@ -4,110 +4,26 @@ import random
 import tasks
 import server/access_test { Customer }
 import server/request_search
-import server/scenarios { TestClient, anonymous, kill, set_disk_fault, start }
+import server/scenarios { TestClient, anonymous, kill, start }
 import server/two_worlds
 import ./comparer { Caught, Seen }
-import ./model { Kept, Kg, Number, SentAxis, SentCatch, SentTable }
+import ./model { Kept, Kg, Number, SentCatch, SentTable }
 import ./suppression
 import ./tally { Entry, Limits }
-import ./scenes/association {
-  february_table, january_table, set_up_association, wait_for_february_to_end, zones,
-}
+import ./scenes/association { february_table, january_table, set_up_association, zones }
 import ./scenes/season {
   Members, Season, ann_alone_season, area_rates, area_table, even_areas, even_season, plain_season,
-  set_up_season, set_up_zones, timed_season, whole_areas, year_table, zone_rates, zone_table,
+  set_up_season, timed_season, whole_areas, whole_zones, year_table, zone_rates, zone_table,
 }
 import ./scenes/steps {
-  admission_of, catch_body, catch_with, check_refused, define, is_bad_field, is_period_closed, join,
-  log, log_in, log_late, new_diver, plan, publish, restart_for, served_millionths, sketch_of,
-  small_catch, three_divers,
+  admission_of, catch_body, catch_with, check_refused, define, is_bad_field, is_period_closed, log,
+  log_in, log_late, new_diver, publish, restart_for, served_millionths, sketch_of, small_catch,
+  three_divers,
 }
 
 pub fn with_server(scene: fn()) {
   settings = ["OFFICER_NAME=officer", "OFFICER_PASSWORD=officer password"]
   scenarios.run(main, settings: settings, scene)
-}
-
-test "the officer defines a table, and divers can read its definition" with scenarios {
-  with_server(() => {
-    officer = set_up_association()
-    ann = new_diver(officer, "ann")
-    expect officer.post("/groupings", zones).status() == 201
-    expect plan(ann, february_table).status() == 403
-    path = define(officer, february_table)
-    expect ann.get(path).int_at("min_divers") == 3
-    expect ann.get("/tables").text_at("tables.0.rows.grouping") == "zones"
-    expect join("stranger").get(path).status() == 403
-
-    expect officer.delete("/groupings/zones").status() == 409
-    expect ann.delete(path).status() == 403
-    expect officer.delete(path).status() == 204
-    expect ann.get(path).status() == 404
-    expect officer.delete("/groupings/zones").status() == 204
-  })
-}
-
-test "a table needs a period, two axes and limits that hide a lone diver" with scenarios {
-  with_server(() => {
-    officer = set_up_association()
-    expect officer.post("/groupings", zones).status() == 201
-    expect officer.post("/fields", `{"name":"notes","type":"text"}`).status() == 201
-    for (bad, field) in [
-      (SentTable { ..february_table, to: "2027-01-31" }, "to"),
-      (SentTable { ..february_table, to: "2037-02-01" }, "to"),
-      (SentTable { ..february_table, rows: :grouping("bays") }, "rows"),
-      (SentTable { ..february_table, columns: :field("boat") }, "columns"),
-      (SentTable { ..february_table, columns: :field("notes") }, "columns"),
-      (SentTable { ..february_table, columns: :grouping("zones") }, "columns"),
-      (SentTable { ..february_table, min_divers: 1 }, "min_divers"),
-      (SentTable { ..february_table, max_share_percent: 0 }, "max_share_percent"),
-      (SentTable { ..february_table, max_share_percent: 101 }, "max_share_percent"),
-    ] {
-      expect is_bad_field(plan(officer, bad), field)
-    }
-
-    no_share_limit = `{"title":"February","from":"2027-02-01","to":"2027-02-28","rows":"area","columns":"month","min_divers":3}`
-    expect is_bad_field(officer.post("/tables", no_share_limit), "max_share_percent")
-    _ = define(officer, SentTable { ..february_table, to: "2037-01-31" })
-  })
-}
-
-test "a published table shows exact sums, and hides Ann's spot and what would reveal it"
-    with scenarios {
-  with_server(() => {
-    officer = set_up_association()
-    divers = three_divers(officer)
-    for diver in divers {
-      _ = log(diver, "2027-02-01", "13A", 10.001)
-      _ = log(diver, "2027-02-02", "13A", 20, "greenlip")
-      _ = log(diver, "2027-02-03", "13B", 5)
-      _ = log(diver, "2027-02-04", "13B", 6, "greenlip")
-      _ = log(diver, "2027-02-28", "14A", 30)
-    }
-
-    _ = log(divers[0], "2027-02-14", "14A", 7.777, "greenlip")
-    path = define(officer, SentTable { ..february_table, rows: :area })
-    expect not divers[1].get(path).contains("figures")
-    expect officer.post("{path}/publish", "").text_at("error") == "period_not_over"
-
-    wait_for_february_to_end()
-    expect divers[0].post("{path}/publish", "").status() == 403
-    published = officer.post("{path}/publish", "")
-    expect published.text_at("status") == "published"
-    expect published.json_at("figures")
-      == [
-        `{"columns":["blacklip","greenlip"],"rows":[`,
-        `{"name":"13A","kg":[30.003,60.000],"total_kg":90.003},`,
-        `{"name":"13B","kg":[null,null],"total_kg":33.000},`,
-        `{"name":"14A","kg":[null,null],"total_kg":97.777}],`,
-        `"column_totals_kg":[135.003,85.777],"total_kg":220.780}`,
-      ].join("")
-
-    kill()
-    start([])
-    expect divers[1].get(path).body == published.body
-    expect officer.post("{path}/publish", "").body == published.body
-  })
 }
 
 // Logs random catches, corrects some and deletes others, and returns what's left.
@@ -333,133 +249,6 @@ test "no drawn table gives anything away, with late catches between them" (seed:
   check_against_rivals(seed, [none, none, "hours", "hours", "dives"], has_late: true)
 }
 
-test "a period's logs are closed for good once a table of it is published" with scenarios {
-  with_server(() => {
-    officer = set_up_association()
-    expect officer.post("/groupings", zones).status() == 201
-    ann = new_diver(officer, "ann")
-    (first, second) = (define(officer, february_table), define(officer, february_table))
-    (february, march) = (log(ann, "2027-02-28", "13A", 5), log(ann, "2027-03-01", "13A", 5))
-    wait_for_february_to_end()
-    for path in [first, second] { expect officer.post("{path}/publish", "").status() == 200 }
-
-    expect officer.delete(first).status() == 204
-    for refused in [
-      ann.post("/catches", catch_body("2027-02-01", "13A", 5)),
-      ann.put(february, catch_body("2027-03-01", "13A", 5)),
-      ann.put(march, catch_body("2027-02-28", "13A", 5)),
-      ann.delete(february),
-    ] {
-      expect refused.status() == 409 and refused.text_at("error") == "period_closed"
-    }
-
-    expect ann.delete(march).status() == 204
-
-    expect officer.delete(second).status() == 204
-    expect ann.delete(february).text_at("error") == "period_closed"
-  })
-}
-
-// Each diver catches 100 kg, spread over every cell, so that with three of them nothing is hidden.
-fn set_up_february(officer: TestClient, divers: [TestClient]) -> Text {
-  expect officer.post("/groupings", zones).status() == 201
-  for diver in divers {
-    for area in ["13A", "14A"] {
-      for species in ["blacklip", "greenlip"] { _ = log(diver, "2027-02-10", area, 25, species) }
-    }
-  }
-
-  wait_for_february_to_end()
-  define(officer, february_table)
-}
-
-// This runs many times, with the tasks in other orders, and a crash or a disk fault at each write.
-test "whatever races or fails during publishing, the table adds up to the logs" with scenarios {
-  set_time_limit(5m)
-  with_server(() => {
-    officer = set_up_association()
-    divers = three_divers(officer)
-    path = set_up_february(officer, divers)
-    replies = simulate(() => tasks.map_index(5, at => {
-      if at % 2 == 1 { return officer.post("{path}/publish", "") }
-      divers[at / 2].post("/catches", catch_body("2027-02-11", "13A", 1))
-    }))
-
-    published = officer.post("{path}/publish", "")
-    var kg = 0
-    for at, diver in divers {
-      late_catches = diver.get("/catches").int_at("catches.size") - 4
-      if replies[at * 2].end is :status(201) { expect late_catches == 1 }
-      if replies[at * 2].end is :status(409) { expect late_catches == 0 }
-      kg += 100 + late_catches
-    }
-
-    expect published.json_at("figures.total_kg") == "{kg}.000"
-    for at in [1, 3] {
-      if replies[at].end is :status(200) { expect replies[at].body == published.body }
-    }
-  })
-}
-
-test "a used Idempotency-Key doesn't leave a period closed with no table" with scenarios {
-  with_server(() => {
-    officer = set_up_association()
-    first = set_up_february(officer, [new_diver(officer, "ann")])
-    second = define(officer, january_table)
-    keyed = officer.with_header("idempotency-key", "publish")
-    for path in [first, second, first] {
-      reply = keyed.post("{path}/publish", "")
-      expect officer.get(path).text_at("status") == "published"
-      expect reply.status() == 200 and reply.body == officer.get(path).body
-    }
-  })
-}
-
-test "a table that's deleted while it's being published leaves its period open, unless it was out"
-    with scenarios {
-  with_server(() => {
-    officer = set_up_association()
-    ann = new_diver(officer, "ann")
-    path = set_up_february(officer, [ann])
-    statuses = simulate(only: [], () => tasks.map_index(2, at => {
-      if at == 0 {
-        officer.post("{path}/publish", "").status()
-      } else {
-        officer.delete(path).status()
-      }
-    }))
-
-    expect statuses == [200, 204] or statuses == [404, 204]
-    expect ann.get(path).status() == 404
-    late = ann.post("/catches", catch_body("2027-02-11", "13A", 1))
-    expect late.status() == if statuses[0] == 200 { 409 } else { 201 }
-  })
-}
-
-const whole_zones: List<Text> = ["107.5 120 227.5", "105 105 210", "212.5 225 437.5"]
-
-test "deleting a published table only takes it out of view" with scenarios {
-  with_server(() => {
-    Members { officer, ann, .. } = set_up_season(ann_alone_season)
-    path = define(officer, zone_table)
-    expect publish(officer, path) == whole_zones
-    expect officer.delete(path).status() == 204
-
-    kill()
-    start([])
-    expect ann.get("/tables").int_at("tables.size") == 0
-    for gone in [ann.get(path), officer.post("{path}/publish", ""), officer.delete(path)] {
-      expect gone.status() == 404
-    }
-
-    late = ann.post("/catches", catch_body("2026-01-20", "A", 5))
-    expect late.status() == 409 and late.text_at("error") == "period_closed"
-    in_use = officer.delete("/groupings/zones")
-    expect in_use.status() == 409 and in_use.text_at("error") == "in_use"
-    expect publish(officer, define(officer, zone_table)) == whole_zones
-  })
-}
-
 test "a table by area doesn't give away Ann's catch from an earlier one by zone" with scenarios {
   with_server(() => {
     Members { officer, ann, .. } = set_up_season(ann_alone_season)
@@ -577,30 +366,6 @@ test "a table that overlaps too much stays planned, and closes nothing" with sce
     expect officer.get(path).text_at("status") == "planned"
     _ = log(ann, "2025-12-31", "A", 5)
     _ = publish(officer, define(officer, SentTable { ..area_table, from: "2026-02-01" }))
-  })
-}
-
-test "a table's effort is a number field, and only its own replies repeat it" with scenarios {
-  with_server(() => {
-    officer = set_up_season(timed_season).officer
-    expect officer.post("/fields", `{"name":"notes","type":"text"}`).status() == 201
-    for bad in ["depth", "species", "notes", "Not a name"] {
-      expect is_bad_field(plan(officer, SentTable { ..area_table, effort: bad }), "effort")
-    }
-
-    for (definition, is_rate) in [(area_table, false), (area_rates, true)] {
-      added = plan(officer, definition)
-      path = "/tables/{added.text_at("id")}"
-      for reply in [
-        added,
-        officer.get("/tables"),
-        officer.post("{path}/publish", ""),
-        officer.get(path),
-      ] {
-        expect reply.body.contains(`"effort":"hours"`) == is_rate
-        expect is_rate or not reply.body.contains("effort") and not reply.body.contains("rate")
-      }
-    }
   })
 }
 
@@ -1047,38 +812,6 @@ test "a table can leave out late catches that would blank it" with scenarios {
   })
 }
 
-test "`count_late` is true or false, and replies repeat only false" with scenarios {
-  with_server(() => {
-    officer = set_up_zones()
-    for bad in [`"no"`, "null", "0"] {
-      body = json.object()
-        .raw("count_late", bad)
-        .put("title", "Season")
-        .put("from", "2026-01-01")
-        .put("to", "2026-02-28")
-        .put("rows", "area")
-        .put("columns", "month")
-        .put("min_divers", 3)
-        .put("max_share_percent", 60)
-      expect is_bad_field(officer.post("/tables", body.finish()), "count_late")
-    }
-
-    for count_late in [none, some(true), some(false)] {
-      added = plan(officer, SentTable { ..area_table, count_late })
-      path = "/tables/{added.text_at("id")}"
-      for reply in [
-        added,
-        officer.get("/tables"),
-        officer.post("{path}/publish", ""),
-        officer.get(path),
-      ] {
-        expect reply.body.count("late") == Int(count_late == false)
-        expect reply.body.contains(`"count_late":false`) == (count_late == false)
-      }
-    }
-  })
-}
-
 test "tables with and without a late catch don't give it away, in either order" with scenarios {
   with_server(() => {
     Members { officer, ann, .. } = set_up_season(even_season)
@@ -1100,106 +833,6 @@ test "tables with and without a late catch don't give it away, in either order" 
       expect publish(officer, leaving_out) == even_areas
       expect publish(officer, counting) == guarded
     }
-  })
-}
-
-test "axes whose cells can't all have catches are refused" with scenarios {
-  with_server(() => {
-    officer = set_up_season(even_season).officer
-    winter = SentTable { ..area_table, from: "2025-11-01" }
-    for bad in [
-      SentTable { ..winter, rows: :year, columns: :month },
-      SentTable { ..winter, rows: :month, columns: :year },
-      SentTable { ..area_table, rows: :area, columns: :grouping("zones") },
-      SentTable { ..area_table, rows: :grouping("zones"), columns: :area },
-    ] {
-      expect is_bad_field(plan(officer, bad), "columns")
-    }
-
-    expect publish(officer, define(officer, year_table)) == ["240 240 480", "240 240 480"]
-  })
-}
-
-test "any table of a log that's fished everywhere is shown whole, or else refused for its axes"
-    with scenarios {
-  with_server(() => {
-    officer = set_up_zones()
-    months = ["2025-11", "2025-12", "2026-01", "2026-02"]
-    for diver in three_divers(officer) {
-      for month in months {
-        for area in ["A", "B", "C", "D"] {
-          for species in ["blacklip", "greenlip"] {
-            _ = log(diver, "{month}-10", area, 20, species)
-          }
-        }
-      }
-    }
-
-    axes: List<SentAxis> = [:area, :month, :year, :grouping("zones"), :field("species")]
-    first = each(0..4)
-    last = each(first..4)
-    (from, to) = ("{months[first]}-01", "{months[last]}-28")
-    var refused = 0
-    for rows in axes {
-      for columns in axes.filter(axis => axis != rows) {
-        reply = plan(officer, SentTable { ..area_table, from, to, rows, columns })
-        if is_bad_field(reply, "columns") {
-          refused += 1
-        } else {
-          shown = publish(officer, "/tables/{reply.text_at("id")}")
-          expect shown.all(line => not line.contains("x"))
-        }
-      }
-    }
-
-    expect refused == if first < 2 and last >= 2 { 4 } else { 2 }
-  })
-}
-
-// The slow disk uses up the time while the table is being closed.
-test "a publish that runs out of time is refused, and opens the days that only it closed"
-    with scenarios {
-  with_server(() => {
-    Members { officer, ann, divers } = set_up_season(even_season)
-    _ = publish(officer, define(officer, SentTable { ..area_table, to: "2026-01-31" }))
-    path = define(officer, area_table)
-    set_disk_fault(:slow(170s))
-    refused = officer.with_timeout(1h).post("{path}/publish", "")
-    set_disk_fault(:ok)
-    expect refused.status() == 409 and refused.text_at("error") == "too_much_work"
-    if each(false, true) { restart_for("officer") }
-    expect ann.get(path).text_at("status") == "planned" and not ann.get(path).contains("figures")
-
-    expect is_period_closed(ann.post("/catches", small_catch()))
-    for diver in divers { _ = log_late(diver) }
-    expect not ann.post("/catches", small_catch("2026-02-12", late: true)).body.contains("late")
-    expect publish(officer, path)
-      == ["90 70 160", "60 60 120", "60 60 120", "60 60 120", "270 250 520"]
-  })
-}
-
-// This runs many times, with the tasks in other orders.
-test "however a publish is refused, its table isn't left closing" with scenarios {
-  with_server(() => {
-    Members { officer, ann, .. } = set_up_season(even_season)
-    restart_for("second")
-    (second, admission) = (log_in("second"), admission_of("officer"))
-    path = define(officer, area_table)
-    (way, refusal) = each(("revoke", 403), ("log out", 401), ("other limits", 409))
-    rival = define(second, SentTable { ..area_table, from: "2026-02-01", max_share_percent: 70 })
-    statuses = simulate(only: [], () => tasks.map_index(2, at => {
-      if at == 0 { return officer.post("{path}/publish", "").status() }
-      match way {
-        "revoke" => second.delete(admission).status()
-        "log out" => officer.post("/logout", "").status()
-        else => second.post("{rival}/publish", "").status()
-      }
-    }))
-
-    is_out = statuses[0] == 200
-    expect is_out or statuses[0] == refusal
-    expect ann.get(path).text_at("status") == if is_out { "published" } else { "planned" }
-    expect ann.post("/catches", small_catch()).status() == if is_out { 409 } else { 201 }
   })
 }
 

@@ -90,3 +90,6 @@ pub const whole_areas: List<Text> = [
 pub const even_areas: List<Text> = [
   "60 60 120", "60 60 120", "60 60 120", "60 60 120", "240 240 480",
 ]
+
+// Ann's season alone in A, by zone.
+pub const whole_zones: List<Text> = ["107.5 120 227.5", "105 105 210", "212.5 225 437.5"]

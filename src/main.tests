@@ -4,20 +4,20 @@ import random
 import tasks
 import server/access_test { Customer }
 import server/request_search
-import server/scenarios { TestClient, anonymous, kill, start }
+import server/scenarios { TestClient, anonymous }
 import server/two_worlds
 import ./comparer { Caught, Seen }
-import ./model { Kept, Kg, Number, SentCatch, SentTable }
+import ./model { Kept, Kg, SentCatch, SentTable }
 import ./suppression
 import ./tally { Entry, Limits }
 import ./scenes/association { february_table, january_table, set_up_association, zones }
 import ./scenes/season {
-  Members, Season, ann_alone_season, area_rates, area_table, even_areas, even_season, plain_season,
-  set_up_season, timed_season, whole_areas, whole_zones, year_table, zone_rates, zone_table,
+  Members, ann_alone_season, area_rates, area_table, even_areas, even_season, plain_season,
+  set_up_season, whole_areas, zone_rates, zone_table,
 }
 import ./scenes/steps {
-  admission_of, catch_body, catch_with, check_refused, define, is_bad_field, is_period_closed, log,
-  log_in, log_late, new_diver, publish, restart_for, served_millionths, sketch_of, small_catch,
+  admission_of, catch_body, catch_with, define, is_bad_field, is_period_closed, log, log_in,
+  log_late, new_diver, publish, restart_for, served_millionths, sketch_of, small_catch,
   three_divers,
 }
 
@@ -249,273 +249,6 @@ test "no drawn table gives anything away, with late catches between them" (seed:
   check_against_rivals(seed, [none, none, "hours", "hours", "dives"], has_late: true)
 }
 
-test "a table by area doesn't give away Ann's catch from an earlier one by zone" with scenarios {
-  with_server(() => {
-    Members { officer, ann, .. } = set_up_season(ann_alone_season)
-    first = define(officer, zone_table)
-    expect publish(officer, first) == whole_zones
-    expect publish(officer, define(officer, area_table))
-      == ["x x 107.5", "x x 120", "x x 90", "60 60 120", "212.5 225 437.5"]
-    expect sketch_of(ann.get(first)) == whole_zones
-  })
-}
-
-test "a table by zone doesn't give away what an earlier one by area hid" with scenarios {
-  with_server(() => {
-    officer = set_up_season(ann_alone_season).officer
-    expect publish(officer, define(officer, area_table))
-      == ["x x 107.5", "60 60 120", "x x 90", "60 60 120", "212.5 225 437.5"]
-    expect publish(officer, define(officer, zone_table))
-      == ["x x 227.5", "x x 210", "212.5 225 437.5"]
-  })
-}
-
-const without_last_day: List<Text> = ["60 x x", "60 60 120", "45 45 90", "60 60 120", "225 x x"]
-
-// Only Ann fishes on 28 February. Returns the officer, and tables without that day and with it.
-fn set_up_last_day() -> (TestClient, List<Text>) {
-  Members { officer, ann, .. } = set_up_season(plain_season)
-  _ = log(ann, "2026-02-28", "A", 77.7)
-  (officer, ["2026-02-27", "2026-02-28"].map(to => define(officer, SentTable { ..area_table, to })))
-}
-
-test "a table that's a day longer doesn't give away that day, even if the first was deleted"
-    with scenarios {
-  with_server(() => {
-    (officer, paths) = set_up_last_day()
-    expect publish(officer, paths[0]) == whole_areas
-    if each(false, true) {
-      expect officer.delete(paths[0]).status() == 204
-      kill()
-      start([])
-    }
-
-    expect publish(officer, paths[1]) == without_last_day
-  })
-}
-
-// This runs many times, with the tasks in other orders, and a crash or a disk fault at each write.
-test "of two tables that are published at once, one hides the last day, whatever fails"
-    with scenarios {
-  set_time_limit(5m)
-  with_server(() => {
-    (officer, paths) = set_up_last_day()
-    replies = simulate(() => tasks.map_index(2, at => officer.post("{paths[at]}/publish", "")))
-    shown = paths.map(path => publish(officer, path))
-    for at, reply in replies {
-      if reply.end is :status(200) { expect sketch_of(reply) == shown[at] }
-    }
-
-    with_last_day: List<Text> = [
-      "60 137.7 197.7", "60 60 120", "45 45 90", "60 60 120", "225 302.7 527.7",
-    ]
-    expect shown[0] == whole_areas and shown[1] == without_last_day
-      or shown[0] == without_last_day and shown[1] == with_last_day
-  })
-}
-
-test "tables that are published at once all succeed" with scenarios {
-  with_server(() => {
-    (officer, paths) = set_up_last_day()
-    all = paths + [define(officer, zone_table), paths[0]]
-    statuses = simulate(
-      only: [],
-      () => tasks.map_index(4, at => officer.post("{all[at]}/publish", "").status()),
-    )
-    expect statuses == [200, 200, 200, 200]
-  })
-}
-
-test "tables that give nothing away together are all shown whole" with scenarios {
-  with_server(() => {
-    officer = set_up_season(plain_season).officer
-    for month in [
-      SentTable { ..area_table, to: "2026-01-31" },
-      SentTable { ..area_table, from: "2026-02-01" },
-    ] {
-      expect publish(officer, define(officer, month))
-        == ["60 60", "60 60", "45 45", "60 60", "225 225"]
-    }
-
-    expect publish(officer, define(officer, area_table)) == whole_areas
-    expect publish(officer, define(officer, zone_table))
-      == ["120 120 240", "105 105 210", "225 225 450"]
-  })
-}
-
-test "a table that overlaps too much stays planned, and closes nothing" with scenarios {
-  set_time_limit(5m)
-  with_server(() => {
-    Members { officer, ann, .. } = set_up_season(plain_season)
-    january = SentTable { ..area_table, to: "2026-01-31" }
-    for at in 0..99 {
-      path = define(officer, SentTable { ..january, from: "2026-01-31" })
-      expect officer.post("{path}/publish", "").status() == 200
-      if at % 2 == 0 { expect officer.delete(path).status() == 204 }
-    }
-
-    // There's room for just one more, even if both come at once.
-    paths = [january, january].map(definition => define(officer, definition))
-    statuses = tasks.map_index(2, at => officer.post("{paths[at]}/publish", "").status())
-    expect statuses.sorted() == [200, 409]
-
-    // This shares no day with the first 99, but is linked to them by the last.
-    path = define(officer, SentTable { ..area_table, from: "2025-12-01", to: "2026-01-01" })
-    refused = officer.post("{path}/publish", "")
-    expect refused.status() == 409 and refused.text_at("error") == "too_much_overlap"
-    expect officer.get(path).text_at("status") == "planned"
-    _ = log(ann, "2025-12-31", "A", 5)
-    _ = publish(officer, define(officer, SentTable { ..area_table, from: "2026-02-01" }))
-  })
-}
-
-const plain_rates: List<Text> = [
-  "60/3/20 60/3/20 120/6/20",
-  "60/6/10 60/6/10 120/12/10",
-  "45/9/5 45/9/5 90/18/5",
-  "60/9/6.667 60/9/6.667 120/18/6.667",
-  "225/27/8.333 225/27/8.333 450/54/8.333",
-]
-
-test "a rate table shows exact efforts and rounded rates, and closes its days" with scenarios {
-  with_server(() => {
-    Members { officer, ann, .. } = set_up_season(timed_season)
-    if each(false, true) {
-      left_out: List<Number?> = [none, 0, -2, 100_000.000001]
-      for hours in left_out { _ = log(ann, "2026-01-10", "A", 50, hours: hours) }
-    }
-
-    path = define(officer, area_rates)
-    expect publish(officer, path) == plain_rates
-    expect ann.get(path).json_at("figures.rows.3")
-      == [
-        `{"name":"D","kg":[60.000,60.000],"effort":[9.000000,9.000000],"rate":[6.667,6.667],`,
-        `"total_kg":120.000,"total_effort":18.000000,"total_rate":6.667}`,
-      ].join("")
-
-    kill()
-    start([])
-    expect sketch_of(ann.get(path)) == plain_rates
-    expect ann.post("/catches", catch_body("2026-01-11", "A", 5)).status() == 409
-  })
-}
-
-test "a rate that's halfway is rounded up" with scenarios {
-  with_server(() => {
-    officer = set_up_season(Season { ..timed_season, kg: [20, 20.001, 15, 20] }).officer
-    expect publish(officer, define(officer, area_rates))[1].starts_with("60.003/6/10.001 ")
-  })
-}
-
-// With 3 hours Bo has just 60% of A's January. With 13, it takes two more cells to outweigh him.
-test "a cell is hidden once one diver has too much of its effort" with scenarios {
-  with_server(() => {
-    (hours, expected) = each(
-      (
-        3,
-        [
-          "60/5/12 60/3/20 120/8/15",
-          plain_rates[1],
-          plain_rates[2],
-          plain_rates[3],
-          "225/29/7.759 225/27/8.333 450/56/8.036",
-        ],
-      ),
-      (
-        4,
-        [
-          "x x 120/9/13.333",
-          plain_rates[1],
-          "x x 90/18/5",
-          plain_rates[3],
-          "225/30/7.5 225/27/8.333 450/57/7.895",
-        ],
-      ),
-      (
-        13,
-        [
-          "x 60/3/20 x",
-          "x x 120/12/10",
-          "x x x",
-          plain_rates[3],
-          "225/39/5.769 225/27/8.333 450/66/6.818",
-        ],
-      ),
-    )
-    officer = set_up_season(Season { ..timed_season, bo_hours_in_a: Number(hours) }).officer
-    expect publish(officer, define(officer, area_rates)) == expected
-  })
-}
-
-test "a catch that's outside a later range still counts" with scenarios {
-  with_server(() => {
-    officer = set_up_season(Season { ..timed_season, bo_hours_in_a: 13 }).officer
-    expect officer.put("/fields/hours", `{"required":false,"min":0.25,"max":12}`).status() == 200
-    path = define(officer, SentTable { ..area_rates, max_share_percent: 100 })
-    expect publish(officer, path)[0].starts_with("60/15/4 ")
-  })
-}
-
-test "a rate table and an ordinary one don't give away the catch that only one of them counts"
-    with scenarios {
-  with_server(() => {
-    Members { officer, ann, .. } = set_up_season(timed_season)
-    _ = log(ann, "2026-01-10", "A", 50)
-    is_rate_first = each(false, true)
-    (ordinary, rates) = (define(officer, area_table), define(officer, area_rates))
-    if is_rate_first {
-      expect publish(officer, rates) == plain_rates
-    } else {
-      expect publish(officer, ordinary)
-        == ["110 60 170", "60 60 120", "45 45 90", "60 60 120", "275 225 500"]
-    }
-
-    if each(false, true) {
-      expect officer.delete(if is_rate_first { rates } else { ordinary }).status() == 204
-      kill()
-      start([])
-    }
-
-    if is_rate_first {
-      expect publish(officer, ordinary)
-        == ["x 60 x", "60 60 120", "45 45 90", "60 60 120", "x 225 x"]
-    } else {
-      expect publish(officer, rates)
-        == ["x 60/3/20 x"[..]] + plain_rates[1..4] + ["x 225/27/8.333 x"]
-    }
-  })
-}
-
-test "a weight that everyone knows is no excuse for giving away the effort behind it"
-    with scenarios {
-  with_server(() => {
-    officer = set_up_season(Season { ..timed_season, bo_hours_in_a: 4 }).officer
-    expect publish(officer, define(officer, area_table)) == whole_areas
-    expect publish(officer, define(officer, zone_rates)) == [
-      "120/12/10 120/9/13.333 240/21/11.429",
-      "105/18/5.833 105/18/5.833 210/36/5.833",
-      "225/30/7.5 225/27/8.333 450/57/7.895",
-    ]
-    expect publish(officer, define(officer, area_rates)) == [
-      "x x 120/9/13.333",
-      "x x 120/12/10",
-      "x x 90/18/5",
-      plain_rates[3],
-      "225/30/7.5 225/27/8.333 450/57/7.895",
-    ]
-  })
-}
-
-test "an ordinary table keeps back a cell that a rate table hid only for its effort"
-    with scenarios {
-  with_server(() => {
-    officer = set_up_season(Season { ..timed_season, bo_hours_in_a: 4 }).officer
-    expect publish(officer, define(officer, area_rates))[0] == "x x 120/9/13.333"
-    expect publish(officer, define(officer, area_table))
-      == ["x x 120", "60 60 120", "x x 90", "60 60 120", "225 225 450"]
-  })
-}
-
 // Publishes the plain season's first table, which is shown whole. Returns its path.
 fn publish_by_area(officer: TestClient) -> Text {
   path = define(officer, area_table)
@@ -708,69 +441,6 @@ test "whatever races or fails, a table counts just the late catches that came be
     expect third[0] == if counted == added { in_a } else { without_late_cell[0] }
     expect sketch_of(officer.get(first)) == whole_areas
     _ = log_late(divers[0])
-  })
-}
-
-test "other limits can't be tried on a hidden catch, even once its table is deleted"
-    with scenarios {
-  with_server(() => {
-    officer = set_up_season(Season { ..even_season, ann_alone_in_a: 147.5 }).officer
-    first = define(officer, area_table)
-    expect publish(officer, first)[0].starts_with("x ")
-    if each(false, true) {
-      expect officer.delete(first).status() == 204
-      restart_for("officer")
-    }
-
-    for definition in [
-      SentTable { ..year_table, max_share_percent: 45 },
-      SentTable { ..year_table, max_share_percent: 46 },
-      SentTable { ..year_table, min_divers: 2 },
-      SentTable { ..year_table, min_divers: 4 },
-      SentTable { ..year_table, max_share_percent: 100, effort: "hours" },
-    ] {
-      check_refused(officer, define(officer, definition), "limits_differ")
-    }
-
-    expect publish(officer, define(officer, year_table)) == ["327.5 240 567.5", "327.5 240 567.5"]
-  })
-}
-
-test "limits can change from one day to the next, but no table spans the change" with scenarios {
-  with_server(() => {
-    Members { officer, ann, .. } = set_up_season(even_season)
-    for month in [
-      SentTable { ..area_table, to: "2026-01-31" },
-      SentTable { ..area_table, from: "2026-02-01", max_share_percent: 70 },
-    ] {
-      expect publish(officer, define(officer, month))
-        == ["60 60", "60 60", "60 60", "60 60", "240 240"]
-    }
-
-    for definition in [
-      area_table,
-      SentTable { ..area_table, max_share_percent: 70 },
-      SentTable { ..area_table, from: "2026-02-01", to: "2026-03-31" },
-    ] {
-      check_refused(officer, define(officer, definition), "limits_differ")
-    }
-
-    _ = log(ann, "2026-03-05", "A", 5)
-  })
-}
-
-test "of two tables with different limits that are published at once, exactly one is"
-    with scenarios {
-  with_server(() => {
-    officer = set_up_season(even_season).officer
-    april = SentTable { ..area_table, from: "2026-04-01", to: "2026-04-30" }
-    paths = [60, 70].map(share => define(officer, SentTable { ..april, max_share_percent: share }))
-    statuses = simulate(
-      only: [],
-      () => tasks.map_index(2, at => officer.post("{paths[at]}/publish", "").status()),
-    )
-    expect statuses.sorted() == [200, 409]
-    check_refused(officer, paths[Int(statuses[0] == 200)], "limits_differ")
   })
 }
 

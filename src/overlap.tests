@@ -95,7 +95,9 @@ test "just what a rival could use is hidden, whatever order the catches are in" 
   check_against_rivals(edit rng, [none, none, none, none])
 }
 
-test "so it is among ordinary tables and rate tables on two fields" (seed: u32) {
+test "just what a rival could use is hidden, among ordinary and rate tables on two fields" (
+  seed: u32,
+) {
   set_time_limit(5m)
   var rng = random.new(seed)
   kinds: List<Name?> = [none, none, "hours", "hours", "hours", "dives"]

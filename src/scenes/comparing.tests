@@ -7,7 +7,7 @@ import ./season {
   Members, Season, ann_alone_season, area_table, even_season, plain_season, set_up_season,
   whole_areas, whole_zones, year_table, zone_table,
 }
-import ./steps { check_refused, define, log, publish, restart_for, sketch_of }
+import ./steps { check_refused, define, is_bad_field, log, plan, publish, restart_for, sketch_of }
 
 with scenarios
 
@@ -187,5 +187,15 @@ test "of two tables with different limits that are published at once, exactly on
     )
     expect statuses.sorted() == [200, 409]
     check_refused(officer, paths[Int(statuses[0] == 200)], "limits_differ")
+  })
+}
+
+test "a period that isn't over is refused for that, before its limits are compared" {
+  with_server(() => {
+    officer = set_up_season(even_season).officer
+    _ = publish(officer, define(officer, area_table))
+    decade = SentTable { ..area_table, to: "2035-12-31", max_share_percent: 70 }
+    check_refused(officer, define(officer, decade), "period_not_over")
+    expect is_bad_field(plan(officer, SentTable { ..decade, to: "2036-01-01" }), "to")
   })
 }

@@ -4,7 +4,7 @@ import server/scenarios { TestClient }
 import ../main { with_server }
 import ../model { SentTable }
 import ./season {
-  Members, ann_alone_season, area_rates, area_table, even_areas, even_season, plain_season,
+  Members, Season, ann_alone_season, area_rates, area_table, even_areas, even_season, plain_season,
   set_up_season, whole_areas, zone_rates, zone_table,
 }
 import ./steps {
@@ -266,5 +266,41 @@ test "tables with and without a late catch don't give it away, in either order" 
       expect publish(officer, leaving_out) == even_areas
       expect publish(officer, counting) == guarded
     }
+  })
+}
+
+test "a late catch without a field adds a line only to a table that counts it" {
+  with_server(() => {
+    Members { officer, ann, .. } =
+      set_up_season(Season { ..even_season, species: ["blacklip", "greenlip"] })
+    optional = `{"choices":["blacklip","greenlip"],"required":false}`
+    expect officer.put("/fields/species", optional).status() == 200
+    by_species = SentTable { ..area_table, columns: :field("species") }
+    expect publish(officer, define(officer, by_species)) == even_areas
+    _ = log_late(ann, catch_body("2026-01-12", "A", 10, species: none, late: true))
+
+    leaving_out = define(officer, SentTable { ..by_species, count_late: false })
+    expect publish(officer, leaving_out) == even_areas
+    expect ann.get(leaving_out).json_at("figures.columns") == `["blacklip","greenlip"]`
+
+    counting = officer.post("{define(officer, by_species)}/publish", "")
+    expect counting.json_at("figures.columns") == `["blacklip","greenlip","(not given)"]`
+    expect counting.json_at("figures.total_kg") == "null"
+  })
+}
+
+test "a late catch that's sent twice is logged twice, unless it has the same Idempotency-Key" {
+  with_server(() => {
+    Members { officer, divers, .. } = set_up_season(even_season)
+    _ = publish(officer, define(officer, area_table))
+    bo = divers[0]
+    keyed = bo.with_header("idempotency-key", "late")
+    first = keyed.post("/catches", small_catch(late: true))
+    second = keyed.post("/catches", small_catch(late: true))
+    expect first.status() == 201 and second.status() == 201 and second.body == first.body
+    expect bo.get("/catches").int_at("catches.size") == 9
+
+    _ = log_late(bo)
+    expect bo.get("/catches").int_at("catches.size") == 10
   })
 }

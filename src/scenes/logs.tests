@@ -3,6 +3,7 @@ import server/scenarios { kill, start, wait }
 import ../main { with_server }
 import ../model { Number }
 import ./association { hours_field, set_up_association }
+import ./season { even_season, set_up_season }
 import ./steps { admission_of, catch_body, catch_with, is_bad_field, log, new_diver }
 
 with scenarios
@@ -115,5 +116,21 @@ test "a range keeps slips out of new and corrected catches, and leaves old ones"
           == statuses[at]
       }
     }
+  })
+}
+
+test "a page has 1 to 200 catches, and the last one has no `next`, even if it's full" {
+  with_server(() => {
+    bo = set_up_season(even_season).divers[0]
+    first = bo.get("/catches?limit=5")
+    rest = bo.get("/catches?limit=5&from={first.text_at("next")}")
+    all = bo.get("/catches?limit=8")
+    expect [first, rest, all].map(page => page.int_at("catches.size")) == [5, 3, 8]
+    expect rest.json_at("next") == "null" and all.json_at("next") == "null"
+    for at in 0..3 {
+      expect rest.json_at("catches.{at}") == all.json_at("catches.{5 + at}")
+    }
+
+    expect [200, 0, 201].map(limit => bo.get("/catches?limit={limit}").status()) == [200, 400, 400]
   })
 }

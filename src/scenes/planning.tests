@@ -6,6 +6,7 @@ import ../model { SentAxis, SentTable }
 import ./association { february_table, set_up_association, zones }
 import ./season {
   area_rates, area_table, even_season, set_up_season, set_up_zones, timed_season, year_table,
+  zone_table,
 }
 import ./steps { define, is_bad_field, join, log, new_diver, plan, publish, three_divers }
 
@@ -160,5 +161,42 @@ test "`count_late` is true or false, and replies repeat only false" {
         expect reply.body.contains(`"count_late":false`) == (count_late == false)
       }
     }
+  })
+}
+
+test "groupings that cross are shown whole" {
+  with_server(() => {
+    officer = set_up_season(even_season).officer
+    depths = `{"name":"depths","groups":[{"name":"Shallow","areas":["A","C"]},{"name":"Deep","areas":["B","D"]}]}`
+    expect officer.post("/groupings", depths).status() == 201
+    expect publish(officer, define(officer, SentTable {
+      ..zone_table,
+      columns: :grouping("depths"),
+    })) == ["120 120 240", "120 120 240", "240 240 480"]
+  })
+}
+
+test "a grouping can be set against one that it lies within, but every cell is then hidden" {
+  with_server(() => {
+    officer = set_up_season(even_season).officer
+    groups = ["A", "B", "C", "D"].map(area => model.SentGroup { name: area, areas: [area] })
+    blocks = json.object().put("name", "blocks").put("groups", groups)
+    expect officer.post("/groupings", blocks.finish()).status() == 201
+    expect publish(officer, define(officer, SentTable {
+      ..zone_table,
+      columns: :grouping("blocks"),
+    })) == ["x x x x 240", "x x x x 240", "x x x x 480"]
+  })
+}
+
+test "the areas that a grouping leaves out get the last row" {
+  with_server(() => {
+    officer = set_up_season(even_season).officer
+    reserve = `{"name":"reserve","groups":[{"name":"Inside","areas":["A"]}]}`
+    expect officer.post("/groupings", reserve).status() == 201
+    path = define(officer, SentTable { ..area_table, rows: :grouping("reserve") })
+    expect publish(officer, path) == ["60 60 120", "180 180 360", "240 240 480"]
+    expect officer.get(path).text_at("figures.rows.0.name") == "Inside"
+    expect officer.get(path).text_at("figures.rows.1.name") == "(other areas)"
   })
 }

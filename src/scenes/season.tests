@@ -23,10 +23,11 @@ pub fn set_up_zones() -> TestClient {
 // Bo, Cy and Di each fish every area on 10 January 2026, and again on 10 February. Ann is a fourth
 // diver, who usually has no catches.
 pub data Season {
-  kg: [Kg; 4] = [20, 20, 20, 20],     // What each of the three takes from A, B, C and D.
+  kg: [Kg; 4] = [20, 20, 20, 20],  // What each of the three takes from A, B, C and D.
   hours: [Number; 4] = [2, 2, 2, 2],  // How long that takes them.
-  bo_hours_in_a: Number? = none,      // In January, if his are different.
-  ann_alone_in_a: Kg? = none,         // Her catch there in January, if the others stay away.
+  bo_hours_in_a: Number? = none,  // In January, if his are different.
+  ann_alone_in_a: Kg? = none,  // Her catch there in January, if the others stay away.
+  species: [Text; 2] = ["blacklip", "blacklip"],  // January's, and then February's.
 }
 
 pub const even_season = Season {}
@@ -48,7 +49,7 @@ pub fn set_up_season(season: Season) -> Members {
   var divers = List<TestClient>()
   for name in ["bo", "cy", "di"] {
     diver = new_diver(officer, name)
-    for date in ["2026-01-10", "2026-02-10"] {
+    for month, date in ["2026-01-10", "2026-02-10"] {
       for at, area in ["A", "B", "C", "D"] {
         var hours = season.hours[at]
         if area == "A" and date == "2026-01-10" {
@@ -56,7 +57,7 @@ pub fn set_up_season(season: Season) -> Members {
           if name == "bo" { hours = season.bo_hours_in_a else hours }
         }
 
-        _ = log(diver, date, area, season.kg[at], hours: hours)
+        _ = log(diver, date, area, season.kg[at], season.species[month], hours)
       }
     }
 

@@ -1,18 +1,5 @@
-import ./layout { Definition, Period }
-import ./state { Area, Figures, Stage, SummaryTable }
-import ./tally { Limits }
-
-fn day(text: Str) -> Date { Date.read(text) else panic("that's a date") }
-
-fn add_table(edit state: State, from: Str, to: Str, stage: Stage) {
-  period = Period { from: day(from), to: day(to) }
-  limits = Limits { min_divers: 3, max_share_percent: 60 }
-  definition = Definition { title: "Days", period, rows: :area, columns: :month, limits }
-  state.tables.put(from, SummaryTable { definition, stage })
-  if stage.was_published() {
-    state.figures.put(from, Figures { rows: [], columns: [], weights: [] })
-  }
-}
+import ./samples { day, put_table, table_of }
+import ./state { Area }
 
 fn checked_late(state: State, date: Str) -> Catch {
   new = NewCatch { date: day(date), area: "A", kg: 1, late: true }
@@ -22,9 +9,9 @@ fn checked_late(state: State, date: Str) -> Catch {
 test "a closing table holds up late catches on its own days, and on no others" {
   var state = State {}
   state.areas.put("A", Area {})
-  add_table(edit state, "2026-01-01", "2026-01-31", each(:published, :deleted))
-  add_table(edit state, "2026-01-31", "2026-02-01", :closing)
-  add_table(edit state, "2026-01-02", "2026-02-28", :planned)
+  put_table(edit state, "first", table_of("2026-01-01", "2026-01-31"), each(:published, :deleted))
+  put_table(edit state, "second", table_of("2026-01-31", "2026-02-01"), :closing)
+  put_table(edit state, "third", table_of("2026-01-02", "2026-02-28"), :planned)
   expect checked_late(state, "2026-01-30").late_after == 1
   expect checked_late(state, each("2026-01-31", "2026-02-01")) fails error.Error { status: 409, .. }
   expect checked_late(state, "2026-02-02").late_after is none

@@ -1,13 +1,10 @@
 import random
-import time { Date }
-import server/private_rows { Private }
 import ./layout { Group, Grouping }
-import ./logbook { Field, Value }
-import ./names { Label, Name }
+import ./logbook { Field }
+import ./names { Label }
+import ./samples { catch_of, log, table_of }
 import ./state { Area, SummaryTable }
 import ./tally { Limits }
-
-fn day(text: Str) -> Date { Date.read(text) else panic("that's a date") }
 
 fn association() -> State {
   var state = State {}
@@ -22,28 +19,22 @@ fn association() -> State {
   state
 }
 
-// Ann and Bo each catch this many kilograms.
-fn log_pair(edit state: State, date: Str, area: Label, kg: Int, species: Str? = none) {
-  var fields = Map<Name, Value>()
-  if species is some(choice) { fields["species"] = :text(choice) }
-  for diver in ["ann", "bo"] {
-    logged = Catch { date: day(date), area, kg: logbook.Kg.units(kg * 1000), fields }
-    state.catches.put((diver, "{state.catches.size()}"), Private(diver, logged))
-  }
+// Ann and Bo each log it.
+fn log_pair(edit state: State, logged: Catch) {
+  for diver in ["ann", "bo"] { log(edit state, diver, logged) }
 }
 
 fn summer(state: State, rows: Axis, columns: Axis) -> Figures {
-  period = Period { from: day("2026-12-15"), to: day("2027-01-15") }
   limits = Limits { min_divers: 2, max_share_percent: 50 }
-  figures_for(state, Definition { title: "Summer", period, rows, columns, limits })
+  figures_for(state, table_of("2026-12-15", "2027-01-15", rows, columns, limits))
 }
 
 test "a table counts its first and last days, and none outside them" {
   var state = association()
   for date in ["2026-12-14", "2026-12-15", "2027-01-15", "2027-01-16"] {
-    log_pair(edit state, date, "13A", 1)
-    log_pair(edit state, date, "13B", 2)
-    log_pair(edit state, date, "14A", 4)
+    log_pair(edit state, catch_of(date, "13A", 1))
+    log_pair(edit state, catch_of(date, "13B", 2))
+    log_pair(edit state, catch_of(date, "14A", 4))
   }
 
   figures = summer(state, :grouping("zones"), :month)
@@ -56,8 +47,7 @@ test "a table counts its first and last days, and none outside them" {
 test "a diver who works a spot on three days is still one diver" {
   var state = association()
   for date in ["2027-01-01", "2027-01-02", "2027-01-03"] {
-    logged = Catch { date: day(date), area: "13A", kg: 10, fields: Map() }
-    state.catches.put(("ann", date), Private("ann", logged))
+    log(edit state, "ann", catch_of(date, "13A", 10))
   }
 
   expect summer(state, :area, :month).weights.all(line => line.all(weight => weight is none))
@@ -66,7 +56,7 @@ test "a diver who works a spot on three days is still one diver" {
 test "headings don't show where anyone fished" {
   var state = association()
   empty = summer(state, :area, :field("species"))
-  log_pair(edit state, "2027-01-01", "13B", 1, "blacklip")
+  log_pair(edit state, catch_of("2027-01-01", "13B", 1, "blacklip"))
   fished = summer(state, :area, :field("species"))
   expect empty.rows == ["13A", "13B", "14A"] and empty.columns == ["greenlip", "blacklip"]
   expect fished.rows == empty.rows and fished.columns == empty.columns
@@ -75,9 +65,9 @@ test "headings don't show where anyone fished" {
 test "catches that leave a field out get a line of their own" {
   var state = association()
   for date in ["2026-12-20", "2027-01-05"] {
-    log_pair(edit state, date, "13A", 4)
-    log_pair(edit state, date, "13A", 2, "blacklip")
-    log_pair(edit state, date, "13A", 1, "greenlip")
+    log_pair(edit state, catch_of(date, "13A", 4))
+    log_pair(edit state, catch_of(date, "13A", 2, "blacklip"))
+    log_pair(edit state, catch_of(date, "13A", 1, "greenlip"))
   }
 
   figures = summer(state, :year, :field("species"))
@@ -86,11 +76,12 @@ test "catches that leave a field out get a line of their own" {
   expect figures.weights[0] == [28_000, 4_000, 8_000, 16_000]
 }
 
-fn days(from: Str, to: Str) -> Definition {
-  period = Period { from: day(from), to: day(to) }
-  limits = Limits { min_divers: 2, max_share_percent: 60 }
-  Definition { title: "Days", period, rows: :grouping("zones"), columns: :year, limits }
+// Two divers are enough for it.
+fn by_zone(from: Str, to: Str) -> Definition {
+  table_of(from, to, :grouping("zones"), :year, Limits { min_divers: 2, max_share_percent: 60 })
 }
+
+const one_day = by_zone("2027-01-01", "2027-01-01")
 
 fn publish(edit state: State, definition: Definition) -> Weights {
   id = "{state.tables.size()}"
@@ -105,28 +96,24 @@ fn publish(edit state: State, definition: Definition) -> Weights {
 test "a table allows for one that it's linked to only through another" {
   var state = association()
   for date in ["2027-01-01", "2027-01-02", "2027-01-03", "2027-01-04"] {
-    for area in ["13A", "14A"] { log_pair(edit state, date, area, 1) }
+    for area in ["13A", "14A"] { log_pair(edit state, catch_of(date, area, 1)) }
   }
 
-  logged = Catch { date: day("2027-01-05"), area: "13A", kg: 1, fields: Map() }
-  state.catches.put(("cy", "alone"), Private("cy", logged))
-  expect publish(edit state, days("2027-01-01", "2027-01-02"))[0][0] == 8_000
-  expect publish(edit state, days("2027-01-01", "2027-01-04"))[0][0] == 16_000
-  expect publish(edit state, days("2027-01-03", "2027-01-05"))
+  log(edit state, "cy", catch_of("2027-01-05", "13A", 1))
+  expect publish(edit state, by_zone("2027-01-01", "2027-01-02"))[0][0] == 8_000
+  expect publish(edit state, by_zone("2027-01-01", "2027-01-04"))[0][0] == 16_000
+  expect publish(edit state, by_zone("2027-01-03", "2027-01-05"))
     == [[none, none], [none, none], [4_000, 4_000]]
 }
 
 fn log_late(edit state: State, diver: Str, area: Label) {
-  late_after = state.published_count()
-  logged = Catch { date: day("2027-01-01"), area, kg: 1, fields: Map(), late_after }
-  state.catches.put((diver, "{state.catches.size()}"), Private(diver, logged))
+  log(edit state, diver, catch_of("2027-01-01", area, 1, late_after: state.published_count()))
 }
 
 // The first figures have a count of 0, as those from an earlier version do.
 test "a late catch is in just the tables after it, which don't give it away" {
   var state = association()
-  for area in ["13A", "14A"] { log_pair(edit state, "2027-01-01", area, 2) }
-  one_day = days("2027-01-01", "2027-01-01")
+  for area in ["13A", "14A"] { log_pair(edit state, catch_of("2027-01-01", area, 2)) }
   expect publish(edit state, one_day).map(line => line[1]) == [8_000, 4_000, 4_000]
   expect state.figures.get("0")?.made_after == 0
 
@@ -142,8 +129,11 @@ test "a late catch is in just the tables after it, which don't give it away" {
 
 test "a late catch may need a heading that an earlier table doesn't have" {
   var state = association()
-  for species in ["greenlip", "blacklip"] { log_pair(edit state, "2027-01-01", "13A", 2, species) }
-  by_species = Definition { ..days("2027-01-01", "2027-01-01"), rows: :field("species") }
+  for species in ["greenlip", "blacklip"] {
+    log_pair(edit state, catch_of("2027-01-01", "13A", 2, species))
+  }
+
+  by_species = Definition { ..one_day, rows: :field("species") }
   for definition in [by_species, Definition { ..by_species, columns: :area }] {
     _ = publish(edit state, definition)
   }
@@ -168,24 +158,17 @@ fn draw_season(seed: u32) -> State {
 
   state.groupings.put("zones", Grouping { groups })
   haunts = List.filled_by(25, _ => List.filled_by(10, _ => tickets[rng.below(tickets.size)]))
-  for id in 0..2_200 {
+  for _ in 0..2_200 {
     diver = rng.below(25)
-    state.catches.put(("{diver}", "{id}"), Private("{diver}", Catch {
-      date: day("2026-{(1 + rng.below(12)).zero_pad(2)}-10"),
-      area: haunts[diver][rng.below(10)].zero_pad(2),
-      kg: logbook.Kg.units(5_000 + rng.below(100_000)),
-      fields: Map(),
-    }))
+    date = "2026-{(1 + rng.below(12)).zero_pad(2)}-10"
+    area = haunts[diver][rng.below(10)].zero_pad(2)
+    log(edit state, "{diver}", catch_of(date, area, logbook.Kg.units(5_000 + rng.below(100_000))))
   }
 
   state
 }
 
-fn season_by(rows: Axis) -> Definition {
-  period = Period { from: day("2026-01-01"), to: day("2026-12-31") }
-  limits = Limits { min_divers: 3, max_share_percent: 60 }
-  Definition { title: "Season", period, rows, columns: :month, limits }
-}
+fn season_by(rows: Axis) -> Definition { table_of("2026-01-01", "2026-12-31", rows, :month) }
 
 fn shown_count(weights: Weights) -> Int { weights.sum(line => line.count(it => it is not none)) }
 
@@ -204,16 +187,12 @@ test "an association with no areas yet gets an empty table" {
 }
 
 fn log_hours(edit state: State, diver: Str, hours: Number?, species: Str? = "blacklip") {
-  var fields = Map<Name, Value>()
-  if hours is some(number) { fields["hours"] = :number(number) }
-  if species is some(choice) { fields["species"] = :text(choice) }
-  logged = Catch { date: day("2027-01-01"), area: "13A", kg: 1, fields }
-  state.catches.put((diver, "{state.catches.size()}"), Private(diver, logged))
+  log(edit state, diver, catch_of("2027-01-01", "13A", 1, species, hours))
 }
 
 fn rates_by_species(state: State) -> Figures {
   figures_for(state, Definition {
-    ..days("2027-01-01", "2027-01-01"),
+    ..one_day,
     rows: :field("species"),
     limits: Limits { min_divers: 2, max_share_percent: 100 },
     effort: "hours",
@@ -257,7 +236,7 @@ test "a rate table keeps back the effort of a cell that an ordinary table hid" {
   }
 
   limits = Limits { min_divers: 3, max_share_percent: 60 }
-  ordinary = Definition { ..days("2027-01-01", "2027-01-01"), rows: :field("species"), limits }
+  ordinary = Definition { ..one_day, rows: :field("species"), limits }
   rates = Definition { ..ordinary, effort: "hours" }
   expect shown_count(publish(edit state, ordinary)) == 6
   expect shown_count(figures_for(state, rates).weights) == 6

@@ -1,36 +1,24 @@
 // These tests break each rule in `State.rules` on purpose. The routes never do, so nothing else
 // would notice if a rule were weakened or removed.
 import random
-import time { Date }
 import server/members
-import ./layout { Group, Period }
+import ./layout { Group }
+import ./samples { catch_of, days, figures_of, log, period_of, put_table, table_of }
 import ./tally { Limits }
+
+const february = table_of("2027-02-01", "2027-02-28", :grouping("0"))
+const march = table_of("2027-03-01", "2027-03-31")
 
 fn sample_state() -> State {
   var state = State {}
   state.areas.put("13A", Area {})
   state.fields.put("species", choice_of(["blacklip"]))
   state.groupings.put("0", zones())
-  state.tables.put("february", month_table("2027-02-01", "2027-02-28"))
-  log(edit state, "ann", "closed", "2027-01-31")
-  state.tables.put("january", SummaryTable {
-    ..month_table("2027-01-01", "2027-01-31"),
-    stage: :published,
-  })
-
-  state.figures.put("january", figures_of(1))
-  log(edit state, "ann", "first", "2027-02-10")
+  put_table(edit state, "january", table_of("2027-01-01", "2027-01-31"), :published)
+  put_table(edit state, "february", february)
+  log(edit state, "ann", catch_of("2027-01-31"), "closed")
+  log(edit state, "ann", catch_of("2027-02-10"), "first")
   state
-}
-
-fn day(text: Str) -> Date { Date.read(text) else panic("that's a date") }
-
-fn catch_of(diver: Str, date: Str) -> Private<Catch> {
-  Private(diver, Catch { date: day(date), area: "13A", kg: 50, fields: Map() })
-}
-
-fn log(edit state: State, diver: Str, id: Str, date: Str) {
-  state.catches.put((diver, id), catch_of(diver, date))
 }
 
 fn choice_of(choices: List<Label>) -> Field { Field { kind: :choice, choices, required: false } }
@@ -100,27 +88,27 @@ test "a diver changes only their own log" {
   other = each("bo", "officer")
   expect broken_rule("ann", state => state.catches.remove(("ann", "first"))) == ""
   expect broken_rule(other, state => state.catches.remove(("ann", "first"))).contains("own log")
-  expect broken_rule(other, state => log(edit state, "ann", "new", "2027-02-11"))
+  expect broken_rule(other, state => log(edit state, "ann", catch_of("2027-02-11")))
     .contains("own log")
   expect broken_rule(
     other,
-    state => state.catches.put((other, "new"), catch_of("ann", "2027-02-11")),
+    state => state.catches.put((other, "new"), Private("ann", catch_of("2027-02-11"))),
   ).contains("own log")
 }
 
 test "an applicant can't log a catch" {
-  expect broken_rule("applicant", state => log(edit state, "applicant", "new", "2027-02-11"))
+  expect broken_rule("applicant", state => log(edit state, "applicant", catch_of("2027-02-11")))
     .contains("admitted")
 }
 
 test "a log has at most 50,000 catches" {
   expect broken_rule(
     "bo",
-    state => for i in 0..50_000 { log(edit state, "bo", "{i}", "2027-02-11") },
+    state => for i in 0..50_000 { log(edit state, "bo", catch_of("2027-02-11")) },
   ) == ""
   expect broken_rule(
     "bo",
-    state => for i in 0..50_001 { log(edit state, "bo", "{i}", "2027-02-11") },
+    state => for i in 0..50_001 { log(edit state, "bo", catch_of("2027-02-11")) },
   ).contains("full")
 }
 
@@ -137,31 +125,17 @@ test "only the officer adds groupings, and there are at most 100" {
     .contains("too many")
 }
 
-fn month_table(from: Str, to: Str) -> SummaryTable {
-  definition = Definition {
-    title: "Catch by zone",
-    period: Period { from: day(from), to: day(to) },
-    rows: :grouping("0"),
-    columns: :month,
-    limits: Limits { min_divers: 3, max_share_percent: 60 },
-  }
-
-  SummaryTable { definition }
-}
-
 test "only the officer changes tables, and there are at most 1,000" {
-  march = month_table("2027-03-01", "2027-03-31")
   expect broken_rule("ann", state => state.tables.remove("february")).contains("only the officer")
-  expect broken_rule("officer", state => for i in 2..1_000 { state.tables.put("{i}", march) }) == ""
-  expect broken_rule("officer", state => for i in 1..1_000 { state.tables.put("{i}", march) })
+  expect broken_rule("officer", state => for i in 2..1_000 { put_table(edit state, "{i}", march) })
+    == ""
+  expect broken_rule("officer", state => for i in 1..1_000 { put_table(edit state, "{i}", march) })
     .contains("too many")
 }
 
 test "a grouping stays while a table uses it" {
   expect broken_rule("officer", state => state.groupings.remove("0")).contains("a table uses it")
 }
-
-fn figures_of(grams: Int) -> Figures { Figures { rows: [], columns: [], weights: [[grams]] } }
 
 fn set_stage(edit state: State, id: Str, stage: Stage) {
   expect state.tables.update(id, stored => {
@@ -181,7 +155,7 @@ test "a table can't skip closing, go back, or change its definition" {
 
   expect broken_rule("officer", state => {
     state.tables.put("february", SummaryTable {
-      ..month_table("2027-02-01", "2027-02-02"),
+      definition: Definition { ..february, period: period_of("2027-02-01", "2027-02-02") },
       stage: :closing,
     })
   }).contains("goes from")
@@ -193,12 +167,7 @@ test "a closing table can be planned again, by the officer or the server, and co
   (user, role) = each(("officer", access.officer_role), ("", 0), ("ann", access.diver_role))
   (stage, closings) = (each(Stage.planned, Stage.published), each(0, 1, 2))
   var after = copy before, tx = saved_state.fake_tx(user, Moment.epoch(), role)
-  after.tables.put("february", SummaryTable {
-    ..month_table("2027-02-01", "2027-02-28"),
-    stage,
-    closings,
-  })
-
+  after.tables.put("february", SummaryTable { definition: february, stage, closings })
   if stage == :published { after.figures.put("february", figures_of(1)) }
   saved_state.run_rules(before, after, edit tx)
   expect (tx.broken_rule is none)
@@ -221,55 +190,49 @@ test "a deleted table keeps its place in the quota, and was published first" {
   expect broken_rule("officer", state => set_stage(edit state, "january", :deleted)) == ""
   expect broken_rule("officer", state => set_stage(edit state, "february", :deleted))
     .contains("goes from")
-  march = month_table("2027-03-01", "2027-03-31")
   expect broken_rule("officer", state => {
     set_stage(edit state, "january", :deleted)
-    for i in 1..1_000 { state.tables.put("{i}", march) }
+    for i in 1..1_000 { put_table(edit state, "{i}", march) }
   }).contains("too many")
 }
 
 test "no catch enters or leaves a closed period" {
-  expect broken_rule("ann", state => log(edit state, "ann", "new", "2027-02-01")) == ""
-  expect broken_rule("ann", state => log(edit state, "ann", "new", "2027-01-01")).contains("closed")
-  expect broken_rule("ann", state => log(edit state, "ann", "first", "2027-01-31"))
+  expect broken_rule("ann", state => log(edit state, "ann", catch_of("2027-02-01"))) == ""
+  expect broken_rule("ann", state => log(edit state, "ann", catch_of("2027-01-01")))
     .contains("closed")
-  expect broken_rule("ann", state => log(edit state, "ann", "closed", "2027-02-01"))
+  expect broken_rule("ann", state => log(edit state, "ann", catch_of("2027-01-31"), "first"))
+    .contains("closed")
+  expect broken_rule("ann", state => log(edit state, "ann", catch_of("2027-02-01"), "closed"))
     .contains("closed")
   expect broken_rule("ann", state => state.catches.remove(("ann", "closed"))).contains("closed")
 }
 
-fn log_late(edit state: State, id: Str, date: Str, late_after: Size) {
-  logged = Catch { date: day(date), area: "13A", kg: 50, fields: Map(), late_after }
-  state.catches.put(("ann", id), Private("ann", logged))
-}
-
 test "a late catch is new, has the count of published tables, and is on no closing table's day" {
-  expect broken_rule("ann", state => log_late(edit state, "new", "2027-01-01", 1)) == ""
-  expect broken_rule("ann", state => log_late(edit state, "new", "2027-01-01", each(0, 2)))
-    .contains("closed")
+  expect broken_rule("ann", state => log(edit state, "ann", catch_of("2027-01-01", late_after: 1)))
+    == ""
+  expect broken_rule(
+    "ann",
+    state => log(edit state, "ann", catch_of("2027-01-01", late_after: each(0, 2))),
+  ).contains("closed")
   id = each("first", "closed")
-  expect broken_rule("ann", state => log_late(edit state, id, "2027-01-01", 1)).contains("closed")
+  expect broken_rule(
+    "ann",
+    state => log(edit state, "ann", catch_of("2027-01-01", late_after: 1), id),
+  ).contains("closed")
 
   var before = sample_state()
-  before.tables.put("both", SummaryTable {
-    ..month_table("2027-01-31", "2027-02-01"),
-    stage: :closing,
-  })
-
+  put_table(edit before, "both", table_of("2027-01-31", "2027-02-01"), :closing)
   var after = copy before, tx = saved_state.fake_tx("ann", Moment.epoch(), access.diver_role)
   date = each("2027-01-30", "2027-01-31", "2027-02-01")
-  log_late(edit after, "new", date, 1)
+  log(edit after, "ann", catch_of(date, late_after: 1))
   saved_state.run_rules(before, after, edit tx)
   expect (tx.broken_rule is none) == (date == "2027-01-30")
 }
 
 test "an officer adds no late catch" {
   date = each("2027-01-31", "2027-02-01")
-  logged = Catch { date: day(date), area: "13A", kg: 50, fields: Map(), late_after: 1 }
-  broken = broken_rule(
-    "officer",
-    state => state.catches.put(("officer", "new"), Private("officer", logged)),
-  )
+  broken =
+    broken_rule("officer", state => log(edit state, "officer", catch_of(date, late_after: 1)))
   expect broken == if date == "2027-01-31" { "an officer adds nothing to a closed day" } else { "" }
 }
 
@@ -283,11 +246,8 @@ fn draw_table(edit rng: random.Rng, stage: Stage) -> DrawnTable {
 }
 
 fn DrawnTable.stored(self) -> SummaryTable {
-  ends = [@first, @last].map(number => "2026-01-{(number + 1).zero_pad(2)}")
-  SummaryTable {
-    definition: Definition { ..month_table(ends[0], ends[1]).definition, limits: @limits },
-    stage: @stage,
-  }
+  definition = Definition { ..march, period: days(@first, @last), limits: @limits }
+  SummaryTable { definition, stage: @stage }
 }
 
 // The earlier tables may disagree, as those from an earlier version do.

@@ -1,7 +1,7 @@
 import random
-import server/private_rows { Private }
 import ./layout { Group, Grouping }
-import ./logbook { Catch, Field }
+import ./logbook { Field }
+import ./samples { catch_of, log, put_table, table_of }
 import ./state { Area }
 
 fn association(areas: Int) -> State {
@@ -18,56 +18,43 @@ fn association(areas: Int) -> State {
   state
 }
 
-fn table_of(rows: Axis, columns: Axis, from: Str, to: Str) -> Definition {
-  (first, last) =
-    (Date.read(from) else panic("it's a date"), Date.read(to) else panic("it's a date"))
-  limits = Limits { min_divers: 3, max_share_percent: 60 }
-  Definition { title: "Season", period: Period { from: first, to: last }, rows, columns, limits }
-}
-
 // Closes the same table until it's refused.
 fn how_many_fit(take state: State, definition: Definition) -> Int {
   while not has_too_much_overlap(state, definition) {
-    state.tables.put("{state.tables.size()}", SummaryTable { definition, stage: :closing })
+    put_table(edit state, "{state.tables.size()}", definition, :closing)
   }
 
   state.tables.size()
 }
 
 test "eighteen tables of 100 areas fit in a year, even on the longest axes" {
-  largest = table_of(:grouping("zones"), :field("boat"), "2026-01-01", "2026-12-31")
+  largest = table_of("2026-01-01", "2026-12-31", :grouping("zones"), :field("boat"))
   expect cell_count(association(100), largest) == 102 * 102
   expect how_many_fit(association(100), largest) == 19
 }
 
 test "three of the largest tables fit, or 100 of the smallest" {
-  expect how_many_fit(association(500), table_of(:area, :month, "2010-01-31", "2019-12-01")) == 3
-  expect how_many_fit(association(100), table_of(:year, :month, "2026-01-01", "2026-01-01")) == 100
-  expect cell_count(association(500), table_of(:area, :year, "2010-12-31", "2019-01-01"))
+  expect how_many_fit(association(500), table_of("2010-01-31", "2019-12-01", :area, :month)) == 3
+  expect how_many_fit(association(100), table_of("2026-01-01", "2026-01-01", :year, :month)) == 100
+  expect cell_count(association(500), table_of("2010-12-31", "2019-01-01", :area, :year))
     == 501 * 11
-}
-
-fn log_a_kilogram(edit state: State, diver: Str, date: Date) {
-  logged = Catch { date, area: "A", kg: 1, fields: Map() }
-  state.catches.put((diver, "{state.catches.size()}"), Private(diver, logged))
 }
 
 // Each step is one that any of several requests could take next.
 test "figures add up to the logs, however requests close, draft, give up and save" (seed: u32) {
   var rng = random.new(seed), state = State {}, drafts = List<Draft>()
-  definition = table_of(:area, :month, "2026-01-01", "2026-01-31")
+  definition = table_of("2026-01-01", "2026-01-31")
   Period { from, to } = definition.period
-  state.areas.put("A", Area {})
-  state.tables.put("only", SummaryTable { definition })
-  for diver in ["ann", "bo", "cy"] { log_a_kilogram(edit state, diver, from) }
+  one_kilogram = catch_of("2026-01-01")
+  state.areas.put(one_kilogram.area, Area {})
+  put_table(edit state, "only", definition)
+  for diver in ["ann", "bo", "cy"] { log(edit state, diver, one_kilogram) }
   for _ in 0..30 {
     match rng.below(5) {
       0 => close(edit state, "only", to.start_of_day() + 48h)
       1 => drafts.push(draft_of(state, "only"))
       2 => expect (reopen(edit state, "only") is not none) == state.figures.has("only")
-      3 => if not state.is_closed(from) {
-        log_a_kilogram(edit state, "{state.catches.size()}", from)
-      }
+      3 => if not state.is_closed(from) { log(edit state, "{state.catches.size()}", one_kilogram) }
       else => if rng.choice(drafts) is some(draft)
           and save(edit state, "only", draft) is some(shown) {
         expect shown.figures?.total_kg == Kg.units(1_000 * state.catches.size())

@@ -5,7 +5,7 @@ import ./access { Viewer }
 import ./catches { CatchView, NewCatch }
 import ./logbook { Catch }
 import ./state { State }
-import ./tables { TableList, TableView }
+import ./table_views { TableList, TableView }
 
 // The routes that are covered. GET /catches isn't, since a proof can't tell which rows are on a
 // page.
@@ -38,8 +38,8 @@ fn reply_to(edit state: State, viewer: Viewer, call: Call, now: Moment) -> Outco
       catches.delete_for(edit state, viewer, id)
       :deleted
     }
-    :list_tables => :all_tables(tables.list_view(state))
-    :show_table(id) => :one_table(tables.full_view(state, id))
+    :list_tables => :all_tables(table_views.list_view(state))
+    :show_table(id) => :one_table(table_views.full_view(state, id))
   }
 }
 

@@ -1,21 +1,16 @@
 // The routes for summary tables.
 import error
-import format
-import json { Json }
 import tasks
-import time { Date }
 import server/http { Created, Reply, Request, Response }
 import server/rules
 import server/verbs { Verbs }
 import ./access { Diver, Officer }
-import ./grid { total }
-import ./layout { Axis, Definition, Period, Title }
-import ./logbook { Kg, Number }
-import ./names { Name }
+import ./layout { Axis, Definition, Period }
 import ./refusals { bad_field }
 import ./report
-import ./state { database, Figures, Stage, State, SummaryTable }
-import ./tally { Limits, MinDivers, Percent }
+import ./state { database, Figures, State, SummaryTable }
+import ./table_views { TableForm, TableList, TableView, find_table, full_view, list_view, view }
+import ./tally { Limits }
 
 const max_months = 120
 
@@ -37,202 +32,6 @@ pub fn add_routes(edit router: http.Router<Text>) {
   router.with(http.Options { time_limit: 10m, memory: 1 << 30 }, group => {
     group.write("POST /tables/:id/publish", publish)
   })
-}
-
-// The limits have no defaults, so that a forgotten one can't loosen a table.
-pub data TableForm {
-  title: Title,
-  from: Date,
-  to: Date,
-  rows: Axis,
-  columns: Axis,
-  min_divers: MinDivers,
-  max_share_percent: Percent,
-  effort: Name? = none,
-  count_late: Bool = true,
-}
-
-pub TableForm is Json { omits_defaults = true }
-
-// A list leaves out the figures.
-pub data TableView is Json {
-  id: Text,
-  form: format.Flat<TableForm>,
-  status: Stage,
-  figures: FiguresView? = none,
-}
-
-pub data TableList is Json { tables: List<TableView> }
-
-// In kilograms for each unit of effort.
-pub type Rate = Decimal(3)
-
-// A hidden figure is null, and nothing says why it's hidden. An ordinary table leaves out the
-// efforts and the rates, by having none for the outer optional.
-pub data RowView {
-  name: Text,
-  kg: List<Kg?>,
-  effort: List<Number?>?? = none,
-  rate: List<Rate?>?? = none,
-  total_kg: Kg?,
-  total_effort: Number?? = none,
-  total_rate: Rate?? = none,
-}
-
-RowView is Json { writes_null = true }
-
-pub data FiguresView {
-  columns: List<Text>,
-  rows: List<RowView>,
-  column_totals_kg: List<Kg?>,
-  column_totals_effort: List<Number?>?? = none,
-  column_totals_rate: List<Rate?>?? = none,
-  total_kg: Kg?,
-  total_effort: Number?? = none,
-  total_rate: Rate?? = none,
-}
-
-FiguresView is Json { writes_null = true }
-
-fn figures_view(figures: Figures) -> FiguresView {
-  claim result.columns == figures.columns and result.rows.size == figures.rows.size
-  claim is_line_in_kg(figures.weights[total], result.total_kg, result.column_totals_kg)
-  claim every at, row in result.rows {
-    row.name == figures.rows[at] and is_line_in_kg(figures.weights[at + 1], row.total_kg, row.kg)
-  }
-
-  claim has_rates(
-    figures, total, result.total_effort, result.column_totals_effort, result.total_rate,
-    result.column_totals_rate,
-  )
-  claim every at, row in result.rows {
-    has_rates(figures, at + 1, row.total_effort, row.effort, row.total_rate, row.rate)
-  }
-
-  totals = row_view(figures, total, "")
-  FiguresView {
-    columns: figures.columns,
-    rows: List.filled_by(figures.rows.size, at => row_view(figures, at + 1, figures.rows[at])),
-    column_totals_kg: totals.kg,
-    column_totals_effort: totals.effort,
-    column_totals_rate: totals.rate,
-    total_kg: totals.total_kg,
-    total_effort: totals.total_effort,
-    total_rate: totals.total_rate,
-  }
-}
-
-fn row_view(figures: Figures, row: Size, name: Str) -> RowView {
-  claim result.name == name and is_line_in_kg(figures.weights[row], result.total_kg, result.kg)
-  claim has_rates(figures, row, result.total_effort, result.effort, result.total_rate, result.rate)
-
-  weights = figures.weights[row]
-  kg = weights.map(weight => weight.map(grams => Kg.units(grams)))
-  plain = RowView { name, kg: kg[1..], total_kg: kg[total] }
-  all_efforts = figures.efforts else return plain
-  efforts = all_efforts[row].map(effort => effort.map(millionths => Number.units(millionths)))
-  rates: List<Rate?> = List.filled_by(kg.size, at => {
-    (weight, effort) = (kg[at], efforts[at])
-    rate_of(try weight, try effort)
-  })
-
-  RowView {
-    ..plain,
-    effort: some(some(efforts[1..])),
-    rate: some(some(rates[1..])),
-    total_effort: some(efforts[total]),
-    total_rate: some(rates[total]),
-  }
-}
-
-fn rate_of(kg: Kg, effort: Number) -> Rate {
-  claim if kg >= 0 and effort > 0 { is_rounded_rate(result.units, kg.units, effort.units) }
-
-  thousandths = kg.units.mul_div(1_000_000, effort.units, :half_up)
-    else panic("each catch has an effort, and at most 100,000 kg for each millionth of it")
-  Rate.units(thousandths)
-}
-
-spec fn is_line_in_kg(line: [Int?], total_kg: Kg?, parts: [Kg?]) -> Bool {
-  line.size == parts.size + 1
-    and total_kg?.units == line[total]
-    and every at, kg in parts { kg?.units == line[at + 1] }
-}
-
-// A rate table's line has the saved efforts, and the rate for each beside its weight. An ordinary
-// table's has neither.
-spec fn has_rates(
-  figures: Figures,
-  row: Int,
-  total_effort: Number??,
-  efforts: List<Number?>??,
-  total_rate: Rate??,
-  rates: List<Rate?>??,
-) -> Bool {
-  saved = figures.efforts
-    else return total_effort is none and efforts is none and total_rate is none and rates is none
-  weights = figures.weights[row]
-  total_effort is some(effort)
-    and total_rate is some(rate)
-    and is_cell_with_rate(weights[total], saved[row][total], effort, rate)
-    and efforts is some(some(each_effort))
-    and rates is some(some(each_rate))
-    and each_effort.size + 1 == saved[row].size
-    and each_rate.size + 1 == weights.size
-    and every at, part in each_rate {
-      is_cell_with_rate(weights[at + 1], saved[row][at + 1], each_effort[at], part)
-    }
-}
-
-spec fn is_cell_with_rate(weight: Int?, saved: Int?, effort: Number?, rate: Rate?) -> Bool {
-  effort?.units == saved
-    and if weight is some(grams) and saved is some(millionths) {
-      rate is some(shown)
-        and if grams >= 0 and millionths > 0 { is_rounded_rate(shown.units, grams, millionths) }
-    } else {
-      rate is none
-    }
-}
-
-// The exact rate is from half a thousandth below this, to just under half a thousandth above it.
-spec fn is_rounded_rate(thousandths: Int, grams: Int, millionths: Int) -> Bool {
-  (2 * thousandths - 1) * millionths <= 2 * grams * 1_000_000 < (2 * thousandths + 1) * millionths
-}
-
-// A deleted table gets 404, as if it had never existed.
-fn find_table(state: State, id: Str) -> SummaryTable {
-  stored = error.found(state.tables.get(id))
-  if stored.stage == :deleted { fail error.not_found() }
-  stored
-}
-
-pub fn full_view(state: State, id: Str) -> TableView {
-  listed = view(id, find_table(state, id))
-  TableView { ..listed, figures: state.figures.get(id).map(figures => figures_view(figures)) }
-}
-
-pub fn list_view(state: State) -> TableList {
-  in_view = state.tables.all().to_list().filter(((_, stored)) => stored.stage != :deleted)
-  TableList { tables: in_view.map(((id, stored)) => view(id, stored)) }
-}
-
-fn view(id: Str, stored: SummaryTable) -> TableView {
-  Definition { title, period: Period { from, to }, rows, columns, limits, effort, count_late } =
-    stored.definition
-  Limits { min_divers, max_share_percent } = limits
-  form = TableForm {
-    title,
-    from,
-    to,
-    rows,
-    columns,
-    min_divers,
-    max_share_percent,
-    effort,
-    count_late,
-  }
-
-  TableView { id, form: format.Flat(form), status: stored.stage }
 }
 
 fn list(_: Diver, request: Request) -> TableList {

@@ -5,20 +5,11 @@ import server/http { Created, Reply, Request, Response }
 import server/rules
 import server/verbs { Verbs }
 import ./access { Diver, Officer }
-import ./layout { Axis, Definition, Period }
-import ./refusals { bad_field }
+import ./overlap_limit { has_too_much_overlap }
+import ./planning { checked_definition }
 import ./report
 import ./state { database, Figures, State, SummaryTable }
 import ./table_views { TableForm, TableList, TableView, find_table, full_view, list_view, view }
-import ./tally { Limits }
-
-const max_months = 120
-
-// For tables that have to be checked together. It allows 18 of 100 areas by any axis over a year.
-const max_linked_cells = 200_000
-
-// Even the smallest table adds to the work for every catch that it counts.
-const min_table_cells = 2_000
 
 // This leaves time to open the table's days again, and answer within three minutes.
 const time_to_publish = 165s
@@ -154,34 +145,6 @@ fn reopen(edit state: State, id: Str) -> TableView? {
   none
 }
 
-// Closing tables count too, or several publishes at once could pass the limit together.
-fn has_too_much_overlap(state: State, definition: Definition) -> Bool {
-  others = state.closed_with(definition.period)
-    .map(id => state.tables.get(id)?.definition else panic("it was just found"))
-  not others.is_empty()
-    and (others + [definition]).sum(it => cell_count(state, it)) > max_linked_cells
-}
-
-fn cell_count(state: State, definition: Definition) -> Int {
-  Definition { rows, columns, period, .. } = definition
-  max(
-    min_table_cells,
-    (most_lines(state, rows, period) + 1) * (most_lines(state, columns, period) + 1),
-  )
-}
-
-// This counts "(not given)" whether or not a catch needs it, so that a refusal says nothing about
-// the logs. It counts "(other areas)" in the same way.
-fn most_lines(state: State, axis: Axis, period: Period) -> Int {
-  match axis {
-    :area => state.areas.size()
-    :month => period.from.year_month().months_until(period.to.year_month()) + 1
-    :year => Int(period.to.year) - period.from.year + 1
-    :grouping(name) => (state.groupings.get(name)?.groups.size else panic("it's in use")) + 1
-    :field(name) => (state.fields.get(name)?.choices.size else panic("it's never removed")) + 1
-  }
-}
-
 // Members may have read a published table, so it only goes out of view.
 fn delete(officer: Officer, request: Request, id: Str) -> Response {
   database.write(request, officer, (state, _) => {
@@ -194,52 +157,4 @@ fn delete(officer: Officer, request: Request, id: Str) -> Response {
 
     http.empty(204)
   })
-}
-
-fn checked_definition(state: State, form: TableForm) -> Definition {
-  TableForm { title, from, to, rows, columns, min_divers, max_share_percent, effort, count_late } =
-    form
-  if to < from { fail bad_field("to", "is before the period starts") }
-  if from.year_month().months_until(to.year_month()) >= max_months {
-    fail bad_field("to", "makes the period span more than 120 months")
-  }
-
-  if rows == columns { fail bad_field("columns", "must differ from the rows") }
-  check_axis(state, "rows", rows)
-  check_axis(state, "columns", columns)
-  period = Period { from, to }
-  if lies_within(rows, columns, period) or lies_within(columns, rows, period) {
-    fail bad_field("columns", "would make cells that can't have catches")
-  }
-
-  if effort is some(name) and state.fields.get(name)?.kind != :number {
-    fail bad_field("effort", "isn't a number field")
-  }
-
-  limits = Limits { min_divers, max_share_percent }
-  Definition { title, period, rows, columns, limits, effort, count_late }
-}
-
-// Whether each of `inner`'s lines is within one of `outer`'s. The cells that it has in the others
-// are always empty, so they'd be hidden, and the line's only catches with them.
-fn lies_within(inner: Axis, outer: Axis, period: Period) -> Bool {
-  match (inner, outer) {
-    (:area, :grouping(_)) => true
-    (:month, :year) => period.from.year != period.to.year
-    else => false
-  }
-}
-
-fn check_axis(state: State, input: Str, axis: Axis) {
-  match axis {
-    :area | :month | :year => {}
-    :grouping(name) => if not state.groupings.has(name) {
-      fail bad_field(input, "isn't a known grouping")
-    }
-
-    // A number or a text would turn what a diver wrote into a heading.
-    :field(name) => if state.fields.get(name)?.kind != :choice {
-      fail bad_field(input, "isn't a choice field")
-    }
-  }
 }

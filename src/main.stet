@@ -17,6 +17,7 @@ import ./catches
 import ./fields
 import ./groupings
 import ./privacy
+import ./publishing
 import ./report
 import ./state { database }
 import ./tables
@@ -30,7 +31,7 @@ claim never uses private_rows.read_as except [
 ]
 
 // Figures that were worked out for any other route would be live, and show each catch as it landed.
-claim never uses report.figures_for except [tables.publish]
+claim never uses report.figures_for except [publishing.publish]
 
 fn add_routes(edit router: http.Router<Text>) {
   accounts.add_routes(edit router)

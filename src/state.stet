@@ -21,7 +21,8 @@ pub Stage is Json
 
 pub fn Stage.was_published(self) -> Bool { self is :published | :deleted }
 
-// `closings` counts the times that it has begun closing.
+// `closings` counts the times that it has begun closing, so that publishing.stet can refuse figures
+// that were worked out before its days were opened again.
 pub data SummaryTable { definition: Definition, stage: Stage = :planned, closings: Size = 0 }
 
 // What members see of a table: its headings, the weights that aren't hidden, and in a rate table

@@ -1,14 +1,16 @@
 // Stops a new table from giving a catch away together with those that were published before it.
 //
 // Each weight is a term, and a rival mixes terms until every catch that they neither know nor want
-// cancels out. This finds all such mixes. It then goes through the new table's weights, most wanted
-// first, and hides each one that would complete a mix that the rival couldn't make without it.
+// cancels out. search.stet finds all such mixes. This goes through the new table's weights, most
+// wanted first, and hides each one that would complete a mix that the rival couldn't make without
+// it.
 //
 // Efforts mix just as the weights beside them do, but only with efforts on the same field. So those
 // get rivals of their own, who have fewer terms to mix, and fewer that excuse a new one.
 import ./grid { Cell, Grid, total }
-import ./linear { Group, Mixes, Span, Vector }
+import ./linear { Mixes, Span, Vector }
 import ./names { Name }
+import ./search { Leaving, Lot, divers_in, leaving }
 import ./summary { Weights }
 import ./tally { Entry, Grams, Limits }
 
@@ -133,9 +135,6 @@ fn Catches.entries_in(self, sheet: Size, field: Name?) -> List<Entry> {
   entries
 }
 
-// The terms that count a lot's catches, and who made them.
-data Lot { terms: List<Size>, divers: List<Size> }
-
 fn lots_of(sheets: [Sheet], catches: Catches, terms: Terms) -> List<Lot> {
   var numbers = Map<Place, Size>()
   for term, place in terms.places { numbers[place] = term }
@@ -173,7 +172,7 @@ fn rivals_of_any_table(terms: Terms, lots: [Lot], take free: List<Vector>) -> Ri
 
   // The search can leave out what's empty, which would otherwise last through all of it.
   (empty, basis) = all.cancelling(lots.map(lot => lot.terms))
-  found = leaving(Mixes { ..all, free: basis }, lots, in_pairs: false)
+  found = leaving(Mixes { ..all, free: basis }, lots, :alone(divers_in(lots)))
 
   var rivals = Rivals(terms.new_end, empty.free)
   outsider = rivals.add([])
@@ -190,10 +189,11 @@ fn rivals_of_any_table(terms: Terms, lots: [Lot], take free: List<Vector>) -> Ri
 // Each diver, who wants any other's catches.
 fn rivals_of_each_other(terms: Terms, lots: [Lot], take free: List<Vector>) -> Rivals {
   (empty, basis) = Mixes { free, targets: [] }.cancelling(lots.map(lot => lot.terms))
-  found = leaving(Mixes { free: basis, targets: [] }, lots, in_pairs: true)
+  divers = divers_in(lots)
+  found = leaving(Mixes { free: basis, targets: [] }, lots, :in_pairs(divers, divers))
 
   var rivals = Rivals(terms.new_end, empty.free)
-  for diver in divers_in(lots) {
+  for diver in divers {
     pairs = found.filter(pair => pair.one == diver or pair.other == diver)
     rival =
       rivals.add(pairs.filter(pair => pair.one == pair.other).flat_map(pair => pair.mixes.free))
@@ -201,121 +201,6 @@ fn rivals_of_each_other(terms: Terms, lots: [Lot], take free: List<Vector>) -> R
   }
 
   rivals
-}
-
-fn divers_in(lots: [Lot]) -> List<Size> { Set.of(lots.flat_map(lot => lot.divers)).keys().sorted() }
-
-// The mixes that leave no catches but those of two divers, who may be the same.
-data Leaving { one: Size, other: Size, mixes: Mixes }
-
-// Finds those for each diver, or for each pair. It may leave out a target that's all the diver's.
-fn leaving(mixes: Mixes, lots: [Lot], in_pairs: Bool) -> List<Leaving> {
-  divers = divers_in(lots)
-  ones: [Size] = if in_pairs { divers } else { [] }
-  var found = List<Leaving>()
-  loose = loose_lots(mixes, lots, in_pairs) else {
-    search(mixes, lots, ones, divers, edit found)
-    return found
-  }
-
-  var theirs = List<Lot>(), rest = List<List<Size>>()
-  for at, lot in lots {
-    if loose.has(at) { theirs.push(lot) } else { rest.push(lot.terms) }
-  }
-
-  search(mixes.cancelling(rest).0, theirs, ones, divers, edit found)
-  found
-}
-
-// With nearly as many terms as lots, halving the divers shares little, and the search starts afresh
-// for every few of them. This finds the lots that its mixes can leave, so that all the others can
-// be cancelled just once. It's none if that wouldn't save time.
-fn loose_lots(mixes: Mixes, lots: [Lot], in_pairs: Bool) -> Set<Size>? {
-  // By two divers, in order, who are the same if it's one diver's.
-  var owned = Map<(Size, Size), List<Size>>()
-  for at, lot in lots {
-    if lot.divers is [one] { owned.get_or_insert((one, one), []).push(at) }
-    if lot.divers is [one, other] {
-      owned.get_or_insert((min(one, other), max(one, other)), []).push(at)
-    }
-  }
-
-  divers = divers_in(lots)
-  var sizes = List<Size>()
-  for at, one in divers {
-    own = lots_owned(owned, one, one).size
-    sizes.push(own)
-    if not in_pairs { continue }
-    for other in divers[at + 1..] {
-      sizes.push(own + lots_owned(owned, other, other).size + lots_owned(owned, one, other).size)
-    }
-  }
-
-  prints = try mixes.prints_if_quicker(lots.map(lot => lot.terms), sizes)
-  room = try sizes.max()
-  var loose = Set<Size>()
-  for at, one in divers {
-    var group = Group(room)
-    group.add(lots_owned(owned, one, one), prints)
-    group.add_targets(prints)
-    loose.add_all(group.loose)
-    if not in_pairs { continue }
-    for other in divers[at + 1..] {
-      added = lots_owned(owned, other, other) + lots_owned(owned, one, other)
-      loose.add_all(group.loose_with(added, prints))
-    }
-  }
-
-  loose
-}
-
-fn lots_owned(owned: Map<(Size, Size), List<Size>>, one: Size, other: Size) -> [Size] {
-  owned.get((one, other)) else []
-}
-
-// Finds those for each of `ones` with each of `others` that isn't lower, or for each of `others`
-// alone if there are no `ones`. Both are in order. Halving them shares most of the work, and few
-// mixes last to the end.
-fn search(mixes: Mixes, lots: [Lot], ones: [Size], others: [Size], edit found: List<Leaving>) {
-  last = others.last() else return
-  if ones.first() is some(first) and first > last { return }
-
-  divers = Set.of(ones + others)
-  var theirs = List<Lot>(), rest = List<List<Size>>()
-  for lot in lots {
-    if lot.divers.size <= 2 and lot.divers.all(diver => divers.has(diver)) {
-      theirs.push(lot)
-    } else {
-      rest.push(lot.terms)
-    }
-  }
-
-  if ones.size <= 1 and others.size == 1 {
-    (left, _) = mixes.cancelling(rest)
-    if left.size() > 0 {
-      found.push(Leaving { one: ones.first() else last, other: last, mixes: left })
-    }
-
-    return
-  }
-
-  halves = if ones.size > others.size {
-    [(ones[..ones.size / 2], others), (ones[ones.size / 2..], others)]
-  } else {
-    [(ones, others[..others.size / 2]), (ones, others[others.size / 2..])]
-  }
-
-  // Mixes that have grown long are slower to finish and go on from than to work out again.
-  most = 8 * mixes.size()
-  if mixes.cancelling_up_to(rest, most) is some((left, _)) and left.size() <= most {
-    if left.size() == 0 { return }
-
-    // allow(may-not-terminate): each call halves one of the lists of divers
-    for (these, those) in halves { search(left, theirs, these, those, edit found) }
-  } else {
-    // allow(may-not-terminate): so does each of these
-    for (these, those) in halves { search(mixes, lots, these, those, edit found) }
-  }
 }
 
 // The earlier weights are there to stay, so this keeps only the new terms of each mix.

@@ -36,21 +36,29 @@ fn inverse(factor: Factor) -> Factor {
   times_b.floor_mod(prime)
 }
 
-data Part { term: Size, factor: Factor }
+data Part { index: Size, factor: Factor }
 
-// A factor for each of some numbered terms, in order. Those that are 0 are left out.
+// A factor at each of some indexes, in order. Those that are 0 are left out. In the vectors that
+// callers see, an index is a term. An elimination also keeps some whose indexes are the numbers of
+// those vectors, and says so of each.
 pub type Vector { parts: List<Part> = [] }
 
-pub fn Vector.unit(term: Size) -> Vector { Vector { parts: [Part { term, factor: 1 }] } }
+pub fn Vector.unit(index: Size) -> Vector { Vector { parts: [Part { index, factor: 1 }] } }
 
 pub fn Vector.terms_below(self, end: Size) -> Vector {
   Vector { parts: @parts[..@count_below(end)] }
 }
 
-fn Vector.count_below(self, term: Size) -> Size { @parts.partition_point(part => part.term < term) }
+fn Vector.count_below(self, index: Size) -> Size {
+  @parts.partition_point(part => part.index < index)
+}
 
-fn Vector.factor(self, term: Size) -> Factor {
-  if @parts.get(@count_below(term)) is some(part) and part.term == term { part.factor } else { 0 }
+fn Vector.factor(self, index: Size) -> Factor {
+  if @parts.get(@count_below(index)) is some(part) and part.index == index {
+    part.factor
+  } else {
+    0
+  }
 }
 
 fn Vector.times(self, times: Factor) -> Vector { Vector {}.plus(self, times) }
@@ -59,40 +67,42 @@ fn Vector.plus(self, other: Vector, times: Factor = 1) -> Vector {
   @merged(other, times, _ => {})
 }
 
-// Returns this plus `other` so many times, and calls `gained` with each term that only `other` has.
+// Returns this plus `other` so many times, and calls `gained` with each index that only `other`
+// has.
 fn Vector.merged(self, other: Vector, times: Factor, gained: fn(Size)) -> Vector {
   var parts = List<Part>(), at = 0
   parts.reserve(@parts.size + other.parts.size)
-  for Part { term, factor } in other.parts {
-    while at < @parts.size and @parts[at].term < term {
+  for Part { index, factor } in other.parts {
+    while at < @parts.size and @parts[at].index < index {
       parts.push(@parts[at])
       at += 1
     }
 
     var sum = product(factor, times)
-    if at < @parts.size and @parts[at].term == term {
+    if at < @parts.size and @parts[at].index == index {
       sum = add(sum, @parts[at].factor)
       at += 1
     } else {
-      gained(term)
+      gained(index)
     }
 
-    if sum != 0 { parts.push(Part { term, factor: sum }) }
+    if sum != 0 { parts.push(Part { index, factor: sum }) }
   }
 
   parts.extend(@parts[at..])
   Vector { parts }
 }
 
-// Adds as much of `other` as takes `term` away.
-fn Vector.eliminate(edit self, term: Size, other: Vector) {
-  self = @plus(other, product(prime - @factor(term), inverse(other.factor(term))))
+// Adds as much of `other` as takes `index` away.
+fn Vector.eliminate(edit self, index: Size, other: Vector) {
+  self = @plus(other, product(prime - @factor(index), inverse(other.factor(index))))
 }
 
-// Adds up vectors, each so many times. Halving keeps a long sum from being copied for each one.
+// Adds up vectors, each so many times, where `amounts` is indexed by vector. Halving keeps a long
+// sum from being copied for each one.
 fn mix_of(vectors: [Vector], amounts: [Part]) -> Vector {
   if amounts.is_empty() { return Vector {} }
-  if amounts is [only] { return vectors[only.term].times(only.factor) }
+  if amounts is [only] { return vectors[only.index].times(only.factor) }
   half = amounts.size / 2
 
   // allow(may-not-terminate): each call halves the amounts
@@ -108,7 +118,7 @@ pub fn Span.new(vectors: [Vector], base: Span = Span {}, root: Span = Span {}) -
   var span = Span {}
   for given in vectors {
     var vector = copy given
-    while vector.parts.last()?.term is some(last) {
+    while vector.parts.last()?.index is some(last) {
       pivot = root.vectors.get(last) else base.vectors.get(last) else span.vectors.get(last) else {
         span.vectors[last] = vector
         break
@@ -126,7 +136,7 @@ pub fn Span.can_end_with(self, term: Size) -> Bool { @vectors.has(term) }
 
 // The lowest term from `start` on that any of its vectors has.
 pub fn Span.next_term(self, start: Size) -> Size? {
-  @vectors.filter_map((_, vector) => vector.parts.get(vector.count_below(start))?.term).min()
+  @vectors.filter_map((_, vector) => vector.parts.get(vector.count_below(start))?.index).min()
 }
 
 // Keeps the mixes that don't have `term`, and returns one that did. If this span builds on another,
@@ -138,7 +148,7 @@ pub fn Span.keep_without(edit self, term: Size, spare: Vector? = none) -> Vector
   }
 
   if holders.is_empty() { return spare }
-  if spare is some(vector) and vector.parts.last()?.term is some(last) {
+  if spare is some(vector) and vector.parts.last()?.index is some(last) {
     @vectors[last] = vector
     holders.push(last)
   }
@@ -176,7 +186,7 @@ pub fn Mixes.cancelling_up_to(self, sets: [List<Size>], most: Int) -> (Mixes, Li
   }
 
   // Most vectors don't last, so the steps are followed backwards, for just those that do. `uses`
-  // has, for each vector, how many times it's in each of those.
+  // has, for each vector, how many times it's in each of those, indexed by their numbers.
   var uses: List<Vector> = List.filled_by(vectors.size, at => {
     if front.rows[at].is_dropped { Vector {} } else { Vector.unit(at) }
   })
@@ -191,7 +201,7 @@ pub fn Mixes.cancelling_up_to(self, sets: [List<Size>], most: Int) -> (Mixes, Li
   var recipes = List.filled(vectors.size, List<Part>())
   for at, own in uses {
     for part in own.parts {
-      recipes[part.term].push(Part { term: at, factor: part.factor })
+      recipes[part.index].push(Part { index: at, factor: part.factor })
     }
   }
 
@@ -202,7 +212,8 @@ pub fn Mixes.cancelling_up_to(self, sets: [List<Size>], most: Int) -> (Mixes, Li
 }
 
 // A vector that was dropped at a set, after it had been added so many times to each of some others.
-// Its factors in that set came to 1 over `scale`, and `later` has those that later sets need.
+// `added_to` is indexed by vector. Its factors in that set came to 1 over `scale`, and `later` has
+// those that later sets need, by term.
 data Step { set: Size, pivot: Size, added_to: Vector, scale: Factor, later: List<Part> }
 
 // The terms that a vector may have, some of them twice, and when the last of them is last needed.
@@ -212,7 +223,7 @@ data Row { terms: List<Size>, end: Int, is_dropped: Bool = false }
 type Front {
   free: Size,                  // The vectors from here on are targets.
   sets_left: Map<Size, Int>,   // By term.
-  columns: Map<Size, Vector>,  // By term, its factor in each vector.
+  columns: Map<Size, Vector>,  // By term, its factors, indexed by vector.
   rows: List<Row>,             // By vector.
   steps: List<Step> = [],
 }
@@ -235,10 +246,10 @@ fn Front.new(vectors: [Vector], free: Size, sets: [List<Size>]) -> Front {
   var columns = Map<Size, Vector>(), rows = List<Row>()
   for at, vector in vectors {
     var row = Row { terms: [], end: 0 }
-    for Part { term, factor } in vector.parts {
+    for Part { index: term, factor } in vector.parts {
       row.end = max(row.end, ends.get(term) else continue)
       row.terms.push(term)
-      columns.get_or_insert_by(term, () => Vector {}).parts.push(Part { term: at, factor })
+      columns.get_or_insert_by(term, () => Vector {}).parts.push(Part { index: at, factor })
     }
 
     rows.push(row)
@@ -248,7 +259,7 @@ fn Front.new(vectors: [Vector], free: Size, sets: [List<Size>]) -> Front {
 }
 
 fn Front.cancel(edit self, now: Size, set: [Size]) {
-  var sums = Vector {}
+  var sums = Vector {}  // What the set's factors come to, indexed by vector.
   for term in set {
     if @columns.get(term) is some(column) and not column.parts.is_empty() {
       sums = sums.plus(column)
@@ -260,21 +271,21 @@ fn Front.cancel(edit self, now: Size, set: [Size]) {
 
   // Adding the vector that ends soonest keeps none of the others for longer.
   free = sums.parts[..sums.count_below(@free)]
-  pivot = free.min_by(part => (@rows[part.term].end, @rows[part.term].terms.size)) else {
+  pivot = free.min_by(part => (@rows[part.index].end, @rows[part.index].terms.size)) else {
     // Nothing can cancel these targets.
-    for part in sums.parts { _ = @drop(part.term, Vector.unit(part.term)) }
+    for part in sums.parts { _ = @drop(part.index, Vector.unit(part.index)) }
     return
   }
 
   scale = inverse(pivot.factor)
   shares = sums.times(scale)
-  later = @drop(pivot.term, shares)
-  added_to = Vector.unit(pivot.term).plus(shares, prime - 1)
-  @steps.push(Step { set: now, pivot: pivot.term, added_to, scale, later })
+  later = @drop(pivot.index, shares)
+  added_to = Vector.unit(pivot.index).plus(shares, prime - 1)
+  @steps.push(Step { set: now, pivot: pivot.index, added_to, scale, later })
 }
 
-// Subtracts a vector from each of some, so many times. One of them is itself, once. Returns the
-// factors that it had.
+// Subtracts a vector from each of some, so many times. `shares` is indexed by vector, and has that
+// one too, once. Returns the factors that it had, by term.
 fn Front.drop(edit self, dropped: Size, shares: Vector) -> List<Part> {
   var parts = List<Part>()
   @rows[dropped].is_dropped = true
@@ -283,7 +294,7 @@ fn Front.drop(edit self, dropped: Size, shares: Vector) -> List<Part> {
     factor = column.factor(dropped)
     if factor == 0 { continue }
     column = column.merged(shares, prime - factor, at => @rows[at].terms.push(term))
-    parts.push(Part { term, factor })
+    parts.push(Part { index: term, factor })
   }
 
   parts
@@ -317,6 +328,9 @@ fn Front.probe(self, sets: [List<Size>], number: Size) -> Probe {
 
 fn weighed(parts: [Part], weights: [Factor]) -> Factor {
   var sum: Factor = 0
-  for Part { term, factor } in parts { sum = add(sum, product(factor, weights.get(term) else 0)) }
+  for Part { index: term, factor } in parts {
+    sum = add(sum, product(factor, weights.get(term) else 0))
+  }
+
   sum
 }

@@ -27,7 +27,7 @@ fn terms_in(row: [Int]) -> List<Size> {
 }
 
 fn vectors_of(rows: [List<Int>]) -> List<Vector> {
-  rows.map(row => Vector { parts: terms_in(row).map(term => Part { term, factor: 1 }) })
+  rows.map(row => Vector { parts: terms_in(row).map(term => Part { index: term, factor: 1 }) })
 }
 
 test "cancelling keeps just the mixes that add up to 0 in every set" (seed: u32) {
@@ -51,7 +51,7 @@ test "cancelling keeps just the mixes that add up to 0 in every set" (seed: u32)
     .filter(target => rank(rows.map(row => row[..free] + [row[target]])) == free_rank)
   expect left.targets.size == lasting.size
   for at, mix in left.targets {
-    expect mix.parts[mix.count_below(free)..] == [Part { term: lasting[at], factor: 1 }]
+    expect mix.parts[mix.count_below(free)..] == [Part { index: lasting[at], factor: 1 }]
   }
 }
 
@@ -76,7 +76,7 @@ fn rank_without(rows: [List<Int>], left: [Size], free: Size, target: Size? = non
   )
 }
 
-test "a group's loose sets are just those that a mix can leave, and all that a target needs" (
+test "a selection's loose sets are just those that a mix can leave, and all that a target needs" (
   seed: u32,
 ) {
   var rng = random.new(seed)
@@ -91,16 +91,19 @@ test "a group's loose sets are just those that a mix can leave, and all that a t
   units: List<Vector> = List.filled_by(terms, term => Vector.unit(term))
   mixes = Mixes { free: units[..free], targets: units[free..] }
   prints = mixes.prints(eliminated(mixes.free, free, sets), sets, both.size)
-  var group = Group(both.size)
-  group.add(own, prints)
-  for (left, loose) in [(own, group.loose), (both, group.loose_with(both[own.size..], prints))] {
+  var selection = Selection(both.size)
+  selection.add(own, prints)
+  for (left, loose) in [
+    (own, selection.loose),
+    (both, selection.loose_with(both[own.size..], prints)),
+  ] {
     expect loose == Set.of(left.filter(set => {
       rank_without(rows, left.filter(other => other != set), free) > rank_without(rows, left, free)
     }))
   }
 
-  group.add_targets(prints)
-  loose = group.loose.keys()
+  selection.add_targets(prints)
+  loose = selection.loose.keys()
   expect loose.all(set => own.has(set))
   for target in free..terms {
     is_inside = order[own.size..].all(set => rows[set][target] == 0)

@@ -1,5 +1,5 @@
-// Finds which sets a mix can leave, if it has to cancel all that are outside some small group. One
-// elimination serves for any number of groups, where cancelling takes one for each.
+// Finds which sets a mix can leave, if it has to cancel all that are outside some small selection.
+// One elimination serves for any number of selections, where cancelling takes one for each.
 //
 // Every mix weighs 0 in every probe. So if a mix leaves only some sets, a sum of their weights is 0
 // in every probe too. A set that's in no such sum is cancelled by every one of those mixes.
@@ -13,18 +13,30 @@ data Target { print: Print, sets: List<Size> }
 
 pub type Prints { of_sets: List<Print>, targets: List<Target> }
 
-// Returns enough prints for groups of these sizes, or none if cancelling would be quicker. The
-// choice only affects speed, so it goes by rough times, in nanoseconds.
+// Rough times, in nanoseconds. They only choose between two ways to the same answer, so a wrong one
+// costs nothing but speed.
+const probe_time_per_term = 50  // For each term of each set.
+const time_per_product = 10     // For each factor that an elimination changes.
+
+// Apart from its products, an elimination takes about as long as this many probes.
+const probes_per_elimination = 10
+
+// Returns enough prints for selections of these sizes, or none if cancelling would be quicker.
 pub fn Mixes.prints_if_quicker(self, sets: [List<Size>], sizes: [Size]) -> Prints? {
   largest = try sizes.max()
   front = eliminated(@free, @free.size, sets)
 
-  // Groups can share an elimination only while they have fewer sets than are spare.
+  // Selections can share an elimination only while they have fewer sets than are spare. A selection
+  // may join two owners' sets, so that takes cutting the sets into pieces of half that many, and an
+  // elimination for each pair of pieces.
   spare = sets.size - front.steps.size + 1
-  eliminations = min(sizes.size, 4 * sets.size * sets.size / (spare * spare))
-  each_probe = 50 * sets.sum(set => set.size)
+  pairs_of_pieces = (2 * sets.size) * (2 * sets.size) / (spare * spare)
+  eliminations = min(sizes.size, pairs_of_pieces)
+  each_probe = probe_time_per_term * sets.sum(set => set.size)
   products = front.steps.sum(step => step.added_to.parts.size * step.later.size)
-  each_elimination = 10 * each_probe + 10 * products
+  each_elimination = probes_per_elimination * each_probe + time_per_product * products
+
+  // Finding L and U takes a third of the cube of a selection's size, in products of a nanosecond.
   probing = sizes.sum(size => i128(size) * size * size / 3) + largest * each_probe
   if probing < eliminations * each_elimination { @prints(front, sets, largest) } else { none }
 }
@@ -38,7 +50,7 @@ fn Mixes.prints(self, front: Front, sets: [List<Size>], largest: Size) -> Prints
   var of_sets = List.filled(sets.size, Print())
   var targets = @targets.map(target => Target {
     print: [],
-    sets: target.parts.flat_map(part => sets_with.get(part.term) else []),
+    sets: target.parts.flat_map(part => sets_with.get(part.index) else []),
   })
 
   for number in 0..=largest {
@@ -55,7 +67,7 @@ fn Mixes.prints(self, front: Front, sets: [List<Size>], largest: Size) -> Prints
 // Some sets, by their positions. The prints of those that are `kept` are the columns of a product
 // L times U. Probes are random, so no rows need swapping, and one to spare tells a print from every
 // mix of those.
-pub type Group {
+pub type Selection {
   pub readonly loose: Set<Size> = Set(),  // The sets that a mix can leave, if it leaves no others.
   members: Set<Size> = Set(),
   kept: List<Size> = [],
@@ -64,9 +76,9 @@ pub type Group {
 }
 
 // It has room for this many sets, which the prints have to allow for.
-pub fn Group.new(room: Size) -> Group { Group { lower: List.filled(room + 1, []) } }
+pub fn Selection.new(room: Size) -> Selection { Selection { lower: List.filled(room + 1, []) } }
 
-pub fn Group.add(edit self, sets: [Size], prints: Prints) {
+pub fn Selection.add(edit self, sets: [Size], prints: Prints) {
   for set in sets {
     @members.add(set)
     var column = @column_for(prints.of_sets[set], @lower.size)
@@ -85,16 +97,16 @@ pub fn Group.add(edit self, sets: [Size], prints: Prints) {
   }
 }
 
-// Returns the loose sets of a group that has these too.
-pub fn Group.loose_with(self, sets: [Size], prints: Prints) -> Set<Size> {
-  var larger = Group { ..self, lower: @lower[..=@kept.size + sets.size] }
+// Returns the loose sets of a selection that has these too.
+pub fn Selection.loose_with(self, sets: [Size], prints: Prints) -> Set<Size> {
+  var larger = Selection { ..self, lower: @lower[..=@kept.size + sets.size] }
   larger.add(sets, prints)
   larger.loose
 }
 
-// Allows for mixes with a target, apart from one that has no set outside the group to cancel.
-pub fn Group.add_targets(edit self, prints: Prints) {
-  // This mix of the probes gives every set in the group a weight of 0.
+// Allows for mixes with a target, apart from one that has no set outside the selection to cancel.
+pub fn Selection.add_targets(edit self, prints: Prints) {
+  // This mix of the probes gives every set in the selection a weight of 0.
   var blend: List<Factor> = List.filled(@kept.size, 0) + [1]
   for row in reverse 0..blend.size { subtract(edit blend[..row], @lower[row], blend[row]) }
 
@@ -106,7 +118,7 @@ pub fn Group.add_targets(edit self, prints: Prints) {
 }
 
 // Divides the first rows of a print by L.
-fn Group.column_for(self, print: Print, rows: Size) -> List<Factor> {
+fn Selection.column_for(self, print: Print, rows: Size) -> List<Factor> {
   var column = List<Factor>()
   for row, factors in @lower[..rows] {
     column.push(reduced(print[row] + prime - dot(factors, column[..factors.size])))
@@ -116,7 +128,7 @@ fn Group.column_for(self, print: Print, rows: Size) -> List<Factor> {
 }
 
 // The column is a mix of U's, and this finds which of them that takes.
-fn Group.loosen_parts_of(edit self, take column: List<Factor>) {
+fn Selection.loosen_parts_of(edit self, take column: List<Factor>) {
   for at, own in reverse @upper {
     times = product(column[at], own[at])
     if times == 0 { continue }

@@ -1,6 +1,6 @@
 // Finds the mixes of terms in which every catch cancels out, apart from those of one diver or two.
 // overlap.stet says what a rival does with them.
-import ./linear { Group, Mixes }
+import ./linear { Mixes, Selection }
 
 // Catches that no mix can split: the terms that count them, and who made them.
 pub data Lot { terms: List<Size>, divers: List<Size> }
@@ -124,10 +124,10 @@ fn loose_lots(mixes: Mixes, lots: [Lot], owners: Owners) -> Set<Size>? {
   room = try sizes.max()
 
   // A diver comes alone just before their other pairs, which all build on that.
-  var loose = Set<Size>(), own = Group(room)
+  var loose = Set<Size>(), own = Selection(room)
   for (one, other) in pairs {
     if one == other {
-      own = Group(room)
+      own = Selection(room)
       own.add(holdings.of(one, one), prints)
       own.add_targets(prints)
       loose.add_all(own.loose)

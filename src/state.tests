@@ -1,4 +1,4 @@
-// These tests break each rule in `State.rules` on purpose. The routes never do, so nothing else
+// These tests break each rule in state_rules.stet on purpose. The routes never do, so nothing else
 // would notice if a rule were weakened or removed.
 import random
 import server/members
@@ -144,7 +144,7 @@ fn set_stage(edit state: State, id: Str, stage: Stage) {
   })
 }
 
-test "a table can't skip closing, go back, or change its definition" {
+test "a table can't skip closing, go back once it's published, or change its definition" {
   expect broken_rule("officer", state => set_stage(edit state, "february", :closing)) == ""
   expect broken_rule("officer", state => set_stage(edit state, "january", :planned))
     .contains("goes from")

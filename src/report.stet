@@ -2,7 +2,7 @@
 // and nothing leaves it but headings and the figures that are safe to show.
 part report_claims
 
-import server/private_rows
+import server/private_rows { Private }
 import ./grid { Cell, Grid }
 import ./layout { Axis, Definition, Group, Period }
 import ./logbook { Catch, Number }
@@ -30,9 +30,9 @@ fn report_for(state: State, definition: Definition) -> Report {
   period = definition.period
   var rows = Headings(state, definition.rows, period)
   var columns = Headings(state, definition.columns, period)
-  var divers = Map<Text, Int>(), entries = List<Entry>()
+  var divers = Map<Text, Size>(), entries = List<Entry>()
   spec var sources = List<Source>()
-  for row in state.catches.all_by(it => it.date).from(period.from).through(period.to) {
+  for row in state.catches_during(period) {
     invariant rows.axis == definition.rows and rows.are_right(state)
     invariant columns.axis == definition.columns and columns.are_right(state)
     invariant entries.size == sources.size
@@ -58,16 +58,19 @@ fn report_for(state: State, definition: Definition) -> Report {
     }
 
     stored = row.value()
-    logged = stored.read(private_rows.read_as(stored.owner)) else panic("it's read as its owner")
-    effort = counted_effort(logged, definition) else continue
+    logged = opened(stored)
+    if not is_counted(logged, definition) { continue }
     spec sources = sources + [Source { owner: stored.owner, logged }]
-    next_number = divers.size
     entries.push(Entry {
-      diver: divers.get_or_insert(stored.owner, next_number),
+      diver: number_of(edit divers, stored.owner),
       row: rows.position_of(logged),
       column: columns.position_of(logged),
       grams: logged.kg.units,
-      effort,
+      effort: if definition.effort is some(field) {
+        effort_on(field, logged) else panic("it's counted")
+      } else {
+        0
+      },
     })
   }
 
@@ -90,15 +93,37 @@ fn report_for(state: State, definition: Definition) -> Report {
   Report { figures, sources: proof_only(sources), entries: proof_only(entries) }
 }
 
-// It's none if the table leaves the catch out, for being late or for having no effort. An ordinary
-// table needs none, and counts it as 0.
-fn counted_effort(logged: Catch, definition: Definition) -> Millionths? {
+// Only this module may open a catch for someone who isn't its diver.
+fn opened(stored: Private<Catch>) -> read Catch {
+  stored.read(private_rows.read_as(stored.owner)) else panic("it's read as its owner")
+}
+
+// Divers are numbered as they're first met.
+fn number_of(edit divers: Map<Text, Size>, owner: Str) -> Size {
+  next_number = divers.size
+  divers.get_or_insert(owner, next_number)
+}
+
+// Whether a table of this definition counts the catch, if it's published now.
+fn is_counted(logged: Catch, definition: Definition) -> Bool {
+  claim result
+    == (definition.period.has(logged.date)
+      and any effort: Int { is_counted_with(effort, logged, definition) })
+
+  if not definition.period.has(logged.date) { return false }
+  if logged.late_after is not none and not definition.count_late { return false }
+  field = definition.effort else return true
+  effort = effort_on(field, logged) else return false
+  prove is_counted_with(effort, logged, definition)
+  true
+}
+
+// It's none if the catch has no number there that can be an effort.
+fn effort_on(field: Name, logged: Catch) -> Millionths? {
   claim every effort: Int {
-    (result == some(effort)) == is_counted_with(effort, logged, definition)
+    (result == some(effort)) == is_effort_on(effort, field, logged)
   }
 
-  if logged.late_after is not none and not definition.count_late { return none }
-  field = definition.effort else return 0
   :number(effort) = try logged.fields.get(field) else panic("only a number field can be an effort")
   if 0 < effort <= max_effort { effort.units } else { none }
 }
@@ -115,6 +140,11 @@ fn hidden_cells(weights: Weights) -> List<Cell> {
 }
 
 data Finished { definition: Definition, figures: Figures }
+
+// Whether the table counted the catch, when its figures were worked out.
+fn Finished.counted(self, logged: Catch) -> Bool {
+  is_counted(logged, @definition) and not @figures.missed(logged)
+}
 
 // The cells that the new table shows, but mustn't beside those that have been published.
 fn unsafe_with_earlier(state: State, new: Finished) -> List<Cell> {
@@ -147,14 +177,17 @@ fn catches_in(state: State, tables: [Finished]) -> overlap.Catches {
     it => positions_in(it.figures.columns, state, it.definition.columns, it.definition.period)
   )
   var divers = Map<Text, Size>(), catches = overlap.Catches()
-  for row in state.catches.all_by(it => it.date).from(days.from).through(days.to) {
+  for row in state.catches_during(days) {
     stored = row.value()
-    logged = stored.read(private_rows.read_as(stored.owner)) else panic("it's read as its owner")
+    logged = opened(stored)
     var places = List<Place>(), efforts = Map<Name, Int>()
-    for sheet, Finished { definition, figures } in tables {
-      if not definition.period.has(logged.date) or figures.missed(logged) { continue }
-      effort = counted_effort(logged, definition) else continue
-      if definition.effort is some(field) { efforts[field] = effort }
+    for sheet, finished in tables {
+      if not finished.counted(logged) { continue }
+      definition = finished.definition
+      if definition.effort is some(field) {
+        efforts[field] = effort_on(field, logged) else panic("it's counted")
+      }
+
       cell = Cell {
         row: rows[sheet][key_of(logged, definition.rows)],
         column: columns[sheet][key_of(logged, definition.columns)],
@@ -163,8 +196,7 @@ fn catches_in(state: State, tables: [Finished]) -> overlap.Catches {
       places.push(Place { sheet, cell })
     }
 
-    next_number = divers.size
-    catches.add(places, divers.get_or_insert(stored.owner, next_number), logged.kg.units, efforts)
+    catches.add(places, number_of(edit divers, stored.owner), logged.kg.units, efforts)
   }
 
   catches

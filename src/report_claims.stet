@@ -29,6 +29,10 @@ spec fn is_counted_with(effort: Int, logged: Catch, definition: Definition) -> B
 // A rate table's entry has the number that was logged, which is over 0 and at most 100,000.
 spec fn is_effort_of(effort: Int, logged: Catch, definition: Definition) -> Bool {
   field = definition.effort else return effort == 0
+  is_effort_on(effort, field, logged)
+}
+
+spec fn is_effort_on(effort: Int, field: Name, logged: Catch) -> Bool {
   logged.fields.get(field) is some(:number(number))
     and number.units == effort
     and 0 < effort <= 100_000_000_000

@@ -72,6 +72,14 @@ pub State is store.Tables
 
 pub const database = saved_state.Database<State>.new()
 
+// Every diver's, by date. They're still private.
+pub fn State.catches_during(
+  self,
+  period: Period,
+) -> store.Iter<(Text, Text), Private<Catch>, store.InMemory, store.ByIndex<Date>> {
+  @catches.all_by(it => it.date).from(period.from).through(period.to)
+}
+
 pub fn State.uses_grouping(self, name: Name) -> Bool {
   claim result == any id: Text {
     @tables.row(id) is some(stored)

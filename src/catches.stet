@@ -105,7 +105,9 @@ pub fn add_for(
     }
   }
 
-  logged = checked_catch(state, new, now, may_be_late: new.late and role < access.officer_role)
+  var logged = checked_catch(state, new, now)
+  logged.late_after =
+    lateness(state, new.date, may_be_late: new.late and role < access.officer_role)
   state.catches.insert(viewer.key(id), Private(viewer.id(), logged))
   view(id, logged)
 }
@@ -118,7 +120,8 @@ pub fn correct_for(
   now: Moment,
 ) -> CatchView {
   check_is_open(state, own_catch(state, viewer, id).date)
-  logged = checked_catch(state, new, now, may_be_late: false)
+  logged = checked_catch(state, new, now)
+  check_is_open(state, logged.date)
   state.catches.put(viewer.key(id), Private(viewer.id(), logged))
   view(id, logged)
 }
@@ -140,17 +143,32 @@ fn check_is_open(state: State, date: Date) {
   }
 }
 
-fn checked_catch(state: State, new: NewCatch, now: Moment, may_be_late: Bool) -> Catch {
+// Returns the `late_after` for a new catch on this day, which is none if the day is open. It fails
+// if the day can't take the catch.
+fn lateness(state: State, date: Date, may_be_late: Bool) -> Size? {
   claim if succeeds {
-    if state.is_closed(result.date) {
-      may_be_late
-        and not state.is_closing(result.date)
-        and result.late_after == state.published_count()
+    if state.is_closed(date) {
+      may_be_late and not state.is_closing(date) and result == state.published_count()
     } else {
-      result.late_after is none
+      result is none
     }
   }
 
+  if not (may_be_late and state.is_closed(date)) {
+    check_is_open(state, date)
+    return none
+  }
+
+  if state.is_closing(date) {
+    fail error.conflict("a table that covers that day is being published", code: "period_closed")
+  }
+
+  state.published_count()
+}
+
+// Checks a catch's values, whether or not its day is open.
+fn checked_catch(state: State, new: NewCatch, now: Moment) -> Catch {
+  claim if succeeds { result.date == new.date and result.late_after is none }
   claim if succeeds {
     every name, value in result.fields {
       if value is :number(number) and state.fields.row(name) is some(field) {
@@ -179,15 +197,5 @@ fn checked_catch(state: State, new: NewCatch, now: Moment, may_be_late: Bool) ->
     }
   }
 
-  logged = Catch { date: new.date, area: new.area, kg: new.kg, fields: new.fields }
-  if not (may_be_late and state.is_closed(new.date)) {
-    check_is_open(state, new.date)
-    return logged
-  }
-
-  if state.is_closing(new.date) {
-    fail error.conflict("a table that covers that day is being published", code: "period_closed")
-  }
-
-  Catch { ..logged, late_after: state.published_count() }
+  Catch { date: new.date, area: new.area, kg: new.kg, fields: new.fields }
 }

@@ -1,6 +1,6 @@
 // Times two years that have nearly as many shown weights as catches. The sums of those weights are
 // from the version that took minutes over them.
-import ./years { Run, year_of }
+import /test/years { Run, year_of }
 
 fn main() {
   four_fields = Run {

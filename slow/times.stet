@@ -1,23 +1,9 @@
 // Times each run of tables that README.md gives a time for, apart from those in sparse.stet.
 // README.md says how to run it.
-import ./years { Run, Table, day, year_of }
+import /test/years { Run, Table, day, usual_year, year_of }
 
 fn main() {
-  short_fields = Run {
-    name: "Two fields of 4 choices",
-    fields: ["w", "x"],
-    choices: 4,
-    catches: 20_000,
-    tables: year_of([
-      ("zones", "month"),
-      ("area", "x"),
-      ("month", "x"),
-      ("zones", "w"),
-      ("w", "x"),
-      ("area", "month"),
-    ]),
-  }
-
+  short_fields = usual_year()
   three_fields = Run {
     name: "Three fields of 16 choices",
     fields: ["w", "x", "y"],

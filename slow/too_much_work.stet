@@ -4,7 +4,7 @@ import json { Json }
 import random
 import web
 import /test/served { Created }
-import ./years { Run, Table, day, year_of }
+import /test/years { Run, Table, day, year_of }
 
 data Refusal is Json { error: Text }
 data Listed is Json { status: Text }

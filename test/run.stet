@@ -3,18 +3,16 @@
 // table that it allows, 500 areas by 120 months: alone, beside another, and as a rate table. It
 // checks those against the catches that were sent. Set CATCHES to try more of them.
 import exec
-import json { Json }
 import random
 import settings
 import tasks
 import web
 import ./served {
-  Area, Created, Figures, Hours, Kg, Published, add_areas, add_zones, area_name, divers, publish,
-  random_hours, sign_everyone_in, start, table_of,
+  Figures, Hours, Kg, NewCatch, Published, Value, add_areas, area_name, divers, publish,
+  random_hours, sign_everyone_in, start,
 }
+import ./years { Run, Table, day, usual_year }
 
-data Fields is Json { species: Text? = none, gear: Text? = none, hours: Hours? = none }
-data NewCatch is Json { date: Text, area: Text, kg: Kg, fields: Fields, late: Bool? = none }
 data Sent { diver: Int, area: Int, month: Int, grams: Int, hours: Hours? }
 
 const areas = 500
@@ -38,15 +36,15 @@ fn random_catches(count: Int) -> List<Sent> {
 }
 
 fn send(client: web.Client, sent: Sent) {
-  date = "{2010 + sent.month / 12}-{(1 + sent.month % 12).zero_pad(2)}-15"
-  body = NewCatch {
+  date = day("{2010 + sent.month / 12}-{(1 + sent.month % 12).zero_pad(2)}-15")
+  var fields = Map<Text, Value>()
+  if sent.hours is some(hours) { fields["hours"] = :number(hours) }
+  served.send_catch(client, NewCatch {
     date,
     area: area_name(sent.area),
     kg: Kg.units(sent.grams),
-    fields: Fields { hours: sent.hours },
-  }
-
-  _ = client.post_json<Created>("/catches", json.encode(body))
+    fields,
+  })
 }
 
 // Checks every line of the table, and returns how many cells are shown.
@@ -95,107 +93,40 @@ fn check_efforts(figures: Figures, catches: [Sent]) {
   }
 }
 
-const choices: List<Text> = ["a", "b", "c", "d"]
-
-fn add_fields_and_zones(officer: web.Client) {
-  _ = officer.post_json<Area>("/fields", `{"name":"hours","type":"number"}`)
-  for name in ["species", "gear"] {
-    field = json.object().put("name", name).put("type", "choice").put("choices", choices)
-    _ = officer.post_json<Area>("/fields", field.finish())
-  }
-
-  add_zones(officer)
-}
-
-fn draw_catch(edit rng: random.Rng, year: Int, month: Int?) -> NewCatch {
-  (species, gear) = (choices[rng.below(4)], choices[rng.below(4)])
-  fields = Fields { species, gear, hours: random_hours(edit rng) }
-  NewCatch {
-    date: "{year}-{(month else (1 + rng.below(12))).zero_pad(2)}-15",
-    area: area_name(rng.below(1 + rng.below(100))),
-    kg: Kg.units(1 + rng.below(500_000)),
-    fields,
-  }
-}
-
-fn send_late(edit rng: random.Rng, clients: [web.Client], count: Int, year: Int, month: Int?) {
-  for _ in 0..count {
-    body = NewCatch { ..draw_catch(edit rng, year, month), late: true }
-    _ = clients[rng.below(divers)].post_json<Created>("/catches", json.encode(body))
-  }
-}
-
-// With `has_rates`, every second table is a rate table. `late` catches follow each table.
-fn publish_a_year(
-  officer: web.Client,
-  clients: [web.Client],
-  count: Int,
-  year: Int,
-  has_rates: Bool,
-  late: Int = 0,
-) {
-  _ = tasks.map_index(divers, diver => {
-    var rng = random.new(u32(diver))
-    for _ in 0..count / divers {
-      body = draw_catch(edit rng, year, none)
-      _ = clients[diver].post_json<Created>("/catches", json.encode(body))
-    }
-  })
-
-  (area, month, zone) = (`"area"`, `"month"`, `{"grouping":"zones"}`)
-  (species, gear) = (`{"field":"species"}`, `{"field":"gear"}`)
-  var late_rng = random.new(divers)
-  for at in 1..=12 {
-    (from, to) = ("{year}-{at.zero_pad(2)}-01", "{year}-{at.zero_pad(2)}-28")
-    _ = publish(officer, table_of(from, to, area, species, has_rates and at % 2 == 0))
-    send_late(edit late_rng, clients, late, year, at)
-  }
-
-  for at, (rows, columns) in [
-    (zone, month),
-    (area, gear),
-    (month, gear),
-    (zone, species),
-    (species, gear),
-    (area, month),
-  ] {
-    _ = publish(
-      officer,
-      table_of("{year}-01-01", "{year}-12-31", rows, columns, has_rates and at % 2 == 1),
-    )
-    send_late(edit late_rng, clients, late, year, none)
-  }
-}
-
 fn main() {
   catches = random_catches(settings.int("CATCHES", min: 20_000) else 20_000)
   var server = start()
   (officer, clients) = sign_everyone_in()
-  add_areas(officer, 0, 100)
-  add_fields_and_zones(officer)
-  publish_a_year(officer, clients, catches.size, 2021, has_rates: false)
-  publish_a_year(officer, clients, catches.size, 2022, has_rates: true)
-  publish_a_year(officer, clients, catches.size, 2023, has_rates: true, late: 25)
+  usual_year().set_up(officer)
+  for year in [
+    usual_year(2021),
+    Run { ..usual_year(2022), name: "The same, with rate tables", has_rates: true },
+    Run { ..usual_year(2023), name: "The same, with late catches too", has_rates: true, late: 25 },
+  ] {
+    run = Run { ..year, catches: catches.size, draw: :uneven }
+    run.send_logs(clients)
+    _ = run.publish_tables(officer, clients)
+  }
 
-  add_areas(officer, 100, areas)
+  add_areas(officer, usual_year().areas, areas)
   _ = tasks.map_index(divers, diver => {
     for sent in catches {
       if sent.diver == diver { send(clients[diver], sent) }
     }
   })
 
-  (id, published) = publish(officer, table_of("2010-01-01", "2019-12-31", `"area"`, `"month"`))
+  decade = Table { from: day("2010-01-01"), to: day("2019-12-31"), rows: "area", columns: "month" }
+  (id, published) = publish(officer, decade.definition())
   shown = check(published.figures, catches)
   Console.print("{catches.size} catches were published, with {shown} cells shown")
   if shown < 1_000 { panic("too much is hidden") }
 
-  (_, shorter) = publish(officer, table_of("2010-01-01", "2019-12-14", `"area"`, `"month"`))
+  (_, shorter) = publish(officer, Table { ..decade, to: day("2019-12-14") }.definition())
   if check(shorter.figures, catches.filter(sent => sent.month < months - 1)) < 1_000 {
     panic("too much of the second table is hidden")
   }
 
-  (_, rates) =
-    publish(officer, table_of("2010-01-01", "2019-12-31", `"area"`, `"month"`, is_rate: true))
+  (_, rates) = publish(officer, decade.definition(is_rate: true))
   timed = catches.filter(sent => sent.hours is not none)
   if check(rates.figures, timed) < 1_000 { panic("too much of the rate table is hidden") }
   check_efforts(rates.figures, timed)

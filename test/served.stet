@@ -3,6 +3,7 @@ import exec
 import json { Json }
 import random
 import settings
+import time { Date }
 import web
 
 pub type Kg = Decimal(3)
@@ -11,21 +12,25 @@ pub type Hours = Decimal(6)
 data Login is Json { name: Text, password: Text }
 data Session is Json { id: Text, token: Text }
 pub data Created is Json { id: Text }
-pub data Area is Json { name: Text }
+data Area is Json { name: Text }
 data Group is Json { name: Text, areas: List<Text> }
 pub data Row is Json { kg: List<Kg?>, total_kg: Kg?, effort: List<Hours?> = [] }
 pub data Figures is Json { rows: List<Row>, column_totals_kg: List<Kg?>, total_kg: Kg? }
 pub data Published is Json { figures: Figures }
 
+pub type Value = number(Hours) | text(Text)
+pub Value is Json { tag = :untagged }
+
+pub data NewCatch is Json {
+  date: Date,
+  area: Text,
+  kg: Kg,
+  fields: Map<Text, Value>,
+  late: Bool = false,
+}
+
 const password = "a long password"
 pub const divers = 50
-
-pub fn table_of(from: Str, to: Str, rows: Str, columns: Str, is_rate: Bool = false) -> Text {
-  effort = if is_rate { `"effort":"hours",` } else { "" }
-  `{"title":"Drawn","min_divers":3,"max_share_percent":60,`
-    + effort
-    + "\"from\":\"{from}\",\"to\":\"{to}\",\"rows\":{rows},\"columns\":{columns}}"
-}
 
 // Starts the server, and waits until it says that it's ready.
 pub fn start() -> exec.Child {
@@ -75,7 +80,7 @@ pub fn random_hours(edit rng: random.Rng) -> Hours? {
 
 pub fn add_areas(officer: web.Client, from: Int, to: Int) {
   for area in from..to {
-    _ = officer.post_json<Area>("/areas", json.encode(Area { name: area_name(area) }))
+    _ = officer.post("/areas", :json(json.encode(Area { name: area_name(area) })))
   }
 }
 
@@ -86,10 +91,12 @@ pub fn add_zones(officer: web.Client) {
     areas: List.filled_by(10, at => area_name(zone * 10 + at)),
   })
 
-  _ = officer.post_json<Area>(
-    "/groupings",
-    json.object().put("name", "zones").put("groups", groups).finish(),
-  )
+  grouping = json.object().put("name", "zones").put("groups", groups)
+  _ = officer.post("/groupings", :json(grouping.finish()))
+}
+
+pub fn send_catch(diver: web.Client, body: NewCatch) {
+  _ = diver.post_json<Created>("/catches", json.encode(body))
 }
 
 pub fn publish(officer: web.Client, definition: Str, limit: Duration = 30s) -> (Text, Published) {

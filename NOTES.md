@@ -70,7 +70,7 @@ These are the ones that neither SPEC.md nor README.md gives.
   Deleting a planned or closing table removes it.
 
 ### Publishing a table
-- A period is over once its last day has ended everywhere, at 12:00 UTC the next day.
+- A period's last day has ended everywhere at 12:00 UTC the next day.
 - A publish is checked for `period_not_over`, then `limits_differ`, and then `too_much_overlap`. A table
   that's already `closing` has passed those, and isn't checked again.
 - A publish also gets `too_much_work` if the server has too many long reads waiting.
@@ -91,4 +91,5 @@ These are the ones that neither SPEC.md nor README.md gives.
 - Whether a hidden cell broke its table's limits depends only on the catches that the table counted.
   So once late catches have filled it, its old weight is still kept from later tables. Its new weight,
   with the late catches, may be shown.
-- Nothing says why a cell is hidden, how many divers a cell has, or how many catches a table left out.
+- Nothing says why a cell is hidden, how many divers a cell has, or how many catches a rate table left
+  out.

@@ -1,5 +1,5 @@
-// Times each run of tables that README.md gives a time for, apart from those in sparse.stet.
-// README.md says how to run it.
+// Times each run of tables that slow/README.md gives a time for, apart from those in
+// sparse.stet. That page says how to run it.
 import /test/years { Run, Table, day, usual_year, year_of }
 
 fn main() {

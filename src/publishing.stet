@@ -43,9 +43,8 @@ pub fn publish(officer: Officer, request: Request, id: Str) -> TableView {
       as_cleanup(() => database.change(rules.no_caller(), (state, _) => reopen(edit state, id)))
 
     // A 409 says that the table couldn't be published, which isn't so if another request has done
-    // it.
-    // Any other refusal stands: after a 401 or a 403 the caller may not see the table, and a 5xx
-    // reports a fault.
+    // it. Any other refusal stands: after a 401 or a 403 the caller may not see the table, and a
+    // 5xx reports a fault.
     if refusal.status == 409 and published is some(shown) { return shown }
     fail refusal
   }

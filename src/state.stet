@@ -172,8 +172,8 @@ pub State is saved_state.Stored {
     check_catches(before, after, edit tx)
     check_quotas(after, edit tx)
 
-    // Only a function that has such a line passes on to its callers, the routes, those of the
-    // functions that it calls (`stet doc 18.2`).
+    // This line passes each `proved require` in those functions on to the routes. Without one of
+    // its own, this function would have to meet them itself (`stet doc 18.2`).
     proved require true
   }
 }
